@@ -1,0 +1,78 @@
+// How wet a batch is on each day, and the day from which it's dry.
+import ./days { Day, date_of }
+import ./rates { Rates }
+import ./wood { Batch, Reading }
+
+// Moisture is counted in millionths of the wood's weight, so that a slow day isn't rounded away.
+pub type Moisture = Int where 0 <= it <= 1_000_000
+pub const percent = 10_000
+
+// Outdoors, wood gets no drier than the air lets it.
+const air_dry = 14 * percent
+
+// How far the estimate runs past a batch's last move or reading.
+pub const years_estimated = 5
+
+pub fn measured(reading: Reading) -> Moisture { reading * percent / 10 }
+
+// A batch's moisture on each day from the one on which it was stacked.
+pub type Curve { pub readonly first_day: Day, values: List<Moisture> }
+  claim @values.size > 0
+
+// Past the end of the estimate, the wood is taken to dry no further.
+pub fn Curve.on(self, day: Int) -> Moisture {
+  @values[day.clamp(@first_day, @first_day + @values.size - 1) - @first_day]
+}
+
+// The first day from which the wood stays at or under the limit. A later reading that finds it wet
+// after all moves that day on.
+pub fn Curve.dry_date(self, limit: Moisture) -> Int? {
+  claim if result is some(dry) {
+    dry >= @first_day and every day: Int { day < dry or @on(day) <= limit }
+  }
+
+  claim if result is some(dry) { dry == @first_day or @on(dry - 1) > limit }
+  claim (result is none) == (@values[@values.size - 1] > limit)
+
+  last_wet = @values.find_last_where(value => value > limit) else return @first_day
+  if last_wet == @values.size - 1 { none } else { @first_day + last_wet + 1 }
+}
+
+fn after_a_day(moisture: Moisture, loss: Int) -> Moisture {
+  require 0 <= loss <= 1_000_000
+  claim result <= moisture
+
+  moisture - (max(moisture - air_dry, 0) * loss + 500_000) / 1_000_000
+}
+
+// A reading replaces the estimate for its day, and the estimate goes on from there.
+pub fn curve_of(batch: Batch, rates: Rates) -> Curve {
+  claim result.first_day == batch.wood.stacked_on
+  claim every day, reading in batch.readings { result.on(day) == reading * 1000 }
+
+  first_day = batch.wood.stacked_on
+  last_entry = max(batch.last_moved(), batch.readings.keys().max() else first_day)
+  var values = List<Moisture>()
+  var moisture: Moisture = batch.wood.species.fresh_percent * percent
+  var shelter = batch.first_shelter
+  for day in first_day..=last_entry + years_estimated * 365 {
+    invariant values.size == day - first_day
+    invariant every read_on, reading in batch.readings {
+      read_on >= day or values[read_on - first_day] == reading * 1000
+    }
+
+    if Day.of(day) is some(entry) {
+      if batch.readings.get(entry) is some(reading) { moisture = measured(reading) }
+      shelter = batch.moves.get(entry) else shelter
+    }
+
+    values.push(moisture)
+    moisture = after_a_day(moisture, rates.daily_loss(batch.wood, shelter, date_of(day).month))
+  }
+
+  Curve { first_day, values }
+}
+
+pub fn dry_date(batch: Batch, rates: Rates) -> Int? {
+  curve_of(batch, rates).dry_date(rates.dry_percent * percent)
+}

@@ -1,0 +1,58 @@
+import ./days { day_of }
+import ./wood { Shelter, Wood }
+
+const april_1 = day_of(2026, 4, 1)
+
+fn birch(shelter: Shelter = :shed, length: Int = 33) -> Batch {
+  Batch(Wood { species: :birch, length, stacked_on: april_1 }, 1000, shelter)
+}
+
+test "a day in April takes 1.04% of the water above 14%" {
+  curve = curve_of(birch(), Rates {})
+  expect curve.on(april_1) == 450_000
+  expect curve.on(april_1 + 1) == 450_000 - 3224
+}
+
+// These dates were worked out apart from this code, with floating-point numbers.
+test "shelter and length decide when spring birch is dry" {
+  expect dry_date(birch(), Rates {}) == day_of(2026, 8, 20)
+  expect dry_date(birch(shelter: :open), Rates {}) == day_of(2027, 8, 2)
+  expect dry_date(birch(length: 50), Rates {}) == day_of(2026, 9, 19)
+}
+
+test "a reading overrides the estimate on its day, and drying goes on from it" {
+  var batch = birch()
+  batch.measure(april_1 + 10, 240)
+  curve = curve_of(batch, Rates {})
+  expect curve.on(april_1 + 9) == curve_of(birch(), Rates {}).on(april_1 + 9)
+  expect curve.on(april_1 + 10) == 240_000
+  expect curve.on(april_1 + 11) == 240_000 - 1040
+}
+
+test "a wet reading takes back a dry date that had passed" {
+  var batch = birch()
+  batch.measure(day_of(2026, 12, 1), 260)
+  batch.measure(day_of(2026, 7, 1), 180)
+  expect (dry_date(batch, Rates {}) else 0) > day_of(2027, 4, 1)
+}
+
+test "wood that's measured at the limit is dry that day" {
+  var batch = birch()
+  batch.measure(april_1 + 5, 200)
+  expect dry_date(batch, Rates {}) == april_1 + 5
+}
+
+test "a move changes the drying from its day on, and not before" {
+  var batch = birch(shelter: :open)
+  batch.move_under(:shed, april_1 + 30)
+  moved = curve_of(batch, Rates {})
+  left = curve_of(birch(shelter: :open), Rates {})
+  expect moved.on(april_1 + 30) == left.on(april_1 + 30)
+  expect moved.on(april_1 + 31) < left.on(april_1 + 31)
+}
+
+test "wood that doesn't dry has no dry date" {
+  var rates = Rates {}
+  rates.shelters[:open] = 0
+  expect dry_date(birch(shelter: :open), rates) is none
+}

@@ -1,0 +1,77 @@
+// A batch is wood that was split and stacked at one time. It carries its own history, so it keeps
+// its age, its readings and the drying that it has done when it's moved to another pile.
+import json { Json }
+
+import ./days { Day }
+import ./refusal { Refusal }
+
+pub table Species | label: Str | finnish: Str | fresh_percent: Int {
+  birch           | "Birch"    | "koivu"      | 45
+  alder           | "Alder"    | "leppä"      | 52
+  aspen           | "Aspen"    | "haapa"      | 50
+  pine            | "Pine"     | "mänty"      | 55
+  spruce          | "Spruce"   | "kuusi"      | 55
+}
+
+pub Species is Json
+
+pub table Shelter | label: Str    | phrase: Str {
+  shed            | "Woodshed"    | "in the woodshed"
+  covered         | "Top covered" | "under a cover"
+  open            | "Uncovered"   | "in the open"
+}
+
+pub Shelter is Json
+
+pub type Centimetres = Int where 10 <= it <= 200, "Give a length from 10 to 200 cm."
+
+// Wood is measured as it's stacked, with the gaps, so 1,000 litres is one stacked cubic metre.
+pub const max_litres = 1_000_000
+pub type Litres = Int where 1 <= it <= max_litres
+
+// What a moisture meter shows, in tenths of a percent of the wood's weight.
+pub type Reading = Int where 10 <= it <= 800
+
+// What no restacking can change about a log.
+pub data Wood { species: Species, length: Centimetres, stacked_on: Day }
+pub Wood is Json
+
+pub type Batch {
+  pub readonly wood: Wood,
+  pub litres: Litres,
+  pub readonly first_shelter: Shelter,
+  pub readonly moves: Map<Day, Shelter> = Map(),
+  pub readonly readings: Map<Day, Reading> = Map(),
+}
+  claim every day, _ in @moves { day >= @wood.stacked_on }
+  claim every day, _ in @readings { day >= @wood.stacked_on }
+
+pub Batch is Json
+
+pub fn Batch.new(wood: Wood, litres: Litres, shelter: Shelter) -> Batch {
+  Batch { wood, litres, first_shelter: shelter }
+}
+
+// The day since which the batch has been under its present shelter.
+pub fn Batch.last_moved(self) -> Day { @moves.keys().max() else @wood.stacked_on }
+
+pub fn Batch.shelter(self) -> Shelter { @moves.get(@last_moved()) else @first_shelter }
+
+pub fn Batch.move_under(edit self, shelter: Shelter, day: Day) {
+  claim @wood == old @wood and @litres == old @litres and identical(@readings, old @readings)
+  claim if fails { identical(self, old self) } else { @shelter() == shelter }
+
+  if day < @last_moved() { fail Refusal.too_early(@last_moved()) }
+  if shelter != @shelter() { @moves[day] = shelter }
+}
+
+// A second reading on one day replaces the first.
+pub fn Batch.measure(edit self, day: Day, reading: Reading) {
+  claim fails == (day < old @wood.stacked_on)
+  claim if fails { identical(self, old self) } else { @readings.get(day) == reading }
+
+  if day < @wood.stacked_on { fail Refusal.too_early(@wood.stacked_on) }
+  @readings[day] = reading
+}
+
+pub fn Batch.forget_reading(edit self, day: Day) { _ = @readings.swap_remove(day) }
