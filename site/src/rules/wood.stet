@@ -75,3 +75,19 @@ pub fn Batch.measure(edit self, day: Day, reading: Reading) {
 }
 
 pub fn Batch.forget_reading(edit self, day: Day) { _ = @readings.swap_remove(day) }
+
+// Mends a slip in what was written down, and keeps the batch's history.
+pub fn Batch.correct(edit self, wood: Wood, litres: Litres) {
+  first_entry = (@moves.keys() + @readings.keys()).min() else wood.stacked_on
+  if wood.stacked_on > first_entry { fail Refusal.too_late(first_entry) }
+  @wood = wood
+  @litres = litres
+}
+
+// Whether two batches differ only in size, as the halves of a split one do.
+pub fn Batch.is_like(self, other: Batch) -> Bool {
+  @wood == other.wood
+    and @first_shelter == other.first_shelter
+    and @moves == other.moves
+    and @readings == other.readings
+}

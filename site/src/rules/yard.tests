@@ -1,0 +1,81 @@
+import ./drying { curve_of }
+import ./rates { Rates }
+
+const old_birch = Wood { species: :birch, length: 33, stacked_on: 20_000 }
+const new_pine = Wood { species: :pine, length: 50, stacked_on: 20_400 }
+
+// Pile 1 has 1,000 litres of birch in the shed, and pile 2 has 600 of pine in the open.
+fn two_piles() -> Yard {
+  var yard = Yard()
+  _ = yard.stack("Shed", :shed, old_birch, 1000)
+  _ = yard.stack("Shore", :open, new_pine, 600)
+  yard
+}
+
+fn contents(yard: Yard, id: Int) -> List<(Wood, Int)> {
+  yard.pile(id).batches.map(batch => (batch.wood, Int(batch.litres)))
+}
+
+test "a split makes a new pile of the same wood" {
+  var yard = two_piles()
+  expect yard.restack(1, [300], :new_pile("Porch", :covered), 20_500) == 3
+  expect contents(yard, 1) == [(old_birch, 700)]
+  expect contents(yard, 3) == [(old_birch, 300)]
+  expect yard.pile(3).batches[0].shelter() == :covered
+}
+
+test "piles that are put together keep their batches apart, and the emptied one goes" {
+  var yard = two_piles()
+  _ = yard.restack(2, [600], :onto(1), 20_500)
+  expect contents(yard, 1) == [(old_birch, 1000), (new_pine, 600)]
+  expect yard.piles.keys() == [1]
+}
+
+test "wood that's split off and put back is one batch again" {
+  var yard = two_piles()
+  half = yard.restack(1, [500], :new_pile("Half", :shed), 20_500)
+  _ = yard.restack(half, [500], :onto(1), 20_501)
+  expect contents(yard, 1) == [(old_birch, 1000)]
+}
+
+test "a restacking that can't have happened is refused" {
+  var yard = two_piles()
+  expect yard.restack(1, [1001], :onto(2), 20_500) fails Refusal.not_enough_wood
+  expect yard.restack(1, [-1], :onto(2), 20_500) fails Refusal.not_enough_wood
+  expect yard.restack(1, [0], :onto(2), 20_500) fails Refusal.nothing_moved
+  expect yard.restack(1, [10], :onto(1), 20_500) fails Refusal.same_pile
+  expect yard.restack(1, [10], :onto(9), 20_500) fails Refusal.gone
+  expect yard.restack(2, [10], :onto(1), 20_399) fails Refusal.too_early(20_400)
+}
+
+test "burning takes the oldest batch first" {
+  var yard = two_piles()
+  _ = yard.restack(1, [200], :onto(2), 20_500)
+  yard.change_pile(2, pile => pile.burn(250))
+  expect contents(yard, 2) == [(new_pine, 550)]
+}
+
+test "a batch can't be redated to after its first reading" {
+  var batch = Batch(old_birch, 1000, :shed)
+  batch.measure(20_100, 250)
+  expect batch.correct(Wood { ..old_birch, stacked_on: 20_101 }, 900) fails Refusal.too_late(20_100)
+  batch.correct(Wood { ..old_birch, stacked_on: 20_100 }, 900)
+  expect batch.litres == 900 and batch.readings.get(20_100) == 250
+}
+
+test "moved wood keeps its readings, and is as wet as it was on each day up to the move" (
+  shelters: List<Shelter>,
+  gap: u8,
+) {
+  var yard = two_piles(), id = 1, day = 20_050
+  yard.change_pile(1, pile => pile.batches[0].measure(20_040, 333))
+  for shelter in shelters[..min(shelters.size, 4)] {
+    before = curve_of(yard.pile(id).batches[0], Rates {})
+    day += gap
+    id = yard.restack(id, [yard.pile(id).litres() / 2], :new_pile("Moved", shelter), day)
+    moved = yard.pile(id).batches[0]
+    after = curve_of(moved, Rates {})
+    expect moved.readings.get(20_040) == 333
+    for earlier in 20_000..=day { expect after.on(earlier) == before.on(earlier) }
+  }
+}
