@@ -1,0 +1,113 @@
+// Which pile to burn next. A pile is judged by its longest log and its wettest batch, since nobody
+// sorts a pile in the dark.
+import ./days { Day }
+import ./drying { curve_of, dry_date }
+import ./pile { Pile }
+import ./rates { Rates }
+import ./stove { Stove }
+import ./wood { Batch }
+import ./yard { Yard }
+
+// What the advice needs to know of a pile. `dry_from` is none if it isn't expected to dry.
+pub data Stock { key id: Int, litres: Int, longest_log: Int, oldest_day: Int, dry_from: Int? }
+
+pub fn Stock.is_dry(self, day: Int) -> Bool { @dry_from is some(dry) and dry <= day }
+
+pub fn Stock.fits(self, stove: Stove) -> Bool { @longest_log <= stove.longest_log }
+
+// The brief's rule, said of each batch and without the code's helpers.
+pub spec fn may_burn(pile: Pile, rates: Rates, stove: Stove, day: Int) -> Bool {
+  every batch in pile.batches {
+    batch.wood.length <= stove.longest_log and dry_date(batch, rates) is some(dry) and dry <= day
+  }
+}
+
+spec fn are_dry(batches: [Batch], rates: Rates, day: Int) -> Bool {
+  every batch in batches { dry_date(batch, rates) is some(dry) and dry <= day }
+}
+
+fn last_dry_date(pile: Pile, rates: Rates) -> Int? {
+  claim every day: Day {
+    (result is some(last) and last <= day) == are_dry(pile.batches, rates, day)
+  }
+
+  var last = 0
+  for i, batch in pile.batches {
+    invariant every day: Day { (last <= day) == are_dry(pile.batches[..i], rates, day) }
+
+    last = max(last, try dry_date(batch, rates))
+  }
+
+  last
+}
+
+pub fn stock_of(id: Int, pile: Pile, rates: Rates) -> Stock {
+  claim result.id == id and result.litres == pile.litres()
+  claim every stove: Stove {
+    every day: Day {
+      (result.fits(stove) and result.is_dry(day)) == may_burn(pile, rates, stove, day)
+    }
+  }
+
+  Stock {
+    id,
+    litres: pile.litres(),
+    longest_log: pile.batches.map(batch => Int(batch.wood.length)).max() else 0,
+    oldest_day: pile.batches.map(batch => Int(batch.wood.stacked_on)).min() else 0,
+    dry_from: last_dry_date(pile, rates),
+  }
+}
+
+pub fn stocks_of(yard: Yard, rates: Rates) -> List<Stock> {
+  yard.piles.map((id, pile) => stock_of(id, pile, rates))
+}
+
+// Returns the position of the best pile. That's the oldest, except that wood which fewer stoves can
+// take goes first, so that a big stove doesn't eat a small one's short logs.
+pub fn pick(stocks: [Stock], stove: Stove, stoves: [Stove], day: Int) -> Int? {
+  claim if result is some(i) {
+    0 <= i < stocks.size
+      and stocks[i].litres > 0
+      and stocks[i].fits(stove)
+      and stocks[i].is_dry(day)
+  }
+
+  claim if result is none {
+    every stock in stocks {
+      not (stock.litres > 0 and stock.fits(stove) and stock.is_dry(day))
+    }
+  }
+
+  var best: Int? = none, best_rank = (0, 0, 0)
+  for i, stock in stocks {
+    if not (stock.litres > 0 and stock.fits(stove) and stock.is_dry(day)) { continue }
+    rank = (Int(stoves.count(other => stock.fits(other))), stock.oldest_day, stock.id)
+    if best is none or rank < best_rank { (best, best_rank) = (i, rank) }
+  }
+
+  best
+}
+
+// Returns the id of the pile to burn in this stove.
+pub fn recommend(yard: Yard, rates: Rates, stove: Stove, stoves: [Stove], day: Day) -> Int? {
+  claim if result is some(id) {
+    yard.piles.get(id) is some(pile) and may_burn(pile, rates, stove, day)
+  }
+
+  // Nobody is left cold while there's a pile that they could burn.
+  claim if result is none {
+    every _, pile in yard.piles { pile.litres() <= 0 or not may_burn(pile, rates, stove, day) }
+  }
+
+  stocks = stocks_of(yard, rates)
+  stocks[try pick(stocks, stove, stoves, day)].id
+}
+
+// The harm that the dry date is there to prevent: wet wood in a stove.
+pub proof fn wood_that_may_burn_is_not_wet(pile: Pile, rates: Rates, stove: Stove, day: Int) {
+  require may_burn(pile, rates, stove, day)
+  claim every batch in pile.batches { curve_of(batch, rates).on(day) <= rates.dry_percent * 10_000 }
+  claim every batch in pile.batches {
+    every read_on, reading in batch.readings { read_on < day or reading <= rates.dry_percent * 10 }
+  }
+}

@@ -1,0 +1,54 @@
+import ./days { day_of }
+import ./wood { Wood }
+
+const today = day_of(2027, 1, 8)
+const sauna = stove(1, longest_log: 50)
+const range = stove(2, longest_log: 30)
+
+fn stove(id: Int, longest_log: Int) -> Stove {
+  Stove { id, name: "Stove", room: :sauna, longest_log, winter_guess: 40, summer_guess: 40 }
+}
+
+// A pile of birch in the shed for each length and year. The ids count from 1.
+fn yard_of(piles: [(Int, Int)]) -> Yard {
+  var yard = Yard()
+  for (length, year) in piles {
+    wood = Wood { species: :birch, length, stacked_on: day_of(year, 4, 1) }
+    _ = yard.stack("Pile", :shed, wood, 500)
+  }
+
+  yard
+}
+
+fn advised(yard: Yard, chosen: Stove, day: Int = today) -> Int? {
+  recommend(yard, Rates {}, chosen, [sauna, range], day)
+}
+
+expect advised(Yard(), sauna) is none
+expect advised(yard_of([(50, 2026), (50, 2024), (50, 2025)]), sauna) == 2
+expect advised(yard_of([(50, 2025), (50, 2025)]), sauna) == 1
+
+test "a log may be as long as the stove takes, and no longer" {
+  expect advised(yard_of([(30, 2025)]), range) == 1
+  expect advised(yard_of([(31, 2025)]), range) is none
+}
+
+test "short logs are saved for the stove that needs them" {
+  yard = yard_of([(30, 2024), (50, 2026)])
+  expect advised(yard, sauna) == 2 and advised(yard, range) == 1
+}
+
+test "a pile is recommended on its dry date, and not the day before" {
+  yard = yard_of([(33, 2026)])
+  expect advised(yard, sauna, day: day_of(2026, 8, 19)) is none
+  expect advised(yard, sauna, day: day_of(2026, 8, 20)) == 1
+}
+
+test "one long or wet batch rules out its whole pile" {
+  var yard = yard_of([(30, 2024), (50, 2024)])
+  _ = yard.restack(2, [10], :onto(1), today)
+  expect advised(yard, range) is none
+
+  yard.change_pile(1, pile => pile.batches[1].measure(today, 201))
+  expect advised(yard, sauna) == 2
+}
