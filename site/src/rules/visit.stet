@@ -1,0 +1,44 @@
+// Visits, and what they teach about how much each stove burns.
+import json { Json }
+
+import ./days { Day, Season, Span, season_of }
+import ./stove { Burned, Stove }
+
+pub type StayLength = Int where 1 <= it <= 366, "Give from 1 to 366 days."
+
+// `burned` has the litres for each stove's id. It's none until the visit has been recorded.
+pub data Visit {
+  key id: Int,
+  title: Text,
+  arrives: Day,
+  days: StayLength,
+  burned: Map<Int, Burned>? = none,
+}
+
+pub Visit is Json
+
+pub fn Visit.span(self) -> Span { Span { first: @arrives, end: @arrives + @days } }
+
+// A visit that spans both seasons belongs to the one that its middle is in.
+pub fn Visit.season(self) -> Season { season_of(@arrives + @days / 2) }
+
+// The last day counts, so that a visit can be recorded before the drive home.
+pub fn Visit.is_over(self, today: Day) -> Bool { @span().end - 1 <= today }
+
+// `days_seen` is zero when this is only the stove's first guess.
+pub data Typical { litres_a_day: Int, days_seen: Int }
+
+// The average over the recorded days of a season. It's rounded up, as running short is the worse
+// mistake. A visit from before the stove was in the book says nothing about it.
+pub fn typical_use(stove: Stove, season: Season, visits: [Visit]) -> Typical {
+  var litres = 0, days_seen = 0
+  for visit in visits {
+    if visit.season() != season { continue }
+    burned = visit.burned else continue
+    litres += burned.get(stove.id) else continue
+    days_seen += visit.days
+  }
+
+  litres_a_day = if days_seen == 0 { Int(stove.guess(season)) } else { litres.ceil_div(days_seen) }
+  Typical { litres_a_day, days_seen }
+}
