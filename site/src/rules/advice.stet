@@ -9,7 +9,7 @@ import ./wood { Batch }
 import ./yard { Yard }
 
 // What the advice needs to know of a pile. `dry_from` is none if it isn't expected to dry.
-pub data Stock { key id: Int, litres: Int, longest_log: Int, oldest_day: Int, dry_from: Int? }
+pub data Stock { key id: Int, litres: Size, longest_log: Int, oldest_day: Int, dry_from: Int? }
 
 pub fn Stock.is_dry(self, day: Int) -> Bool { @dry_from is some(dry) and dry <= day }
 
