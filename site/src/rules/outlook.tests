@@ -1,0 +1,95 @@
+import ./book { unsaved }
+import ./visit { Visit }
+
+const today = day_of(2027, 1, 8)
+
+fn add_stove(edit book: Book, room: Room, longest_log: Int, litres_a_day: Int) {
+  book.save_stove(Stove {
+    id: unsaved,
+    name: room.label,
+    room,
+    longest_log,
+    winter_guess: litres_a_day,
+    summer_guess: litres_a_day / 2,
+  })
+}
+
+fn add_pile(edit book: Book, length: Int, litres: Int, stacked_on: Int) {
+  _ = book.yard.stack("Pile", :shed, Wood { species: :birch, length, stacked_on }, litres)
+}
+
+fn plan(edit book: Book, arrives: Int, days: Int) {
+  _ = book.save_visit(Visit { id: unsaved, title: "Visit", arrives, days }, today)
+}
+
+// Each July the sauna burns 10 × 50 litres, and each December 5 × 100.
+fn sauna_book(litres: Int) -> Book {
+  var book = Book.blank()
+  add_stove(edit book, :sauna, 50, 100)
+  add_pile(edit book, 50, litres, day_of(2025, 4, 1))
+  plan(edit book, day_of(2027, 7, 1), 10)
+  plan(edit book, day_of(2027, 12, 22), 5)
+  book
+}
+
+expect next_stacking_day(today) == day_of(2027, 4, 1)
+expect next_stacking_day(day_of(2027, 5, 31)) == day_of(2027, 5, 31)
+expect next_stacking_day(day_of(2027, 6, 1)) == day_of(2028, 4, 1)
+
+test "the summer's saunas come out of the wood before winter's do" {
+  expect outlook_of(sauna_book(1000), today).next_winter(:sauna)
+    == Balance { needed: 500, short: 0, first_short_day: none }
+  expect outlook_of(sauna_book(999), today).next_winter(:sauna)
+    == Balance { needed: 500, short: 1, first_short_day: day_of(2027, 12, 22) }
+}
+
+test "what's wanted before new wood is dry has to be bought, and the rest can be cut" {
+  cut = outlook_of(sauna_book(300), today).cuts[0]
+  expect (cut.dry_from, cut.to_buy, cut.to_cut) == (some(day_of(2027, 9, 19)), 200, 1500)
+  expect outlook_of(Book { ..sauna_book(300), winters_ahead: 1 }, today).cuts[0].to_cut == 500
+}
+
+test "the months show the stock as each begins" {
+  var book = sauna_book(800)
+  add_pile(edit book, 33, 100, day_of(2026, 12, 1))
+  months = outlook_of(book, today).months()
+  expect months.size == 28
+  expect months[0]
+    == Month { first_day: today, days: 0, needed: 0, short: 0, dry: 800, drying: 100 }
+  expect months[11] == Month {
+    first_day: day_of(2027, 12, 1),
+    days: 5,
+    needed: 500,
+    short: 100,
+    dry: 400,
+    drying: 0,
+  }
+}
+
+test "after cutting as advised, no more is lacking than it said to buy" (
+  piles: List<(u8, u8, u8)>,
+  visits: List<(u8, u8)>,
+  days_later: u8,
+) {
+  now = today + days_later
+  var book = Book.blank()
+  add_stove(edit book, :sauna, 50, 80)
+  add_stove(edit book, :cottage, 30, 60)
+  for (length, size, age) in piles[..min(piles.size, 3)] {
+    add_pile(edit book, 20 + length % 40, 1 + Int(size) * 8, now - Int(age) * 3)
+  }
+
+  for (wait, days) in visits[..min(visits.size, 5)] {
+    plan(edit book, now + Int(wait) * 3, 1 + days % 14)
+  }
+
+  advised = outlook_of(book, now)
+  for cut in advised.cuts {
+    if cut.to_cut > 0 {
+      add_pile(edit book, cut.stove.longest_log, cut.to_cut, advised.stack_on)
+    }
+  }
+
+  still_short = balance_of(outlook_of(book, now).forecast.draws).short
+  expect still_short <= advised.cuts.sum(cut => cut.to_buy)
+}
