@@ -11,7 +11,7 @@ pub table Room | label: Str {
 pub Room is Json
 
 // People count what they carry in, so use is entered and shown in baskets.
-pub const basket_litres = 40
+pub const basket_litres = 50
 
 // Up to a thousand baskets. Zero is for a stove that wasn't lit.
 pub type Burned = Int where 0 <= it <= 1000 * basket_litres

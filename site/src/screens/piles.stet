@@ -1,0 +1,57 @@
+import ../layout { Layout }
+import ../pictures/woodpile { Woodpile, logs_of }
+import ../rules/advice { Stock }
+import ../rules/drying { curve_of }
+import ../rules/pile { Pile }
+import ../state
+import ../words
+
+view Piles() at "/piles" in Layout {
+  live total = state.stocks.sum(stock => Int(stock.litres))
+  live dry = state.stocks.filter(it => it.is_dry(state.today)).sum(it => Int(it.litres))
+
+  <title>"Woodpiles · Firewood Book"</title>
+  <header>
+    <hgroup>
+      <h1>"Woodpiles"</h1>
+      <p>"{words.volume(@total)} stacked, of which {words.volume(@dry)} is in dry piles"</p>
+    </hgroup>
+  </header>
+  if state.stocks.is_empty() {
+    <p class="empty">"There are no piles yet. Add one, and the book will say when it's dry."</p>
+  }
+  <ul class="pile-cards">
+    for stock in state.stocks {
+      if state.book.yard.piles.get(stock.id) is some(pile) { <PileCard pile={pile} stock={stock}/> }
+    }
+  </ul>
+}
+
+view PileCard(pile: Pile, stock: Stock) {
+  <li class="card pile-card">
+    <PilePortrait pile={pile}/>
+    <div class="pile-facts">
+      <h2><a href="/piles/{stock.id}">{pile.name}</a></h2>
+      <strong>{words.volume(stock.litres)}</strong>
+      <p class="muted">"{words.contents(pile, stock)}, {pile.shelter.phrase}"</p>
+      <DryBadge dry_from={stock.dry_from}/>
+    </div>
+  </li>
+}
+
+// The pile as it is today.
+pub view PilePortrait(pile: Pile) {
+  live rates = state.book.rates
+  live curves = pile.batches.map(batch => curve_of(batch, @rates))
+  live logs = logs_of(pile, @curves, state.today, pile.litres(), @rates.dry_percent)
+
+  <div class="portrait">
+    <Woodpile logs={@logs} shelter={pile.shelter} full_litres={pile.litres()}/>
+  </div>
+}
+
+pub view DryBadge(dry_from: Int?) {
+  <span class="badge dryness" class.is-dry={dry_from is some(dry) and dry <= state.today}>
+    {words.dryness(dry_from, state.today)}
+  </span>
+}
