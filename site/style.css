@@ -13,6 +13,11 @@
 :root:has(:modal) { overflow: hidden }
 
 h1 { font-size: clamp(1.6rem, 4vw, 2.1rem); overflow-wrap: anywhere }
-h2 { font-size: 1.3rem }
+h2 { font-family: var(--font-heading); font-size: 1.35rem }
 .brand { font-family: var(--font-heading); font-size: 1.15rem }
-.brand svg { color: var(--primary-text) }
+
+/* A batch has one color in the chart and in the list below it. */
+.series-0 { --series: light-dark(#b0451f, #f08c62) }
+.series-1 { --series: light-dark(#2b7a8c, #6cc3d5) }
+.series-2 { --series: light-dark(#6d5aa8, #b3a3ee) }
+.series-3 { --series: light-dark(#5b7a2b, #a6c96f) }

@@ -1,6 +1,7 @@
 import calls { CallError }
 
 import ./layout { Layout }
+import ./screens/pile
 import ./screens/piles
 
 view NotFound(error: CallError) at else in Layout {

@@ -1,6 +1,7 @@
 // The frame round every screen.
 import icons { Icon }
 import router
+import widgets/tooltips
 
 pub view Layout(children: view()) {
   <div class="shell">
@@ -12,6 +13,7 @@ pub view Layout(children: view()) {
     </header>
     <main class="flow">children()</main>
   </div>
+  <tooltips.Tooltips/>
 }
 
 view NavLink(to: Href, section: Str, icon: icons.Drawing, children: view()) {

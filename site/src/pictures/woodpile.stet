@@ -64,7 +64,7 @@ pub view Woodpile(logs: List<Log>, shelter: Shelter, full_litres: Int) {
       </g>
     }
     if shelter == :covered {
-      top = -Int(logs.size.ceil_div(@columns)) * row_height - 3
+      top = -Int(logs.size.ceil_div(@columns)) * row_height - 7
       <path
         class="tarp"
         d="M-5 {top + 8} L0 {top - 2} Q{@width / 2} {top - 7} {@width} {top - 2} L{@width + 5} {top + 8} Q{@width / 2} {top - 2} -5 {top + 8}Z"

@@ -1,0 +1,43 @@
+// A small cottage for page tests, in which today is 1 March 2027.
+import json
+import test_tabs { BrowserTab, open_blank_tab }
+
+import ./rules/book { Book, unsaved }
+import ./rules/days { day_of }
+import ./rules/stove { Stove }
+import ./rules/wood { Wood }
+
+// The shed's birch has been dry since 19 September 2026, and the shore's pine is wet.
+pub fn small_book() -> Book {
+  var book = Book.blank()
+  sauna = Stove {
+    id: unsaved,
+    name: "Kiuas",
+    room: :sauna,
+    longest_log: 50,
+    winter_guess: 100,
+    summer_guess: 50,
+  }
+
+  book.save_stove(sauna)
+  book.save_stove(Stove {
+    ..sauna,
+    name: "Range",
+    room: :cottage,
+    longest_log: 33,
+    summer_guess: 0,
+  })
+
+  birch = Wood { species: :birch, length: 50, stacked_on: day_of(2026, 4, 1) }
+  pine = Wood { species: :pine, length: 33, stacked_on: day_of(2026, 9, 1) }
+  _ = book.yard.stack("Shed", :shed, birch, 1000)
+  _ = book.yard.stack("Shore", :covered, pine, 600)
+  book
+}
+
+pub fn open_book(book: Book, address: Str) -> BrowserTab {
+  tab = open_blank_tab()
+  tab.store(:local, "firewood-book", json.encode(book))
+  tab.visit(address)
+  tab
+}
