@@ -21,3 +21,8 @@ h2 { font-family: var(--font-heading); font-size: 1.35rem }
 .series-1 { --series: light-dark(#2b7a8c, #6cc3d5) }
 .series-2 { --series: light-dark(#6d5aa8, #b3a3ee) }
 .series-3 { --series: light-dark(#5b7a2b, #a6c96f) }
+
+.tools { --gap: 0.125rem; flex-wrap: nowrap }
+
+/* Two fields side by side, where there's room. */
+.pair { display: grid; grid-template-columns: repeat(auto-fit, minmax(9rem, 1fr)); gap: 1rem; align-items: start }

@@ -1,7 +1,10 @@
 // The frame round every screen.
 import icons { Icon }
 import router
+import widgets/toasts
 import widgets/tooltips
+
+import ./state
 
 pub view Layout(children: view()) {
   <div class="shell">
@@ -10,9 +13,30 @@ pub view Layout(children: view()) {
       <nav>
         <NavLink to="/piles" section="piles" icon={icons.layers}>"Woodpiles"</NavLink>
       </nav>
+      <div class="row tools">
+        <button
+          class="ghost icon"
+          aria-label="Undo"
+          data-tip="Undo"
+          disabled={not state.history.can_undo()}
+          on.click={state.step_back()}
+        >
+          <Icon name={icons.undo_2}/>
+        </button>
+        <button
+          class="ghost icon"
+          aria-label="Redo"
+          data-tip="Redo"
+          disabled={not state.history.can_redo()}
+          on.click={state.step_forward()}
+        >
+          <Icon name={icons.redo_2}/>
+        </button>
+      </div>
     </header>
     <main class="flow">children()</main>
   </div>
+  <toasts.ToastList/>
   <tooltips.Tooltips/>
 }
 

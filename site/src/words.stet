@@ -72,6 +72,7 @@ pub fn refusal(why: Refusal) -> Text {
     :nothing_moved => "Say how much wood to move."
     :same_pile => "The wood is in that pile already."
     :gone => "That is no longer in the book."
+    :changed_elsewhere => "The book has just been changed in another tab. Please try again."
     :already_recorded => "This visit has been recorded already."
     :not_over => "A visit whose wood is recorded can't end after today."
     :too_much_burned => "That's more than 1,000 baskets for one stove."

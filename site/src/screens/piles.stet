@@ -1,3 +1,6 @@
+import icons { Icon }
+
+import ../forms/wood_forms { NewPileForm }
 import ../layout { Layout }
 import ../pictures/woodpile { Woodpile, logs_of }
 import ../rules/advice { Stock }
@@ -7,6 +10,7 @@ import ../state
 import ../words
 
 view Piles() at "/piles" in Layout {
+  var is_adding = false
   live total = state.stocks.sum(stock => Int(stock.litres))
   live dry = state.stocks.filter(it => it.is_dry(state.today)).sum(it => Int(it.litres))
 
@@ -16,7 +20,11 @@ view Piles() at "/piles" in Layout {
       <h1>"Woodpiles"</h1>
       <p>"{words.volume(@total)} stacked, of which {words.volume(@dry)} is in dry piles"</p>
     </hgroup>
+    <button class="primary" on.click={@is_adding = true}>
+      <Icon name={icons.plus}/>"Add a pile"
+    </button>
   </header>
+  if @is_adding { <NewPileForm on.close={@is_adding = false}/> }
   if state.stocks.is_empty() {
     <p class="empty">"There are no piles yet. Add one, and the book will say when it's dry."</p>
   }
