@@ -26,3 +26,4 @@ h2 { font-family: var(--font-heading); font-size: 1.35rem }
 
 /* Two fields side by side, where there's room. */
 .pair { display: grid; grid-template-columns: repeat(auto-fit, minmax(9rem, 1fr)); gap: 1rem; align-items: start }
+dialog details { border-bottom: 0 }

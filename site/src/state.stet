@@ -8,8 +8,11 @@ import ./rules/advice { stocks_of }
 import ./rules/book { Book }
 import ./rules/days { Day }
 import ./rules/example { example_book }
+import ./rules/pile { Pile }
 import ./rules/refusal { Refusal }
 import ./words
+
+const overtaken = "The book has just been changed in another tab. Please try again."
 
 fn local_day() -> Day {
   (locale.local_date(Clock.now()) else panic("the clock is outside the calendar")).day_number()
@@ -41,18 +44,31 @@ fn hear_other_tab() {
 }
 
 // Saves a change as one step for Undo. If it's refused, nothing changes, and the result says why.
-pub fn change(done: Str, make: pure fn(edit Book) fails Refusal) -> ignorable Text? {
+pub fn change(done: Str, make: fn(edit Book) fails Refusal) -> ignorable Text? {
   before = copy @book
-  @saved.change(newest => {
-    if newest != before { fail Refusal.changed_elsewhere }
-    make(edit newest)
-  }) catch why {
-    return words.refusal(why)
+  var after = copy before
+  make(edit after) catch why { return words.refusal(why) }
+  if after == before { return none }
+
+  // This tab may not have heard yet of a change that another has saved.
+  is_saved = @saved.change(newest => {
+    if newest != before { return false }
+    newest = copy after
+    true
+  })
+
+  if not is_saved {
+    toasts.show(overtaken, kind: :warning)
+    return overtaken
   }
 
-  if @book != before { @history.record(before) }
+  @history.record(before)
   if not done.is_empty() and not @saved.has_failed { toasts.show(done, duration: 3s) }
   none
+}
+
+pub fn change_pile(id: Int, done: Str, make: fn(edit Pile) fails Refusal) -> ignorable Text? {
+  change(done, book => book.yard.change_pile(id, make))
 }
 
 pub fn step_back() {

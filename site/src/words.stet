@@ -17,6 +17,11 @@ pub fn cubic_metres(litres: Int) -> CubicMetres {
   CubicMetres.units(if litres > 0 { max((litres + 5) / 10, 1) } else { 0 })
 }
 
+// An amount that's typed just as it's shown means the exact amount, so rounding leaves no crumbs.
+pub fn unrounded(typed_litres: Int, exact_litres: Int) -> Int {
+  if typed_litres == cubic_metres(exact_litres).units * 10 { exact_litres } else { typed_litres }
+}
+
 pub fn volume(litres: Int) -> Text { "{cubic_metres(litres)} m³" }
 
 pub fn in_baskets(litres: Int) -> Baskets {
@@ -46,6 +51,10 @@ pub fn dryness(dry_from: Int?, today: Int) -> Text {
   if dry <= today { "Dry" } else { "Dry by {date(dry)}" }
 }
 
+pub fn batch_name(batch: Batch) -> Text {
+  "{batch.wood.length} cm {batch.wood.species.name} from {date(batch.wood.stacked_on)}"
+}
+
 // Such as "Spruce and pine, up to 50 cm".
 pub fn contents(pile: Pile, stock: Stock) -> Text {
   var names = List<Text>()
@@ -72,7 +81,6 @@ pub fn refusal(why: Refusal) -> Text {
     :nothing_moved => "Say how much wood to move."
     :same_pile => "The wood is in that pile already."
     :gone => "That is no longer in the book."
-    :changed_elsewhere => "The book has just been changed in another tab. Please try again."
     :already_recorded => "This visit has been recorded already."
     :not_over => "A visit whose wood is recorded can't end after today."
     :too_much_burned => "That's more than 1,000 baskets for one stove."
@@ -80,5 +88,6 @@ pub fn refusal(why: Refusal) -> Text {
 }
 
 expect volume(1234) == "1.23 m³" and volume(2) == "0.01 m³" and volume(0) == "0.00 m³"
+expect unrounded(130, 125) == 125 and unrounded(120, 125) == 120
 expect baskets(75) == "1.5 baskets"
 expect and_list(["a", "b", "c"]) == "a, b and c" and and_list(["a"]) == "a"

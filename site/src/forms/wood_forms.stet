@@ -2,7 +2,7 @@
 import time { Date }
 
 import ../rules/days { date_of }
-import ../rules/wood { Centimetres, Litres, Shelter, Species, Wood }
+import ../rules/wood { Batch, Centimetres, Litres, Shelter, Species, Wood }
 import ../state
 import ../words { CubicMetres }
 import ./form { DateField, FormDialog, NameField, ShelterField, day_in }
@@ -101,6 +101,60 @@ pub view NewPileForm(on.close) {
       <NameField label="Name" name={edit @name}/>
       <ShelterField shelter={edit @shelter}/>
     </div>
+    <WoodFields draft={edit @draft}/>
+  </FormDialog>
+}
+
+pub view AddWoodForm(pile_id: Int, on.close) {
+  var draft = WoodDraft { stacked_on: date_of(state.today) }
+  var problem: Text? = none
+
+  fn save() {
+    (wood, litres) = @draft.finished() else return
+    @problem = state.change_pile(pile_id, "Added {words.volume(litres)}.", pile => {
+      pile.add(Batch(wood, litres, pile.shelter))
+    })
+
+    if @problem is none { on.close() }
+  }
+
+  <FormDialog
+    title="Add fresh wood"
+    accept="Add the wood"
+    problem={@problem}
+    on.submit={save()}
+    on.close={on.close()}
+  >
+    <p class="muted">"The pile won't be recommended until this wood is dry too."</p>
+    <WoodFields draft={edit @draft}/>
+  </FormDialog>
+}
+
+pub view CorrectBatchForm(pile_id: Int, position: Int, batch: Batch, on.close) {
+  var draft = WoodDraft {
+    species: batch.wood.species,
+    length: batch.wood.length,
+    stacked_on: date_of(batch.wood.stacked_on),
+    amount: Amount.of(words.cubic_metres(batch.litres)),
+  }
+
+  var problem: Text? = none
+
+  fn save() {
+    (wood, typed) = @draft.finished() else return
+    litres = words.unrounded(typed, batch.litres)
+    @problem =
+      state.change_pile(pile_id, "Corrected.", pile => pile.batches[position].correct(wood, litres))
+    if @problem is none { on.close() }
+  }
+
+  <FormDialog
+    title="Correct this batch"
+    accept="Save"
+    problem={@problem}
+    on.submit={save()}
+    on.close={on.close()}
+  >
     <WoodFields draft={edit @draft}/>
   </FormDialog>
 }

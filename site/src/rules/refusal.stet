@@ -8,7 +8,6 @@ pub type Refusal =
   | nothing_moved
   | same_pile
   | gone
-  | changed_elsewhere
   | already_recorded
   | not_over
   | too_much_burned

@@ -1,14 +1,22 @@
 // One pile: how it's drying, which stoves it suits, and the batches that are in it.
+import icons { Icon }
+import router
+import widgets/menus
+
+import ../forms/pile_forms { RenameForm }
+import ../forms/wood_forms { AddWoodForm }
 import ../layout { Layout }
 import ../pictures/drying_chart { DryingChart }
 import ../rules/advice { Stock }
 import ../rules/drying { Curve, curve_of, percent }
 import ../rules/pile { Pile }
 import ../rules/stove { Stove }
-import ../rules/wood { Batch }
 import ../state
 import ../words
+import ./batch_card { BatchCard }
 import ./piles { DryBadge, PilePortrait }
+
+type Form = more_wood | name
 
 view PileScreen(id: Int) at "/piles/{id}" in Layout {
   if state.book.yard.piles.get(id) is some(pile)
@@ -36,6 +44,7 @@ view PileDetails(pile: Pile, stock: Stock) {
       <h1>{pile.name}</h1>
       <p>"{words.volume(stock.litres)} · {words.contents(pile, stock)}, {pile.shelter.phrase}"</p>
     </hgroup>
+    <PileActions id={stock.id} pile={pile}/>
   </header>
   <div class="summary">
     <div class="card at-a-glance">
@@ -63,54 +72,39 @@ view PileDetails(pile: Pile, stock: Stock) {
   </div>
   <h2>"What's in it"</h2>
   for i, batch in pile.batches key i {
-    if @curves.get(i) is some(curve) { <BatchCard batch={batch} curve={curve} position={i}/> }
-  }
-}
-
-// Such as "Stacked 12 Apr 2025 in the open. Restacked 3 May 2025 in the woodshed."
-fn history(batch: Batch) -> Text {
-  first_shelter = batch.moves.get(batch.wood.stacked_on) else batch.first_shelter
-  var text = "Stacked {words.date(batch.wood.stacked_on)} {first_shelter.phrase}."
-  for day in batch.moves.keys().sorted() {
-    if day == batch.wood.stacked_on { continue }
-    text.add(" Restacked {words.date(day)} {batch.moves[day].phrase}.")
-  }
-
-  text
-}
-
-view BatchCard(batch: Batch, curve: Curve, position: Int) {
-  live species = batch.wood.species
-  live dry_from = curve.dry_date(state.book.rates.dry_percent * percent)
-
-  <article class="card batch series-{position % 4}">
-    <header>
-      <div>
-        <h3>"{@species.label} " <i lang="fi" class="muted">{@species.finnish}</i></h3>
-        <p class="muted history">{history(batch)}</p>
-      </div>
-    </header>
-    <dl>
-      <div><dt>"Amount"</dt><dd>{words.volume(batch.litres)}</dd></div>
-      <div><dt>"Log length"</dt><dd>"{batch.wood.length} cm"</dd></div>
-      <div>
-        <dt>"Moisture today"</dt>
-        <dd>{words.moisture(batch, state.today, curve.on(state.today))}</dd>
-      </div>
-      <div>
-        <dt>"Dry from"</dt>
-        <dd>
-          if @dry_from is some(day) { {words.date(day)} } else { "Not at these rates" }
-        </dd>
-      </div>
-    </dl>
-    if batch.readings.size > 0 {
-      <ul class="readings" aria-label="Readings">
-        for day in batch.readings.keys().sorted() {
-          reading = batch.readings.get(day) else continue
-          <li><span>"{words.reading(reading)} on {words.date(day)}"</span></li>
-        }
-      </ul>
+    if @curves.get(i) is some(curve) {
+      <BatchCard
+        pile_id={stock.id}
+        position={i}
+        batch={batch}
+        curve={curve}
+        is_alone={pile.batches.size == 1}
+      />
     }
-  </article>
+  }
+}
+
+view PileActions(id: Int, pile: Pile) {
+  var form: Form? = none
+
+  fn remove() {
+    problem =
+      state.change("Removed {pile.name}. Undo brings it back.", book => book.yard.remove(id))
+    if problem is none { router.replace("/piles") }
+  }
+
+  <div class="row">
+    <menus.Menu aria-label="More for this pile" class="icon">
+      view label() { <Icon name={icons.ellipsis}/> }
+      <menus.MenuItem on.click={@form = :more_wood}>"Add fresh wood"</menus.MenuItem>
+      <menus.MenuItem on.click={@form = :name}>"Rename"</menus.MenuItem>
+      <menus.MenuItem on.click={remove()}>"Remove the pile"</menus.MenuItem>
+    </menus.Menu>
+    if @form is some(form) {
+      match form {
+        :more_wood => <AddWoodForm pile_id={id} on.close={@form = none}/>
+        :name => <RenameForm pile_id={id} present_name={pile.name} on.close={@form = none}/>
+      }
+    }
+  </div>
 }

@@ -1,0 +1,78 @@
+import test_tabs { BrowserTab, css, role }
+
+import ../helpers { open_book, small_book }
+
+with test_tabs
+
+fn note_reading(tab: BrowserTab, percent: Str, date: Str) {
+  tab.click("Add a reading")
+  tab.type("Moisture, %", percent)
+  tab.type("Measured on", date)
+  tab.click("Save")
+}
+
+fn choose(tab: BrowserTab, item: Str) {
+  tab.click("More for this pile")
+  tab.click(item)
+}
+
+test "a wet reading overrides the estimate until it's removed" {
+  tab = open_book(small_book(), "/piles/1")
+  note_reading(tab, "26", "2027-03-01")
+  expect tab.texts(css(".batch dd")) == ["1.00 m³", "50 cm", "26.0% measured", "28 May 2027"]
+  expect tab.texts(css(".suitability small"))[0] == "Fits, but isn't dry yet"
+  expect tab.attribute(css(".reading"), "data-tip") == "26.0% on 1 Mar 2027"
+
+  tab.click("Remove the reading of 1 Mar 2027")
+  expect tab.texts(css(".batch dd")) == ["1.00 m³", "50 cm", "about 20%", "19 Sep 2026"]
+}
+
+test "a second reading on one day replaces the first" {
+  tab = open_book(small_book(), "/piles/2")
+  note_reading(tab, "30", "2027-03-01")
+  note_reading(tab, "19.5", "2027-03-01")
+  expect tab.texts(css(".readings span")) == ["19.5% on 1 Mar 2027"]
+  expect tab.texts(css(".dryness")) == ["Dry"]
+}
+
+test "a reading from before the wood was stacked is refused" {
+  tab = open_book(small_book(), "/piles/1")
+  note_reading(tab, "26", "2026-03-31")
+  expect tab.texts(css("dialog .alert"))
+    == ["This wood was stacked there on 1 Apr 2026, so the date can't be earlier."]
+}
+
+test "fresh wood holds its pile back until it's removed" {
+  tab = open_book(small_book(), "/piles/1")
+  choose(tab, "Add fresh wood")
+  tab.type("Amount, stacked m³", "0.5")
+  tab.click("Add the wood")
+  expect tab.is_visible("1.50 m³ · Birch, up to 50 cm, in the woodshed")
+  expect tab.texts(css(".suitability small"))[0] == "Fits, but isn't dry yet"
+
+  tab.click(css(".batch.series-1 button", text: "Remove"))
+  expect tab.texts(css(".suitability small"))[0] == "Ready to burn"
+}
+
+test "a correction keeps the batch's readings" {
+  tab = open_book(small_book(), "/piles/1")
+  note_reading(tab, "17", "2027-03-01")
+  tab.click("Correct")
+  tab.type("Log length, cm", "33")
+  tab.type("Amount, stacked m³", "0.8")
+  tab.click("Save")
+  expect tab.texts(css(".batch dd")) == ["0.80 m³", "33 cm", "17.0% measured", "20 Aug 2026"]
+}
+
+test "a pile can be renamed, removed and brought back" {
+  tab = open_book(small_book(), "/piles/1")
+  choose(tab, "Rename")
+  tab.type("Name", "Liiteri")
+  tab.press("enter")
+  expect tab.is_visible(role(:heading, "Liiteri"))
+
+  choose(tab, "Remove the pile")
+  expect tab.texts(css(".pile-card h2")) == ["Shore"]
+  tab.click("Undo")
+  expect tab.texts(css(".pile-card h2")) == ["Liiteri", "Shore"]
+}
