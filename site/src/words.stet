@@ -52,7 +52,7 @@ pub fn dryness(dry_from: Int?, today: Int) -> Text {
 }
 
 pub fn batch_name(batch: Batch) -> Text {
-  "{batch.wood.length} cm {batch.wood.species.name} from {date(batch.wood.stacked_on)}"
+  "{batch.wood.length} cm {batch.wood.species.name} stacked {date(batch.wood.stacked_on)}"
 }
 
 // Such as "Spruce and pine, up to 50 cm".

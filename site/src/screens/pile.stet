@@ -4,9 +4,11 @@ import router
 import widgets/menus
 
 import ../forms/pile_forms { RenameForm }
+import ../forms/restack_form { RestackForm }
 import ../forms/wood_forms { AddWoodForm }
 import ../layout { Layout }
 import ../pictures/drying_chart { DryingChart }
+import ../pictures/portrait { DryBadge, PilePortrait }
 import ../rules/advice { Stock }
 import ../rules/drying { Curve, curve_of, percent }
 import ../rules/pile { Pile }
@@ -14,9 +16,8 @@ import ../rules/stove { Stove }
 import ../state
 import ../words
 import ./batch_card { BatchCard }
-import ./piles { DryBadge, PilePortrait }
 
-type Form = more_wood | name
+type Form = split | restack | more_wood | name
 
 view PileScreen(id: Int) at "/piles/{id}" in Layout {
   if state.book.yard.piles.get(id) is some(pile)
@@ -94,6 +95,8 @@ view PileActions(id: Int, pile: Pile) {
   }
 
   <div class="row">
+    <button on.click={@form = :split}><Icon name={icons.split}/>"Split"</button>
+    <button on.click={@form = :restack}><Icon name={icons.arrow_right_left}/>"Restack"</button>
     <menus.Menu aria-label="More for this pile" class="icon">
       view label() { <Icon name={icons.ellipsis}/> }
       <menus.MenuItem on.click={@form = :more_wood}>"Add fresh wood"</menus.MenuItem>
@@ -102,6 +105,12 @@ view PileActions(id: Int, pile: Pile) {
     </menus.Menu>
     if @form is some(form) {
       match form {
+        :split | :restack => <RestackForm
+          pile_id={id}
+          pile={pile}
+          is_split={form == :split}
+          on.close={@form = none}
+        />
         :more_wood => <AddWoodForm pile_id={id} on.close={@form = none}/>
         :name => <RenameForm pile_id={id} present_name={pile.name} on.close={@form = none}/>
       }

@@ -1,0 +1,58 @@
+import test_tabs { css }
+
+import ../helpers { open_book, small_book }
+
+with test_tabs
+
+const portion = "dialog .input input"
+
+test "a split is shown before it's made, and keeps the total" {
+  tab = open_book(small_book(), "/piles/2")
+  tab.click("Split")
+  tab.type(css(portion), "0.2")
+  tab.type("Shelter", "Woodshed")
+  expect tab.texts(css("figcaption span"))
+    == ["Shore: 0.40 m³", "Dry by 3 Sep 2027", "Shore 2: 0.20 m³", "Dry by 25 Jul 2027"]
+
+  tab.click("Move the wood")
+  tab.click("Woodpiles")
+  expect tab.texts(css(".pile-card strong")) == ["1.00 m³", "0.40 m³", "0.20 m³"]
+  expect tab.texts(css(".dryness")) == ["Dry", "Dry by 3 Sep 2027", "Dry by 25 Jul 2027"]
+}
+
+test "a pile that's restacked onto another keeps its age, and the page follows it" {
+  tab = open_book(small_book(), "/piles/2")
+  tab.click("Restack")
+  tab.type("To", "Shed")
+  tab.click("Move the wood")
+  expect tab.address() == "/piles/1"
+  expect tab.is_visible("1.60 m³ · Birch and pine, up to 50 cm, in the woodshed")
+  expect tab.texts(css(".history")) == [
+    "Stacked 1 Apr 2026 in the woodshed.",
+    "Stacked 1 Sep 2026 under a cover. Restacked 1 Mar 2027 in the woodshed.",
+  ]
+  expect tab.texts(css(".batch.series-1 dd")) == ["0.60 m³", "33 cm", "about 46%", "25 Jul 2027"]
+}
+
+test "moving all of an uneven amount leaves no crumb behind" {
+  var book = small_book()
+  book.yard.change_pile(2, pile => pile.burn(25))
+  tab = open_book(book, "/piles/2")
+  tab.click("Restack")
+  tab.click("Move the wood")
+  tab.click("Woodpiles")
+  expect tab.texts(css(".pile-card strong")) == ["1.00 m³", "0.58 m³"]
+}
+
+test "too much wood, or none, is refused with a reason" {
+  tab = open_book(small_book(), "/piles/2")
+  tab.click("Split")
+  tab.type(css(portion), "0.61")
+  tab.click("Move the wood")
+  expect tab.texts(css("dialog .alert")) == ["There isn't that much wood in the pile."]
+  tab.type(css(portion), "")
+  tab.click("Move the wood")
+  expect tab.texts(css("dialog .alert")) == ["Say how much wood to move."]
+  tab.press("escape")
+  expect tab.is_disabled("Undo") and tab.count(css("dialog[open]")) == 0
+}
