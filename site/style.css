@@ -27,3 +27,17 @@ h2 { font-family: var(--font-heading); font-size: 1.35rem }
 /* Two fields side by side, where there's room. */
 .pair { display: grid; grid-template-columns: repeat(auto-fit, minmax(9rem, 1fr)); gap: 1rem; align-items: start }
 dialog details { border-bottom: 0 }
+
+.figure { font-family: var(--font-heading); font-size: 1.6rem; font-weight: 700; line-height: 1.25 }
+
+.emblem {
+  display: grid;
+  flex: none;
+  place-items: center;
+  width: 2.75rem;
+  height: 2.75rem;
+  border-radius: 50%;
+  color: var(--primary-text);
+  background: color-mix(in srgb, var(--primary) 13%, transparent);
+}
+.emblem svg { width: 1.4rem; height: 1.4rem }

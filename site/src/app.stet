@@ -3,6 +3,7 @@ import calls { CallError }
 import ./layout { Layout }
 import ./screens/pile
 import ./screens/piles
+import ./screens/stoves
 
 view NotFound(error: CallError) at else in Layout {
   <title>"Not found · Firewood Book"</title>

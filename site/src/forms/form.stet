@@ -4,8 +4,14 @@ import widgets/dialog
 import widgets/toasts
 
 import ../rules/days { Day, date_of }
+import ../rules/stove { Burned, basket_litres }
 import ../rules/wood { Shelter }
 import ../state
+import ../words { Baskets }
+
+pub type BasketCount = Baskets where 0 <= it <= 1000, "Give from 0 to 1000 baskets, such as 2.5."
+
+pub fn litres_in(count: BasketCount) -> Burned { count.units * basket_litres / 10 }
 
 // A stray click outside doesn't close it, since that would lose what has been typed.
 pub view FormDialog(

@@ -1,0 +1,33 @@
+import test_tabs { css, open_tab }
+
+import ../helpers { open_book, small_book }
+
+with test_tabs
+
+// In 21 winter days the example's sauna burned 1,680 litres, and in 25 summer days 1,000.
+test "the stoves show what they've learned" {
+  expect open_tab("/stoves").texts(css("dd"))[..4]
+    == ["1.6 baskets", "Learned from 21 days", "0.8 baskets", "Learned from 25 days"]
+}
+
+test "a new stove goes by its guesses" {
+  tab = open_book(small_book(), "/stoves")
+  tab.click("Add a stove")
+  tab.type("Name", "Fireplace")
+  tab.type("It heats the", "Cottage")
+  tab.type("Baskets a winter day", "2.5")
+  tab.type("Baskets a summer day", "0")
+  tab.click("Save")
+  expect tab.is_visible("Heats the cottage, with logs up to 40 cm")
+  expect tab.texts(css("dd"))[8..] == ["2.5 baskets", "Your guess", "0.0 baskets", "Your guess"]
+}
+
+test "editing or removing a stove changes what the piles suit" {
+  tab = open_book(small_book(), "/stoves")
+  tab.click("Edit Kiuas")
+  tab.type("Longest log, cm", "49")
+  tab.click("Save")
+  tab.click("Remove Range")
+  tab.visit("/piles/1")
+  expect tab.texts(css(".suitability small")) == ["Too long, as it takes 49 cm"]
+}
