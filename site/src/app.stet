@@ -4,6 +4,7 @@ import ./layout { Layout }
 import ./screens/pile
 import ./screens/piles
 import ./screens/stoves
+import ./screens/visits
 
 view NotFound(error: CallError) at else in Layout {
   <title>"Not found · Firewood Book"</title>

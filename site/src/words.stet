@@ -7,6 +7,7 @@ import ./rules/drying { Moisture, percent }
 import ./rules/pile { Pile }
 import ./rules/refusal { Refusal }
 import ./rules/stove { basket_litres }
+import ./rules/visit { Visit }
 import ./rules/wood { Batch, Reading }
 
 pub type CubicMetres = Decimal(2)
@@ -37,6 +38,10 @@ pub fn month_and_year(day: Int) -> Text {
 }
 
 pub fn date(day: Int) -> Text { "{date_of(day).day} {short_month(day)} {date_of(day).year}" }
+
+pub fn dates(visit: Visit) -> Text {
+  "{Int(visit.days).with_noun("day", "days")} from {date(visit.arrives)}"
+}
 
 pub fn reading(tenths: Reading) -> Text { "{tenths / 10}.{tenths % 10}%" }
 

@@ -44,7 +44,7 @@ fn source(typical: Typical) -> Text {
 view StoveCard(stove: Stove, on.choose) {
   fn remove() {
     state.change(
-      "Removed {stove.name}. Undo brings it back.",
+      "Removed {stove.name} and its records. Undo brings them back.",
       book => book.stoves.retain(it => it.id != stove.id),
     )
   }

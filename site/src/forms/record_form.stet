@@ -1,0 +1,79 @@
+// Asks what each stove burned on a visit, and from which piles.
+import ../rules/advice { recommend }
+import ../rules/book { Book, Burn }
+import ../rules/days { Day }
+import ../rules/stove { Stove, basket_litres }
+import ../rules/visit { Visit, typical_use }
+import ../state
+import ../words
+import ./form { BasketCount, FormDialog, litres_in }
+
+// The wood for an older visit had most likely gone before the piles were measured.
+const days_counted_as_recent = 30
+
+// A stove has more than one line if a pile ran out partway.
+data Line { stove: Int, baskets: BasketCount? = none, pile: Int? = none, is_extra: Bool = false }
+
+fn first_lines(book: Book, visit: Visit, today: Day) -> List<Line> {
+  is_recent = today - visit.span().end < days_counted_as_recent
+  book.stoves.map(stove => {
+    pile = recommend(book.yard, book.rates, stove, book.stoves, today)
+    Line { stove: stove.id, pile: if is_recent { pile } else { none } }
+  })
+}
+
+pub view RecordForm(visit: Visit, on.close) {
+  var lines = first_lines(state.book, visit, state.today)
+  var problem: Text? = none
+
+  fn save() {
+    burns = @lines.map(line => {
+      Burn { stove: line.stove, litres: litres_in(line.baskets else 0), pile: line.pile }
+    })
+    @problem = state.change("Recorded {visit.title}.", book => {
+      book.record_visit(visit.id, burns, state.today)
+    })
+    if @problem is none { on.close() }
+  }
+
+  <FormDialog title="What did {visit.title} burn?" accept="Record" problem={@problem} on.submit={save()} on.close={on.close()}>
+    <p class="muted">"{words.dates(visit)}. A basket is {basket_litres} litres."</p>
+    for stove in state.book.stoves {
+      typical = typical_use(stove, visit.season(), state.book.visits).litres_a_day * visit.days
+      <fieldset>
+        <legend>{stove.name} <small class="muted">" · usually {words.baskets(typical)}"</small></legend>
+        for i, line in @lines key i {
+          if line.stove == stove.id { <LineFields line={edit @lines[i]} stove={stove}/> }
+        }
+        <button type="button" class="link" on.click={@lines.push(Line { stove: stove.id, is_extra: true })}>
+          "Also from another pile"
+        </button>
+      </fieldset>
+    }
+  </FormDialog>
+}
+
+view LineFields(edit line: Line, stove: Stove) {
+  live which = if @line.is_extra { "{stove.name}, also" } else { stove.name }
+
+  <div class="line">
+    <label>
+      "Baskets"
+      <input
+        required={not @line.is_extra}
+        inputmode="decimal"
+        aria-label="Baskets in {@which}"
+        value={edit @line.baskets}
+      />
+    </label>
+    <label>
+      "From"
+      <select aria-label="From which pile for {@which}" value={edit @line.pile}>
+        <option value="">"Wood that isn't in the book"</option>
+        for id, pile in state.book.yard.piles {
+          <option value="{id}">"{pile.name} ({words.baskets(pile.litres())})"</option>
+        }
+      </select>
+    </label>
+  </div>
+}

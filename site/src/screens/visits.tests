@@ -1,0 +1,85 @@
+import test_tabs { BrowserTab, css }
+
+import ../helpers { open_book, small_book }
+
+with test_tabs
+
+fn add_visit(tab: BrowserTab, title: Str, first_day: Str, days: Int) {
+  tab.click("Add a visit")
+  tab.type("Occasion", title)
+  tab.type("First day", first_day)
+  tab.type("Days", "{days}")
+  tab.click("Save")
+}
+
+fn record(tab: BrowserTab, in_sauna: Str, in_range: Str) {
+  tab.type("Baskets in Kiuas", in_sauna)
+  tab.type("Baskets in Range", in_range)
+  tab.click("Record")
+}
+
+fn pile_sizes(tab: BrowserTab) -> List<Text> {
+  tab.click("Woodpiles")
+  tab.texts(css(".pile-card strong"))
+}
+
+test "planned visits are listed by date, with what they should burn in their season" {
+  tab = open_book(small_book(), "/visits")
+  expect tab.is_visible("No visits are planned.")
+  add_visit(tab, "Juhannus", "2027-06-25", 3)
+  add_visit(tab, "Easter", "2027-03-26", 4)
+  expect tab.texts(css(".planned div small")) == [
+    "4 days from 26 Mar 2027 · about 16.0 baskets",
+    "3 days from 25 Jun 2027 · about 3.0 baskets",
+  ]
+  expect not tab.is_visible("Record Easter")
+
+  tab.click("More for Easter, 26 Mar 2027")
+  tab.click("Remove")
+  expect tab.texts(css(".planned strong")) == ["Juhannus"]
+}
+
+test "a past visit takes wood from the recommended pile, and teaches the stove" {
+  tab = open_book(small_book(), "/visits")
+  add_visit(tab, "Weekend", "2027-02-27", 2)
+  record(tab, "5", "1.5")
+  expect tab.texts(css("tbody td"))[..5] == ["Weekend", "27 Feb 2027", "2", "5.0", "1.5"]
+  expect pile_sizes(tab) == ["0.75 m³", "0.60 m³"]
+  tab.click("Stoves")
+  expect tab.texts(css("dd"))[..2] == ["2.5 baskets", "Learned from 2 days"]
+}
+
+test "a visit from long ago leaves the piles alone" {
+  tab = open_book(small_book(), "/visits")
+  add_visit(tab, "Last July", "2026-07-01", 10)
+  record(tab, "9", "0")
+  expect pile_sizes(tab) == ["1.00 m³", "0.60 m³"]
+}
+
+test "a stove can empty one pile and go on to another, but not overdraw it" {
+  tab = open_book(small_book(), "/visits")
+  add_visit(tab, "Frost", "2027-02-15", 9)
+  record(tab, "22", "0")
+  expect tab.texts(css("dialog .alert")) == ["There isn't that much wood in the pile."]
+
+  tab.click(css("fieldset:first-of-type .link"))
+  tab.type("Baskets in Kiuas, also", "2")
+  tab.type("From which pile for Kiuas, also", "Shore (12.0 baskets)")
+  record(tab, "20", "0")
+  expect tab.texts(css("tbody td"))[3] == "22.0"
+  expect pile_sizes(tab) == ["0.50 m³"]
+}
+
+test "a record that's put off can be made later, and then can't be moved into the future" {
+  tab = open_book(small_book(), "/visits")
+  add_visit(tab, "Easter", "2027-02-27", 2)
+  tab.click("Cancel")
+  tab.click("Record Easter")
+  record(tab, "1", "1")
+  tab.click("More for Easter, 27 Feb 2027")
+  tab.click("Edit")
+  tab.type("Days", "4")
+  tab.click("Save")
+  expect tab.texts(css("dialog .alert"))
+    == ["A visit whose wood is recorded can't end after today."]
+}
