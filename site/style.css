@@ -6,6 +6,7 @@
   --font-heading: "Iowan Old Style", "Palatino Linotype", Palatino, Georgia, serif;
   --radius: 10px;
   --background: light-dark(#faf6ee, #1b1815);
+  --short: light-dark(#b3261e, #ff8a7a);
   --wood-dry: #eeb556;
   --wood-wet: #6ba89a;
 }

@@ -1,6 +1,7 @@
 import calls { CallError }
 
 import ./layout { Layout }
+import ./screens/overview
 import ./screens/pile
 import ./screens/piles
 import ./screens/stoves

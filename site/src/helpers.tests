@@ -5,6 +5,7 @@ import test_tabs { BrowserTab, open_blank_tab }
 import ./rules/book { Book, unsaved }
 import ./rules/days { day_of }
 import ./rules/stove { Stove }
+import ./rules/visit { Visit }
 import ./rules/wood { Wood }
 
 // The shed's birch has been dry since 19 September 2026, and the shore's pine is wet.
@@ -32,6 +33,13 @@ pub fn small_book() -> Book {
   pine = Wood { species: :pine, length: 33, stacked_on: day_of(2026, 9, 1) }
   _ = book.yard.stack("Shed", :shed, birch, 1000)
   _ = book.yard.stack("Shore", :covered, pine, 600)
+  book
+}
+
+// The small book with one planned visit, on which each stove burns 100 litres a day in winter.
+pub fn book_with_visit(arrives: Int, days: Int) -> Book {
+  var book = small_book()
+  _ = book.save_visit(Visit { id: unsaved, title: "Holiday", arrives, days }, day_of(2027, 3, 1))
   book
 }
 

@@ -11,6 +11,7 @@ pub view Layout(children: view()) {
     <header>
       <a class="brand" href="/"><Icon name={icons.flame_kindling}/>"Firewood Book"</a>
       <nav>
+        <NavLink to="/" section="" icon={icons.house}>"Overview"</NavLink>
         <NavLink to="/piles" section="piles" icon={icons.layers}>"Woodpiles"</NavLink>
         <NavLink to="/visits" section="visits" icon={icons.calendar_days}>"Visits"</NavLink>
         <NavLink to="/stoves" section="stoves" icon={icons.flame}>"Stoves"</NavLink>

@@ -8,6 +8,7 @@ import ./rules/advice { stocks_of }
 import ./rules/book { Book }
 import ./rules/days { Day }
 import ./rules/example { example_book }
+import ./rules/outlook { outlook_of }
 import ./rules/pile { Pile }
 import ./rules/refusal { Refusal }
 import ./words
@@ -35,6 +36,7 @@ live saved =
   storage.slot("firewood-book", example_book(@today), on.outside_change: hear_other_tab())
 
 pub live book = @saved.value
+pub live outlook = outlook_of(@book, @today)
 pub live stocks = stocks_of(@book.yard, @book.rates).sorted_by(stock => stock.id)
 
 // Undo would erase the other tab's work.

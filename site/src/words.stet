@@ -2,7 +2,7 @@
 import time
 
 import ./rules/advice { Stock }
-import ./rules/days { date_of }
+import ./rules/days { Span, date_of }
 import ./rules/drying { Moisture, percent }
 import ./rules/pile { Pile }
 import ./rules/refusal { Refusal }
@@ -38,6 +38,11 @@ pub fn month_and_year(day: Int) -> Text {
 }
 
 pub fn date(day: Int) -> Text { "{date_of(day).day} {short_month(day)} {date_of(day).year}" }
+
+// Such as "2027–28".
+pub fn winter(days: Span) -> Text {
+  "{date_of(days.first).year}–{(date_of(days.end).year % 100).zero_pad(2)}"
+}
 
 pub fn dates(visit: Visit) -> Text {
   "{Int(visit.days).with_noun("day", "days")} from {date(visit.arrives)}"

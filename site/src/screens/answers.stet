@@ -1,0 +1,122 @@
+// The three things that the book is opened for: what to burn, whether it will last, and what to cut.
+import icons { Icon }
+
+import ../rules/advice { Stock, recommend }
+import ../rules/days { date_of, next_winter }
+import ../rules/outlook { Balance, Cut }
+import ../rules/stove { Room, Stove }
+import ../state
+import ../words
+
+view Answer(title: Str, icon: icons.Drawing, children: view(), ...article) {
+  <article class="card answer" ...>
+    <h2><span class="emblem"><Icon name={icon}/></span>{title}</h2>
+    children()
+  </article>
+}
+
+fn why_nothing(stove: Stove, stocks: [Stock]) -> Text {
+  fitting = stocks.filter(stock => stock.fits(stove))
+  if stocks.is_empty() { return "There's no wood in the book." }
+  if fitting.is_empty() { return "Every pile has logs over {stove.longest_log} cm." }
+  soonest = fitting.filter_map(stock => stock.dry_from).min() else return "No pile that fits is drying."
+  "The first pile that fits is dry on {words.date(soonest)}."
+}
+
+pub view BurnNext() {
+  <Answer title="Burn next" icon={icons.flame} id="burn-next">
+    if state.book.stoves.is_empty() { <p><a href="/stoves">"Add a stove"</a>" to get advice."</p> }
+    for stove in state.book.stoves { <StoveAdvice stove={stove}/> }
+  </Answer>
+}
+
+view StoveAdvice(stove: Stove) {
+  live chosen = recommend(state.book.yard, state.book.rates, stove, state.book.stoves, state.today)
+
+  <div class="entry">
+    <small class="muted">{stove.name}</small>
+    if state.stocks.first_where(it => it.id == @chosen) is some(stock)
+      and state.book.yard.piles.get(stock.id) is some(pile) {
+      <a class="figure" href="/piles/{stock.id}">{pile.name}</a>
+      <p>"{words.contents(pile, stock)}, {words.volume(stock.litres)} left"</p>
+    } else {
+      <span class="figure">"Nothing yet"</span>
+      <p>{why_nothing(stove, state.stocks)}</p>
+    }
+  </div>
+}
+
+pub view NextWinter() {
+  live winter = next_winter(state.today)
+  live days = state.outlook.days_in(@winter)
+
+  <Answer title="Winter {words.winter(@winter)}" icon={icons.snowflake} id="next-winter">
+    if @days == 0 {
+      <p>"No days are expected yet. "<a href="/visits">"Add a visit"</a>", planned or past."</p>
+    } else {
+      for room in Room.all if state.book.stoves.any(stove => stove.room == room) {
+        <Coverage name={room.label} balance={state.outlook.next_winter(room)}/>
+      }
+      <p class="muted basis">
+        "For {@days.with_noun("day", "days")} from October to April, with the piles you have now."
+      </p>
+    }
+  </Answer>
+}
+
+view Coverage(name: Str, balance: Balance) {
+  live covered = balance.needed - balance.short
+
+  <div class="entry" class.is-short={balance.short > 0}>
+    <small class="muted">{name}</small>
+    <span class="figure">
+      if balance.short == 0 { "Enough" } else { "{words.volume(balance.short)} short" }
+    </span>
+    <span class="gauge">
+      <span style.width="{if balance.short == 0 { 100 } else { @covered * 100 / balance.needed }}%"></span>
+    </span>
+    <p>
+      "Needs {words.volume(balance.needed)}"
+      if balance.first_short_day is some(day) { ", and runs short in {words.month_and_year(day)}" }
+    </p>
+  </div>
+}
+
+// Nobody saws to the litre, and a little over does no harm.
+fn rounded_up(litres: Int) -> Int { litres.ceil_div(100) * 100 }
+
+fn cut_details(cut: Cut) -> Text {
+  details = "{words.volume(rounded_up(cut.to_cut))} at {cut.stove.longest_log} cm for {cut.stove.name}"
+  if cut.dry_from is some(day) { "{details}, dry by {words.date(day)}" } else { details }
+}
+
+pub view SpringCut() {
+  live outlook = state.outlook
+  live year = date_of(@outlook.stack_on).year
+  live title = if @year == date_of(state.today).year { "Cut this spring" } else { "Cut in spring {@year}" }
+  live total = @outlook.cuts.sum(cut => rounded_up(cut.to_cut))
+  live last_month = words.month_and_year(@outlook.end - 1)
+
+  <Answer title={@title} icon={icons.axe} id="spring-cut">
+    if @outlook.forecast.draws.is_empty() {
+      <p>"This needs a stove and a visit to go on."</p>
+    } else {
+      <div class="entry">
+        <small class="muted">"To last through {@last_month}"</small>
+        <span class="figure large">if @total == 0 { "Nothing" } else { {words.volume(@total)} }</span>
+      </div>
+      <ul>
+        for cut in @outlook.cuts if cut.to_cut > 0 key cut.stove.id { <li>{cut_details(cut)}</li> }
+      </ul>
+      for cut in @outlook.cuts if cut.to_buy > 0 key cut.stove.id {
+        <p class="alert warning">
+          "{cut.stove.name} runs short in {words.month_and_year(cut.first_short_day else state.today)}, "
+          "before new wood can dry. Buy {words.volume(rounded_up(cut.to_buy))} of dry wood."
+        </p>
+      }
+      if @total > 0 {
+        <p class="muted basis">"For birch that's in the woodshed by {words.date(@outlook.stack_on)}."</p>
+      }
+    }
+  </Answer>
+}

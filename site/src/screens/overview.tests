@@ -1,0 +1,87 @@
+import test_tabs { BrowserTab, css, wait }
+
+import ../helpers { book_with_visit, open_book, small_book }
+import ../rules/book { Book }
+import ../rules/days { day_of }
+
+with test_tabs
+
+const christmas = day_of(2027, 12, 20)
+
+fn card(tab: BrowserTab, id: Str) -> List<Text> {
+  tab.texts(css("#{id} .figure, #{id} p, #{id} li"))
+}
+
+test "each stove is given a dry pile that fits, or the reason that there's none" {
+  tab = open_book(small_book(), "/")
+  expect card(tab, "burn-next") == [
+    "Shed",
+    "Birch, 50 cm, 1.00 m³ left",
+    "Nothing yet",
+    "The first pile that fits is dry on 3 Sep 2027.",
+  ]
+
+  var book = small_book()
+  book.yard.remove(2)
+  expect card(open_book(book, "/"), "burn-next")[3] == "Every pile has logs over 33 cm."
+}
+
+test "a pile is recommended once its day comes, without a reload" {
+  var book = small_book()
+
+  // From 20.1% on 10 February, the pine is dry on 3 March.
+  book.yard.change_pile(2, pile => pile.batches[0].measure(day_of(2027, 2, 10), 201))
+  tab = open_book(book, "/")
+  expect card(tab, "burn-next")[2] == "Nothing yet"
+  wait(48h)
+  expect card(tab, "burn-next")[2] == "Shore"
+}
+
+// Each stove wants 700 litres. The sauna has the shed's 1,000, and the range only the shore's 600.
+// A year on, they lack 400 and 700 more.
+test "the sauna can have enough while the cottage doesn't" {
+  tab = open_book(book_with_visit(christmas, 7), "/")
+  expect tab.texts(css("h1")) == ["The sauna has enough for next winter"]
+  expect card(tab, "next-winter") == [
+    "Enough",
+    "Needs 0.70 m³",
+    "0.10 m³ short",
+    "Needs 0.70 m³, and runs short in December 2027",
+    "For 7 days from October to April, with the piles you have now.",
+  ]
+  expect card(tab, "spring-cut") == [
+    "1.20 m³",
+    "0.40 m³ at 50 cm for Kiuas, dry by 19 Sep 2027",
+    "0.80 m³ at 33 cm for Range, dry by 20 Aug 2027",
+    "For birch that's in the woodshed by 1 Apr 2027.",
+  ]
+}
+
+test "a short sauna is told whether new wood will be dry in time" {
+  var book = book_with_visit(day_of(2027, 12, 1), 18)
+  expect open_book(book, "/").texts(css("hgroup > *")) == [
+    "The sauna is 0.20 m³ short for next winter",
+    "Wood that's in the shed by 1 Apr 2027 will be dry in time.",
+  ]
+
+  book.rates.species[:birch] = 50
+  expect open_book(book, "/")
+    .is_visible("Wood from the next cutting won't be dry by December 2027.")
+}
+
+test "wood that's wanted before any can dry has to be bought" {
+  tab = open_book(book_with_visit(day_of(2027, 4, 2), 3), "/")
+  expect tab.texts(css("#spring-cut .alert"))
+    == ["Range runs short in April 2027, before new wood can dry. Buy 0.30 m³ of dry wood."]
+}
+
+test "a visit that's over is asked about" {
+  expect open_book(book_with_visit(day_of(2027, 2, 27), 3), "/").is_visible("Record the visit")
+  expect not open_book(book_with_visit(day_of(2027, 2, 27), 4), "/").is_visible("Record the visit")
+}
+
+test "a book with nothing to go on promises nothing" {
+  tab = open_book(each(Book.blank(), small_book()), "/")
+  expect tab.texts(css("h1")) == ["Will the sauna have enough next winter?"]
+  expect card(tab, "spring-cut") == ["This needs a stove and a visit to go on."]
+}
