@@ -5,7 +5,7 @@
 :root {
   --font-heading: "Iowan Old Style", "Palatino Linotype", Palatino, Georgia, serif;
   --radius: 10px;
-  --background: light-dark(#faf6ee, #1b1815);
+  --background: light-dark(#faf6ee, #14110f);
   --short: light-dark(#b3261e, #ff8a7a);
   --wood-dry: #eeb556;
   --wood-wet: #6ba89a;

@@ -30,22 +30,36 @@ pub view RecordForm(visit: Visit, on.close) {
     burns = @lines.map(line => {
       Burn { stove: line.stove, litres: litres_in(line.baskets else 0), pile: line.pile }
     })
+
     @problem = state.change("Recorded {visit.title}.", book => {
       book.record_visit(visit.id, burns, state.today)
     })
+
     if @problem is none { on.close() }
   }
 
-  <FormDialog title="What did {visit.title} burn?" accept="Record" problem={@problem} on.submit={save()} on.close={on.close()}>
+  <FormDialog
+    title="What did {visit.title} burn?"
+    accept="Record"
+    problem={@problem}
+    on.submit={save()}
+    on.close={on.close()}
+  >
     <p class="muted">"{words.dates(visit)}. A basket is {basket_litres} litres."</p>
     for stove in state.book.stoves {
       typical = typical_use(stove, visit.season(), state.book.visits).litres_a_day * visit.days
       <fieldset>
-        <legend>{stove.name} <small class="muted">" · usually {words.baskets(typical)}"</small></legend>
+        <legend>
+          {stove.name} <small class="muted">" · usually {words.baskets(typical)}"</small>
+        </legend>
         for i, line in @lines key i {
           if line.stove == stove.id { <LineFields line={edit @lines[i]} stove={stove}/> }
         }
-        <button type="button" class="link" on.click={@lines.push(Line { stove: stove.id, is_extra: true })}>
+        <button
+          type="button"
+          class="link"
+          on.click={@lines.push(Line { stove: stove.id, is_extra: true })}
+        >
           "Also from another pile"
         </button>
       </fieldset>

@@ -31,6 +31,7 @@ pub view StoveForm(stove: Stove, on.close) {
       winter_guess: litres_in(@in_winter else return),
       summer_guess: litres_in(@in_summer else return),
     }
+
     @problem = state.change("Saved {edited.name}.", book => book.save_stove(edited))
     if @problem is none { on.close() }
   }
@@ -50,12 +51,20 @@ pub view StoveForm(stove: Stove, on.close) {
           for choice in Room.all { <option value={choice.name}>{choice.label}</option> }
         </select>
       </label>
-      <label>"Longest log, cm" <input required inputmode="numeric" value={edit @longest_log}/></label>
+      <label>
+        "Longest log, cm" <input required inputmode="numeric" value={edit @longest_log}/>
+      </label>
     </div>
     <div class="pair">
-      <label>"Baskets a winter day" <input required inputmode="decimal" value={edit @in_winter}/></label>
-      <label>"Baskets a summer day" <input required inputmode="decimal" value={edit @in_summer}/></label>
+      <label>
+        "Baskets a winter day" <input required inputmode="decimal" value={edit @in_winter}/>
+      </label>
+      <label>
+        "Baskets a summer day" <input required inputmode="decimal" value={edit @in_summer}/>
+      </label>
     </div>
-    <p class="muted">"A guess will do. It's used only until you've recorded a visit in that season."</p>
+    <p class="muted">
+      "A guess will do. It's used only until you've recorded a visit in that season."
+    </p>
   </FormDialog>
 }

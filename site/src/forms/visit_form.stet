@@ -8,7 +8,9 @@ import ./form { DateField, FormDialog, NameField, day_in }
 
 const years_to_plan = 10
 
-pub fn new_visit() -> Visit { Visit { id: unsaved, title: "", arrives: state.today, days: 2 } }
+pub fn new_visit() -> Visit {
+  Visit { id: unsaved, title: "", arrives: state.today, days: 2 }
+}
 
 // `on.saved` is sent the visit, with its id.
 pub view VisitForm(visit: Visit, on.saved: Visit, on.close) {
@@ -24,9 +26,11 @@ pub view VisitForm(visit: Visit, on.saved: Visit, on.close) {
       arrives: day_in(@arrives) else return,
       days: @days else return,
     }
+
     @problem = state.change("Saved {edited.title}.", book => {
       edited.id = book.save_visit(edited, state.today)
     })
+
     if @problem is none { on.saved(edited) }
   }
 

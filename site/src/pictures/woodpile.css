@@ -4,8 +4,8 @@
 .log path { fill: none; stroke: #4a2a1059; stroke-width: 0.6; stroke-linecap: round }
 
 .dry { --end: var(--wood-dry) }
-.nearly_dry { --end: #d5cd7e }
-.damp { --end: #a2bf8a }
+.nearly_dry { --end: #c9c877 }
+.damp { --end: #92b98c }
 .green { --end: var(--wood-wet) }
 
 .birch { --bark: #f6f1e6 }

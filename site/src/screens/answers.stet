@@ -1,4 +1,5 @@
-// The three things that the book is opened for: what to burn, whether it will last, and what to cut.
+// The three things that the book is opened for: what to burn, whether it will last, and what to
+// cut.
 import icons { Icon }
 
 import ../rules/advice { Stock, recommend }
@@ -19,7 +20,8 @@ fn why_nothing(stove: Stove, stocks: [Stock]) -> Text {
   fitting = stocks.filter(stock => stock.fits(stove))
   if stocks.is_empty() { return "There's no wood in the book." }
   if fitting.is_empty() { return "Every pile has logs over {stove.longest_log} cm." }
-  soonest = fitting.filter_map(stock => stock.dry_from).min() else return "No pile that fits is drying."
+  soonest =
+    fitting.filter_map(stock => stock.dry_from).min() else return "No pile that fits is drying."
   "The first pile that fits is dry on {words.date(soonest)}."
 }
 
@@ -27,6 +29,7 @@ pub view BurnNext() {
   <Answer title="Burn next" icon={icons.flame} id="burn-next">
     if state.book.stoves.is_empty() { <p><a href="/stoves">"Add a stove"</a>" to get advice."</p> }
     for stove in state.book.stoves { <StoveAdvice stove={stove}/> }
+    <p class="muted basis">"Dry piles only, oldest first. Short logs are kept for small stoves."</p>
   </Answer>
 }
 
@@ -36,7 +39,7 @@ view StoveAdvice(stove: Stove) {
   <div class="entry">
     <small class="muted">{stove.name}</small>
     if state.stocks.first_where(it => it.id == @chosen) is some(stock)
-      and state.book.yard.piles.get(stock.id) is some(pile) {
+        and state.book.yard.piles.get(stock.id) is some(pile) {
       <a class="figure" href="/piles/{stock.id}">{pile.name}</a>
       <p>"{words.contents(pile, stock)}, {words.volume(stock.litres)} left"</p>
     } else {
@@ -85,15 +88,25 @@ view Coverage(name: Str, balance: Balance) {
 // Nobody saws to the litre, and a little over does no harm.
 fn rounded_up(litres: Int) -> Int { litres.ceil_div(100) * 100 }
 
-fn cut_details(cut: Cut) -> Text {
-  details = "{words.volume(rounded_up(cut.to_cut))} at {cut.stove.longest_log} cm for {cut.stove.name}"
-  if cut.dry_from is some(day) { "{details}, dry by {words.date(day)}" } else { details }
+view CutLine(cut: Cut) {
+  <li>
+    "{words.volume(rounded_up(cut.to_cut))} at {cut.stove.longest_log} cm "
+    <small class="muted">
+      "for {cut.stove.name}"
+      if cut.dry_from is some(day) { ", dry by {words.date(day)}" }
+    </small>
+  </li>
 }
 
 pub view SpringCut() {
   live outlook = state.outlook
   live year = date_of(@outlook.stack_on).year
-  live title = if @year == date_of(state.today).year { "Cut this spring" } else { "Cut in spring {@year}" }
+  live title = if @year == date_of(state.today).year {
+    "Cut this spring"
+  } else {
+    "Cut in spring {@year}"
+  }
+
   live total = @outlook.cuts.sum(cut => rounded_up(cut.to_cut))
   live last_month = words.month_and_year(@outlook.end - 1)
 
@@ -103,10 +116,12 @@ pub view SpringCut() {
     } else {
       <div class="entry">
         <small class="muted">"To last through {@last_month}"</small>
-        <span class="figure large">if @total == 0 { "Nothing" } else { {words.volume(@total)} }</span>
+        <span class="figure large">
+          if @total == 0 { "Nothing" } else { {words.volume(@total)} }
+        </span>
       </div>
       <ul>
-        for cut in @outlook.cuts if cut.to_cut > 0 key cut.stove.id { <li>{cut_details(cut)}</li> }
+        for cut in @outlook.cuts if cut.to_cut > 0 key cut.stove.id { <CutLine cut={cut}/> }
       </ul>
       for cut in @outlook.cuts if cut.to_buy > 0 key cut.stove.id {
         <p class="alert warning">
@@ -115,7 +130,9 @@ pub view SpringCut() {
         </p>
       }
       if @total > 0 {
-        <p class="muted basis">"For birch that's in the woodshed by {words.date(@outlook.stack_on)}."</p>
+        <p class="muted basis">
+          "For birch that's in the woodshed by {words.date(@outlook.stack_on)}."
+        </p>
       }
     }
   </Answer>

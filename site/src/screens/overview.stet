@@ -5,6 +5,7 @@ import ../rules/outlook { Outlook }
 import ../state
 import ../words
 import ./answers { BurnNext, NextWinter, SpringCut }
+import ./look_ahead { LookAhead }
 
 data Verdict { headline: Text, detail: Text }
 
@@ -57,6 +58,7 @@ view Overview() at "/" in Layout {
       <span>"How much did {visit.title} burn? "<a href="/visits">"Record the visit"</a></span>
     </p>
   }
+  <LookAhead/>
   <div class="answers">
     <BurnNext/>
     <NextWinter/>

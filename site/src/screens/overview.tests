@@ -14,7 +14,7 @@ fn card(tab: BrowserTab, id: Str) -> List<Text> {
 
 test "each stove is given a dry pile that fits, or the reason that there's none" {
   tab = open_book(small_book(), "/")
-  expect card(tab, "burn-next") == [
+  expect card(tab, "burn-next")[..4] == [
     "Shed",
     "Birch, 50 cm, 1.00 m³ left",
     "Nothing yet",
