@@ -9,6 +9,8 @@ pub fn Scale.x(self, day: Int) -> F64 { hundredths(day - @days.first, @days.size
 
 pub fn Scale.y(self, value: Int) -> F64 { hundredths(@top - value, @top) }
 
+pub fn Scale.height(self, value: Int) -> F64 { hundredths(value, @top) }
+
 fn hundredths(part: Int, whole: Int) -> F64 { F64(part * 10_000 / max(whole, 1)) / 100.0 }
 
 // The first days of some months, few enough that their names don't touch.

@@ -6,6 +6,7 @@ import ../state
 import ../words
 import ./answers { BurnNext, NextWinter, SpringCut }
 import ./look_ahead { LookAhead }
+import ./months { Months }
 
 data Verdict { headline: Text, detail: Text }
 
@@ -64,4 +65,5 @@ view Overview() at "/" in Layout {
     <NextWinter/>
     <SpringCut/>
   </div>
+  if not state.stocks.is_empty() { <Months/> }
 }
