@@ -4,6 +4,7 @@ import ./layout { Layout }
 import ./screens/overview
 import ./screens/pile
 import ./screens/piles
+import ./screens/settings
 import ./screens/stoves
 import ./screens/visits
 

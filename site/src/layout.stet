@@ -15,6 +15,7 @@ pub view Layout(children: view()) {
         <NavLink to="/piles" section="piles" icon={icons.layers}>"Woodpiles"</NavLink>
         <NavLink to="/visits" section="visits" icon={icons.calendar_days}>"Visits"</NavLink>
         <NavLink to="/stoves" section="stoves" icon={icons.flame}>"Stoves"</NavLink>
+        <NavLink to="/settings" section="settings" icon={icons.sliders_horizontal}>"Settings"</NavLink>
       </nav>
       <div class="row tools">
         <button
