@@ -1,9 +1,11 @@
 // The frame round every screen.
 import icons { Icon }
 import router
+import widgets/dialog
 import widgets/toasts
 import widgets/tooltips
 
+import ./screens/backup { BookNotices }
 import ./state
 
 pub view Layout(children: view()) {
@@ -15,7 +17,9 @@ pub view Layout(children: view()) {
         <NavLink to="/piles" section="piles" icon={icons.layers}>"Woodpiles"</NavLink>
         <NavLink to="/visits" section="visits" icon={icons.calendar_days}>"Visits"</NavLink>
         <NavLink to="/stoves" section="stoves" icon={icons.flame}>"Stoves"</NavLink>
-        <NavLink to="/settings" section="settings" icon={icons.sliders_horizontal}>"Settings"</NavLink>
+        <NavLink to="/settings" section="settings" icon={icons.sliders_horizontal}>
+          "Settings"
+        </NavLink>
       </nav>
       <div class="row tools">
         <button
@@ -38,8 +42,12 @@ pub view Layout(children: view()) {
         </button>
       </div>
     </header>
-    <main class="flow">children()</main>
+    <main class="flow">
+      <BookNotices/>
+      children()
+    </main>
   </div>
+  <dialog.ConfirmDialog/>
   <toasts.ToastList/>
   <tooltips.Tooltips/>
 }

@@ -5,7 +5,7 @@ import extra/undo
 import widgets/toasts
 
 import ./rules/advice { stocks_of }
-import ./rules/book { Book }
+import ./rules/book { Book, read_book }
 import ./rules/days { Day }
 import ./rules/example { example_book }
 import ./rules/outlook { outlook_of }
@@ -32,10 +32,15 @@ task follow_the_date {
 pub var history = undo.History<Book>.new(max_steps: 100)
 pub var changes_elsewhere = 0
 
-live saved =
-  storage.slot("firewood-book", example_book(@today), on.outside_change: hear_other_tab())
+live saved = storage.slot(
+  "firewood-book",
+  example_book(@today),
+  from_text: read_book,
+  on.outside_change: hear_other_tab(),
+)
 
 pub live book = @saved.value
+pub live is_unreadable = @saved.is_unreadable
 pub live outlook = outlook_of(@book, @today)
 pub live stocks = stocks_of(@book.yard, @book.rates).sorted_by(stock => stock.id)
 

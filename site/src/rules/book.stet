@@ -84,3 +84,15 @@ pub fn Book.record_visit(edit self, id: Int, burns: [Burn], today: Day) {
   @yard = yard
   @visits[at].burned = burned
 }
+
+// Reads a saved book or a backup. It's none for text that the page couldn't have written.
+pub fn read_book(text: Str) -> Book? {
+  book = try json.try_decode<Book>(text)
+  ids = book.stoves.map(stove => stove.id) + book.visits.map(visit => visit.id)
+  if Set.of(ids).size < ids.size or ids.any(id => not (unsaved < id <= book.last_id)) {
+    return none
+  }
+
+  if book.yard.piles.any((_, pile) => pile.batches.is_empty()) { return none }
+  book
+}

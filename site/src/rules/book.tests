@@ -71,3 +71,14 @@ test "a book reads back as it was saved" {
   book.rates.shelters[:open] = 10
   expect json.try_decode<Book>(json.encode(book)) == book
 }
+
+test "a book that was edited by hand into nonsense isn't read" {
+  var book = small_book()
+  book.yard.change_pile(1, pile => pile.batches[0].measure(today, 185))
+  text = json.encode(book)
+  expect read_book(text) == book
+  expect read_book(text.replace("[{today},185]", "[5,185]")) is none
+  expect read_book(text.replace(`"litres":100`, `"litres":-1`)) is none
+  expect read_book(text.replace(`"next_id":3`, `"next_id":2`)) is none
+  expect read_book(json.encode(Book { ..book, stoves: [sauna, sauna] })) is none
+}

@@ -5,6 +5,7 @@ import ../pictures/portrait { DryBadge }
 import ../rules/rates { Rates }
 import ../rules/wood { Shelter, Species }
 import ../state
+import ./backup { Backup }
 
 view Settings() at "/settings" in Layout {
   <title>"Settings · Firewood Book"</title>
@@ -19,6 +20,7 @@ view Settings() at "/settings" in Layout {
     <div class="side">
       <DryDates/>
       <Planning/>
+      <Backup/>
     </div>
   </div>
 }

@@ -1,0 +1,72 @@
+import test_tabs { BrowserTab, css, open_blank_tab, open_tab }
+
+import ../helpers { open_book, small_book }
+
+with test_tabs
+
+fn open_file(tab: BrowserTab, contents: Str) {
+  tab.add_file("book.json", "application/json", contents.bytes)
+  tab.type("Open a backup", "book.json")
+}
+
+fn pile_names(tab: BrowserTab) -> List<Text> {
+  tab.click("Woodpiles")
+  tab.texts(css(".pile-card h2"))
+}
+
+test "the example gives way to an empty book, which stays after a reload" {
+  tab = open_tab("/")
+  tab.click("Start my own book")
+  tab.reload()
+  expect pile_names(tab).is_empty() and not tab.is_visible("Start my own book")
+}
+
+test "an example that has been changed is asked about, and can be kept" {
+  tab = open_tab("/stoves")
+  tab.click("Remove Kitchen range")
+  tab.click("Start my own book")
+  tab.click("Cancel")
+  tab.click("Keep this one as mine")
+  expect pile_names(tab).size == 5 and not tab.is_visible("Start my own book")
+}
+
+test "a backup brings back a book that was emptied" {
+  tab = open_book(small_book(), "/settings")
+  tab.click("Save a backup")
+  backup = tab.downloads()[0]
+  expect backup.name == "firewood-book-2027-03-01.json"
+  tab.click("Start an empty book")
+  tab.click("Replace it")
+  expect pile_names(tab).is_empty()
+
+  tab.click("Settings")
+  open_file(tab, backup.text())
+  tab.click("Replace it")
+  expect pile_names(tab) == ["Shed", "Shore"]
+}
+
+test "a file that isn't a book changes nothing" {
+  tab = open_book(small_book(), "/settings")
+  open_file(tab, "\{}")
+  expect tab.is_visible("That file isn't a firewood book, so nothing was changed.")
+  expect pile_names(tab) == ["Shed", "Shore"]
+}
+
+test "a saved book that can't be read is reported, and set aside before it's saved over" {
+  tab = open_blank_tab()
+  tab.store(:local, "firewood-book", "scribbles")
+  tab.visit("/stoves")
+  expect tab.has_text(css(".alert"), "can't be read")
+  tab.click("Remove Kitchen range")
+  expect tab.stored(:local, "firewood-book.unread") == "scribbles"
+}
+
+test "a change doesn't overwrite one from a tab that this one hasn't heard from" {
+  tab = open_book(small_book(), "/stoves")
+  var theirs = small_book()
+  theirs.yard.remove(1)
+  tab.store(:local, "firewood-book", json.encode(theirs), is_heard: false)
+  tab.click("Remove Range")
+  expect tab.is_visible("The book has just been changed in another tab. Please try again.")
+  expect tab.is_visible("Remove Range") and pile_names(tab) == ["Shore"]
+}
