@@ -19,6 +19,10 @@ pub spec fn stock_of(yard: Yard, wood: Wood) -> Int {
   yard.piles.values().sum(pile => litres_of(pile.batches, wood))
 }
 
+spec fn litres_in(yard: Yard, id: Int) -> Int {
+  if yard.piles.get(id) is some(pile) { pile.batches.sum(it => Int(it.litres)) } else { 0 }
+}
+
 pub fn Yard.pile(self, id: Int) -> Pile { @piles.get(id) else fail Refusal.gone }
 
 fn Yard.store(edit self, id: Int, take pile: Pile) {
@@ -47,6 +51,8 @@ pub fn Yard.remove(edit self, id: Int) { _ = @piles.swap_remove(id) }
 pub fn Yard.restack(edit self, from: Int, amounts: [Int], to: Destination, day: Day) -> Int {
   // There's as much as before of each species, length and age.
   claim every wood: Wood { stock_of(self, wood) == stock_of(old self, wood) }
+  // What was asked for is what arrives.
+  claim if succeeds { litres_in(self, result) == litres_in(old self, result) + amounts.sum() }
   claim if fails { identical(self, old self) }
   claim if succeeds {
     every id, pile in old @piles { id == from or id == result or @piles.get(id) == pile }
@@ -62,8 +68,10 @@ pub fn Yard.restack(edit self, from: Int, amounts: [Int], to: Destination, day: 
   }
 
   if target_id == from { fail Refusal.same_pile }
+  prove target.litres() == litres_in(self, target_id)
   var grown = target
   grown.receive(taken, day)
+  prove grown.litres() == litres_in(self, target_id) + amounts.sum()
 
   @store(from, Pile { ..source, batches: left })
   @store(target_id, grown)
