@@ -15,7 +15,8 @@
 
 h1 { font-size: clamp(1.6rem, 4vw, 2.1rem); overflow-wrap: anywhere }
 h2 { font-family: var(--font-heading); font-size: 1.35rem }
-.brand { font-family: var(--font-heading); font-size: 1.15rem }
+.brand { font-family: var(--font-heading); font-size: 1.15rem; white-space: nowrap }
+@media (48rem <= width < 56rem) { .shell nav svg { display: none } }
 
 /* A batch has one color in the chart and in the list below it. */
 .series-0 { --series: light-dark(#b0451f, #f08c62) }

@@ -1,6 +1,12 @@
 // In a page test, today is 1 March 2027.
 import test_tabs { css, open_tab }
 
+import ./helpers { open_book, small_book }
+import ./rules/book { Burn, unsaved }
+import ./rules/days { day_of }
+import ./rules/visit { Visit }
+import ./rules/wood { Wood }
+
 with test_tabs
 
 test "the first visit shows the example's piles" {
@@ -8,4 +14,41 @@ test "the first visit shows the example's piles" {
   expect tab.texts(css(".pile-card h2"))
     == ["Back wall", "Porch", "Door side", "Shore stack", "Storm pine"]
   expect tab.is_visible("7.50 m³ stacked, of which 4.20 m³ is in dry piles")
+}
+
+test "every screen fits a phone" {
+  tab = open_tab(each("/", "/piles", "/piles/4", "/visits", "/stoves", "/settings"))
+  tab.resize(360, 740)
+  expect not tab.overflows_horizontally(css("html"))
+}
+
+test "clicking and typing at random breaks nothing" {
+  set_time_limit(120s)
+  open_tab(each("/", "/piles/4", "/visits", "/settings")).run_random_steps(60)
+}
+
+test "an unknown address offers the way home" {
+  tab = open_tab("/attic")
+  tab.click("Go to the overview")
+  expect tab.texts(css("h1")) == ["The sauna has enough for next winter"]
+}
+
+test "a book that's been kept for twenty years still opens" {
+  var book = small_book()
+  for i in 0..30 {
+    wood = Wood { species: :aspen, length: 33, stacked_on: day_of(2025 - i / 2, 4, 1) }
+    _ = book.yard.stack("Pile {i}", :shed, wood, 1000)
+  }
+
+  today = day_of(2027, 3, 1)
+  for i in 1..=500 {
+    id = book.save_visit(
+      Visit { id: unsaved, title: "Weekend", arrives: today - i * 14, days: 2 },
+      today,
+    )
+    book.record_visit(id, [Burn { stove: 1, litres: 100, pile: none }], today)
+  }
+
+  tab = open_book(book, "/")
+  expect tab.texts(css(".when small")) == ["31.00 m³ dry, 0.60 m³ drying"]
 }

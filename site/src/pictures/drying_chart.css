@@ -5,7 +5,7 @@ polyline { fill: none; stroke: var(--series); stroke-width: 2.5; stroke-linejoin
 .dry-zone { position: absolute; inset: auto 0 0; background: color-mix(in srgb, var(--wood-dry) 22%, transparent) }
 .dry-zone small { position: absolute; bottom: 0.25rem; left: 0.5rem }
 
-.today { position: absolute; inset-block: 0; border-left: 1px solid var(--foreground) }
+.today { position: absolute; inset-block: 0 1.75rem; border-left: 1px solid var(--foreground) }
 .today small { position: absolute; bottom: 100%; translate: -50% 0 }
 
 .reading {

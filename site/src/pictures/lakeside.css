@@ -1,4 +1,4 @@
-svg { position: absolute; inset: 0; width: 100%; height: var(--lakeside-height, 100%); overflow: visible }
+svg { position: absolute; inset: 0; width: 100%; height: var(--lakeside-height); overflow: visible }
 svg * { transition: fill 0.6s, stroke 0.6s, translate 0.6s }
 
 .snow { --sky: #f1ddd2; --hills: #d5cdd9; --far: #a3b1be; --near: #627d87; --lake: #dbe5ee; --ground: #f8fafc; --leaves: #fff0; --roof: #fff }
@@ -7,7 +7,7 @@ svg * { transition: fill 0.6s, stroke 0.6s, translate 0.6s }
 .autumn { --sky: #efe0c6; --hills: #d3c3a8; --far: #9ba184; --near: #566b52; --lake: #9db3bb; --ground: #dfd0a6; --leaves: #e5a933 }
 
 .sky { fill: var(--sky) }
-.sun { fill: #fffaea }
+.sun { fill: light-dark(#fffaea, #0000) }
 .cloud { stroke: #fff8; stroke-width: 17; stroke-linecap: round }
 .hills { fill: var(--hills) }
 .far-forest { fill: var(--far) }
@@ -20,7 +20,8 @@ svg * { transition: fill 0.6s, stroke 0.6s, translate 0.6s }
 .twigs { stroke: #5d5149; stroke-width: 1.6; stroke-linecap: round }
 .wall-log { stroke: #96603a; stroke-width: 9; stroke-linecap: round }
 .roof { fill: none; stroke: var(--roof, #46434a); stroke-width: 11; stroke-linecap: round; stroke-linejoin: round }
-.night { fill: light-dark(#0000, #0c1630b8) }
+.night { fill: light-dark(#0000, #071540bd) }
+.moon { fill: light-dark(#0000, #f4ecd0) }
 .window { fill: #ffbf4d }
 
 .smoke circle { fill: #8f8c92; opacity: 0; transform-box: fill-box; transform-origin: center }

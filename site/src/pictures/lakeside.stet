@@ -52,6 +52,7 @@ pub view Lakeside(month: Int) {
     <Birch x={262} y={262}/>
     <Sauna/>
     <rect class="night" width="1200" height="4000"/>
+    <path class="moon" d="M930 52 a22 22 0 1 0 22 30 a19 19 0 0 1 -22 -30Z"/>
     <path
       class="window"
       d="M166 250 h13 v11 h-13z m15 0 h13 v11 h-13z m-15 13 h13 v11 h-13z m15 0 h13 v11 h-13z"

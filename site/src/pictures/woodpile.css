@@ -19,4 +19,4 @@
 .tarp { fill: #3f6b7d; stroke: #2c4d5b; stroke-linejoin: round }
 .shed-wall { fill: #55261d }
 .shed-post { fill: none; stroke: #a23f2c; stroke-width: 4 }
-.shed-roof { fill: none; stroke: var(--roof, #4b4a4d); stroke-width: 5; stroke-linecap: round; stroke-linejoin: round }
+.shed-roof { fill: none; stroke: light-dark(#4b4a4d, #8b8c96); stroke-width: 5; stroke-linecap: round; stroke-linejoin: round }

@@ -22,6 +22,7 @@ pub fn divide(batches: [Batch], amounts: [Int]) -> (List<Batch>, List<Batch>) {
       litres_of(result.0, wood) + litres_of(result.1, wood) == litres_of(batches, wood)
     }
   }
+
   claim if succeeds { result.0.sum(it => Int(it.litres)) == amounts.sum() }
 
   if amounts.size != batches.size { fail Refusal.gone }
@@ -57,7 +58,10 @@ pub fn Pile.receive(edit self, batches: [Batch], day: Day) {
       litres_of(@batches, wood) == litres_of(old @batches, wood) + litres_of(batches, wood)
     }
   }
-  claim if succeeds { @litres() == old @litres() + batches.sum(it => Int(it.litres)) }
+
+  claim if succeeds {
+    @litres() == old @litres() + batches.sum(it => Int(it.litres))
+  }
 
   for batch in batches {
     var moved = copy batch

@@ -51,8 +51,12 @@ pub fn Yard.remove(edit self, id: Int) { _ = @piles.swap_remove(id) }
 pub fn Yard.restack(edit self, from: Int, amounts: [Int], to: Destination, day: Day) -> Int {
   // There's as much as before of each species, length and age.
   claim every wood: Wood { stock_of(self, wood) == stock_of(old self, wood) }
+
   // What was asked for is what arrives.
-  claim if succeeds { litres_in(self, result) == litres_in(old self, result) + amounts.sum() }
+  claim if succeeds {
+    litres_in(self, result) == litres_in(old self, result) + amounts.sum()
+  }
+
   claim if fails { identical(self, old self) }
   claim if succeeds {
     every id, pile in old @piles { id == from or id == result or @piles.get(id) == pile }

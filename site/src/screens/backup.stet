@@ -58,7 +58,7 @@ pub view Backup() {
       >
         <Icon name={icons.upload}/>"Open a backup"
       </uploads.FileButton>
-      <button class="ghost" on.click={start_afresh()}>"Start an empty book"</button>
+      <button on.click={start_afresh()}>"Start an empty book"</button>
     </div>
   </div>
 }

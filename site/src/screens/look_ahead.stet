@@ -41,7 +41,7 @@ pub view LookAhead() {
           <Place pile={pile} stock={stock} day={@day} stoves={stoves}/>
         }
         if @stocks.is_empty() {
-          <li class="bare"><a class="button" href="/piles">"Stack your first pile"</a></li>
+          <li class="bare"><a class="button primary" href="/piles">"Stack your first pile"</a></li>
         }
       </ul>
     </div>
@@ -89,9 +89,11 @@ view Place(pile: Pile, stock: Stock, day: Int, stoves: List<Text>) {
 
   <li>
     <a href="/piles/{stock.id}" class.is-gone={stock.litres == 0}>
-      for i, name in stoves key i {
-        <small class="flag"><Icon name={icons.flame}/>{name}</small>
-      }
+      <span class="flags">
+        for i, name in stoves key i {
+          <small class="flag"><Icon name={icons.flame}/>{name}</small>
+        }
+      </span>
       <Woodpile logs={@logs} shelter={pile.shelter} full_litres={pile.litres()}/>
       <strong>{pile.name}</strong>
       <small class="standing">

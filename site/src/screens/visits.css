@@ -1,5 +1,6 @@
 .planned { padding-block: 0.25rem }
 .planned li { gap: 0.9rem }
+.planned small { white-space: normal }
 .planned strong { overflow-wrap: anywhere }
 
 /* A leaf from a calendar. */
