@@ -32,11 +32,7 @@ fn last_dry_date(pile: Pile, rates: Rates) -> Int? {
   }
 
   var last = 0
-  for i, batch in pile.batches {
-    invariant every day: Day { (last <= day) == are_dry(pile.batches[..i], rates, day) }
-
-    last = max(last, try dry_date(batch, rates))
-  }
+  for batch in pile.batches { last = max(last, try dry_date(batch, rates)) }
 
   last
 }

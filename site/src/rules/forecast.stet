@@ -49,6 +49,7 @@ fn meet_needs(needs: [Need], stocks: [Stock], stoves: [Stove]) -> List<Draw> {
 
     var wanted: Int = need.litres
     while wanted > 0 {
+      // Each litre of a pile is either drawn or left, and each litre of a need is drawn or wanted.
       invariant wanted >= 0 and is_accounted_for(stocks, left, draws)
       invariant draws.sum(draw => draw.litres) + wanted == needs[..at + 1].sum(it => Int(it.litres))
 
