@@ -76,3 +76,10 @@ test "a pile can be renamed, removed and brought back" {
   tab.click("Undo")
   expect tab.texts(css(".pile-card h2")) == ["Liiteri", "Shore"]
 }
+
+// The chart runs for 394 days and up to 60%, and 1 May is 30 days in.
+test "a reading is marked on the chart at its date and its moisture" {
+  tab = open_book(small_book(), "/piles/1")
+  note_reading(tab, "30", "2026-05-01")
+  expect tab.attribute(css(".reading"), "style") == "left: 7.61%; top: 50%;"
+}

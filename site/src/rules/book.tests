@@ -82,3 +82,7 @@ test "a book that was edited by hand into nonsense isn't read" {
   expect read_book(text.replace(`"next_id":3`, `"next_id":2`)) is none
   expect read_book(json.encode(Book { ..book, stoves: [sauna, sauna] })) is none
 }
+
+test "a visit that's mostly in May is a summer one" {
+  expect Visit { id: 1, title: "Vappu", arrives: day_of(2027, 4, 30), days: 4 }.season() == :summer
+}

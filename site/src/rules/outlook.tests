@@ -93,3 +93,13 @@ test "after cutting as advised, no more is lacking than it said to buy" (
   still_short = balance_of(outlook_of(book, now).forecast.draws).short
   expect still_short <= advised.cuts.sum(cut => cut.to_buy)
 }
+
+test "when a day's wood won't stretch to both stoves, the sauna is served first" {
+  var book = Book.blank()
+  add_stove(edit book, :cottage, 50, 100)
+  add_stove(edit book, :sauna, 50, 100)
+  add_pile(edit book, 50, 700, day_of(2025, 4, 1))
+  plan(edit book, day_of(2027, 12, 22), 5)
+  outlook = outlook_of(book, today)
+  expect outlook.next_winter(:sauna).short == 0 and outlook.next_winter(:cottage).short == 300
+}

@@ -1,4 +1,4 @@
-import test_tabs { BrowserTab, css, wait }
+import test_tabs { BrowserTab, css, open_blank_tab, wait }
 
 import ../helpers { book_with_visit, open_book, small_book }
 import ../rules/book { Book }
@@ -84,4 +84,23 @@ test "a book with nothing to go on promises nothing" {
   tab = open_book(each(Book.blank(), small_book()), "/")
   expect tab.texts(css("h1")) == ["Will the sauna have enough next winter?"]
   expect card(tab, "spring-cut") == ["This needs a stove and a visit to go on."]
+}
+
+// Each stove wants 720 litres a year, so the sauna lacks 440 and the range 120 + 720.
+test "the cut is rounded up for each stove, and the gauge shows the share that's covered" {
+  var book = book_with_visit(christmas, 8)
+  for edit stove in book.stoves { stove.winter_guess = 90 }
+
+  tab = open_book(book, "/")
+  expect tab.texts(css("#spring-cut h2, #spring-cut .figure")) == ["Cut this spring", "1.40 m³"]
+  expect tab.attribute(css(".is-short .gauge span"), "style") == "width: 83%;"
+}
+
+test "in autumn, the overview looks to the next spring and the winter after it" {
+  // A wait from before any tab is open is counted twice by the page.
+  _ = open_blank_tab()
+  wait(24h * 220)
+  tab = open_book(book_with_visit(christmas, 7), "/")
+  expect tab.texts(css(".answer h2")) == ["Burn next", "Winter 2028–29", "Cut in spring 2028"]
+  expect tab.texts(css("h1")) == ["The sauna is 0.40 m³ short for next winter"]
 }
