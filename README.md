@@ -18,7 +18,7 @@ It opens on an example cottage. Drag **Look ahead** to watch the piles dry and b
 2. Add your **woodpiles**. On a pile's page you can note a moisture reading, split it or restack it.
 3. Add **visits**. When one is over, record the baskets that it burned, and they come off the piles.
 
-**Settings** has the drying rates, and a backup to save or open. Undo takes back any change until the page is reloaded.
+**Settings** has the drying rates, and a backup to save or open. Undo takes back the last 100 changes, until the page is reloaded or another tab changes the book.
 
 ## The rules that it keeps
 
@@ -33,7 +33,7 @@ These are only tested:
 
 - The drying arithmetic, against dates that were worked out separately.
 - That a valid restacking is accepted, and that moved wood keeps its readings and the drying that it had done.
-- Which of several suitable piles comes first, typical use, the expected visits, the verdict on next winter and the amount to cut.
+- Which of several suitable piles comes first, the piles that Look ahead shows and flags, typical use, the expected visits, the verdict on next winter and the amount to cut.
 - Everything that the page shows, and its forms, saving, Undo and use in two tabs.
 
 The default drying rates are plausible guesses for Finland, and haven't been checked against real wood. Trust a meter over them.
