@@ -1,5 +1,8 @@
-import ./drying { curve_of }
+import ./advice { recommend }
+import ./days { day_of }
+import ./drying { curve_of, dry_date }
 import ./rates { Rates }
+import ./stove { Stove }
 
 const old_birch = Wood { species: :birch, length: 33, stacked_on: 20_000 }
 const new_pine = Wood { species: :pine, length: 50, stacked_on: 20_400 }
@@ -36,6 +39,41 @@ test "wood that's split off and put back is one batch again" {
   half = yard.restack(1, [500], :new_pile("Half", :shed), 20_500)
   _ = yard.restack(half, [500], :onto(1), 20_501)
   expect contents(yard, 1) == [(old_birch, 1000)]
+}
+
+test "a half that was measured wet keeps its reading when it's put back, and isn't recommended" {
+  sauna = Stove {
+    id: 1,
+    name: "Sauna",
+    room: :sauna,
+    longest_log: 33,
+    winter_guess: 0,
+    summer_guess: 0,
+  }
+
+  var yard = two_piles()
+  half = yard.restack(1, [400], :new_pile("Half", :shed), 20_500)
+  yard.change_pile(half, pile => pile.batches[0].measure(20_501, 350))
+  expect recommend(yard, Rates {}, sauna, [sauna], 20_502) == 1
+
+  _ = yard.restack(half, [400], :onto(1), 20_502)
+  expect contents(yard, 1) == [(old_birch, 600), (old_birch, 400)]
+  expect yard.pile(1).batches.map(batch => batch.readings.values()) == [[], [350]]
+  expect recommend(yard, Rates {}, sauna, [sauna], 20_502) is none
+}
+
+// The shed's date is the one in drying.tests.
+test "a half that spent a summer in the open is still behind when it's put back" {
+  april_1 = day_of(2026, 4, 1)
+  spring_birch = Wood { ..old_birch, stacked_on: april_1 }
+  var yard = Yard()
+  shed = yard.stack("Shed", :shed, spring_birch, 1000)
+  half = yard.restack(shed, [400], :new_pile("Half", :open), april_1 + 1)
+  _ = yard.restack(half, [400], :onto(shed), day_of(2026, 10, 1))
+
+  expect contents(yard, shed) == [(spring_birch, 600), (spring_birch, 400)]
+  dates = yard.pile(shed).batches.map(batch => dry_date(batch, Rates {}) else 0)
+  expect dates[0] == day_of(2026, 8, 20) and dates[1] > day_of(2027, 4, 1)
 }
 
 test "a restacking that can't have happened is refused" {
