@@ -3,16 +3,69 @@ import json { Json }
 
 import ./days { Day }
 import ./refusal { Refusal }
-import ./wood { Batch, Litres, Shelter, Wood, max_litres }
+import ./wood { Batch, History, Litres, Shelter, Wood, after_move, history_of, max_litres }
 
 pub data Pile { name: Text, shelter: Shelter, batches: List<Batch> }
 pub Pile is Json
 
-pub fn Pile.litres(self) -> Int { @batches.sum(batch => Int(batch.litres)) }
+pub fn Pile.litres(self) -> Int {
+  claim result == total_of(@batches)
+
+  @batches.sum(batch => Int(batch.litres))
+}
+
+// Claims use this, whose sum can't overflow.
+pub spec fn total_of(batches: [Batch]) -> Int { batches.sum(batch => Int(batch.litres)) }
 
 // How much there is of one species, length and age.
 pub spec fn litres_of(batches: [Batch], wood: Wood) -> Int {
   batches.sum(batch => if batch.wood == wood { Int(batch.litres) } else { 0 })
+}
+
+// How much there is with the same age, readings and moves.
+pub spec fn litres_with(batches: [Batch], history: History) -> Int {
+  batches.sum(batch => if history_of(batch) == history { Int(batch.litres) } else { 0 })
+}
+
+// How much of that is asked for, given the litres to take from each batch.
+pub spec fn leaving(batches: [Batch], amounts: [Int], history: History) -> Int {
+  range_list(0, amounts.size).sum(i => {
+    if batches.get(i) is some(batch) and history_of(batch) == history { amounts[i] } else { 0 }
+  })
+}
+
+// How much of what's asked for has this history once it has been moved under the shelter.
+pub spec fn arriving(
+  batches: [Batch],
+  amounts: [Int],
+  shelter: Shelter,
+  day: Day,
+  history: History,
+) -> Int {
+  range_list(0, amounts.size).sum(i => {
+    if batches.get(i) is some(batch) and after_move(batch, shelter, day) == history {
+      amounts[i]
+    } else {
+      0
+    }
+  })
+}
+
+spec fn litres_once_moved(batches: [Batch], shelter: Shelter, day: Day, history: History) -> Int {
+  batches.sum(it => if after_move(it, shelter, day) == history { Int(it.litres) } else { 0 })
+}
+
+pub spec fn can_divide(batches: [Batch], amounts: [Int]) -> Bool {
+  amounts.size == batches.size and every i, batch in batches { 0 <= amounts[i] <= batch.litres }
+}
+
+// None of the wood came to its place after the day.
+spec fn were_there(batches: [Batch], day: Day) -> Bool {
+  every batch in batches { batch.last_moved() <= day }
+}
+
+pub spec fn asked_were_there(batches: [Batch], amounts: [Int], day: Day) -> Bool {
+  every i, batch in batches { amounts.get(i) == 0 or batch.last_moved() <= day }
 }
 
 // Divides the batches into what's taken and what's left, given the litres to take from each.
@@ -23,11 +76,51 @@ pub fn divide(batches: [Batch], amounts: [Int]) -> (List<Batch>, List<Batch>) {
     }
   }
 
-  claim if succeeds { result.0.sum(it => Int(it.litres)) == amounts.sum() }
+  claim if succeeds { total_of(result.0) == amounts.sum() }
+  claim if succeeds {
+    every history: History {
+      litres_with(result.1, history)
+        == litres_with(batches, history) - leaving(batches, amounts, history)
+    }
+  }
+
+  claim if succeeds {
+    every shelter: Shelter, day: Day, history: History {
+      litres_once_moved(result.0, shelter, day, history)
+        == arriving(batches, amounts, shelter, day, history)
+    }
+  }
+
+  claim succeeds == can_divide(batches, amounts)
+  claim if succeeds { result.0.is_empty() == (amounts.sum() <= 0) }
+  claim if succeeds {
+    every day: Day {
+      were_there(result.0, day) == asked_were_there(batches, amounts, day)
+    }
+  }
 
   if amounts.size != batches.size { fail Refusal.gone }
   var taken = List<Batch>(), left = List<Batch>()
   for i, batch in batches {
+    invariant every wood: Wood {
+      litres_of(taken, wood) + litres_of(left, wood) == litres_of(batches[..i], wood)
+    }
+
+    invariant every history: History {
+      litres_with(left, history)
+        == litres_with(batches[..i], history) - leaving(batches, amounts[..i], history)
+    }
+
+    invariant every shelter: Shelter, day: Day, history: History {
+      litres_once_moved(taken, shelter, day, history)
+        == arriving(batches, amounts[..i], shelter, day, history)
+    }
+
+    invariant total_of(taken) == amounts[..i].sum()
+    invariant every day: Day {
+      were_there(taken, day) == asked_were_there(batches[..i], amounts, day)
+    }
+
     if not (0 <= amounts[i] <= batch.litres) { fail Refusal.not_enough_wood }
     if amounts[i] > 0 { taken.push(resized(batch, amounts[i])) }
     if amounts[i] < batch.litres { left.push(resized(batch, batch.litres - amounts[i])) }
@@ -43,6 +136,12 @@ fn resized(take batch: Batch, litres: Litres) -> Batch {
 
 // Wood that comes back to the rest of its batch joins it again.
 pub fn Pile.add(edit self, take batch: Batch) {
+  claim identical(self, Pile { ..old self, batches: @batches })
+  claim every history: History {
+    litres_with(@batches, history)
+      == litres_with(old @batches, history) + litres_with([old batch], history)
+  }
+
   same = @batches.find_where(other => other.is_like(batch))
   if same is some(i) and @batches[i].litres + batch.litres <= max_litres {
     @batches[i].litres += batch.litres
@@ -60,8 +159,18 @@ pub fn Pile.receive(edit self, batches: [Batch], day: Day) {
   }
 
   claim if succeeds {
-    @litres() == old @litres() + batches.sum(it => Int(it.litres))
+    total_of(@batches) == total_of(old @batches) + total_of(batches)
   }
+
+  claim if succeeds {
+    every history: History {
+      litres_with(@batches, history)
+        == litres_with(old @batches, history) + litres_once_moved(batches, @shelter, day, history)
+    }
+  }
+
+  claim identical(self, Pile { ..old self, batches: @batches })
+  claim succeeds == were_there(batches, day)
 
   for batch in batches {
     var moved = copy batch
@@ -72,8 +181,12 @@ pub fn Pile.receive(edit self, batches: [Batch], day: Day) {
 
 // Takes wood to burn, from the oldest batch first.
 pub fn Pile.burn(edit self, litres: Litres) {
-  claim fails == (litres > old @litres())
-  claim if fails { identical(self, old self) } else { @litres() == old @litres() - litres }
+  claim fails == (litres > total_of(old @batches))
+  claim if fails {
+    identical(self, old self)
+  } else {
+    total_of(@batches) == total_of(old @batches) - litres
+  }
 
   if litres > @litres() { fail Refusal.not_enough_wood }
   var wanted: Int = litres, left = List<Batch>()

@@ -48,18 +48,62 @@ pub type Batch {
 
 pub Batch is Json
 
+// All that's known of a batch, apart from its size.
+pub spec data History {
+  wood: Wood,
+  first_shelter: Shelter,
+  moves: SpecMap<Day, Shelter>,
+  readings: SpecMap<Day, Reading>,
+}
+
+pub spec fn history_of(batch: Batch) -> History {
+  History {
+    wood: batch.wood,
+    first_shelter: batch.first_shelter,
+    moves: SpecMap.of(batch.moves),
+    readings: SpecMap.of(batch.readings),
+  }
+}
+
+// The shelter that the batch is under on a day.
+pub spec fn shelter_on(batch: Batch, day: Int) -> Shelter {
+  if day < batch.wood.stacked_on { return batch.first_shelter }
+  if Day.of(day) is some(entry) and batch.moves.get(entry) is some(shelter) { return shelter }
+  shelter_on(batch, day - 1)
+}
+
+// All that a move does to a batch is to note its new shelter, if that's a different one.
+pub spec fn after_move(batch: Batch, shelter: Shelter, day: Day) -> History {
+  was = history_of(batch)
+  if shelter == batch.shelter() { return was }
+  History { ..was, moves: was.moves.with_entry(day, shelter) }
+}
+
 pub fn Batch.new(wood: Wood, litres: Litres, shelter: Shelter) -> Batch {
   Batch { wood, litres, first_shelter: shelter }
 }
 
 // The day since which the batch has been under its present shelter.
-pub fn Batch.last_moved(self) -> Day { @moves.keys().max() else @wood.stacked_on }
+pub fn Batch.last_moved(self) -> Day {
+  claim every day, _ in @moves { day <= result }
+  claim if @moves.is_empty() { result == @wood.stacked_on } else { @moves.has(result) }
 
-pub fn Batch.shelter(self) -> Shelter { @moves.get(@last_moved()) else @first_shelter }
+  @moves.keys().max() else @wood.stacked_on
+}
+
+pub fn Batch.shelter(self) -> Shelter {
+  claim every day: Int { day < @last_moved() or shelter_on(self, day) == result }
+
+  @moves.get(@last_moved()) else @first_shelter
+}
 
 pub fn Batch.move_under(edit self, shelter: Shelter, day: Day) {
   claim @wood == old @wood and @litres == old @litres and identical(@readings, old @readings)
   claim if fails { identical(self, old self) } else { @shelter() == shelter }
+  claim fails == (day < old @last_moved())
+  claim if succeeds {
+    identical(history_of(self), after_move(old self, shelter, day))
+  }
 
   if day < @last_moved() { fail Refusal.too_early(@last_moved()) }
   if shelter != @shelter() { @moves[day] = shelter }
@@ -69,15 +113,32 @@ pub fn Batch.move_under(edit self, shelter: Shelter, day: Day) {
 pub fn Batch.measure(edit self, day: Day, reading: Reading) {
   claim fails == (day < old @wood.stacked_on)
   claim if fails { identical(self, old self) } else { @readings.get(day) == reading }
+  claim is_same_but_for_reading(old self, self, day)
 
   if day < @wood.stacked_on { fail Refusal.too_early(@wood.stacked_on) }
   @readings[day] = reading
 }
 
-pub fn Batch.forget_reading(edit self, day: Day) { _ = @readings.swap_remove(day) }
+pub fn Batch.forget_reading(edit self, day: Day) {
+  claim not @readings.has(day) and is_same_but_for_reading(old self, self, day)
+
+  _ = @readings.swap_remove(day)
+}
+
+spec fn is_same_but_for_reading(was: Batch, now: Batch, day: Day) -> Bool {
+  identical(now, Batch { ..was, readings: now.readings }) and every other: Day {
+    other == day or now.readings.get(other) == was.readings.get(other)
+  }
+}
 
 // Mends a slip in what was written down, and keeps the batch's history.
 pub fn Batch.correct(edit self, wood: Wood, litres: Litres) {
+  claim succeeds
+    == (every day, _ in old @moves { day >= wood.stacked_on }
+      and every day, _ in old @readings { day >= wood.stacked_on })
+
+  claim identical(self, if fails { old self } else { Batch { ..old self, wood, litres } })
+
   first_entry = (@moves.keys() + @readings.keys()).min() else wood.stacked_on
   if wood.stacked_on > first_entry { fail Refusal.too_late(first_entry) }
   @wood = wood
@@ -86,6 +147,9 @@ pub fn Batch.correct(edit self, wood: Wood, litres: Litres) {
 
 // Whether two batches differ only in size, as the halves of a split one do.
 pub fn Batch.is_like(self, other: Batch) -> Bool {
+  claim result == (history_of(self) == history_of(other))
+  claim result == (Batch { ..self, litres: other.litres } == other)
+
   @wood == other.wood
     and @first_shelter == other.first_shelter
     and @moves == other.moves

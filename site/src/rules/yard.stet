@@ -2,9 +2,11 @@
 import json { Json }
 
 import ./days { Day }
-import ./pile { Pile, divide, litres_of }
+import ./pile {
+  Pile, arriving, asked_were_there, can_divide, divide, leaving, litres_of, litres_with, total_of,
+}
 import ./refusal { Refusal }
-import ./wood { Batch, Litres, Shelter, Wood }
+import ./wood { Batch, History, Litres, Shelter, Wood }
 
 pub type Yard { pub readonly piles: Map<Int, Pile> = Map(), next_id: Int = 1 }
   claim every id, _ in @piles { id < @next_id }
@@ -19,13 +21,41 @@ pub spec fn stock_of(yard: Yard, wood: Wood) -> Int {
   yard.piles.values().sum(pile => litres_of(pile.batches, wood))
 }
 
-spec fn litres_in(yard: Yard, id: Int) -> Int {
-  if yard.piles.get(id) is some(pile) { pile.batches.sum(it => Int(it.litres)) } else { 0 }
+spec fn litres_in(yard: Yard, id: Int) -> Int { total_of(batches_in(yard, id)) }
+
+// A pile that isn't in the yard has none.
+pub spec fn batches_in(yard: Yard, id: Int) -> [Batch] {
+  if yard.piles.get(id) is some(pile) { pile.batches } else { [] }
+}
+
+// There's some wood to move, it was there on that day, and it has somewhere else to go.
+spec fn can_restack(yard: Yard, from: Int, amounts: [Int], to: Destination, day: Day) -> Bool {
+  batches = batches_in(yard, from)
+  can_divide(batches, amounts)
+    and amounts.sum() > 0
+    and asked_were_there(batches, amounts, day)
+    and if to is :onto(id) { id != from and yard.piles.has(id) } else { true }
+}
+
+spec fn is_as_chosen(was: Yard, to: Destination, id: Int, pile: Pile) -> Bool {
+  match to {
+    :new_pile(name, shelter) =>
+      not was.piles.has(id) and pile.name == name and pile.shelter == shelter
+    :onto(chosen) => id == chosen
+      and was.piles.get(id) is some(before)
+      and pile.name == before.name
+      and pile.shelter == before.shelter
+  }
 }
 
 pub fn Yard.pile(self, id: Int) -> Pile { @piles.get(id) else fail Refusal.gone }
 
 fn Yard.store(edit self, id: Int, take pile: Pile) {
+  claim identical(@piles.get(id), if (old pile).batches.is_empty() { none } else { some(old pile) })
+  claim every other: Int {
+    other == id or identical(@piles.get(other), (old @piles).get(other))
+  }
+
   @next_id = max(@next_id, id + 1)
   if pile.batches.is_empty() { _ = @piles.swap_remove(id) } else { @piles[id] = pile }
 }
@@ -57,9 +87,33 @@ pub fn Yard.restack(edit self, from: Int, amounts: [Int], to: Destination, day: 
     litres_in(self, result) == litres_in(old self, result) + amounts.sum()
   }
 
+  // Just the litres asked for leave each batch, and they arrive with its readings and past moves.
+  spec source_batches = batches_in(old self, from)
+  claim if succeeds {
+    every history: History {
+      litres_with(batches_in(self, from), history)
+        == litres_with(source_batches, history) - leaving(source_batches, amounts, history)
+    }
+  }
+
+  claim if succeeds {
+    @piles.get(result) is some(pile) and every history: History {
+      litres_with(pile.batches, history)
+        == litres_with(batches_in(old self, result), history)
+          + arriving(source_batches, amounts, pile.shelter, day, history)
+    }
+  }
+
+  claim if succeeds {
+    @piles.get(result) is some(pile) and is_as_chosen(old self, to, result, pile)
+  }
+
+  claim succeeds == can_restack(old self, from, amounts, to, day)
   claim if fails { identical(self, old self) }
   claim if succeeds {
-    every id, pile in old @piles { id == from or id == result or @piles.get(id) == pile }
+    every id: Int {
+      id == from or id == result or identical(@piles.get(id), (old @piles).get(id))
+    }
   }
 
   source = @pile(from)
@@ -72,10 +126,16 @@ pub fn Yard.restack(edit self, from: Int, amounts: [Int], to: Destination, day: 
   }
 
   if target_id == from { fail Refusal.same_pile }
-  prove target.litres() == litres_in(self, target_id)
+  prove total_of(target.batches) == litres_in(self, target_id)
+  prove identical(target.batches, batches_in(self, target_id))
   var grown = target
   grown.receive(taken, day)
-  prove grown.litres() == litres_in(self, target_id) + amounts.sum()
+  prove total_of(grown.batches) == litres_in(self, target_id) + amounts.sum()
+  prove every history: History {
+    litres_with(grown.batches, history)
+      == litres_with(batches_in(self, target_id), history)
+        + arriving(source_batches, amounts, grown.shelter, day, history)
+  }
 
   @store(from, Pile { ..source, batches: left })
   @store(target_id, grown)
