@@ -2,12 +2,13 @@
 import json { Json }
 
 import ./days { Day }
+import ./pile { litres_with, stacked_by }
 import ./rates { Rates }
 import ./refusal { Refusal }
 import ./stove { Burned, Stove }
 import ./visit { Visit }
-import ./wood { Litres }
-import ./yard { Yard }
+import ./wood { History, Litres }
+import ./yard { Yard, batches_in, litres_in }
 
 pub type WintersAhead = Int where 1 <= it <= 3
 
@@ -62,16 +63,85 @@ pub fn Book.save_visit(edit self, visit: Visit, today: Day) -> Int {
   visit.id
 }
 
+spec fn taken_from(burns: [Burn], pile: Int) -> Int {
+  burns.sum(burn => if burn.pile == pile { Int(burn.litres) } else { 0 })
+}
+
+spec fn burned_in(burns: [Burn], stove: Int) -> Int {
+  burns.sum(burn => if burn.stove == stove { Int(burn.litres) } else { 0 })
+}
+
+// Each pile has fallen by just what was burned from it, and one that gave nothing is untouched.
+spec fn has_fallen_by(burns: [Burn], was: Yard, now: Yard) -> Bool {
+  every id: Int {
+    litres_in(now, id) == litres_in(was, id) - taken_from(burns, id)
+      and (taken_from(burns, id) > 0 or identical(now.piles.get(id), was.piles.get(id)))
+  }
+}
+
+spec fn has_lost_oldest(burns: [Burn], was: Yard, now: Yard) -> Bool {
+  every id: Int, day: Int {
+    stacked_by(batches_in(now, id), day)
+      == max(stacked_by(batches_in(was, id), day) - taken_from(burns, id), 0)
+  }
+}
+
+// What's left in each pile has the age, readings and moves that it had.
+spec fn keeps_histories(was: Yard, now: Yard) -> Bool {
+  every id: Int, history: History {
+    litres_with(batches_in(now, id), history) <= litres_with(batches_in(was, id), history)
+  }
+}
+
+// A stove that isn't named has no entry, which isn't the same as one that wasn't lit.
+spec fn is_record_of(burns: [Burn], burned: Map<Int, Burned>) -> Bool {
+  every stove: Int {
+    burned.has(stove) == burns.any(burn => burn.stove == stove)
+      and (burned.get(stove) else 0) == burned_in(burns, stove)
+  }
+}
+
+// No pile is overdrawn, and no stove is over a thousand baskets.
+spec fn could_have_burned(burns: [Burn], yard: Yard) -> Bool {
+  every pile: Int { taken_from(burns, pile) <= litres_in(yard, pile) }
+    and every stove: Int { burned_in(burns, stove) <= 50_000 }
+}
+
 // Notes what a visit burned, and takes that wood from its piles.
 pub fn Book.record_visit(edit self, id: Int, burns: [Burn], today: Day) {
   claim if fails { identical(self, old self) }
+  claim if succeeds { has_fallen_by(burns, old @yard, @yard) }
+  claim if succeeds {
+    has_lost_oldest(burns, old @yard, @yard) and keeps_histories(old @yard, @yard)
+  }
+
+  // The visit says what each stove burned, and nothing else in the book changes.
+  spec place = (old @visits).find_where(it => it.id == id)
+  claim if succeeds {
+    place is some(i)
+      and @visits[i].burned is some(burned)
+      and is_record_of(burns, burned)
+      and identical(@visits, (old @visits).with_item_at(i, Visit { ..old @visits[i], burned }))
+  }
+
+  claim identical(self, Book { ..old self, yard: @yard, visits: @visits })
+
+  // A visit's wood is never taken twice, and a true record is never refused.
+  claim succeeds
+    == (place is some(i)
+      and old @visits[i].burned is none
+      and old @visits[i].arrives + old @visits[i].days - 1 <= today
+      and could_have_burned(burns, old @yard))
 
   at = @visits.find_where(it => it.id == id) else fail Refusal.gone
   if @visits[at].burned is not none { fail Refusal.already_recorded }
   if not @visits[at].is_over(today) { fail Refusal.not_over }
 
   var yard = @yard, burned = Map<Int, Burned>()
-  for burn in burns {
+  for i, burn in burns {
+    invariant has_fallen_by(burns[..i], @yard, yard) and is_record_of(burns[..i], burned)
+    invariant has_lost_oldest(burns[..i], @yard, yard) and keeps_histories(@yard, yard)
+
     total = Int(burned.get(burn.stove) else 0) + burn.litres
     burned[burn.stove] = Burned.of(total) else fail Refusal.too_much_burned
     if burn.pile is some(pile_id) and Litres.of(burn.litres) is some(litres) {

@@ -179,6 +179,11 @@ pub fn Pile.receive(edit self, batches: [Batch], day: Day) {
   }
 }
 
+// How much was stacked on or before a day.
+pub spec fn stacked_by(batches: [Batch], day: Int) -> Int {
+  batches.sum(batch => if batch.wood.stacked_on <= day { Int(batch.litres) } else { 0 })
+}
+
 // Takes wood to burn, from the oldest batch first.
 pub fn Pile.burn(edit self, litres: Litres) {
   claim fails == (litres > total_of(old @batches))
@@ -186,6 +191,19 @@ pub fn Pile.burn(edit self, litres: Litres) {
     identical(self, old self)
   } else {
     total_of(@batches) == total_of(old @batches) - litres
+  }
+
+  claim identical(self, Pile { ..old self, batches: @batches })
+
+  // What's left keeps its age, readings and moves, and is the youngest of what was there.
+  claim every history: History {
+    litres_with(@batches, history) <= litres_with(old @batches, history)
+  }
+
+  claim if succeeds {
+    every day: Int {
+      stacked_by(@batches, day) == max(stacked_by(old @batches, day) - litres, 0)
+    }
   }
 
   if litres > @litres() { fail Refusal.not_enough_wood }
@@ -196,6 +214,17 @@ pub fn Pile.burn(edit self, litres: Litres) {
 
     invariant wanted == max(litres - seen, 0)
     invariant left.sum(it => Int(it.litres)) == max(seen - litres, 0)
+    invariant every history: History {
+      litres_with(left, history) <= litres_with(oldest_first[..i], history)
+    }
+
+    invariant every day: Int {
+      stacked_by(left, day) == max(stacked_by(oldest_first[..i], day) - litres, 0)
+    }
+
+    prove every day: Int {
+      day < batch.wood.stacked_on or stacked_by(oldest_first[..i], day) == seen
+    }
 
     if batch.litres > wanted { left.push(resized(batch, batch.litres - wanted)) }
     wanted = max(wanted - batch.litres, 0)

@@ -21,11 +21,17 @@ pub spec fn stock_of(yard: Yard, wood: Wood) -> Int {
   yard.piles.values().sum(pile => litres_of(pile.batches, wood))
 }
 
-spec fn litres_in(yard: Yard, id: Int) -> Int { total_of(batches_in(yard, id)) }
+pub spec fn litres_in(yard: Yard, id: Int) -> Int { total_of(batches_in(yard, id)) }
 
 // A pile that isn't in the yard has none.
 pub spec fn batches_in(yard: Yard, id: Int) -> [Batch] {
   if yard.piles.get(id) is some(pile) { pile.batches } else { [] }
+}
+
+spec fn is_same_but_for(id: Int, was: Yard, now: Yard) -> Bool {
+  every other: Int {
+    other == id or identical(now.piles.get(other), was.piles.get(other))
+  }
 }
 
 // There's some wood to move, it was there on that day, and it has somewhere else to go.
@@ -52,9 +58,7 @@ pub fn Yard.pile(self, id: Int) -> Pile { @piles.get(id) else fail Refusal.gone 
 
 fn Yard.store(edit self, id: Int, take pile: Pile) {
   claim identical(@piles.get(id), if (old pile).batches.is_empty() { none } else { some(old pile) })
-  claim every other: Int {
-    other == id or identical(@piles.get(other), (old @piles).get(other))
-  }
+  claim is_same_but_for(id, old self, self)
 
   @next_id = max(@next_id, id + 1)
   if pile.batches.is_empty() { _ = @piles.swap_remove(id) } else { @piles[id] = pile }
@@ -62,6 +66,9 @@ fn Yard.store(edit self, id: Int, take pile: Pile) {
 
 // Returns the new pile's id.
 pub fn Yard.stack(edit self, name: Str, shelter: Shelter, wood: Wood, litres: Litres) -> Int {
+  claim not (old @piles).has(result) and is_same_but_for(result, old self, self)
+  claim @piles.get(result) == Pile { name, shelter, batches: [Batch(wood, litres, shelter)] }
+
   id = @next_id
   @store(id, Pile { name, shelter, batches: [Batch(wood, litres, shelter)] })
   id
@@ -69,12 +76,18 @@ pub fn Yard.stack(edit self, name: Str, shelter: Shelter, wood: Wood, litres: Li
 
 // If the change fails, the pile is left as it was.
 pub fn Yard.change_pile<E>(edit self, id: Int, change: fn(edit Pile) fails E) fails E | Refusal {
+  claim if fails { identical(self, old self) } else { is_same_but_for(id, old self, self) }
+
   var pile = @pile(id)
   change(edit pile)
   @store(id, pile)
 }
 
-pub fn Yard.remove(edit self, id: Int) { _ = @piles.swap_remove(id) }
+pub fn Yard.remove(edit self, id: Int) {
+  claim not @piles.has(id) and is_same_but_for(id, old self, self)
+
+  _ = @piles.swap_remove(id)
+}
 
 // Moves the given litres of each batch in a pile, and returns the id of the pile that they go to.
 // Splitting a pile is moving part of it to a new one.
