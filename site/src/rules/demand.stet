@@ -3,8 +3,8 @@ import time { YearMonth }
 
 import ./book { Book }
 import ./days { Day, Season, Span, days_of, month_of, months_after, season_of }
-import ./stove { Stove }
-import ./visit { Visit, typical_use }
+import ./stove { Room, Stove }
+import ./visit { Visit, daily_use, typical_use }
 
 // Some days in one month. Their wood is wanted on `day`, which is the first of them.
 pub data Stay { day: Int, days: Size, season: Season }
@@ -67,13 +67,82 @@ pub fn expected_stays(book: Book, today: Day, last_month: YearMonth) -> List<Sta
   stays.sorted_by(stay => stay.day)
 }
 
+pub spec fn days_expected(stays: [Stay], span: Span, season: Season) -> Int {
+  stays.sum(stay => if span.has(stay.day) and stay.season == season { Int(stay.days) } else { 0 })
+}
+
+// What some stoves of a room burn in so many days of each season.
+pub spec fn use_of(
+  stoves: [Stove],
+  visits: [Visit],
+  room: Room,
+  winter_days: Int,
+  summer_days: Int,
+) -> Int {
+  stoves.sum(stove => {
+    if stove.room != room {
+      0
+    } else {
+      daily_use(stove, :winter, visits) * winter_days
+        + daily_use(stove, :summer, visits) * summer_days
+    }
+  })
+}
+
+pub spec fn litres_needed(needs: [Need], room: Room, span: Span) -> Int {
+  needs.sum(need => if need.stove.room == room and span.has(need.day) {
+    Int(need.litres)
+  } else {
+    0
+  })
+}
+
+pub spec fn expected_use(book: Book, stays: [Stay], room: Room, span: Span) -> Int {
+  use_of(
+    book.stoves,
+    book.visits,
+    room,
+    days_expected(stays, span, :winter),
+    days_expected(stays, span, :summer),
+  )
+}
+
 // On a day when wood runs short, the sauna has first call on it.
 pub fn needs_of(book: Book, stays: [Stay]) -> List<Need> {
+  claim every room: Room, span: Span {
+    litres_needed(result, room, span) == expected_use(book, stays, room, span)
+  }
+
+  claim every need in result { book.stoves.has(need.stove) }
+  claim every i in 1..result.size { result[i - 1].day <= result[i].day }
+
   var needs = List<Need>()
-  for stove in book.stoves {
+  for at, stove in book.stoves {
+    invariant every room: Room, span: Span {
+      litres_needed(needs, room, span) == use_of(
+        book.stoves[..at],
+        book.visits,
+        room,
+        days_expected(stays, span, :winter),
+        days_expected(stays, span, :summer),
+      )
+    }
+
+    spec before = needs
     in_winter = typical_use(stove, :winter, book.visits).litres_a_day
     in_summer = typical_use(stove, :summer, book.visits).litres_a_day
-    for stay in stays {
+    for i, stay in stays {
+      invariant every room: Room, span: Span {
+        litres_needed(needs, room, span)
+          == litres_needed(before, room, span)
+            + if stove.room != room {
+              0
+            } else {
+              in_winter * days_expected(stays[..i], span, :winter)
+                + in_summer * days_expected(stays[..i], span, :summer)
+            }
+      }
+
       litres_a_day = if stay.season == :winter { in_winter } else { in_summer }
       needs.push(Need { day: stay.day, stove, litres: litres_a_day * stay.days })
     }

@@ -28,9 +28,46 @@ pub fn Visit.is_over(self, today: Day) -> Bool { @span().end - 1 <= today }
 // `days_seen` is zero when this is only the stove's first guess.
 pub data Typical { litres_a_day: Int, days_seen: Int }
 
+// What the visit says that the stove burned, if it was in this season.
+spec fn lesson(visit: Visit, stove: Stove, season: Season) -> Burned? {
+  if visit.season() == season and visit.burned is some(burned) {
+    burned.get(stove.id)
+  } else {
+    none
+  }
+}
+
+spec fn litres_recorded(stove: Stove, season: Season, visits: [Visit]) -> Int {
+  visits.sum(visit => Int(lesson(visit, stove, season) else 0))
+}
+
+spec fn days_recorded(stove: Stove, season: Season, visits: [Visit]) -> Int {
+  visits.sum(visit => if lesson(visit, stove, season) is none { 0 } else { Int(visit.days) })
+}
+
+// The litres that a day is taken to need.
+pub spec fn daily_use(stove: Stove, season: Season, visits: [Visit]) -> Int {
+  opaque
+
+  claim result >= 0
+
+  days = days_recorded(stove, season, visits)
+  if days > 0 { return litres_recorded(stove, season, visits).ceil_div(days) }
+  match season {
+    :winter => stove.winter_guess
+    :summer => stove.summer_guess
+  }
+}
+
 // The average over the recorded days of a season. It's rounded up, as running short is the worse
 // mistake. A visit from before the stove was in the book says nothing about it.
 pub fn typical_use(stove: Stove, season: Season, visits: [Visit]) -> Typical {
+  claim result.litres_a_day == daily_use(stove, season, visits)
+  claim result.days_seen == days_recorded(stove, season, visits)
+
+  // At that rate, the recorded days wouldn't have run short.
+  claim result.litres_a_day * result.days_seen >= litres_recorded(stove, season, visits)
+
   var litres = 0, days_seen = 0
   for visit in visits {
     if visit.season() != season { continue }
