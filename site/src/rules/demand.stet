@@ -2,7 +2,9 @@
 import time { YearMonth }
 
 import ./book { Book }
-import ./days { Day, Season, Span, days_of, month_of, months_after, season_of }
+import ./days {
+  Day, Season, Span, begins_a_month, days_of, month_of, months_after, months_from, season_of,
+}
 import ./stove { Room, Stove }
 import ./visit { Visit, daily_use, typical_use }
 
@@ -10,6 +12,26 @@ import ./visit { Visit, daily_use, typical_use }
 pub data Stay { day: Int, days: Size, season: Season }
 
 pub data Need { day: Int, stove: Stove, litres: Size }
+
+pub spec fn days_expected(stays: [Stay], span: Span, season: Season) -> Int {
+  stays.sum(stay => if span.has(stay.day) and stay.season == season { Int(stay.days) } else { 0 })
+}
+
+// The days of visits that are in the book and haven't been recorded.
+pub spec fn days_planned(visits: [Visit], span: Span, season: Season) -> Int {
+  visits.sum(visit => {
+    days = min(visit.arrives + visit.days, span.end) - max(visit.arrives, span.first)
+    if visit.burned is none and visit.season() == season { max(days, 0) } else { 0 }
+  })
+}
+
+// A span that runs up to the end of this month or a later one, from the start of a later one or
+// else from the beginning of time.
+pub spec fn is_whole_months(span: Span, today: Day) -> Bool {
+  (span.first == 0 or (span.first > today and begins_a_month(span.first)))
+    and span.end > today
+    and begins_a_month(span.end)
+}
 
 fn days_booked(visits: [Visit], month: YearMonth) -> Int {
   visits.sum(visit => visit.span().overlap(days_of(month)).size())
@@ -27,13 +49,26 @@ fn usual_days(visits: [Visit], month: YearMonth, today: Day) -> Int {
   most
 }
 
+spec fn days_counted_in(month: YearMonth, today: Day) -> Span {
+  days = days_of(month)
+  if days.has(today) { Span { first: 0, end: days.end } } else { days }
+}
+
 // A visit counts until it's recorded, even once it's past, as its wood is still in the book.
 fn planned_stays(visits: [Visit], month: YearMonth, today: Day) -> List<Stay> {
+  proved require today < days_of(month).end
+  spec counted = days_counted_in(month, today)
+  claim every stay in result { stay.day >= today and days_of(month).has(stay.day) }
+  claim every season: Season {
+    days_expected(result, counted, season) == days_planned(visits, counted, season)
+  }
+
   window = Span {
     ..days_of(month),
     first: if month == month_of(today) { 0 } else { days_of(month).first },
   }
 
+  prove window == counted
   var stays = List<Stay>()
   for visit in visits {
     part = visit.span().overlap(window)
@@ -46,6 +81,8 @@ fn planned_stays(visits: [Visit], month: YearMonth, today: Day) -> List<Stay> {
 }
 
 fn usual_stay(visits: [Visit], month: YearMonth, today: Day) -> Stay? {
+  claim if result is some(stay) { stay.day >= today }
+
   rest = Span { first: max(days_of(month).first, today), end: days_of(month).end }
   days = min(usual_days(visits, month, today) - days_booked(visits, month), rest.size())
   if days > 0 {
@@ -55,10 +92,51 @@ fn usual_stay(visits: [Visit], month: YearMonth, today: Day) -> Stay? {
   }
 }
 
+spec fn covers(book: Book, expected: Int, planned: Int) -> Bool {
+  if book.repeats_visits { expected >= planned } else { expected == planned }
+}
+
 pub fn expected_stays(book: Book, today: Day, last_month: YearMonth) -> List<Stay> {
+  claim every stay in result { stay.day >= today }
+
+  // No day of a planned visit is left out, and only the usual visits add to them.
+  claim every span: Span, season: Season {
+    if is_whole_months(span, today) and span.end <= days_of(last_month).end {
+      covers(book, days_expected(result, span, season), days_planned(book.visits, span, season))
+    }
+  }
+
   var stays = List<Stay>()
-  for month in month_of(today).through(last_month) {
-    stays.append(planned_stays(book.visits, month, today))
+  months = months_from(month_of(today), last_month)
+  for i, month in months {
+    spec reached = if i == 0 { 0 } else { days_of(months[i - 1]).end }
+
+    invariant every span: Span, season: Season {
+      if is_whole_months(span, today) {
+        covers(
+          book,
+          days_expected(stays, span, season),
+          planned_before(reached, book.visits, span, season),
+        )
+      }
+    }
+
+    spec counted = days_counted_in(month, today)
+    planned = planned_stays(book.visits, month, today)
+    prove counted.first == reached
+    prove every span: Span, season: Season {
+      if is_whole_months(span, today) {
+        planned_before(counted.end, book.visits, span, season)
+          == planned_before(reached, book.visits, span, season)
+            + days_expected(planned, span, season)
+      }
+    } by {
+      if is_whole_months(span, today) {
+        month_adds_its_days(book.visits, planned, counted, span, season)
+      }
+    }
+
+    stays.append(planned)
     if book.repeats_visits and usual_stay(book.visits, month, today) is some(stay) {
       stays.push(stay)
     }
@@ -67,8 +145,25 @@ pub fn expected_stays(book: Book, today: Day, last_month: YearMonth) -> List<Sta
   stays.sorted_by(stay => stay.day)
 }
 
-pub spec fn days_expected(stays: [Stay], span: Span, season: Season) -> Int {
-  stays.sum(stay => if span.has(stay.day) and stay.season == season { Int(stay.days) } else { 0 })
+spec fn planned_before(day: Int, visits: [Visit], span: Span, season: Season) -> Int {
+  days_planned(visits, Span { first: span.first, end: min(span.end, day) }, season)
+}
+
+// A month is either all in the span or all outside it, and its stays are too.
+proof fn month_adds_its_days(
+  visits: [Visit],
+  stays: [Stay],
+  month: Span,
+  span: Span,
+  season: Season,
+) {
+  require month.first <= month.end and every stay in stays { month.has(stay.day) }
+  require days_expected(stays, month, season) == days_planned(visits, month, season)
+  require not (month.first < span.first < month.end) and not (month.first < span.end < month.end)
+  claim planned_before(month.end, visits, span, season)
+    == planned_before(month.first, visits, span, season) + days_expected(stays, span, season)
+
+  cases span.first <= month.first and month.end <= span.end
 }
 
 // What some stoves of a room burn in so many days of each season.
