@@ -2,7 +2,7 @@
 // sorts a pile in the dark.
 import ./days { Day }
 import ./drying { curve_of, dry_date }
-import ./pile { Pile }
+import ./pile { Pile, total_of }
 import ./rates { Rates }
 import ./stove { Stove }
 import ./wood { Batch }
@@ -27,8 +27,8 @@ spec fn are_dry(batches: [Batch], rates: Rates, day: Int) -> Bool {
 }
 
 fn last_dry_date(pile: Pile, rates: Rates) -> Int? {
-  claim every day: Day {
-    (result is some(last) and last <= day) == are_dry(pile.batches, rates, day)
+  claim every day: Int {
+    day < 0 or (result is some(last) and last <= day) == are_dry(pile.batches, rates, day)
   }
 
   var last = 0
@@ -37,13 +37,16 @@ fn last_dry_date(pile: Pile, rates: Rates) -> Int? {
   last
 }
 
-pub fn stock_of(id: Int, pile: Pile, rates: Rates) -> Stock {
-  claim result.id == id and result.litres == pile.litres()
-  claim every stove: Stove {
-    every day: Day {
-      (result.fits(stove) and result.is_dry(day)) == may_burn(pile, rates, stove, day)
-    }
+// The stock fits and is dry just when the pile may be burned.
+pub spec fn stands_for(stock: Stock, pile: Pile, rates: Rates) -> Bool {
+  every stove: Stove, day: Int {
+    day < 0 or (stock.fits(stove) and stock.is_dry(day)) == may_burn(pile, rates, stove, day)
   }
+}
+
+pub fn stock_of(id: Int, pile: Pile, rates: Rates) -> Stock {
+  claim result.id == id and result.litres == total_of(pile.batches)
+  claim stands_for(result, pile, rates)
 
   Stock {
     id,
@@ -55,6 +58,13 @@ pub fn stock_of(id: Int, pile: Pile, rates: Rates) -> Stock {
 }
 
 pub fn stocks_of(yard: Yard, rates: Rates) -> List<Stock> {
+  claim result.map(stock => stock.id) == yard.piles.keys()
+  claim every stock in result {
+    yard.piles.get(stock.id) is some(pile)
+      and stock.litres == total_of(pile.batches)
+      and stands_for(stock, pile, rates)
+  }
+
   yard.piles.map((id, pile) => stock_of(id, pile, rates))
 }
 
@@ -92,7 +102,9 @@ pub fn recommend(yard: Yard, rates: Rates, stove: Stove, stoves: [Stove], day: D
 
   // Nobody is left cold while there's a pile that they could burn.
   claim if result is none {
-    every _, pile in yard.piles { pile.litres() <= 0 or not may_burn(pile, rates, stove, day) }
+    every _, pile in yard.piles {
+      total_of(pile.batches) <= 0 or not may_burn(pile, rates, stove, day)
+    }
   }
 
   stocks = stocks_of(yard, rates)

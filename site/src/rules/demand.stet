@@ -96,15 +96,18 @@ spec fn covers(book: Book, expected: Int, planned: Int) -> Bool {
   if book.repeats_visits { expected >= planned } else { expected == planned }
 }
 
-pub fn expected_stays(book: Book, today: Day, last_month: YearMonth) -> List<Stay> {
-  claim every stay in result { stay.day >= today }
-
-  // No day of a planned visit is left out, and only the usual visits add to them.
-  claim every span: Span, season: Season {
-    if is_whole_months(span, today) and span.end <= days_of(last_month).end {
-      covers(book, days_expected(result, span, season), days_planned(book.visits, span, season))
+// Up to `end`, no day of a planned visit is left out, and only the usual visits add to them.
+pub spec fn has_planned_days(book: Book, stays: [Stay], today: Day, end: Int) -> Bool {
+  every span: Span, season: Season {
+    if is_whole_months(span, today) and span.end <= end {
+      covers(book, days_expected(stays, span, season), days_planned(book.visits, span, season))
     }
   }
+}
+
+pub fn expected_stays(book: Book, today: Day, last_month: YearMonth) -> List<Stay> {
+  claim every stay in result { stay.day >= today }
+  claim has_planned_days(book, result, today, days_of(last_month).end)
 
   var stays = List<Stay>()
   months = months_from(month_of(today), last_month)
@@ -208,7 +211,10 @@ pub fn needs_of(book: Book, stays: [Stay]) -> List<Need> {
     litres_needed(result, room, span) == expected_use(book, stays, room, span)
   }
 
-  claim every need in result { book.stoves.has(need.stove) }
+  claim every need in result {
+    book.stoves.has(need.stove) and stays.any(stay => stay.day == need.day)
+  }
+
   claim every i in 1..result.size { result[i - 1].day <= result[i].day }
 
   var needs = List<Need>()

@@ -1,11 +1,14 @@
 // Plays the expected visits forward, burning at each one the piles that would be recommended.
 import time { YearMonth }
 
-import ./advice { Stock, pick, stocks_of }
+import ./advice { Stock, may_burn, pick, stocks_of }
 import ./book { Book }
-import ./days { Day }
-import ./demand { Need, Stay, expected_stays, needs_of }
-import ./stove { Stove }
+import ./days { Day, Span, days_of }
+import ./demand {
+  Need, Stay, expected_stays, expected_use, has_planned_days, litres_needed, needs_of,
+}
+import ./stove { Room, Stove }
+import ./yard { litres_in }
 
 // `stock` is a position in the list of stocks. It's none for wood that's wanted and isn't there.
 pub data Draw { day: Int, stove: Stove, litres: Int, stock: Int? }
@@ -14,6 +17,21 @@ pub data Forecast { stocks: List<Stock>, stays: List<Stay>, draws: List<Draw> }
 
 spec fn drawn_from(draws: [Draw], stock: Int) -> Int {
   draws.sum(draw => if draw.stock == stock { draw.litres } else { 0 })
+}
+
+// What a room's stoves burn or lack over some time.
+pub spec fn drawn_for(draws: [Draw], room: Room, span: Span) -> Int {
+  draws.sum(draw => if draw.stove.room == room and span.has(draw.day) { draw.litres } else { 0 })
+}
+
+// A stove goes short only once each pile that it could burn has been used up.
+spec fn is_short_only_when_spent(draws: [Draw], stocks: [Stock]) -> Bool {
+  every at, draw in draws {
+    draw.stock is not none or every i, stock in stocks {
+      not (stock.fits(draw.stove) and stock.is_dry(draw.day))
+        or drawn_from(draws[..at], i) == stock.litres
+    }
+  }
 }
 
 spec fn is_allowed(draw: Draw, stocks: [Stock]) -> Bool {
@@ -34,6 +52,18 @@ spec fn is_accounted_for(stocks: [Stock], left: [Stock], draws: [Draw]) -> Bool 
     }
 }
 
+spec fn is_for_one_of(draw: Draw, needs: [Need]) -> Bool {
+  draw.litres > 0 and needs.any(need => need.day == draw.day and need.stove == draw.stove)
+}
+
+spec fn is_by_day(needs: [Need]) -> Bool {
+  every i in 1..needs.size { needs[i - 1].day <= needs[i].day }
+}
+
+spec fn is_in_order(draws: [Draw]) -> Bool {
+  every i in 1..draws.size { draws[i - 1].day <= draws[i].day }
+}
+
 fn meet_needs(needs: [Need], stocks: [Stock], stoves: [Stove]) -> List<Draw> {
   // The forecast never counts on wood that's too long or not yet dry.
   claim every draw in result { is_allowed(draw, stocks) }
@@ -41,17 +71,40 @@ fn meet_needs(needs: [Need], stocks: [Stock], stoves: [Stove]) -> List<Draw> {
   // It doesn't burn the same wood twice, or lose sight of a need.
   claim every i in 0..stocks.size { drawn_from(result, i) <= stocks[i].litres }
   claim result.sum(draw => draw.litres) == needs.sum(need => Int(need.litres))
+  claim every room: Room, span: Span {
+    drawn_for(result, room, span) == litres_needed(needs, room, span)
+  }
+
+  claim every draw in result { is_for_one_of(draw, needs) }
+  claim is_short_only_when_spent(result, stocks)
+  claim if is_by_day(needs) { is_in_order(result) }
 
   var left = stocks.list(), draws = List<Draw>()
   for at, need in needs {
     invariant is_accounted_for(stocks, left, draws)
     invariant draws.sum(draw => draw.litres) == needs[..at].sum(it => Int(it.litres))
+    invariant every room: Room, span: Span {
+      drawn_for(draws, room, span) == litres_needed(needs[..at], room, span)
+    }
+
+    invariant if is_by_day(needs) {
+      is_in_order(draws) and every draw in draws { at > 0 and draw.day <= needs[at - 1].day }
+    }
 
     var wanted: Int = need.litres
     while wanted > 0 {
       // Each litre of a pile is either drawn or left, and each litre of a need is drawn or wanted.
       invariant wanted >= 0 and is_accounted_for(stocks, left, draws)
       invariant draws.sum(draw => draw.litres) + wanted == needs[..at + 1].sum(it => Int(it.litres))
+      invariant every room: Room, span: Span {
+        drawn_for(draws, room, span)
+            + (if need.stove.room == room and span.has(need.day) { wanted } else { 0 })
+          == litres_needed(needs[..at + 1], room, span)
+      }
+
+      invariant if is_by_day(needs) {
+        is_in_order(draws) and every draw in draws { draw.day <= need.day }
+      }
 
       stock = pick(left, need.stove, stoves, need.day)
       var litres = wanted
@@ -68,7 +121,50 @@ fn meet_needs(needs: [Need], stocks: [Stock], stoves: [Stove]) -> List<Draw> {
   draws
 }
 
+// The draws are a way to burn the book's own piles in its own stoves, day by day.
+pub spec fn is_possible(forecast: Forecast, book: Book) -> Bool {
+  (stocks, draws) = (forecast.stocks, forecast.draws)
+  stocks.map(stock => stock.id) == book.yard.piles.keys()
+    and every i, stock in stocks { drawn_from(draws, i) <= litres_in(book.yard, stock.id) }
+    and is_in_order(draws)
+    and every draw in draws {
+      draw.litres > 0
+        and book.stoves.has(draw.stove)
+        and if draw.stock is some(i) {
+          stocks.get(i) is some(stock) and may_feed(stock.id, draw, book)
+        } else {
+          true
+        }
+    }
+}
+
+spec fn may_feed(id: Int, draw: Draw, book: Book) -> Bool {
+  book.yard.piles.get(id) is some(pile) and may_burn(pile, book.rates, draw.stove, draw.day)
+}
+
+// Wood is lacking only once each of the book's piles that the stove may burn has been used up.
+pub spec fn overlooks_no_pile(forecast: Forecast, book: Book) -> Bool {
+  every at, draw in forecast.draws {
+    draw.stock is not none or every i, stock in forecast.stocks {
+      not may_feed(stock.id, draw, book)
+        or drawn_from(forecast.draws[..at], i) == litres_in(book.yard, stock.id)
+    }
+  }
+}
+
+// Over any time, a room burns or lacks just its stoves' typical use for the days expected.
+pub spec fn has_every_need(forecast: Forecast, book: Book) -> Bool {
+  every room: Room, span: Span {
+    drawn_for(forecast.draws, room, span) == expected_use(book, forecast.stays, room, span)
+  }
+}
+
 pub fn forecast(book: Book, today: Day, last_month: YearMonth) -> Forecast {
+  claim is_possible(result, book)
+  claim overlooks_no_pile(result, book)
+  claim has_every_need(result, book)
+  claim has_planned_days(book, result.stays, today, days_of(last_month).end)
+
   stocks = stocks_of(book.yard, book.rates)
   stays = expected_stays(book, today, last_month)
   Forecast { stocks, stays, draws: meet_needs(needs_of(book, stays), stocks, book.stoves) }
@@ -76,6 +172,12 @@ pub fn forecast(book: Book, today: Day, last_month: YearMonth) -> Forecast {
 
 // The piles as they're expected to stand on the morning of a day.
 pub fn Forecast.stocks_on(self, day: Int) -> List<Stock> {
+  claim result.size == @stocks.size
+  claim every i, stock in result {
+    stock == Stock { ..@stocks[i], litres: stock.litres }
+      and stock.litres == @stocks[i].litres - drawn_from(@draws.filter(draw => draw.day < day), i)
+  }
+
   var stocks = copy @stocks
   for draw in @draws {
     if draw.day < day and draw.stock is some(i) { stocks[i].litres -= draw.litres }
