@@ -65,6 +65,7 @@ pub fn winter_of(year: Int) -> Span {
 pub fn next_winter(today: Day) -> Span {
   claim today < result.first <= today + 366 and 212 <= result.end - result.first <= 213
   claim begins_a_month(result.first) and begins_a_month(result.end)
+  claim never panics
 
   date = date_of(today)
   winter_of(if date.month < 10 { date.year } else { date.year + 1 })

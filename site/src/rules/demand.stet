@@ -187,6 +187,18 @@ pub spec fn use_of(
   })
 }
 
+pub proof fn more_days_use_more(
+  stoves: [Stove],
+  visits: [Visit],
+  room: Room,
+  fewer: (Int, Int),
+  more: (Int, Int),
+) {
+  require fewer.0 <= more.0 and fewer.1 <= more.1
+  claim use_of(stoves, visits, room, fewer.0, fewer.1)
+    <= use_of(stoves, visits, room, more.0, more.1)
+}
+
 pub spec fn litres_needed(needs: [Need], room: Room, span: Span) -> Int {
   needs.sum(need => if need.stove.room == room and span.has(need.day) {
     Int(need.litres)

@@ -1,8 +1,13 @@
 // The answers that the forecast gives: whether next winter is covered, and what to cut in spring.
 import ./book { Book }
 import ./days { Day, Span, date_of, day_of, days_of, month_of, next_winter, winter_of }
+import ./demand {
+  Stay, days_expected, days_planned, expected_use, has_planned_days, more_days_use_more, use_of,
+}
 import ./drying { dry_date }
-import ./forecast { Draw, Forecast, forecast }
+import ./forecast {
+  Draw, Forecast, drawn_for, forecast, has_every_need, is_possible, overlooks_no_pile,
+}
 import ./stove { Room, Stove }
 import ./wood { Batch, Wood }
 
@@ -15,8 +20,18 @@ pub data Cut { stove: Stove, dry_from: Int?, to_cut: Int, to_buy: Int, first_sho
 // The stock is as it stands when the month begins, or today for this month.
 pub data Month { key first_day: Int, days: Int, needed: Int, short: Int, dry: Int, drying: Int }
 
+// Whether the sauna will have enough next winter. The amounts are litres.
+pub type Verdict = no_sauna | no_visits | enough(needed: Int) | short(lacking: Int, first_day: Int)
+
 // The plan is to stack new wood on `stack_on`, and to have enough for every day before `end`.
-pub data Outlook { today: Day, stack_on: Day, end: Int, forecast: Forecast, cuts: List<Cut> }
+pub data Outlook {
+  today: Day,
+  stack_on: Day,
+  end: Int,
+  forecast: Forecast,
+  cuts: List<Cut>,
+  verdict: Verdict,
+}
 
 // Wood is made in April, or as soon as possible until May is out.
 fn next_stacking_day(today: Day) -> Day {
@@ -33,8 +48,26 @@ fn balance_of(draws: [Draw]) -> Balance {
   }
 }
 
+spec fn lacking(draws: [Draw], stove: Stove, from: Int?) -> Int {
+  draws.sum(draw => {
+    is_lacking = draw.stove.id == stove.id and draw.stock is none
+    if is_lacking and from is some(first) and first <= draw.day { draw.litres } else { 0 }
+  })
+}
+
+// All that the stove lacks is either cut or bought, and new wood isn't counted on before it's dry.
+spec fn is_cut_for(stove: Stove, book: Book, stack_on: Day, draws: [Draw], cut: Cut) -> Bool {
+  new_wood = Wood { species: :birch, length: stove.longest_log, stacked_on: stack_on }
+  cut.stove == stove
+    and cut.dry_from == dry_date(Batch(new_wood, 1, :shed), book.rates)
+    and cut.to_cut == lacking(draws, stove, cut.dry_from)
+    and cut.to_cut + cut.to_buy == lacking(draws, stove, Int.min_value())
+}
+
 // The new wood is taken to be birch in the woodshed, as long as the stove allows.
 fn cut_for(stove: Stove, book: Book, stack_on: Day, draws: [Draw]) -> Cut {
+  claim is_cut_for(stove, book, stack_on, draws, result)
+
   wood = Wood { species: :birch, length: stove.longest_log, stacked_on: stack_on }
   dry_from = dry_date(Batch(wood, 1, :shed), book.rates)
   own = draws.filter(draw => draw.stove.id == stove.id)
@@ -43,22 +76,107 @@ fn cut_for(stove: Stove, book: Book, stack_on: Day, draws: [Draw]) -> Cut {
   Cut { stove, dry_from, to_cut, to_buy: all.short - to_cut, first_short_day: all.first_short_day }
 }
 
+// What a room's stoves get from the piles over some time.
+spec fn supplied(draws: [Draw], room: Room, span: Span) -> Int {
+  draws.sum(draw => {
+    if draw.stove.room == room and span.has(draw.day) and draw.stock is not none {
+      draw.litres
+    } else {
+      0
+    }
+  })
+}
+
+fn balance_for(draws: [Draw], room: Room, span: Span) -> Balance {
+  claim result.needed == drawn_for(draws, room, span)
+  claim result.short == result.needed - supplied(draws, room, span)
+  claim if every draw in draws { draw.litres > 0 } {
+    result.short >= 0 and (result.first_short_day is none) == (result.short == 0)
+  }
+
+  balance_of(draws.filter(draw => draw.stove.room == room and span.has(draw.day)))
+}
+
+fn days_among(stays: [Stay], span: Span) -> Int {
+  claim result == days_expected(stays, span, :winter) + days_expected(stays, span, :summer)
+
+  stays.sum(stay => if span.has(stay.day) { Int(stay.days) } else { 0 })
+}
+
+// The verdict says what the forecast's sauna gets from the piles, against what its days need.
+spec fn is_verdict_on(book: Book, ahead: Forecast, winter: Span, verdict: Verdict) -> Bool {
+  has_sauna = book.stoves.any(stove => stove.room == :sauna)
+  has_days = ahead.stays.any(stay => winter.has(stay.day) and stay.days > 0)
+  needed = expected_use(book, ahead.stays, :sauna, winter)
+  from_piles = supplied(ahead.draws, :sauna, winter)
+  match verdict {
+    :no_sauna => not has_sauna
+    :no_visits => has_sauna and not has_days
+    :enough(litres) => has_sauna and has_days and litres == needed and from_piles == needed
+    :short(litres, _) => litres > 0 and from_piles + litres == needed
+  }
+}
+
+fn verdict_on(book: Book, ahead: Forecast, winter: Span) -> Verdict {
+  proved require is_possible(ahead, book) and has_every_need(ahead, book)
+  claim is_verdict_on(book, ahead, winter, result)
+
+  if not book.stoves.any(stove => stove.room == :sauna) { return :no_sauna }
+  if days_among(ahead.stays, winter) == 0 { return :no_visits }
+  balance = balance_for(ahead.draws, :sauna, winter)
+  first_day = balance.first_short_day else return :enough(balance.needed)
+  :short(balance.short, first_day)
+}
+
+// What the sauna would burn on just the visits that are written in the book.
+spec fn planned_use(book: Book, span: Span) -> Int {
+  use_of(
+    book.stoves,
+    book.visits,
+    :sauna,
+    days_planned(book.visits, span, :winter),
+    days_planned(book.visits, span, :summer),
+  )
+}
+
 pub fn outlook_of(book: Book, today: Day) -> Outlook {
+  spec winter = next_winter(today)
+  claim result.today == today and winter.end <= result.end
+  claim is_possible(result.forecast, book) and overlooks_no_pile(result.forecast, book)
+  claim has_every_need(result.forecast, book)
+  claim has_planned_days(book, result.forecast.stays, today, result.end)
+  claim is_verdict_on(book, result.forecast, winter, result.verdict)
+  claim result.cuts.size == book.stoves.size and every i, stove in book.stoves {
+    is_cut_for(stove, book, result.stack_on, result.forecast.draws, result.cuts[i])
+  }
+
+  // The harm: the family is told that there's enough, and comes to a cold sauna.
+  claim if result.verdict is :enough(_) {
+    supplied(result.forecast.draws, :sauna, winter) >= planned_use(book, winter)
+  }
+
   stack_on = next_stacking_day(today)
   end = winter_of(date_of(stack_on).year + book.winters_ahead - 1).end
   ahead = forecast(book, today, month_of(end - 1))
   cuts = book.stoves.map(stove => cut_for(stove, book, stack_on, ahead.draws))
-  Outlook { today, stack_on, end, forecast: ahead, cuts }
+  verdict = verdict_on(book, ahead, next_winter(today))
+
+  spec planned =
+    (days_planned(book.visits, winter, :winter), days_planned(book.visits, winter, :summer))
+  spec expected =
+    (days_expected(ahead.stays, winter, :winter), days_expected(ahead.stays, winter, :summer))
+  proof more_days_use_more(book.stoves, book.visits, :sauna, planned, expected)
+  Outlook { today, stack_on, end, forecast: ahead, cuts, verdict }
 }
 
 pub fn Outlook.next_winter(self, room: Room) -> Balance {
-  winter = next_winter(@today)
-  balance_of(@forecast.draws.filter(draw => draw.stove.room == room and winter.has(draw.day)))
+  claim result.needed == drawn_for(@forecast.draws, room, next_winter(@today))
+  claim result.short == result.needed - supplied(@forecast.draws, room, next_winter(@today))
+
+  balance_for(@forecast.draws, room, next_winter(@today))
 }
 
-pub fn Outlook.days_in(self, span: Span) -> Int {
-  @forecast.stays.sum(stay => if span.has(stay.day) { Int(stay.days) } else { 0 })
-}
+pub fn Outlook.days_in(self, span: Span) -> Int { days_among(@forecast.stays, span) }
 
 pub fn Outlook.months(self) -> List<Month> {
   month_of(@today).through(month_of(@end - 1)).map(month => {

@@ -43,6 +43,39 @@ test "the summer's saunas come out of the wood before winter's do" {
     == Balance { needed: 500, short: 1, first_short_day: day_of(2027, 12, 22) }
 }
 
+test "the verdict turns on the last litre, and needs a sauna and a winter visit" {
+  expect outlook_of(sauna_book(1000), today).verdict == :enough(500)
+  expect outlook_of(sauna_book(999), today).verdict == :short(1, day_of(2027, 12, 22))
+
+  var book = sauna_book(1000)
+  _ = book.visits.pop()
+  expect outlook_of(book, today).verdict == :no_visits
+  book.stoves[0].room = :cottage
+  expect outlook_of(book, today).verdict == :no_sauna
+}
+
+// The first visit is mostly in September, so its 2 days in October need 50 litres each. The last is
+// mostly in April, so its 3 days there need 100 each.
+test "a visit across either end of the winter counts for its days inside it" {
+  var book = Book { ..Book.blank(), repeats_visits: false }
+  add_stove(edit book, :sauna, 50, 100)
+  plan(edit book, day_of(2027, 9, 26), 7)
+  plan(edit book, day_of(2028, 4, 28), 4)
+  plan(edit book, day_of(2036, 12, 22), 5)
+  expect outlook_of(book, today).verdict == :short(400, day_of(2027, 10, 1))
+}
+
+test "wood that's too long, or that a reading found wet, doesn't make the sauna's winter" {
+  var book = sauna_book(500)
+  add_pile(edit book, 51, 5000, day_of(2025, 4, 1))
+  add_pile(edit book, 50, 5000, day_of(2025, 4, 1))
+  expect outlook_of(book, today).verdict == :enough(500)
+
+  autumn = day_of(2027, 9, 30)
+  book.yard.change_pile(3, pile => pile.batches[0].measure(autumn, 300))
+  expect outlook_of(book, autumn).verdict == :short(500, day_of(2027, 12, 22))
+}
+
 test "what's wanted before new wood is dry has to be bought, and the rest can be cut" {
   cut = outlook_of(sauna_book(300), today).cuts[0]
   expect (cut.dry_from, cut.to_buy, cut.to_cut) == (some(day_of(2027, 9, 19)), 200, 1500)

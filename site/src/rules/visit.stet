@@ -20,7 +20,11 @@ pub Visit is Json
 pub fn Visit.span(self) -> Span { Span { first: @arrives, end: @arrives + @days } }
 
 // A visit that spans both seasons belongs to the one that its middle is in.
-pub fn Visit.season(self) -> Season { season_of(@arrives + @days / 2) }
+pub fn Visit.season(self) -> Season {
+  claim never panics
+
+  season_of(@arrives + @days / 2)
+}
 
 // The last day counts, so that a visit can be recorded before the drive home.
 pub fn Visit.is_over(self, today: Day) -> Bool { @span().end - 1 <= today }

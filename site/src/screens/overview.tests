@@ -41,7 +41,10 @@ test "a pile is recommended once its day comes, without a reload" {
 // A year on, they lack 400 and 700 more.
 test "the sauna can have enough while the cottage doesn't" {
   tab = open_book(book_with_visit(christmas, 7), "/")
-  expect tab.texts(css("h1")) == ["The sauna has enough for next winter"]
+  expect tab.texts(css("hgroup > *")) == [
+    "The sauna has enough for next winter",
+    "All 0.70 m³ that it needs is stacked, and will be dry in time.",
+  ]
   expect card(tab, "next-winter") == [
     "Enough",
     "Needs 0.70 m³",
@@ -81,8 +84,12 @@ test "a visit that's over is asked about" {
 }
 
 test "a book with nothing to go on promises nothing" {
-  tab = open_book(each(Book.blank(), small_book()), "/")
-  expect tab.texts(css("h1")) == ["Will the sauna have enough next winter?"]
+  (book, advice) = each(
+    (Book.blank(), "Add the sauna's stove, your piles and a visit to find out."),
+    (small_book(), "Add a winter visit, planned or past, to find out."),
+  )
+  tab = open_book(book, "/")
+  expect tab.texts(css("hgroup > *")) == ["Will the sauna have enough next winter?", advice]
   expect card(tab, "spring-cut") == ["This needs a stove and a visit to go on."]
 }
 
