@@ -47,6 +47,8 @@ pub spec fn stands_for(stock: Stock, pile: Pile, rates: Rates) -> Bool {
 pub fn stock_of(id: Int, pile: Pile, rates: Rates) -> Stock {
   claim result.id == id and result.litres == total_of(pile.batches)
   claim stands_for(result, pile, rates)
+  claim every batch in pile.batches { result.oldest_day <= batch.wood.stacked_on }
+  claim pile.batches.is_empty() or pile.batches.any(it => it.wood.stacked_on == result.oldest_day)
 
   Stock {
     id,
@@ -68,6 +70,12 @@ pub fn stocks_of(yard: Yard, rates: Rates) -> List<Stock> {
   yard.piles.map((id, pile) => stock_of(id, pile, rates))
 }
 
+spec fn goes_before(a: Stock, b: Stock, stoves: [Stove]) -> Bool {
+  take_a = stoves.count(stove => a.longest_log <= stove.longest_log)
+  take_b = stoves.count(stove => b.longest_log <= stove.longest_log)
+  take_a < take_b or (take_a == take_b and a.oldest_day < b.oldest_day)
+}
+
 // Returns the position of the best pile. That's the oldest, except that wood which fewer stoves can
 // take goes first, so that a big stove doesn't eat a small one's short logs.
 pub fn pick(stocks: [Stock], stove: Stove, stoves: [Stove], day: Int) -> Int? {
@@ -81,6 +89,13 @@ pub fn pick(stocks: [Stock], stove: Stove, stoves: [Stove], day: Int) -> Int? {
   claim if result is none {
     every stock in stocks {
       not (stock.litres > 0 and stock.fits(stove) and stock.is_dry(day))
+    }
+  }
+
+  claim if result is some(i) {
+    every stock in stocks {
+      not (stock.litres > 0 and stock.fits(stove) and stock.is_dry(day))
+        or not goes_before(stock, stocks[i], stoves)
     }
   }
 

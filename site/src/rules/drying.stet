@@ -1,7 +1,7 @@
 // How wet a batch is on each day, and the day from which it's dry.
 import ./days { Day, date_of }
 import ./rates { Rates }
-import ./wood { Batch, Reading }
+import ./wood { Batch, Reading, Shelter, after_move, history_of, shelter_on }
 
 // Moisture is counted in millionths of the wood's weight, so that a slow day isn't rounded away.
 pub type Moisture = Int where 0 <= it <= 1_000_000
@@ -45,10 +45,35 @@ fn after_a_day(moisture: Moisture, loss: Int) -> Moisture {
   moisture - (max(moisture - air_dry, 0) * loss + 500_000) / 1_000_000
 }
 
+// The estimate for one day. It's that day's reading, or else the day before's estimate, less what
+// that day took out of it under the shelter that it had then.
+spec fn estimate(batch: Batch, rates: Rates, day: Int) -> Int {
+  require day <= 200_000
+
+  if Day.of(day) is some(entry) and batch.readings.get(entry) is some(tenths) {
+    return tenths * 1000
+  }
+
+  if day <= batch.wood.stacked_on { return batch.wood.species.fresh_percent * 10_000 }
+  before = estimate(batch, rates, day - 1)
+  loss = rates.daily_loss(batch.wood, shelter_on(batch, day - 1), date_of(day - 1).month)
+  before - (max(before - 140_000, 0) * loss + 500_000) / 1_000_000
+}
+
+// The days that the estimate covers, which go on for five years after each move and reading.
+spec fn is_estimated(batch: Batch, day: Int) -> Bool {
+  day >= batch.wood.stacked_on
+    and (day <= batch.last_moved() + 5 * 365
+      or batch.readings.any((read_on, _) => day <= read_on + 5 * 365))
+}
+
 // A reading replaces the estimate for its day, and the estimate goes on from there.
 pub fn curve_of(batch: Batch, rates: Rates) -> Curve {
   claim result.first_day == batch.wood.stacked_on
   claim every day, reading in batch.readings { result.on(day) == reading * 1000 }
+  claim every day: Int {
+    not is_estimated(batch, day) or result.on(day) == estimate(batch, rates, day)
+  }
 
   first_day = batch.wood.stacked_on
   last_entry = max(batch.last_moved(), batch.readings.keys().max() else first_day)
@@ -60,6 +85,11 @@ pub fn curve_of(batch: Batch, rates: Rates) -> Curve {
     invariant every read_on, reading in batch.readings {
       read_on >= day or values[read_on - first_day] == reading * 1000
     }
+
+    invariant every i, value in values { value == estimate(batch, rates, first_day + i) }
+    invariant shelter == shelter_on(batch, day - 1)
+    invariant (Day.of(day) is some(entry) and batch.readings.has(entry))
+      or moisture == estimate(batch, rates, day)
 
     if Day.of(day) is some(entry) {
       if batch.readings.get(entry) is some(reading) { moisture = measured(reading) }
@@ -75,4 +105,31 @@ pub fn curve_of(batch: Batch, rates: Rates) -> Curve {
 
 pub fn dry_date(batch: Batch, rates: Rates) -> Int? {
   curve_of(batch, rates).dry_date(rates.dry_percent * percent)
+}
+
+// The harm in a restacking: wood that's taken for drier, or wetter, than it had got to be.
+pub proof fn moved_wood_keeps_its_drying(
+  batch: Batch,
+  moved: Batch,
+  shelter: Shelter,
+  moved_on: Day,
+  rates: Rates,
+  day: Int,
+) {
+  require batch.last_moved() <= moved_on
+    and history_of(moved) == after_move(batch, shelter, moved_on)
+  require day <= moved_on and is_estimated(batch, day)
+  claim curve_of(moved, rates).on(day) == curve_of(batch, rates).on(day)
+
+  same_past_same_estimate(batch, moved, rates, day)
+}
+
+proof fn same_past_same_estimate(a: Batch, b: Batch, rates: Rates, day: Int) {
+  require a.wood == b.wood and a.first_shelter == b.first_shelter and day <= 200_000
+  require every entry: Day { a.readings.get(entry) == b.readings.get(entry) }
+  require every entry: Day { entry >= day or a.moves.get(entry) == b.moves.get(entry) }
+  claim shelter_on(a, day - 1) == shelter_on(b, day - 1)
+  claim estimate(a, rates, day) == estimate(b, rates, day)
+
+  if day > a.wood.stacked_on { same_past_same_estimate(a, b, rates, day - 1) }
 }

@@ -1,5 +1,5 @@
 import ./days { day_of }
-import ./wood { Shelter, Wood }
+import ./wood { Shelter, Species, Wood }
 
 const april_1 = day_of(2026, 4, 1)
 
@@ -55,4 +55,26 @@ test "wood that doesn't dry has no dry date" {
   var rates = Rates {}
   rates.shelters[:open] = 0
   expect dry_date(birch(shelter: :open), rates) is none
+}
+
+test "the estimate stops five years after the last reading" {
+  var rates = Rates {}, batch = birch(shelter: :open)
+  rates.shelters[:open] = 5
+  batch.measure(april_1 + 100, 400)
+  curve = curve_of(batch, rates)
+  last = april_1 + 100 + 5 * 365
+  expect curve.on(last - 1) > curve.on(last) and curve.on(last + 400) == curve.on(last)
+  expect dry_date(batch, rates) is none
+}
+
+// At all three speeds of 100, 33 cm logs lose 1.3% a day.
+test "a day's loss is the three speeds multiplied, and less for longer logs" {
+  aspen = Wood { species: :aspen, length: 33, stacked_on: april_1 }
+  rates = Rates {}
+  expect Species.all.map(species => rates.daily_loss(Wood { ..aspen, species }, :shed, 6))
+    == [13_000, 15_600, 11_700, 14_300, 14_950]
+  expect Shelter.all.map(shelter => rates.daily_loss(aspen, shelter, 6)) == [11_700, 9360, 5265]
+  expect List.filled_by(12, i => rates.daily_loss(aspen, :shed, i + 1) / 117)
+    == [5, 5, 30, 80, 100, 100, 90, 70, 40, 15, 5, 5]
+  expect rates.daily_loss(Wood { ..aspen, length: 166 }, :shed, 6) == 5850
 }
