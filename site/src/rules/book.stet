@@ -158,6 +158,7 @@ pub fn Book.record_visit(edit self, id: Int, burns: [Burn], today: Day) {
 // Reads a saved book or a backup. It's none for text that the page couldn't have written.
 pub fn read_book(text: Str) -> Book? {
   book = try json.try_decode<Book>(text)
+  if book.last_id < unsaved { return none }
   ids = book.stoves.map(stove => stove.id) + book.visits.map(visit => visit.id)
   if Set.of(ids).size < ids.size or ids.any(id => not (unsaved < id <= book.last_id)) {
     return none

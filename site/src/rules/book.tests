@@ -1,6 +1,6 @@
 import ./days { day_of }
 import ./visit { Typical, typical_use }
-import ./wood { Wood }
+import ./wood { Batch, Shelter, Species, Wood }
 
 const today = day_of(2027, 1, 8)
 
@@ -85,4 +85,95 @@ test "a book that was edited by hand into nonsense isn't read" {
 
 test "a visit that's mostly in May is a summer one" {
   expect Visit { id: 1, title: "Vappu", arrives: day_of(2027, 4, 30), days: 4 }.season() == :summer
+}
+
+// With -1, the next stove's id would be `unsaved`, and the book couldn't be opened again.
+test "a backup whose next id would be unusable isn't read" {
+  expect read_book(json.encode(Book.blank())) == Book.blank()
+  expect read_book(json.encode(Book { ..Book.blank(), last_id: -1 })) is none
+}
+
+// The numbers choose among the piles, batches, stoves and visits that there are.
+type Step =
+  | stack(Species, Shelter, age: u8)
+  | top_up(pile: u8, Species, age: u8)
+  | split(pile: u8, Shelter, days_ago: u8)
+  | restack(pile: u8, onto: u8, days_ago: u8)
+  | measure(pile: u8, batch: u8, days_ago: u8)
+  | redate(pile: u8, batch: u8, age: u8)
+  | remove_batch(pile: u8, batch: u8)
+  | add_stove
+  | remove_stove(u8)
+  | visit(pile: u8, litres: u8)
+  | remove_visit(u8)
+
+fn take_step(edit book: Book, step: Step) {
+  piles = book.yard.piles.keys()
+  match step {
+    :stack(species, shelter, age) => _ = book.yard.stack("Pile", shelter, cut(species, age), 200)
+    :top_up(n, species, age) => book.yard.change_pile(one_of(piles, n), pile => {
+      pile.add(Batch(cut(species, age), 200, pile.shelter))
+    })
+    :split(n, shelter, days_ago) => {
+      halves = book.yard.pile(one_of(piles, n)).batches.map(batch => batch.litres / 2)
+      _ = book.yard.restack(one_of(piles, n), halves, :new_pile("Half", shelter), today - days_ago)
+    }
+    :restack(n, onto, days_ago) => {
+      all = book.yard.pile(one_of(piles, n)).batches.map(batch => Int(batch.litres))
+      _ = book.yard.restack(one_of(piles, n), all, :onto(one_of(piles, onto)), today - days_ago)
+    }
+    :measure(n, at, days_ago) => book.yard.change_pile(one_of(piles, n), pile => {
+      pile.batches[at % pile.batches.size].measure(today - days_ago, 250)
+    })
+    :redate(n, at, age) => book.yard.change_pile(one_of(piles, n), pile => {
+      pile.batches[at % pile.batches.size].correct(cut(:birch, age), 150)
+    })
+    :remove_batch(n, at) => book.yard.change_pile(one_of(piles, n), pile => {
+      _ = pile.batches.remove(at % pile.batches.size)
+    })
+    :add_stove => book.save_stove(Stove { ..sauna, id: unsaved })
+    :remove_stove(n) => {
+      id = one_of(book.stoves.map(it => it.id), n)
+      book.stoves.retain(it => it.id != id)
+    }
+    :visit(n, litres) => {
+      id = plan(edit book, today - 3, 2)
+      burns = book.stoves.map(it => Burn { stove: it.id, litres, pile: one_of(piles, n) })
+      book.record_visit(id, burns, today)
+    }
+    :remove_visit(n) => {
+      id = one_of(book.visits.map(it => it.id), n)
+      book.visits.retain(it => it.id != id)
+    }
+  }
+}
+
+fn cut(species: Species, age: u8) -> Wood {
+  Wood { species, length: 33, stacked_on: today - Int(age) * 3 }
+}
+
+fn one_of(ids: [Int], n: u8) -> Int {
+  if ids.is_empty() { fail Refusal.gone }
+  ids[n % ids.size]
+}
+
+// A book that can't be read back is replaced by the example at the next reload.
+test "whatever is done to a book, it can be opened again and holds together" (steps: List<Step>) {
+  var book = small_book()
+  for step in steps {
+    var after = copy book
+    take_step(edit after, step) catch _ { continue }
+    expect read_book(json.encode(after)) == after
+    for _, pile in after.yard.piles {
+      expect pile.batches.all(batch => batch.shelter() == pile.shelter)
+    }
+
+    // A new stove doesn't inherit what a removed one burned.
+    if step == :add_stove {
+      newest = after.stoves[after.stoves.size - 1]
+      expect typical_use(newest, :winter, after.visits).days_seen == 0
+    }
+
+    book = after
+  }
 }
