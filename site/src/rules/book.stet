@@ -40,6 +40,15 @@ fn Book.new_id(edit self) -> Int {
 }
 
 pub fn Book.save_stove(edit self, stove: Stove) {
+  // A new stove is added, and an edited one takes its own place and no other's.
+  spec place = (old @stoves).find_where(it => it.id == stove.id)
+  claim succeeds == (stove.id == unsaved or place is not none)
+  claim if stove.id == unsaved {
+    @last_id > old @last_id and @stoves == old @stoves + [Stove { ..stove, id: @last_id }]
+  } else if place is some(i) {
+    @stoves == (old @stoves).with_item_at(i, stove)
+  }
+
   if stove.id == unsaved {
     id = @new_id()
     @stoves.push(Stove { ..stove, id })
@@ -51,6 +60,15 @@ pub fn Book.save_stove(edit self, stove: Stove) {
 
 // Returns the visit's id.
 pub fn Book.save_visit(edit self, visit: Visit, today: Day) -> Int {
+  spec place = (old @visits).find_where(it => it.id == visit.id)
+  claim if fails {
+    identical(self, old self)
+  } else if visit.id == unsaved {
+    result > old @last_id and @visits == old @visits + [Visit { ..visit, id: result }]
+  } else {
+    result == visit.id and place is some(i) and @visits == (old @visits).with_item_at(i, visit)
+  }
+
   if visit.burned is not none and not visit.is_over(today) { fail Refusal.not_over }
   if visit.id == unsaved {
     id = @new_id()

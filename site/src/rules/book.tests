@@ -81,6 +81,9 @@ test "a book that was edited by hand into nonsense isn't read" {
   expect read_book(text.replace(`"litres":100`, `"litres":-1`)) is none
   expect read_book(text.replace(`"next_id":3`, `"next_id":2`)) is none
   expect read_book(json.encode(Book { ..book, stoves: [sauna, sauna] })) is none
+  expect read_book(json.encode(Book { ..book, last_id: 0 })) is none
+  pile = json.encode(book.yard.pile(2))
+  expect read_book(text.replace(pile, `{"name":"Pile","shelter":"shed","batches":[]}`)) is none
 }
 
 test "a visit that's mostly in May is a summer one" {

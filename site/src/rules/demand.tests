@@ -1,4 +1,4 @@
-import ./days { day_of }
+import ./days { date_of, day_of }
 
 const today = day_of(2027, 1, 8)
 
@@ -40,4 +40,57 @@ test "a past visit that isn't recorded still needs its wood" {
 
 test "this month has no more usual days than it has days left" {
   expect stays([recorded(day_of(2026, 1, 1), 30)])[0] == (today, 24)
+}
+
+test "days that were spent this month and recorded aren't expected again" {
+  expect stays([recorded(day_of(2026, 1, 20), 5), recorded(day_of(2027, 1, 2), 3)])[0] == (today, 2)
+}
+
+test "the usual days are in their own month's season" {
+  visits = [recorded(day_of(2026, 4, 10), 1), recorded(day_of(2026, 9, 10), 1)]
+  found = expected_stays(Book { ..Book.blank(), visits }, today, YearMonth { year: 2027, month: 9 })
+  expect found.map(stay => stay.season) == [:winter, :summer]
+}
+
+// Counts a day at a time, and knows of months only what a date says.
+fn days_there(visits: [Visit], year: Int, month: Int) -> Int {
+  var days = 0
+  for visit in visits {
+    for day in visit.arrives..visit.arrives + visit.days {
+      if date_of(day).year == year and date_of(day).month == month { days += 1 }
+    }
+  }
+
+  days
+}
+
+test "each month to come is as busy as it has been since a year ago, or as it's planned to be" (
+  drawn: List<(u8, u8)>,
+  days_later: u8,
+) {
+  now = today + Int(days_later) * 3 / 2
+  visits = drawn[..min(drawn.size, 6)].map(((wait, days)) => {
+    arrives = now - 500 + Int(wait) * 5
+    if arrives + 20 < now {
+      recorded(arrives, 1 + days % 20)
+    } else {
+      planned(arrives, 1 + days % 20)
+    }
+  })
+
+  this_month = month_of(now)
+  found = expected_stays(Book { ..Book.blank(), visits }, now, months_after(this_month, 30))
+  for ahead in 1..=30 {
+    YearMonth { year, month } = months_after(this_month, ahead)
+    booked = days_there(visits, year, month)
+    var busiest = booked
+    for years_back in 1..=ahead / 12 + 1 {
+      busiest = max(busiest, days_there(visits, year - years_back, month))
+    }
+
+    // Visits that overlap can add up to more days than the month has.
+    length = YearMonth { year, month }.last_day().day
+    expected = found.filter(it => date_of(it.day).year == year and date_of(it.day).month == month)
+    expect expected.sum(stay => Int(stay.days)) == min(busiest, booked + length)
+  }
 }

@@ -80,6 +80,7 @@ test "what's wanted before new wood is dry has to be bought, and the rest can be
   cut = outlook_of(sauna_book(300), today).cuts[0]
   expect (cut.dry_from, cut.to_buy, cut.to_cut) == (some(day_of(2027, 9, 19)), 200, 1500)
   expect outlook_of(Book { ..sauna_book(300), winters_ahead: 1 }, today).cuts[0].to_cut == 500
+  expect outlook_of(Book { ..sauna_book(300), winters_ahead: 3 }, today).cuts[0].to_cut == 2500
 }
 
 test "the months show the stock as each begins" {
