@@ -1,6 +1,7 @@
 import test_tabs { BrowserTab, css, role }
 
 import ../helpers { open_book, small_book }
+import ../rules/book { read_book }
 
 with test_tabs
 
@@ -52,6 +53,25 @@ test "fresh wood holds its pile back until it's removed" {
 
   tab.click(css(".batch.series-1 button", text: "Remove"))
   expect tab.texts(css(".suitability small"))[0] == "Ready to burn"
+}
+
+test "fresh wood dries under its own pile's shelter" {
+  tab = open_book(small_book(), "/piles/2")
+  choose(tab, "Add fresh wood")
+  tab.type("Amount, stacked m³", "0.5")
+  tab.click("Add the wood")
+  expect tab.texts(css(".history"))[1] == "Stacked 1 Mar 2027 under a cover."
+}
+
+test "a correction that leaves the amount as it's shown doesn't round it" {
+  var book = small_book()
+  book.yard.change_pile(1, pile => pile.burn(25))
+  tab = open_book(book, "/piles/1")
+  tab.click("Correct")
+  tab.type("Log length, cm", "33")
+  tab.click("Save")
+  saved = read_book(tab.stored(:local, "firewood-book") else "") else panic("it can't be read")
+  expect saved.yard.pile(1).batches.map(it => (Int(it.wood.length), Int(it.litres))) == [(33, 975)]
 }
 
 test "a correction keeps the batch's readings" {

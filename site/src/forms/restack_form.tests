@@ -1,6 +1,7 @@
 import test_tabs { css }
 
 import ../helpers { open_book, small_book }
+import ../rules/days { day_of }
 
 with test_tabs
 
@@ -55,4 +56,30 @@ test "too much wood, or none, is refused with a reason" {
   expect tab.texts(css("dialog .alert")) == ["Say how much wood to move."]
   tab.press("escape")
   expect tab.is_disabled("Undo") and tab.count(css("dialog[open]")) == 0
+}
+
+test "each batch gives the amount in its own field, on the date that was typed" {
+  var book = small_book()
+  _ = book.yard.restack(2, [600], :onto(1), day_of(2026, 10, 1))
+  tab = open_book(book, "/piles/1")
+  tab.click("Split")
+  birch = css("dialog form > label:nth-of-type(1) input")
+  pine = css("dialog form > label:nth-of-type(2) input")
+  expect tab.value(birch) == "0.50" and tab.value(pine) == "0.30"
+
+  tab.type(birch, "0.1")
+  tab.type(pine, "0.45")
+  tab.type("Shelter", "Uncovered")
+  tab.type("Moved on", "2027-01-15")
+  tab.click("Move the wood")
+  amounts = css(".batch dl > :first-child dd")
+  expect tab.texts(amounts) == ["0.90 m³", "0.15 m³"]
+
+  tab.visit("/piles/3")
+  expect tab.texts(amounts) == ["0.10 m³", "0.45 m³"]
+  expect tab.texts(css(".history")) == [
+    "Stacked 1 Apr 2026 in the woodshed. Restacked 15 Jan 2027 in the open.",
+    "Stacked 1 Sep 2026 under a cover. Restacked 1 Oct 2026 in the woodshed. "
+      + "Restacked 15 Jan 2027 in the open.",
+  ]
 }

@@ -70,3 +70,17 @@ test "a change doesn't overwrite one from a tab that this one hasn't heard from"
   expect tab.is_visible("The book has just been changed in another tab. Please try again.")
   expect tab.is_visible("Remove Range") and pile_names(tab) == ["Shore"]
 }
+
+test "Undo and Redo don't overwrite a change from a tab that this one hasn't heard from" {
+  button = each("Undo", "Redo")
+  tab = open_book(small_book(), "/stoves")
+  tab.click("Remove Range")
+  if button == "Redo" { tab.click("Undo") }
+
+  var theirs = small_book()
+  theirs.yard.remove(1)
+  tab.store(:local, "firewood-book", json.encode(theirs), is_heard: false)
+  tab.click(button)
+  tab.reload()
+  expect pile_names(tab) == ["Shore"]
+}

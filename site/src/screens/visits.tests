@@ -83,3 +83,29 @@ test "a record that's put off can be made later, and then can't be moved into th
   expect tab.texts(css("dialog .alert"))
     == ["A visit whose wood is recorded can't end after today."]
 }
+
+test "a recorded visit that's renamed stays recorded, so its wood can't be taken again" {
+  tab = open_book(small_book(), "/visits")
+  add_visit(tab, "Easter", "2027-03-26", 4)
+  add_visit(tab, "Weekend", "2027-02-27", 2)
+  record(tab, "5", "0")
+  tab.click("More for Weekend, 27 Feb 2027")
+  tab.click("Edit")
+  tab.type("Occasion", "Ice fishing")
+  tab.click("Save")
+  expect tab.texts(css("tbody td"))[..4] == ["Ice fishing", "27 Feb 2027", "2", "5.0"]
+  expect tab.texts(css(".planned strong")) == ["Easter"]
+
+  tab.click("More for Ice fishing, 27 Feb 2027")
+  tab.click("Remove")
+  expect tab.count(css(".planned li")) == 1 and pile_sizes(tab) == ["0.75 m³", "0.60 m³"]
+}
+
+// Today is 30 days after 30 January.
+test "a pile is suggested only for a visit that ended in the last 30 days" {
+  (last_day, left) = each(("2027-01-30", "0.90 m³"), ("2027-01-29", "1.00 m³"))
+  tab = open_book(small_book(), "/visits")
+  add_visit(tab, "Day trip", last_day, 1)
+  record(tab, "2", "0")
+  expect pile_sizes(tab)[0] == left
+}
