@@ -165,8 +165,6 @@ proof fn month_adds_its_days(
   require not (month.first < span.first < month.end) and not (month.first < span.end < month.end)
   claim planned_before(month.end, visits, span, season)
     == planned_before(month.first, visits, span, season) + days_expected(stays, span, season)
-
-  cases span.first <= month.first and month.end <= span.end
 }
 
 // What some stoves of a room burn in so many days of each season.

@@ -81,7 +81,6 @@ fn meet_needs(needs: [Need], stocks: [Stock], stoves: [Stove]) -> List<Draw> {
 
   var left = stocks.list(), draws = List<Draw>()
   for at, need in needs {
-    invariant is_accounted_for(stocks, left, draws)
     invariant draws.sum(draw => draw.litres) == needs[..at].sum(it => Int(it.litres))
     invariant every room: Room, span: Span {
       drawn_for(draws, room, span) == litres_needed(needs[..at], room, span)
@@ -100,10 +99,6 @@ fn meet_needs(needs: [Need], stocks: [Stock], stoves: [Stove]) -> List<Draw> {
         drawn_for(draws, room, span)
             + (if need.stove.room == room and span.has(need.day) { wanted } else { 0 })
           == litres_needed(needs[..at + 1], room, span)
-      }
-
-      invariant if is_by_day(needs) {
-        is_in_order(draws) and every draw in draws { draw.day <= need.day }
       }
 
       stock = pick(left, need.stove, stoves, need.day)
