@@ -47,6 +47,8 @@ pub spec fn stands_for(stock: Stock, pile: Pile, rates: Rates) -> Bool {
 pub fn stock_of(id: Int, pile: Pile, rates: Rates) -> Stock {
   claim result.id == id and result.litres == total_of(pile.batches)
   claim stands_for(result, pile, rates)
+  claim every batch in pile.batches { batch.wood.length <= result.longest_log }
+  claim pile.batches.is_empty() or pile.batches.any(it => it.wood.length == result.longest_log)
   claim every batch in pile.batches { result.oldest_day <= batch.wood.stacked_on }
   claim pile.batches.is_empty() or pile.batches.any(it => it.wood.stacked_on == result.oldest_day)
 
@@ -119,6 +121,19 @@ pub fn recommend(yard: Yard, rates: Rates, stove: Stove, stoves: [Stove], day: D
   claim if result is none {
     every _, pile in yard.piles {
       total_of(pile.batches) <= 0 or not may_burn(pile, rates, stove, day)
+    }
+  }
+
+  // No pile that could be burned should have gone before it.
+  claim if result is some(id) {
+    every other_id, other in yard.piles {
+      total_of(other.batches) <= 0
+        or not may_burn(other, rates, stove, day)
+        or not goes_before(
+          stock_of(other_id, other, rates),
+          stock_of(id, yard.piles[id], rates),
+          stoves,
+        )
     }
   }
 

@@ -104,6 +104,15 @@ pub fn curve_of(batch: Batch, rates: Rates) -> Curve {
 }
 
 pub fn dry_date(batch: Batch, rates: Rates) -> Int? {
+  // Wood isn't held back for a day longer than its estimate is over the family's limit.
+  spec curve = curve_of(batch, rates)
+  spec limit = rates.dry_percent * 10_000
+  claim if result is some(dry) {
+    dry == batch.wood.stacked_on or curve.on(dry - 1) > limit
+  } else {
+    curve.on(Int.max_value()) > limit
+  }
+
   curve_of(batch, rates).dry_date(rates.dry_percent * percent)
 }
 
