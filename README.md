@@ -22,19 +22,34 @@ It opens on an example cottage. Drag **Look ahead** to watch the piles dry and b
 
 ## The rules that it keeps
 
-These are proved for every input, in site/src/rules:
+### Proved
 
-- **Wood is never recommended for a stove that it's too long for, or before its estimated dry date.** That holds for every batch in the pile, and if any pile qualifies, one is recommended. From its dry date on, no estimate or reading of a batch is over the limit. (advice.stet, drying.stet)
-- **Restacking preserves the amount of wood and each batch's age.** Afterward there's exactly as much of each species, length and stacking date as before. The amount asked for is what arrives, other piles are untouched, and a refused move changes nothing. (yard.stet)
-- **A measured reading always overrides the estimate for its date,** for the batch that was measured. (drying.stet)
-- Given a list of piles and of needs, the forecast uses no wood that's too long or not yet dry, takes no more from a pile than it has, and counts each litre that's needed as either burned or short. (forecast.stet)
+These hold for every input to the functions in site/src/rules. No proof covers what a screen passes to them or draws from their answers, or a call that panics, as one would on a sum too large for 64 bits.
 
-These are only tested:
+- **Wood is never recommended for a stove that it's too long for, or before its estimated dry date.** That holds for every batch in the pile. If any pile qualifies, one is recommended, in the order given under Burn next below. The dry date is the first day from which no estimate or reading of the batch is over the limit. (advice.stet, drying.stet)
+- **Restacking preserves the amount of wood and each batch's age.** Just the litres asked for leave each batch, and they arrive in the chosen pile with that batch's stacking date, readings and moves. The only change is a note of the new shelter, which replaces any move on the same day. Batches are joined only if they differ in nothing but size. Other piles are untouched. A move is accepted just when the wood was there on that date and has another pile to go to, and a refused one changes nothing. (yard.stet, pile.stet, wood.stet)
+- **Moved wood keeps the drying that it had done.** Its estimate is the same for each day up to the move. That stops where the old estimate did, five years after the batch's last move or reading. (drying.stet)
+- **A measured reading always overrides the estimate for its date,** for the batch that was measured. Each other day follows from the day before, under the shelter that the batch had then. Noting or removing a reading changes nothing else in the batch, and a correction keeps its readings and moves. (drying.stet, wood.stet)
+- **Recording a visit takes from each pile just what was burned from it,** oldest wood first, and notes each stove's total. What's left keeps its history, and nothing else in the book changes. A record is accepted just when the visit is over and isn't recorded yet, the piles have the wood, and no stove is over 1,000 baskets. (book.stet)
+- **When the verdict is that the sauna has enough for next winter,** the forecast has found all that it needs in the book's own piles, each short enough and dry on its day. No pile gives more than it has, counting what every stove burns before then. The need is each sauna stove's typical use for the expected days, and those include every planned day of that winter. (outlook.stet, forecast.stet, demand.stet)
+- **When the verdict is that it's short,** the amount is that need less what the forecast found, and a stove goes short only once every pile that it may burn is used up. That's for burning in the recommended order. It isn't proved that no other order would do better.
+- **All that a stove lacks in the forecast is listed to cut or to buy,** and the cut counts only what's wanted from new birch's dry date on. (outlook.stet)
+- **Typical use** is the average for the season's recorded days, rounded up, or else the guess. (visit.stet)
+- Adding, changing or removing a pile leaves the other piles alone, and saving a stove or a visit leaves the others alone. (yard.stet, book.stet)
 
-- The drying arithmetic, against dates that were worked out separately.
-- That a valid restacking is accepted, and that moved wood keeps its readings and the drying that it had done.
-- Which of several suitable piles comes first, the piles that Look ahead shows and flags, typical use, the expected visits, the verdict on next winter and the amount to cut.
-- Everything that the page shows, and its forms, saving, Undo and use in two tabs.
+### Checked as it runs
+
+A saved book or a backup is refused if a number is out of range, a reading or a move is older than its wood, a pile is empty, or an id could be given twice.
+
+### Only tested
+
+- The share of its water that wood loses in a day, which the proofs take from the rates as given. The tests have dates that were worked out separately.
+- Which months are winter, which season a visit is in, and the dates of the spring cut.
+- How many usual days are added to the planned ones. The proof says only that they take none away, and add none when they're switched off.
+- That the sauna is served first, the month in which a shortage begins, the stock by month, the rounding of the cut, and that cutting as advised leaves no more lacking than there was to buy.
+- That every book which the page saves can be opened again.
+- That each form changes the batch, pile or visit that it was opened for, and that each screen asks the rules about the right day and rates. That includes Burn next, the flags in Look ahead and "Ready to burn".
+- Everything else that the page shows, and its saving, Undo and use in two tabs.
 
 The default drying rates are plausible guesses for Finland, and haven't been checked against real wood. Trust a meter over them.
 
@@ -46,7 +61,7 @@ The default drying rates are plausible guesses for Finland, and haven't been che
 - **Burn next** is the oldest suitable pile, except that wood which fewer stoves can take goes first.
 - **Typical use** is each stove's average for a recorded day, for winter (October to April) and for summer. Your guess stands until there's a visit in that season.
 - **Expected visits** are the planned ones, topped up so that each month is as busy as it was a year before. That errs high when a holiday moves to another month, and can be switched off. A past visit counts as still to come until it's recorded.
-- **Next winter** is the first that hasn't begun. The verdict counts only wood that's already stacked, and on a day when that runs short the sauna is served first.
+- **Next winter** is the first that hasn't begun. The verdict counts only wood that's already stacked, and on a day when that runs short the sauna is served first. It speaks of that winter alone, so it can say "enough" while an earlier visit lacks dry wood, which the spring cut then lists.
 - **The spring cut** covers two winters, unless you change that, and is rounded up to 0.1 m³ for each stove. What's needed before new wood could dry is listed as wood to buy. From June on, it's next spring's cut.
 - **Removing a recorded visit** doesn't put its wood back, though undoing the record does. Removing a stove drops what it burned from the figures.
 
