@@ -27,7 +27,7 @@ It opens on an example cottage. Drag **Look ahead** to watch the piles dry and b
 These hold for every input to the functions in site/src/rules. No proof covers what a screen passes to them or draws from their answers, or a call that panics, as one would on a sum too large for 64 bits.
 
 - **Wood is never recommended for a stove that it's too long for, or before its estimated dry date.** That holds for every batch in the pile. If any pile qualifies, one is recommended, in the order given under Burn next below. The dry date is the first day from which no estimate or reading of the batch is over the limit. (advice.stet, drying.stet)
-- **Restacking preserves the amount of wood and each batch's age.** Just the litres asked for leave each batch, and they arrive in the chosen pile with that batch's stacking date, readings and moves. The only change is a note of the new shelter, which replaces any move on the same day. Batches are joined only if they differ in nothing but size. Other piles are untouched. A move is accepted just when the wood was there on that date and has another pile to go to, and a refused one changes nothing. (yard.stet, pile.stet, wood.stet)
+- **Restacking preserves the amount of wood and each batch's age.** Just the litres asked for leave each batch, and they arrive in the chosen pile with that batch's stacking date, readings and moves. The only change is a note of the new shelter, which replaces any move on the same day. Batches are joined only if they differ in nothing but size. Other piles are untouched. A move is accepted just when it asks for some wood, which was there on that date and has another pile to go to, and a refused one changes nothing. (yard.stet, pile.stet, wood.stet)
 - **Moved wood keeps the drying that it had done.** Its estimate is the same for each day up to the move. That stops where the old estimate did, five years after the batch's last move or reading. (drying.stet)
 - **A measured reading always overrides the estimate for its date,** for the batch that was measured. Each other day follows from the day before, under the shelter that the batch had then. Noting or removing a reading changes nothing else in the batch, and a correction keeps its readings and moves. (drying.stet, wood.stet)
 - **Recording a visit takes from each pile just what was burned from it,** oldest wood first, and notes each stove's total. What's left keeps its history, and nothing else in the book changes. A record is accepted just when the visit is over and isn't recorded yet, the piles have the wood, and no stove is over 1,000 baskets. (book.stet)
