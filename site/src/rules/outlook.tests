@@ -137,3 +137,12 @@ test "when a day's wood won't stretch to both stoves, the sauna is served first"
   outlook = outlook_of(book, today)
   expect outlook.next_winter(:sauna).short == 0 and outlook.next_winter(:cottage).short == 300
 }
+
+// August and September need 61 × 50 litres, which leaves 2,000 for October's 31 × 100.
+test "the October days of a long summer stay are winter days" {
+  var book = Book.blank()
+  add_stove(edit book, :sauna, 50, 100)
+  add_pile(edit book, 50, 5050, day_of(2025, 4, 1))
+  plan(edit book, day_of(2027, 8, 1), 92)
+  expect outlook_of(book, today).verdict == :short(1100, day_of(2027, 10, 1))
+}

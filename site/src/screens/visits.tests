@@ -109,3 +109,13 @@ test "a pile is suggested only for a visit that ended in the last 30 days" {
   record(tab, "2", "0")
   expect pile_sizes(tab)[0] == left
 }
+
+// The sauna burns 2 baskets on a winter day and 1 on a summer one, and the range 2 and none.
+test "a visit across two seasons is expected to burn each day's own amount" {
+  tab = open_book(small_book(), "/visits")
+  add_visit(tab, "Vappu", "2027-04-29", 5)
+  expect tab.texts(css(".planned div small")) == ["5 days from 29 Apr 2027 · about 11.0 baskets"]
+
+  add_visit(tab, "Last Vappu", "2026-04-29", 5)
+  expect tab.texts(css("legend small")) == ["· usually 7.0 baskets", "· usually 4.0 baskets"]
+}
