@@ -9,6 +9,7 @@ import ./forecast {
   Draw, Forecast, drawn_for, forecast, has_every_need, is_possible, overlooks_no_pile,
 }
 import ./stove { Room, Stove }
+import ./visit { Visit }
 import ./wood { Batch, Wood }
 
 // The litres wanted over some time, and how many of them won't be there.
@@ -128,15 +129,17 @@ fn verdict_on(book: Book, ahead: Forecast, winter: Span) -> Verdict {
   :short(balance.short, first_day)
 }
 
-// What the sauna would burn on just the visits that are written in the book.
-spec fn planned_use(book: Book, span: Span) -> Int {
-  use_of(
-    book.stoves,
-    book.visits,
-    :sauna,
-    days_planned(book.visits, span, :winter),
-    days_planned(book.visits, span, :summer),
-  )
+// What the sauna would burn on just the days of a winter that are written in the book. They're all
+// winter days, whichever season the rest of their visit is in.
+spec fn planned_use(book: Book, winter: Span) -> Int {
+  use_of(book.stoves, book.visits, :sauna, days_to_come(book.visits, winter), 0)
+}
+
+spec fn days_to_come(visits: [Visit], span: Span) -> Int {
+  visits.sum(visit => {
+    days = min(visit.arrives + visit.days, span.end) - max(visit.arrives, span.first)
+    if visit.burned is none { max(days, 0) } else { 0 }
+  })
 }
 
 pub fn outlook_of(book: Book, today: Day) -> Outlook {
