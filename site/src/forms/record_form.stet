@@ -3,7 +3,7 @@ import ../rules/advice { recommend }
 import ../rules/book { Book, Burn }
 import ../rules/days { Day }
 import ../rules/stove { Stove, basket_litres }
-import ../rules/visit { Visit, typical_use }
+import ../rules/visit { Visit, typical_total }
 import ../state
 import ../words
 import ./form { BasketCount, FormDialog, litres_in }
@@ -47,7 +47,7 @@ pub view RecordForm(visit: Visit, on.close) {
   >
     <p class="muted">"{words.dates(visit)}. A basket is {basket_litres} litres."</p>
     for stove in state.book.stoves {
-      typical = typical_use(stove, visit.season(), state.book.visits).litres_a_day * visit.days
+      typical = typical_total(stove, visit, state.book.visits)
       <fieldset>
         <legend>
           {stove.name} <small class="muted">" · usually {words.baskets(typical)}"</small>

@@ -56,6 +56,35 @@ pub fn season_of(day: Int) -> Season {
   if 5 <= date_of(day).month <= 9 { :summer } else { :winter }
 }
 
+pub spec fn days_of_season(first: Int, end: Int, season: Season) -> Int {
+  require end <= first or (0 <= first and end <= 200_000)
+  claim 0 <= result <= max(end - first, 0)
+
+  if end <= first { return 0 }
+  days_of_season(first, end - 1, season) + if season_of(end - 1) == season { 1 } else { 0 }
+}
+
+pub proof fn all_in_season(first: Int, end: Int, season: Season) {
+  require 0 <= first and end <= 200_000 and every day in first..end { season_of(day) == season }
+  claim days_of_season(first, end, season) == max(end - first, 0)
+
+  if end > first { all_in_season(first, end - 1, season) }
+}
+
+pub fn Span.days_in(self, season: Season) -> Size {
+  proved require 0 <= @first and @end <= 200_000
+  claim result == days_of_season(@first, @end, season)
+
+  var days = 0
+  for day in @first..@end {
+    invariant days == days_of_season(@first, day, season)
+
+    if season_of(day) == season { days += 1 }
+  }
+
+  days
+}
+
 // The winter that begins in October of this year.
 pub fn winter_of(year: Int) -> Span {
   Span { first: day_of(year, 10, 1), end: day_of(year + 1, 5, 1) }
@@ -65,6 +94,7 @@ pub fn winter_of(year: Int) -> Span {
 pub fn next_winter(today: Day) -> Span {
   claim today < result.first <= today + 366 and 212 <= result.end - result.first <= 213
   claim begins_a_month(result.first) and begins_a_month(result.end)
+  claim every day in result.first..result.end { season_of(day) == :winter }
   claim never panics
 
   date = date_of(today)

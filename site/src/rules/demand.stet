@@ -3,7 +3,8 @@ import time { YearMonth }
 
 import ./book { Book }
 import ./days {
-  Day, Season, Span, begins_a_month, days_of, month_of, months_after, months_from, season_of,
+  Day, Season, Span, begins_a_month, days_of, days_of_season, month_of, months_after, months_from,
+  season_of,
 }
 import ./stove { Room, Stove }
 import ./visit { Visit, daily_use, typical_use }
@@ -20,8 +21,8 @@ pub spec fn days_expected(stays: [Stay], span: Span, season: Season) -> Int {
 // The days of visits that are in the book and haven't been recorded.
 pub spec fn days_planned(visits: [Visit], span: Span, season: Season) -> Int {
   visits.sum(visit => {
-    days = min(visit.arrives + visit.days, span.end) - max(visit.arrives, span.first)
-    if visit.burned is none and visit.season() == season { max(days, 0) } else { 0 }
+    (first, end) = (max(visit.arrives, span.first), min(visit.arrives + visit.days, span.end))
+    if visit.burned is none { days_of_season(first, end, season) } else { 0 }
   })
 }
 
@@ -71,10 +72,12 @@ fn planned_stays(visits: [Visit], month: YearMonth, today: Day) -> List<Stay> {
   prove window == counted
   var stays = List<Stay>()
   for visit in visits {
+    if visit.burned is not none { continue }
     part = visit.span().overlap(window)
-    if visit.burned is none and part.size() > 0 {
-      stays.push(Stay { day: max(part.first, today), days: part.size(), season: visit.season() })
-    }
+    day = max(part.first, today)
+    (in_winter, in_summer) = (part.days_in(:winter), part.days_in(:summer))
+    if in_winter > 0 { stays.push(Stay { day, days: in_winter, season: :winter }) }
+    if in_summer > 0 { stays.push(Stay { day, days: in_summer, season: :summer }) }
   }
 
   stays

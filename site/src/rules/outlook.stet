@@ -1,6 +1,9 @@
 // The answers that the forecast gives: whether next winter is covered, and what to cut in spring.
 import ./book { Book }
-import ./days { Day, Span, date_of, day_of, days_of, month_of, next_winter, winter_of }
+import ./days {
+  Day, Span, all_in_season, date_of, day_of, days_of, days_of_season, month_of, next_winter,
+  season_of, winter_of,
+}
 import ./demand {
   Stay, days_expected, days_planned, expected_use, has_planned_days, more_days_use_more, use_of,
 }
@@ -142,6 +145,20 @@ spec fn days_to_come(visits: [Visit], span: Span) -> Int {
   })
 }
 
+proof fn winter_has_only_winter_days(visits: [Visit], winter: Span) {
+  require 0 <= winter.first and winter.end <= 200_000
+  require every day in winter.first..winter.end { season_of(day) == :winter }
+  claim days_planned(visits, winter, :winter) == days_to_come(visits, winter)
+
+  prove every first: Int, end: Int {
+    first < winter.first
+      or end > winter.end
+      or days_of_season(first, end, :winter) == max(end - first, 0)
+  } by {
+    if first >= winter.first and end <= winter.end { all_in_season(first, end, :winter) }
+  }
+}
+
 pub fn outlook_of(book: Book, today: Day) -> Outlook {
   spec winter = next_winter(today)
   claim result.today == today and winter.end <= result.end
@@ -164,8 +181,8 @@ pub fn outlook_of(book: Book, today: Day) -> Outlook {
   cuts = book.stoves.map(stove => cut_for(stove, book, stack_on, ahead.draws))
   verdict = verdict_on(book, ahead, next_winter(today))
 
-  spec planned =
-    (days_planned(book.visits, winter, :winter), days_planned(book.visits, winter, :summer))
+  proof winter_has_only_winter_days(book.visits, winter)
+  spec planned = (days_to_come(book.visits, winter), 0)
   spec expected =
     (days_expected(ahead.stays, winter, :winter), days_expected(ahead.stays, winter, :summer))
   proof more_days_use_more(book.stoves, book.visits, :sauna, planned, expected)

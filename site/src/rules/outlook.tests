@@ -54,15 +54,14 @@ test "the verdict turns on the last litre, and needs a sauna and a winter visit"
   expect outlook_of(book, today).verdict == :no_sauna
 }
 
-// The first visit is mostly in September, so its 2 days in October need 50 litres each. The last is
-// mostly in April, so its 3 days there need 100 each.
+// The first visit has 2 days in October and the next has 3 in April, and they need 100 litres each.
 test "a visit across either end of the winter counts for its days inside it" {
   var book = Book { ..Book.blank(), repeats_visits: false }
   add_stove(edit book, :sauna, 50, 100)
   plan(edit book, day_of(2027, 9, 26), 7)
   plan(edit book, day_of(2028, 4, 28), 4)
   plan(edit book, day_of(2036, 12, 22), 5)
-  expect outlook_of(book, today).verdict == :short(400, day_of(2027, 10, 1))
+  expect outlook_of(book, today).verdict == :short(500, day_of(2027, 10, 1))
 }
 
 test "wood that's too long, or that a reading found wet, doesn't make the sauna's winter" {

@@ -19,7 +19,7 @@ pub Visit is Json
 
 pub fn Visit.span(self) -> Span { Span { first: @arrives, end: @arrives + @days } }
 
-// A visit that spans both seasons belongs to the one that its middle is in.
+// A record has one total for each stove, so it teaches just the season that its middle is in.
 pub fn Visit.season(self) -> Season {
   claim never panics
 
@@ -82,4 +82,11 @@ pub fn typical_use(stove: Stove, season: Season, visits: [Visit]) -> Typical {
 
   litres_a_day = if days_seen == 0 { Int(stove.guess(season)) } else { litres.ceil_div(days_seen) }
   Typical { litres_a_day, days_seen }
+}
+
+// The litres that the stove would burn on a visit, with each day in its own season.
+pub fn typical_total(stove: Stove, visit: Visit, visits: [Visit]) -> Int {
+  Season.all.sum(season => {
+    typical_use(stove, season, visits).litres_a_day * visit.span().days_in(season)
+  })
 }

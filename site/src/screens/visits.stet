@@ -9,7 +9,7 @@ import ../layout { Layout }
 import ../rules/book { Book, unsaved }
 import ../rules/days { date_of }
 import ../rules/stove { Room }
-import ../rules/visit { Visit, typical_use }
+import ../rules/visit { Visit, typical_total }
 import ../state
 import ../words { Baskets }
 
@@ -77,9 +77,7 @@ view Visits() at "/visits" in Layout {
 }
 
 fn expected(visit: Visit, book: Book) -> Int {
-  book.stoves.sum(
-    stove => typical_use(stove, visit.season(), book.visits).litres_a_day * visit.days
-  )
+  book.stoves.sum(stove => typical_total(stove, visit, book.visits))
 }
 
 view VisitMenu(visit: Visit, on.choose) {
