@@ -1,6 +1,8 @@
 import test_tabs { BrowserTab, css }
 
 import ../helpers { open_book, small_book }
+import ../rules/days { day_of }
+import ../rules/wood { Wood }
 
 with test_tabs
 
@@ -118,4 +120,20 @@ test "a visit across two seasons is expected to burn each day's own amount" {
 
   add_visit(tab, "Last Vappu", "2026-04-29", 5)
   expect tab.texts(css("legend small")) == ["· usually 7.0 baskets", "· usually 4.0 baskets"]
+}
+
+// The older pile was at 26% during the visit, so Burn next named the shed then.
+test "the pile that's suggested for a record is one that was dry during the visit" {
+  var book = small_book()
+  wood = Wood { species: :birch, length: 50, stacked_on: day_of(2025, 9, 1) }
+  older = book.yard.stack("Older", :shed, wood, 800)
+  book.yard.change_pile(older, pile => {
+    pile.batches[0].measure(day_of(2027, 2, 5), 260)
+    pile.batches[0].measure(day_of(2027, 2, 28), 200)
+  })
+
+  tab = open_book(book, "/visits")
+  add_visit(tab, "Weekend", "2027-02-05", 2)
+  record(tab, "4", "0")
+  expect pile_sizes(tab) == ["0.80 m³", "0.60 m³", "0.80 m³"]
 }
