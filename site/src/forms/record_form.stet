@@ -1,5 +1,5 @@
 // Asks what each stove burned on a visit, and from which piles.
-import ../rules/advice { recommend }
+import ../rules/advice { likely_pile }
 import ../rules/book { Book, Burn }
 import ../rules/days { Day }
 import ../rules/stove { Stove, basket_litres }
@@ -17,7 +17,7 @@ data Line { stove: Int, baskets: BasketCount? = none, pile: Int? = none, is_extr
 fn first_lines(book: Book, visit: Visit, today: Day) -> List<Line> {
   is_recent = today - visit.span().end < days_counted_as_recent
   book.stoves.map(stove => {
-    pile = recommend(book.yard, book.rates, stove, book.stoves, today)
+    pile = likely_pile(book.yard, book.rates, stove, book.stoves, visit, today)
     Line { stove: stove.id, pile: if is_recent { pile } else { none } }
   })
 }

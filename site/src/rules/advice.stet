@@ -5,6 +5,7 @@ import ./drying { curve_of, dry_date }
 import ./pile { Pile, total_of }
 import ./rates { Rates }
 import ./stove { Stove }
+import ./visit { Visit }
 import ./wood { Batch }
 import ./yard { Yard }
 
@@ -139,6 +140,28 @@ pub fn recommend(yard: Yard, rates: Rates, stove: Stove, stoves: [Stove], day: D
 
   stocks = stocks_of(yard, rates)
   stocks[try pick(stocks, stove, stoves, day)].id
+}
+
+// The pile that a stove most likely burned on a visit that's over.
+pub fn likely_pile(
+  yard: Yard,
+  rates: Rates,
+  stove: Stove,
+  stoves: [Stove],
+  visit: Visit,
+  today: Day,
+) -> Int? {
+  // It's one that could be burned before the family left, and one is found if any could.
+  spec last_day = min(visit.arrives + visit.days - 1, today)
+  claim if result is some(id) {
+    yard.piles.get(id) is some(pile) and may_burn(pile, rates, stove, last_day)
+  } else {
+    every _, pile in yard.piles {
+      total_of(pile.batches) <= 0 or not may_burn(pile, rates, stove, last_day)
+    }
+  }
+
+  recommend(yard, rates, stove, stoves, today)
 }
 
 // The harm that the dry date is there to prevent: wet wood in a stove.
