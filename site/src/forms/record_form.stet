@@ -17,7 +17,7 @@ data Line { stove: Int, baskets: BasketCount? = none, pile: Int? = none, is_extr
 fn first_lines(book: Book, visit: Visit, today: Day) -> List<Line> {
   is_recent = today - visit.span().end < days_counted_as_recent
   book.stoves.map(stove => {
-    pile = likely_pile(book.yard, book.rates, stove, book.stoves, visit, today)
+    pile = likely_pile(book.yard, book.rates, stove, book.stoves, visit)
     Line { stove: stove.id, pile: if is_recent { pile } else { none } }
   })
 }

@@ -1,6 +1,5 @@
 // Which pile to burn next. A pile is judged by its longest log and its wettest batch, since nobody
 // sorts a pile in the dark.
-import ./days { Day }
 import ./drying { curve_of, dry_date }
 import ./pile { Pile, total_of }
 import ./rates { Rates }
@@ -113,7 +112,7 @@ pub fn pick(stocks: [Stock], stove: Stove, stoves: [Stove], day: Int) -> Int? {
 }
 
 // Returns the id of the pile to burn in this stove.
-pub fn recommend(yard: Yard, rates: Rates, stove: Stove, stoves: [Stove], day: Day) -> Int? {
+pub fn recommend(yard: Yard, rates: Rates, stove: Stove, stoves: [Stove], day: Size) -> Int? {
   claim if result is some(id) {
     yard.piles.get(id) is some(pile) and may_burn(pile, rates, stove, day)
   }
@@ -142,17 +141,10 @@ pub fn recommend(yard: Yard, rates: Rates, stove: Stove, stoves: [Stove], day: D
   stocks[try pick(stocks, stove, stoves, day)].id
 }
 
-// The pile that a stove most likely burned on a visit that's over.
-pub fn likely_pile(
-  yard: Yard,
-  rates: Rates,
-  stove: Stove,
-  stoves: [Stove],
-  visit: Visit,
-  today: Day,
-) -> Int? {
+// The pile that a stove most likely burned on a visit, going by the advice at the time.
+pub fn likely_pile(yard: Yard, rates: Rates, stove: Stove, stoves: [Stove], visit: Visit) -> Int? {
   // It's one that could be burned before the family left, and one is found if any could.
-  spec last_day = min(visit.arrives + visit.days - 1, today)
+  spec last_day = visit.arrives + visit.days - 1
   claim if result is some(id) {
     yard.piles.get(id) is some(pile) and may_burn(pile, rates, stove, last_day)
   } else {
@@ -161,7 +153,9 @@ pub fn likely_pile(
     }
   }
 
-  recommend(yard, rates, stove, stoves, today)
+  on_arrival = recommend(yard, rates, stove, stoves, visit.arrives)
+  if on_arrival is not none { return on_arrival }
+  recommend(yard, rates, stove, stoves, visit.span().end - 1)
 }
 
 // The harm that the dry date is there to prevent: wet wood in a stove.

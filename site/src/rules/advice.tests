@@ -52,3 +52,12 @@ test "one long or wet batch rules out its whole pile" {
   yard.change_pile(1, pile => pile.batches[1].measure(today, 201))
   expect advised(yard, sauna) == 2
 }
+
+// Pile 1 is dry from 20 August, and pile 2, which the sauna prefers, from 19 September.
+test "a visit's likely pile is the one advised on its first day, or else on its last" {
+  (month, day, days, likely) =
+    each((8, 18, 2, none), (8, 18, 3, some(1)), (9, 18, 5, some(1)), (9, 19, 1, some(2)))
+  visit = Visit { id: 1, title: "Visit", arrives: day_of(2026, month, day), days }
+  stoves = [sauna, stove(2, longest_log: 33)]
+  expect likely_pile(yard_of([(33, 2026), (50, 2026)]), Rates {}, sauna, stoves, visit) == likely
+}
