@@ -82,3 +82,11 @@ test "a form doesn't go on to another batch when a tab that wasn't heard from ha
   expect tab.count(css("dialog[open]")) == 0 and tab.is_disabled("Undo")
   expect tab.texts(css(".readings span")) == ["17.0% on 1 Feb 2027", "18.0% on 1 Feb 2027"]
 }
+
+// The window is tall, so that the page doesn't scroll when it gets shorter.
+test "a double click on Remove doesn't remove the next batch too" {
+  tab = open_book(mixed_book(), "/piles/1")
+  tab.resize(1200, 2000)
+  tab.double_click(css(".batch.series-0 button", text: "Remove"))
+  expect amounts(tab) == ["0.30 m³", "0.20 m³"]
+}
