@@ -2,10 +2,11 @@
 import test_tabs { css, open_tab }
 
 import ./helpers { open_book, small_book }
-import ./rules/book { Burn, unsaved }
+import ./rules/book { Book, Burn, unsaved }
 import ./rules/days { day_of }
+import ./rules/stove { Stove }
 import ./rules/visit { Visit }
-import ./rules/wood { Wood }
+import ./rules/wood { Batch, Wood }
 
 with test_tabs
 
@@ -51,4 +52,37 @@ test "a book that's been kept for twenty years still opens" {
 
   tab = open_book(book, "/")
   expect tab.texts(css(".when small")) == ["31.00 m³ dry, 0.60 m³ drying"]
+}
+
+// There are three stoves, and the shed has three batches with three readings each.
+fn book_of_threes() -> Book {
+  var book = small_book()
+  book.save_stove(Stove { ..book.stoves[0], id: unsaved, name: "Fireplace" })
+  book.yard.change_pile(1, pile => {
+    birch = pile.batches[0].wood
+    for length in [30, 40] { pile.add(Batch(Wood { ..birch, length }, 200, :shed)) }
+
+    for edit batch in pile.batches {
+      for day in 1..=3 { batch.measure(day_of(2027, 2, day), 180) }
+    }
+  })
+
+  book
+}
+
+// These are all the buttons that remove something without a menu or a question.
+test "whatever a double click removes, one Undo brings it all back" {
+  set_time_limit(120s)
+  (address, button) = each(
+    ("/stoves", css(`button[aria-label="Remove Kiuas"]`)),
+    ("/piles/1", css(".series-0 header button", text: "Remove")),
+    ("/piles/1", css(".series-0 .readings li:first-child button")),
+  )
+  tab = open_book(book_of_threes(), address)
+  before = tab.stored(:local, "firewood-book")
+  tab.resize(1200, 2000)
+  tab.double_click(button)
+  expect tab.stored(:local, "firewood-book") != before
+  tab.click("Undo")
+  expect tab.stored(:local, "firewood-book") == before
 }
