@@ -22,7 +22,7 @@ fn history(batch: Batch) -> Text {
   text
 }
 
-pub view BatchCard(pile_id: Int, position: Int, batch: Batch, curve: Curve, is_alone: Bool) {
+pub view BatchCard(pile_id: Int, position: Int, batch: Batch, curve: Curve, batch_count: Int) {
   var form: Form? = none
   live species = batch.wood.species
   live dry_from = curve.dry_date(state.book.rates.dry_percent * percent)
@@ -52,8 +52,9 @@ pub view BatchCard(pile_id: Int, position: Int, batch: Batch, curve: Curve, is_a
       <div class="row">
         <button on.click={@form = :reading}><Icon name={icons.droplet}/>"Add a reading"</button>
         <button class="ghost" on.click={@form = :correction}>"Correct"</button>
-        if not is_alone {
-          <button class="ghost" on.click={remove()}>"Remove"</button>
+        if batch_count > 1 {
+          // The next batch takes over this card. With a new button, it's safe from a double click.
+          <button key={batch_count} class="ghost" on.click={remove()}>"Remove"</button>
         }
       </div>
     </header>

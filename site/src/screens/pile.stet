@@ -79,7 +79,7 @@ view PileDetails(pile: Pile, stock: Stock) {
         position={i}
         batch={batch}
         curve={curve}
-        is_alone={pile.batches.size == 1}
+        batch_count={pile.batches.size}
       />
     }
   }
