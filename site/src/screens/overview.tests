@@ -1,8 +1,9 @@
 import test_tabs { BrowserTab, css, open_blank_tab, wait }
 
 import ../helpers { book_with_visit, open_book, small_book }
-import ../rules/book { Book }
+import ../rules/book { Book, Burn, unsaved }
 import ../rules/days { day_of }
+import ../rules/visit { Visit }
 
 with test_tabs
 
@@ -110,4 +111,25 @@ test "in autumn, the overview looks to the next spring and the winter after it" 
   tab = open_book(book_with_visit(christmas, 7), "/")
   expect tab.texts(css(".answer h2")) == ["Burn next", "Winter 2028–29", "Cut in spring 2028"]
   expect tab.texts(css("h1")) == ["The sauna is 0.40 m³ short for next winter"]
+}
+
+test "a day trip on which nothing was lit doesn't make an empty shed enough for Christmas" {
+  today = day_of(2027, 3, 1)
+  var book = book_with_visit(christmas, 14)
+  for id in [1, 2] { book.yard.remove(id) }
+
+  trip = book.save_visit(Visit { id: unsaved, title: "Trip", arrives: today - 9, days: 1 }, today)
+  book.record_visit(
+    trip,
+    book.stoves.map(it => Burn { stove: it.id, litres: 0, pile: none }),
+    today,
+  )
+
+  tab = open_book(book, "/")
+  expect tab.texts(css("hgroup > *")) == [
+    "Will the sauna have enough next winter?",
+    "Its typical use on a winter day is no wood at all. Record a winter visit that heated it.",
+  ]
+  expect tab.texts(css("#next-winter .figure")) == ["No use expected", "No use expected"]
+  expect card(tab, "spring-cut") == ["No stove is expected to burn any wood."]
 }
