@@ -175,6 +175,9 @@ pub fn outlook_of(book: Book, today: Day) -> Outlook {
     supplied(result.forecast.draws, :sauna, winter) >= planned_use(book, winter)
   }
 
+  // Nor is it enough with nothing to burn, however little the sauna is taken to need.
+  claim if result.verdict is :enough(_) { supplied(result.forecast.draws, :sauna, winter) > 0 }
+
   stack_on = next_stacking_day(today)
   end = winter_of(date_of(stack_on).year + book.winters_ahead - 1).end
   ahead = forecast(book, today, month_of(end - 1))
