@@ -25,7 +25,12 @@ pub data Cut { stove: Stove, dry_from: Int?, to_cut: Int, to_buy: Int, first_sho
 pub data Month { key first_day: Int, days: Int, needed: Int, short: Int, dry: Int, drying: Int }
 
 // Whether the sauna will have enough next winter. The amounts are litres.
-pub type Verdict = no_sauna | no_visits | enough(needed: Int) | short(lacking: Int, first_day: Int)
+pub type Verdict =
+  | no_sauna
+  | no_visits
+  | no_use
+  | enough(needed: Int)
+  | short(lacking: Int, first_day: Int)
 
 // The plan is to stack new wood on `stack_on`, and to have enough for every day before `end`.
 pub data Outlook {
@@ -116,6 +121,7 @@ spec fn is_verdict_on(book: Book, ahead: Forecast, winter: Span, verdict: Verdic
   match verdict {
     :no_sauna => not has_sauna
     :no_visits => has_sauna and not has_days
+    :no_use => has_sauna and has_days and needed == 0
     :enough(litres) => has_sauna and has_days and litres == needed and from_piles == needed
     :short(litres, _) => litres > 0 and from_piles + litres == needed
   }
@@ -124,10 +130,12 @@ spec fn is_verdict_on(book: Book, ahead: Forecast, winter: Span, verdict: Verdic
 fn verdict_on(book: Book, ahead: Forecast, winter: Span) -> Verdict {
   proved require is_possible(ahead, book) and has_every_need(ahead, book)
   claim is_verdict_on(book, ahead, winter, result)
+  claim if result is :enough(litres) { litres > 0 }
 
   if not book.stoves.any(stove => stove.room == :sauna) { return :no_sauna }
   if days_among(ahead.stays, winter) == 0 { return :no_visits }
   balance = balance_for(ahead.draws, :sauna, winter)
+  if balance.needed == 0 { return :no_use }
   first_day = balance.first_short_day else return :enough(balance.needed)
   :short(balance.short, first_day)
 }

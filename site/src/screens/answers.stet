@@ -73,11 +73,17 @@ view Coverage(name: Str, balance: Balance) {
   <div class="entry" class.is-short={balance.short > 0}>
     <small class="muted">{name}</small>
     <span class="figure">
-      if balance.short == 0 { "Enough" } else { "{words.volume(balance.short)} short" }
+      if balance.needed == 0 {
+        "No use expected"
+      } else if balance.short == 0 {
+        "Enough"
+      } else {
+        "{words.volume(balance.short)} short"
+      }
     </span>
-    <span class="gauge">
-      <span style.width="{if balance.short == 0 { 100 } else { @covered * 100 / balance.needed }}%"></span>
-    </span>
+    if balance.needed > 0 {
+      <span class="gauge"><span style.width="{@covered * 100 / balance.needed}%"></span></span>
+    }
     <p>
       "Needs {words.volume(balance.needed)}"
       if balance.first_short_day is some(day) { ", and runs short in {words.month_and_year(day)}" }
@@ -111,8 +117,10 @@ pub view SpringCut() {
   live last_month = words.month_and_year(@outlook.end - 1)
 
   <Answer title={@title} icon={icons.axe} id="spring-cut">
-    if @outlook.forecast.draws.is_empty() {
+    if state.book.stoves.is_empty() or @outlook.forecast.stays.is_empty() {
       <p>"This needs a stove and a visit to go on."</p>
+    } else if @outlook.forecast.draws.is_empty() {
+      <p>"No stove is expected to burn any wood."</p>
     } else {
       <div class="entry">
         <small class="muted">"To last through {@last_month}"</small>

@@ -20,6 +20,10 @@ fn heading_for(outlook: Outlook) -> Heading {
       headline: question,
       detail: "Add a winter visit, planned or past, to find out.",
     }
+    :no_use => Heading {
+      headline: question,
+      detail: "Its typical use on a winter day is no wood at all. Record a winter visit that heated it.",
+    }
     :enough(needed) => Heading {
       headline: "The sauna has enough for next winter",
       detail: "All {words.volume(needed)} that it needs is stacked, and will be dry in time.",
