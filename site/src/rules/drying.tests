@@ -78,3 +78,8 @@ test "a day's loss is the three speeds multiplied, and less for longer logs" {
     == [5, 5, 30, 80, 100, 100, 90, 70, 40, 15, 5, 5]
   expect rates.daily_loss(Wood { ..aspen, length: 166 }, :shed, 6) == 5850
 }
+
+test "at the usual rates, even the slowest wood is dry before its estimate stops" {
+  wood = Wood { species: each(Species.all), length: 200, stacked_on: day_of(2026, each(1..=12), 1) }
+  expect dry_date(Batch(wood, 1000, :open), Rates {}) is not none
+}

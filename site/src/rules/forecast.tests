@@ -31,3 +31,42 @@ test "a day's wood is still in its pile that morning" {
   ahead = Forecast { stocks: [stock(1, 100)], stays: [], draws: [burned] }
   expect ahead.stocks_on(5)[0].litres == 100 and ahead.stocks_on(6)[0].litres == 70
 }
+
+// However wood is shared out, the needs that only some set of piles can meet go short by what that
+// set lacks. The worst such set gives the least that any order of burning can lack.
+fn least_lacking(needs: [Need], stocks: [Stock]) -> Int {
+  var worst = 0
+  for chosen in 0..(1 << stocks.size) {
+    var others = List<Stock>(), litres = 0
+    for i, it in stocks {
+      if (chosen >> i) % 2 == 1 { litres += it.litres } else { others.push(it) }
+    }
+
+    confined = needs.filter(need => {
+      others.all(it => it.longest_log > need.stove.longest_log or (it.dry_from else 0) > need.day)
+    })
+
+    worst = max(worst, confined.sum(need => Int(need.litres)) - litres)
+  }
+
+  worst
+}
+
+test "no other order of burning would leave less lacking in all" (
+  piles: List<(u8, u8, u8)>,
+  wanted: List<(u8, u8)>,
+) {
+  stoves = List.filled_by(3, i => Stove { ..sauna, id: i + 1, longest_log: 30 + i * 10 })
+  stocks = List.filled_by(min(piles.size, 6), i => {
+    (litres, length, dry_from) = piles[i]
+    stock(i + 1, litres, longest_log: 30 + length % 4 * 10, dry_from: dry_from % 8)
+  })
+
+  needs = List.filled_by(min(wanted.size, 10), day => {
+    (litres, which) = wanted[day]
+    Need { day, stove: stoves[which % 3], litres }
+  })
+
+  lacking = meet_needs(needs, stocks, stoves).filter(draw => draw.stock is none)
+  expect lacking.sum(draw => draw.litres) == least_lacking(needs, stocks)
+}
