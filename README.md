@@ -10,6 +10,19 @@ It's written in Stet, whose pages are experimental. It has been tried only in Ch
 
 To host it, serve what `stet release` writes to site/dist at the top of a site, with index.html as the answer for any other path.
 
+## Questions for the owner
+
+The brief doesn't settle these. Each says what the page does today, and what it could do.
+
+1. **Should a day when the sauna wasn't lit count toward its typical use?** It does, and a single recorded visit replaces your guess. So one day trip with little or no fire can make a week at Christmas look covered. Unlit days could be left out, or the guess kept until a week is recorded.
+2. **Should the headline warn of a shortage before next winter?** It can say "enough" in March while that month's ski week has no dry wood, and only the spring cut says to buy some. From 1 October it's about the winter a year away. It could speak of the coming or present winter first.
+3. **Should wood be kept back for the sauna?** The cottage may burn in July what the sauna then lacks in December. The shortage could be put on the cottage.
+4. **Should the estimate go on past five years?** That matters only with slower rates or a lower limit than the usual ones. With "Uncovered" at 15%, birch from April 2020 shows as "Not drying", but a restacking restarts the estimate, which then finds that it's been dry since April 2025.
+5. **Should a reading that's dated before a split reach both halves?** It goes only to the half that it's entered on, so the other can be recommended though the wood was measured wet.
+6. **When in the month is its wood needed?** The usual days want theirs on the 1st, and a planned visit wants each month's on its first day there. So the page can say to buy wood although a pile dries a few days later. It could go day by day, with less margin.
+7. **Should more be correctable?** A recorded visit's baskets can't be edited once Undo is gone: remove the visit, enter it again and correct the pile. A wrong shelter is mended by a restacking dated to the stacking day, after which that day can't be made later, and making it earlier brings the old shelter back for the days added.
+8. **Should piles need different names?** Splitting "Shore" twice suggests "Shore 2" both times, and Burn next then tells them apart only by its link, contents and size.
+
 ## Using it
 
 It opens on an example cottage. Drag **Look ahead** to watch the piles dry and burn, and then press **Start my own book**.
@@ -27,12 +40,13 @@ It opens on an example cottage. Drag **Look ahead** to watch the piles dry and b
 These hold for every input to the functions in site/src/rules. No proof covers what a screen passes to them or draws from their answers, or a call that panics, as one would on a sum too large for 64 bits.
 
 - **Wood is never recommended for a stove that it's too long for, or before its estimated dry date.** That holds for every batch in the pile. If any pile qualifies, one is recommended, in the order given under Burn next below. The dry date is the first day from which no estimate or reading of the batch is over the limit. (advice.stet, drying.stet)
-- **Restacking preserves the amount of wood and each batch's age.** Just the litres asked for leave each batch, and they arrive in the chosen pile with that batch's stacking date, readings and moves. The only change is a note of the new shelter, which replaces any move on the same day. Batches are joined only if they differ in nothing but size. Other piles are untouched. A move is accepted just when it asks for some wood, which was there on that date and has another pile to go to, and a refused one changes nothing. (yard.stet, pile.stet, wood.stet)
+- **Restacking preserves the amount of wood and each batch's age.** Just the litres asked for leave each batch, and they arrive in the chosen pile with that batch's stacking date, readings and moves. The only change is a note of the new shelter, which replaces any move on the same day. Batches are joined only if they differ in nothing but size. Other piles are untouched. A move is accepted just when it asks for some wood, has another pile to go to, and isn't dated before that wood was stacked or last changed its shelter. A refused one changes nothing. (yard.stet, pile.stet, wood.stet)
 - **Moved wood keeps the drying that it had done.** Its estimate is the same for each day up to the move. That stops where the old estimate did, five years after the batch's last move or reading. (drying.stet)
 - **A measured reading always overrides the estimate for its date,** for the batch that was measured. Each other day follows from the day before, under the shelter that the batch had then. Noting or removing a reading changes nothing else in the batch, and a correction keeps its readings and moves. (drying.stet, wood.stet)
 - **Recording a visit takes from each pile just what was burned from it,** oldest wood first, and notes each stove's total. What's left keeps its history, and nothing else in the book changes. A record is accepted just when the visit is over and isn't recorded yet, the piles have the wood, and no stove is over 1,000 baskets. (book.stet)
-- **When the verdict is that the sauna has enough for next winter,** the forecast has found all that it needs in the book's own piles, each short enough and dry on its day. No pile gives more than it has, counting what every stove burns before then. The need is each sauna stove's typical use for the expected days, and those include every planned day of that winter. (outlook.stet, forecast.stet, demand.stet)
-- **When the verdict is that it's short,** the amount is that need less what the forecast found, and a stove goes short only once every pile that it may burn is used up. That's for burning in the recommended order. It isn't proved that no other order would do better.
+- **The pile that's suggested for a record** fits the stove and was dry by the visit's last day. If there's such a pile, one is found. (advice.stet)
+- **When the verdict is that the sauna has enough for next winter,** it needs some wood, and the forecast has found all that it needs in the book's own piles, each short enough and dry on its day. No pile gives more than it has, counting what every stove burns before then. The need is each sauna stove's typical use for the expected days, and those include every planned day of that winter, at the winter rate. (outlook.stet, forecast.stet, demand.stet)
+- **When the verdict is that it's short,** the amount is that need less what the forecast found, and a stove goes short only once every pile that it may burn is used up. That's for burning in the recommended order.
 - **All that a stove lacks in the forecast is listed to cut or to buy,** and the cut counts only what's wanted from new birch's dry date on. (outlook.stet)
 - **Typical use** is the average for the season's recorded days, rounded up, or else the guess. (visit.stet)
 - Adding, changing or removing a pile leaves the other piles alone, and saving a stove or a visit leaves the others alone. (yard.stet, book.stet)
@@ -44,9 +58,10 @@ A saved book or a backup is refused if a number is out of range, a reading or a 
 ### Only tested
 
 - The share of its water that wood loses in a day, which the proofs take from the rates as given. The tests have dates that were worked out separately.
-- Which months are winter, which season a visit is in, and the dates of the spring cut.
+- Which months are winter, which season a recorded visit teaches, and the dates of the spring cut.
 - How many usual days are added to the planned ones. The proof says only that they take none away, and add none when they're switched off.
 - That the sauna is served first, the month in which a shortage begins, the stock by month, the rounding of the cut, and that cutting as advised leaves no more lacking than there was to buy.
+- That no other order of burning would leave less lacking, over all the stoves together.
 - That every book which the page saves can be opened again.
 - That each form changes the batch, pile or visit that it was opened for, and that each screen asks the rules about the right day and rates. That includes Burn next, the flags in Look ahead and "Ready to burn".
 - Everything else that the page shows, and its saving, Undo and use in two tabs.
@@ -59,9 +74,10 @@ The default drying rates are plausible guesses for Finland, and haven't been che
 - **Drying.** Fresh wood starts at 45 to 55% and tends toward 14%, by a daily share that depends on its species, length and shelter and on the month. It's dry at 20%, unless you change that. The estimate starts again from each reading, and never has wood getting wetter. It stops five years after a batch's last move or reading.
 - **A pile** is judged by its longest log and its wettest batch. Its oldest batch burns first, and it leaves the book when it's empty.
 - **Burn next** is the oldest suitable pile, except that wood which fewer stoves can take goes first.
-- **Typical use** is each stove's average for a recorded day, for winter (October to April) and for summer. Your guess stands until there's a visit in that season.
+- **Typical use** is each stove's average for a recorded day, for winter (October to April) and for summer. Your guess stands until there's a visit in that season. A recorded visit that spans both seasons teaches the one that its middle is in, and a planned one counts each day in its own. If the sauna's winter use is nothing, there's no verdict.
+- **A record** suggests the pile that Burn next gives for the visit's first day, or else for its last, going by what's in the piles now. It suggests none if the visit ended over 30 days ago.
 - **Expected visits** are the planned ones, topped up so that each month is as busy as it was a year before. That errs high when a holiday moves to another month, and can be switched off. A past visit counts as still to come until it's recorded.
-- **Next winter** is the first that hasn't begun. The verdict counts only wood that's already stacked, and on a day when that runs short the sauna is served first. It speaks of that winter alone, so it can say "enough" while an earlier visit lacks dry wood, which the spring cut then lists.
+- **Next winter** is the first that hasn't begun. The verdict counts only wood that's already stacked, and on a day when that runs short the sauna is served first. It speaks of that winter alone.
 - **The spring cut** covers two winters, unless you change that, and is rounded up to 0.1 m³ for each stove. What's needed before new wood could dry is listed as wood to buy. From June on, it's next spring's cut.
 - **Removing a recorded visit** doesn't put its wood back, though undoing the record does. Removing a stove drops what it burned from the figures.
 
