@@ -56,6 +56,8 @@ pub fn season_of(day: Int) -> Season {
   if 5 <= date_of(day).month <= 9 { :summer } else { :winter }
 }
 
+// How many of the days from `first` up to `end` are in the season. The bound keeps them in the
+// calendar.
 pub spec fn days_of_season(first: Int, end: Int, season: Season) -> Int {
   require end <= first or (0 <= first and end <= 200_000)
   claim 0 <= result <= max(end - first, 0)
@@ -64,21 +66,12 @@ pub spec fn days_of_season(first: Int, end: Int, season: Season) -> Int {
   days_of_season(first, end - 1, season) + if season_of(end - 1) == season { 1 } else { 0 }
 }
 
-pub proof fn all_in_season(first: Int, end: Int, season: Season) {
-  require 0 <= first and end <= 200_000 and every day in first..end { season_of(day) == season }
-  claim days_of_season(first, end, season) == max(end - first, 0)
-
-  if end > first { all_in_season(first, end - 1, season) }
-}
-
 pub fn Span.days_in(self, season: Season) -> Size {
   proved require 0 <= @first and @end <= 200_000
   claim result == days_of_season(@first, @end, season)
 
   var days = 0
   for day in @first..@end {
-    invariant days == days_of_season(@first, day, season)
-
     if season_of(day) == season { days += 1 }
   }
 

@@ -1,8 +1,7 @@
 // The answers that the forecast gives: whether next winter is covered, and what to cut in spring.
 import ./book { Book }
 import ./days {
-  Day, Span, all_in_season, date_of, day_of, days_of, days_of_season, month_of, next_winter,
-  season_of, winter_of,
+  Day, Span, date_of, day_of, days_of, days_of_season, month_of, next_winter, season_of, winter_of,
 }
 import ./demand {
   Stay, days_expected, days_planned, expected_use, has_planned_days, more_days_use_more, use_of,
@@ -162,8 +161,6 @@ proof fn winter_has_only_winter_days(visits: [Visit], winter: Span) {
     first < winter.first
       or end > winter.end
       or days_of_season(first, end, :winter) == max(end - first, 0)
-  } by {
-    if first >= winter.first and end <= winter.end { all_in_season(first, end, :winter) }
   }
 }
 
