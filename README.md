@@ -10,19 +10,6 @@ It's written in Stet, whose pages are experimental. It has been tried only in Ch
 
 To host it, serve what `stet release` writes to site/dist at the top of a site, with index.html as the answer for any other path.
 
-## Questions for the owner
-
-The brief doesn't settle these. Each says what the page does today, and what it could do.
-
-1. **Should a day when the sauna wasn't lit count toward its typical use?** It does, and a single recorded visit replaces your guess. So one day trip with little or no fire can make a week at Christmas look covered. Unlit days could be left out, or the guess kept until a week is recorded.
-2. **Should the headline warn of a shortage before next winter?** It can say "enough" in March while that month's ski week has no dry wood, and only the spring cut says to buy some. From 1 October it's about the winter a year away. It could speak of the coming or present winter first.
-3. **Should wood be kept back for the sauna?** The cottage may burn in July what the sauna then lacks in December. The shortage could be put on the cottage.
-4. **Should the estimate go on past five years?** That matters only with slower rates or a lower limit than the usual ones. With "Uncovered" at 15%, birch from April 2020 shows as "Not drying", but a restacking restarts the estimate, which then finds that it's been dry since April 2025.
-5. **Should a reading that's dated before a split reach both halves?** It goes only to the half that it's entered on, so the other can be recommended though the wood was measured wet.
-6. **When in the month is its wood needed?** The usual days want theirs on the 1st, and a planned visit wants each month's on its first day there. So the page can say to buy wood although a pile dries a few days later. It could go day by day, with less margin.
-7. **Should more be correctable?** A recorded visit's baskets can't be edited once Undo is gone: remove the visit, enter it again and correct the pile. A wrong shelter is mended by a restacking dated to the stacking day, after which that day can't be made later, and making it earlier brings the old shelter back for the days added.
-8. **Should piles need different names?** Splitting "Shore" twice suggests "Shore 2" both times, and Burn next then tells them apart only by its link, contents and size.
-
 ## Using it
 
 It opens on an example cottage. Drag **Look ahead** to watch the piles dry and burn, and then press **Start my own book**.
@@ -71,15 +58,24 @@ The default drying rates are plausible guesses for Finland, and haven't been che
 ## What it decides where the brief is silent
 
 - **Amounts** are stacked cubic metres, and a basket is 50 litres. Species are taken to give the same heat.
-- **Drying.** Fresh wood starts at 45 to 55% and tends toward 14%, by a daily share that depends on its species, length and shelter and on the month. It's dry at 20%, unless you change that. The estimate starts again from each reading, and never has wood getting wetter. It stops five years after a batch's last move or reading.
+- **Drying.** Fresh wood starts at 45 to 55% and tends toward 14%, by a daily share that depends on its species, length and shelter and on the month. It's dry at 20%, unless you change that. The estimate starts again from each reading, and never has wood getting wetter.
+- **A reading** belongs only to the batch that it's entered on. If it's dated before a split, enter it on both halves, or the other can be recommended though the wood was measured wet.
 - **A pile** is judged by its longest log and its wettest batch. Its oldest batch burns first, and it leaves the book when it's empty.
+- **A split** suggests the pile's name with the lowest number from 2 up that gives a name no pile has, letter for letter. You may type any name, even one that's taken.
 - **Burn next** is the oldest suitable pile, except that wood which fewer stoves can take goes first.
 - **Typical use** is each stove's average for a recorded day, for winter (October to April) and for summer. Your guess stands until there's a visit in that season. A recorded visit that spans both seasons teaches the one that its middle is in, and a planned one counts each day in its own. If the sauna's winter use is nothing, there's no verdict.
 - **A record** suggests the pile that Burn next gives for the visit's first day, or else for its last, going by what's in the piles now. It suggests none if the visit ended over 30 days ago.
 - **Expected visits** are the planned ones, topped up so that each month is as busy as it was a year before. That errs high when a holiday moves to another month, and can be switched off. A past visit counts as still to come until it's recorded.
 - **Next winter** is the first that hasn't begun. The verdict counts only wood that's already stacked, and on a day when that runs short the sauna is served first. It speaks of that winter alone.
+- **Wood isn't kept back for the sauna.** The cottage may burn in July what the sauna then lacks in December.
 - **The spring cut** covers two winters, unless you change that, and is rounded up to 0.1 m³ for each stove. What's needed before new wood could dry is listed as wood to buy. From June on, it's next spring's cut.
 - **Removing a recorded visit** doesn't put its wood back, though undoing the record does. Removing a stove drops what it burned from the figures.
+
+## Limits
+
+- **The estimate stops five years after a batch's last move or reading.** That matters only with slower rates or a lower limit than the usual ones. With "Uncovered" at 15%, birch from April 2020 shows as "Not drying", but a restacking restarts the estimate, which then finds that it's been dry since April 2025.
+- **A recorded visit's baskets can't be edited** once Undo is gone. Remove the visit, enter it again and correct the pile.
+- **A pile's first shelter can't be edited.** Mend a wrong one by a restacking dated to the stacking day. After that the stacking day can't be made later, and making it earlier brings the old shelter back for the days added.
 
 ## The code
 
