@@ -2,7 +2,7 @@
 import json
 import test_tabs { BrowserTab, open_blank_tab }
 
-import ./rules/book { Book, unsaved }
+import ./rules/book { Book, Burn, unsaved }
 import ./rules/days { day_of }
 import ./rules/stove { Stove }
 import ./rules/visit { Visit }
@@ -39,8 +39,27 @@ pub fn small_book() -> Book {
 // The small book with one planned visit, on which each stove burns 100 litres a day in winter.
 pub fn book_with_visit(arrives: Int, days: Int) -> Book {
   var book = small_book()
-  _ = book.save_visit(Visit { id: unsaved, title: "Holiday", arrives, days }, day_of(2027, 3, 1))
+  plan_visit(edit book, arrives, days)
   book
+}
+
+// One sauna stove, one pile of birch, and no usual days. Unless it's dated later, the pile is dry.
+pub fn shore_book(litres: Int, stacked_on: Int = day_of(2025, 4, 1)) -> Book {
+  var book = Book { ..Book.blank(), repeats_visits: false }
+  book.save_stove(Stove { ..small_book().stoves[0], id: unsaved })
+  _ = book.yard.stack("Shore", :shed, Wood { species: :birch, length: 33, stacked_on }, litres)
+  book
+}
+
+pub fn plan_visit(edit book: Book, arrives: Int, days: Int) -> ignorable Int {
+  book.save_visit(Visit { id: unsaved, title: "Holiday", arrives, days }, day_of(2027, 3, 1))
+}
+
+// Each stove burned so many litres, of wood that wasn't in the book.
+pub fn add_past_visit(edit book: Book, arrives: Int, days: Int, litres: Int) {
+  id = plan_visit(edit book, arrives, days)
+  burns = book.stoves.map(stove => Burn { stove: stove.id, litres, pile: none })
+  book.record_visit(id, burns, day_of(2027, 3, 1))
 }
 
 pub fn open_book(book: Book, address: Str) -> BrowserTab {

@@ -1,6 +1,6 @@
 import test_tabs { BrowserTab, css, open_blank_tab, wait }
 
-import ../helpers { book_with_visit, open_book, small_book }
+import ../helpers { add_past_visit, book_with_visit, open_book, plan_visit, shore_book, small_book }
 import ../rules/book { Book, Burn, unsaved }
 import ../rules/days { day_of }
 import ../rules/visit { Visit }
@@ -132,4 +132,15 @@ test "a day trip on which nothing was lit doesn't make an empty shed enough for 
   ]
   expect tab.texts(css("#next-winter .figure")) == ["No use expected", "No use expected"]
   expect card(tab, "spring-cut") == ["No stove is expected to burn any wood."]
+}
+
+// A winter day is (25 + 6 × 100) / 7 litres, or 600 / 7 if nothing was lit, rounded up.
+test "one day trip doesn't make Christmas look covered" {
+  (burned, needed, short) = each((25, "1.26 m³", "0.86 m³"), (0, "1.20 m³", "0.80 m³"))
+  var book = shore_book(400)
+  add_past_visit(edit book, day_of(2027, 2, 6), 1, burned)
+  plan_visit(edit book, christmas, 14)
+  tab = open_book(book, "/")
+  expect tab.texts(css("h1")) == ["The sauna is {short} short for next winter"]
+  expect card(tab, "next-winter")[1] == "Needs {needed}, and runs short in December 2027"
 }
