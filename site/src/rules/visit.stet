@@ -72,6 +72,10 @@ pub fn typical_use(stove: Stove, season: Season, visits: [Visit]) -> Typical {
   // At that rate, the recorded days wouldn't have run short.
   claim result.litres_a_day * result.days_seen >= litres_recorded(stove, season, visits)
 
+  // The harm: a quiet day or two stand for a whole week. However little they burned, a week still
+  // has the guess for each of its other days.
+  claim result.litres_a_day * 7 >= stove.guess(season) * (7 - result.days_seen)
+
   var litres = 0, days_seen = 0
   for visit in visits {
     if visit.season() != season { continue }
