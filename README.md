@@ -35,7 +35,7 @@ These hold for every input to the functions in site/src/rules. No proof covers w
 - **When the verdict is that the sauna has enough for next winter,** it needs some wood, and the forecast has found all that it needs in the book's own piles, each short enough and dry on its day. No pile gives more than it has, counting what every stove burns before then. The need is each sauna stove's typical use for the expected days, and those include every planned day of that winter, at the winter rate. (outlook.stet, forecast.stet, demand.stet)
 - **When the verdict is that it's short,** the amount is that need less what the forecast found, and a stove goes short only once every pile that it may burn is used up. That's for burning in the recommended order.
 - **All that a stove lacks in the forecast is listed to cut or to buy,** and the cut counts only what's wanted from new birch's dry date on. (outlook.stet)
-- **Typical use** is the average for the season's recorded days, rounded up, or else the guess. (visit.stet)
+- **Typical use** is the average for the season's recorded days, rounded up to a litre. With fewer than seven, it's the average of a week whose missing days count at the guess. (visit.stet)
 - Adding, changing or removing a pile leaves the other piles alone, and saving a stove or a visit leaves the others alone. (yard.stet, book.stet)
 
 ### Checked as it runs
@@ -63,7 +63,7 @@ The default drying rates are plausible guesses for Finland, and haven't been che
 - **A pile** is judged by its longest log and its wettest batch. Its oldest batch burns first, and it leaves the book when it's empty.
 - **A split** suggests the pile's name with the lowest number from 2 up that gives a name no pile has, letter for letter. You may type any name, even one that's taken.
 - **Burn next** is the oldest suitable pile, except that wood which fewer stoves can take goes first.
-- **Typical use** is each stove's average for a recorded day, for winter (October to April) and for summer. Your guess stands until there's a visit in that season. A recorded visit that spans both seasons teaches the one that its middle is in, and a planned one counts each day in its own. If the sauna's winter use is nothing, there's no verdict.
+- **Typical use** is each stove's average for a recorded day, for winter (October to April) and for summer. A day when it wasn't lit counts too. Until it has seven recorded days in a season, the missing ones count at your guess, and its card says so. A recorded visit that spans both seasons teaches the one that its middle is in, and a planned one counts each day in its own. If the sauna's winter use is nothing, there's no verdict.
 - **A record** suggests the pile that Burn next gives for the visit's first day, or else for its last, going by what's in the piles now. It suggests none if the visit ended over 30 days ago.
 - **Expected visits** are the planned ones, topped up so that each month is as busy as it was a year before. That errs high when a holiday moves to another month, and can be switched off. A past visit counts as still to come until it's recorded.
 - **Next winter** is the first that hasn't begun. The verdict counts only wood that's already stacked, and on a day when that runs short the sauna is served first. It speaks of that winter alone.

@@ -1,5 +1,6 @@
 import ../rules/book { unsaved }
 import ../rules/stove { Room, Stove }
+import ../rules/visit { days_to_learn }
 import ../rules/wood { Centimetres }
 import ../state
 import ../words
@@ -64,7 +65,8 @@ pub view StoveForm(stove: Stove, on.close) {
       </label>
     </div>
     <p class="muted">
-      "A guess will do. It's used only until you've recorded a visit in that season."
+      "A guess will do. Until you've recorded {days_to_learn} days in that season, it stands in for "
+      "the missing ones."
     </p>
   </FormDialog>
 }

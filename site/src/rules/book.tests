@@ -51,7 +51,8 @@ test "a visit can't burn more than a pile has, or be recorded before its last da
 
 test "typical use is the average by day, for each season apart" {
   var book = small_book()
-  expect typical_use(sauna, :winter, book.visits) == Typical { litres_a_day: 60, days_seen: 0 }
+  expect typical_use(sauna, :winter, book.visits)
+    == Typical { litres_a_day: 60, days_seen: 0, days_guessed: 7 }
 
   for (arrives, days, litres) in [(today - 30, 1, 100), (today - 20, 5, 201), (today - 10, 1, 0)] {
     id = plan(edit book, arrives, days)
@@ -59,9 +60,20 @@ test "typical use is the average by day, for each season apart" {
   }
 
   _ = plan(edit book, today - 5, 2)
-  expect typical_use(sauna, :winter, book.visits) == Typical { litres_a_day: 43, days_seen: 7 }
-  expect typical_use(sauna, :summer, book.visits) == Typical { litres_a_day: 30, days_seen: 0 }
+  expect typical_use(sauna, :winter, book.visits)
+    == Typical { litres_a_day: 43, days_seen: 7, days_guessed: 0 }
+  expect typical_use(sauna, :summer, book.visits)
+    == Typical { litres_a_day: 30, days_seen: 0, days_guessed: 7 }
   expect typical_use(Stove { ..sauna, id: 9 }, :winter, book.visits).days_seen == 0
+}
+
+// The guess is 60 litres a day, and the visit burned 100 in all.
+test "the guess fills a week's missing days, and counts for nothing from the seventh on" {
+  (days, litres_a_day) = each((1, 66), (6, 23), (7, 15), (8, 13))
+  var book = small_book()
+  id = plan(edit book, today - 10, days)
+  book.record_visit(id, [burn(100)], today)
+  expect typical_use(sauna, :winter, book.visits).litres_a_day == litres_a_day
 }
 
 test "a book reads back as it was saved" {

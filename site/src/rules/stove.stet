@@ -16,7 +16,7 @@ pub const basket_litres = 50
 // Up to a thousand baskets. Zero is for a stove that wasn't lit.
 pub type Burned = Int where 0 <= it <= 1000 * basket_litres
 
-// The guesses are litres a day, and stand until there are visits to learn from.
+// The guesses are litres a day, and stand in until there's a week of visits to learn from.
 pub data Stove {
   key id: Int,
   name: Text,

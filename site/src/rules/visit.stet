@@ -29,8 +29,10 @@ pub fn Visit.season(self) -> Season {
 // The last day counts, so that a visit can be recorded before the drive home.
 pub fn Visit.is_over(self, today: Day) -> Bool { @span().end - 1 <= today }
 
-// `days_seen` is zero when this is only the stove's first guess.
-pub data Typical { litres_a_day: Int, days_seen: Int }
+// Until a stove has this many recorded days in a season, the missing ones count at its guess.
+pub const days_to_learn = 7
+
+pub data Typical { litres_a_day: Int, days_seen: Int, days_guessed: Int }
 
 // What the visit says that the stove burned, if it was in this season.
 spec fn lesson(visit: Visit, stove: Stove, season: Season) -> Burned? {
@@ -55,22 +57,26 @@ pub spec fn daily_use(stove: Stove, season: Season, visits: [Visit]) -> Int {
 
   claim result >= 0
 
-  days = days_recorded(stove, season, visits)
-  if days > 0 { return litres_recorded(stove, season, visits).ceil_div(days) }
-  match season {
+  (litres, days) = (litres_recorded(stove, season, visits), days_recorded(stove, season, visits))
+  if days >= 7 { return litres.ceil_div(days) }
+  guess = match season {
     :winter => stove.winter_guess
     :summer => stove.summer_guess
   }
+
+  (litres + guess * (7 - days)).ceil_div(7)
 }
 
-// The average over the recorded days of a season. It's rounded up, as running short is the worse
-// mistake. A visit from before the stove was in the book says nothing about it.
+// The average over a season's recorded and guessed days. It's rounded up, as running short is the
+// worse mistake. A visit from before the stove was in the book says nothing about it.
 pub fn typical_use(stove: Stove, season: Season, visits: [Visit]) -> Typical {
   claim result.litres_a_day == daily_use(stove, season, visits)
   claim result.days_seen == days_recorded(stove, season, visits)
+  claim result.days_guessed == max(7 - result.days_seen, 0)
 
-  // At that rate, the recorded days wouldn't have run short.
-  claim result.litres_a_day * result.days_seen >= litres_recorded(stove, season, visits)
+  // At that rate, the recorded and guessed days together wouldn't have run short.
+  claim result.litres_a_day * (result.days_seen + result.days_guessed)
+    >= litres_recorded(stove, season, visits) + stove.guess(season) * result.days_guessed
 
   // The harm: a quiet day or two stand for a whole week. However little they burned, a week still
   // has the guess for each of its other days.
@@ -84,8 +90,9 @@ pub fn typical_use(stove: Stove, season: Season, visits: [Visit]) -> Typical {
     days_seen += visit.days
   }
 
-  litres_a_day = if days_seen == 0 { Int(stove.guess(season)) } else { litres.ceil_div(days_seen) }
-  Typical { litres_a_day, days_seen }
+  days_guessed = max(days_to_learn - days_seen, 0)
+  litres += stove.guess(season) * days_guessed
+  Typical { litres_a_day: litres.ceil_div(days_seen + days_guessed), days_seen, days_guessed }
 }
 
 // The litres that the stove would burn on a visit, with each day in its own season.

@@ -1,9 +1,8 @@
 import test_tabs { BrowserTab, css, open_blank_tab, wait }
 
 import ../helpers { add_past_visit, book_with_visit, open_book, plan_visit, shore_book, small_book }
-import ../rules/book { Book, Burn, unsaved }
+import ../rules/book { Book }
 import ../rules/days { day_of }
-import ../rules/visit { Visit }
 
 with test_tabs
 
@@ -113,18 +112,11 @@ test "in autumn, the overview looks to the next spring and the winter after it" 
   expect tab.texts(css("h1")) == ["The sauna is 0.40 m³ short for next winter"]
 }
 
-test "a day trip on which nothing was lit doesn't make an empty shed enough for Christmas" {
-  today = day_of(2027, 3, 1)
+test "a week in which nothing was lit doesn't make an empty shed enough for Christmas" {
   var book = book_with_visit(christmas, 14)
   for id in [1, 2] { book.yard.remove(id) }
 
-  trip = book.save_visit(Visit { id: unsaved, title: "Trip", arrives: today - 9, days: 1 }, today)
-  book.record_visit(
-    trip,
-    book.stoves.map(it => Burn { stove: it.id, litres: 0, pile: none }),
-    today,
-  )
-
+  add_past_visit(edit book, day_of(2027, 2, 20), 7, 0)
   tab = open_book(book, "/")
   expect tab.texts(css("hgroup > *")) == [
     "Will the sauna have enough next winter?",
@@ -143,4 +135,12 @@ test "one day trip doesn't make Christmas look covered" {
   tab = open_book(book, "/")
   expect tab.texts(css("h1")) == ["The sauna is {short} short for next winter"]
   expect card(tab, "next-winter")[1] == "Needs {needed}, and runs short in December 2027"
+}
+
+test "with seven days recorded, the guess no longer counts" {
+  var book = shore_book(400)
+  add_past_visit(edit book, day_of(2027, 2, 6), 1, 25)
+  add_past_visit(edit book, day_of(2027, 2, 13), 6, 325)
+  plan_visit(edit book, christmas, 14)
+  expect open_book(book, "/").texts(css("h1")) == ["The sauna is 0.30 m³ short for next winter"]
 }

@@ -38,7 +38,12 @@ view Stoves() at "/stoves" in Layout {
 
 fn source(typical: Typical) -> Text {
   if typical.days_seen == 0 { return "Your guess" }
-  "Learned from {typical.days_seen.with_noun("day", "days")}"
+  seen = typical.days_seen.with_noun("day", "days")
+  if typical.days_guessed > 0 {
+    "Partly your guess, with {seen} recorded"
+  } else {
+    "Learned from {seen}"
+  }
 }
 
 view StoveCard(stove: Stove, on.choose) {

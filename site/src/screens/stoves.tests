@@ -1,6 +1,7 @@
 import test_tabs { css, open_tab }
 
-import ../helpers { open_book, small_book }
+import ../helpers { add_past_visit, open_book, shore_book, small_book }
+import ../rules/days { day_of }
 
 with test_tabs
 
@@ -10,9 +11,22 @@ test "the stoves show what they've learned" {
     == ["1.6 baskets", "Learned from 21 days", "0.8 baskets", "Learned from 25 days"]
 }
 
+test "a stove says that its figure is partly a guess until seven days are recorded" {
+  var book = shore_book(400)
+  add_past_visit(edit book, day_of(2027, 2, 6), 1, 25)
+  expect open_book(book, "/stoves").texts(css("dd"))
+    == ["1.8 baskets", "Partly your guess, with 1 day recorded", "1.0 baskets", "Your guess"]
+
+  add_past_visit(edit book, day_of(2027, 2, 13), 6, 325)
+  expect open_book(book, "/stoves").texts(css("dd"))[..2] == ["1.0 baskets", "Learned from 7 days"]
+}
+
 test "a new stove goes by its guesses" {
   tab = open_book(small_book(), "/stoves")
   tab.click("Add a stove")
+  expect tab.texts(css("dialog p")) == [
+    "A guess will do. Until you've recorded 7 days in that season, it stands in for the missing ones.",
+  ]
   tab.type("Name", "Fireplace")
   tab.type("It heats the", "Cottage")
   tab.type("Baskets a winter day", "2.5")

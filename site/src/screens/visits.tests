@@ -48,7 +48,9 @@ test "a past visit takes wood from the recommended pile, and teaches the stove" 
   expect tab.texts(css("tbody td"))[..5] == ["Weekend", "27 Feb 2027", "2", "5.0", "1.5"]
   expect pile_sizes(tab) == ["0.75 m³", "0.60 m³"]
   tab.click("Stoves")
-  expect tab.texts(css("dd"))[..2] == ["2.5 baskets", "Learned from 2 days"]
+
+  // That's (250 + 5 × 100) / 7 litres.
+  expect tab.texts(css("dd"))[..2] == ["2.2 baskets", "Partly your guess, with 2 days recorded"]
 }
 
 test "a visit from long ago leaves the piles alone" {
