@@ -8,6 +8,13 @@ with test_tabs
 
 const christmas = day_of(2027, 12, 20)
 
+// Moves the clock on from 1 March 2027.
+fn wait_until(day: Int) {
+  // A wait from before any tab is open is counted twice by the page.
+  _ = open_blank_tab()
+  wait(24h * (day - day_of(2027, 3, 1)))
+}
+
 fn card(tab: BrowserTab, id: Str) -> List<Text> {
   tab.texts(css("#{id} .figure, #{id} p, #{id} li"))
 }
@@ -104,9 +111,7 @@ test "the cut is rounded up for each stove, and the gauge shows the share that's
 }
 
 test "in autumn, the overview looks to the next spring and the winter after it" {
-  // A wait from before any tab is open is counted twice by the page.
-  _ = open_blank_tab()
-  wait(24h * 220)
+  wait_until(day_of(2027, 10, 7))
   tab = open_book(book_with_visit(christmas, 7), "/")
   expect tab.texts(css(".answer h2")) == ["Burn next", "Winter 2028–29", "Cut in spring 2028"]
   expect tab.texts(css("h1")) == ["The sauna is 0.40 m³ short for next winter"]
@@ -143,4 +148,19 @@ test "with seven days recorded, the guess no longer counts" {
   add_past_visit(edit book, day_of(2027, 2, 13), 6, 325)
   plan_visit(edit book, christmas, 14)
   expect open_book(book, "/").texts(css("h1")) == ["The sauna is 0.30 m³ short for next winter"]
+}
+
+fn with_two_christmases(take book: Book) -> Book {
+  for year in [2027, 2028] { plan_visit(edit book, day_of(year, 12, 20), 7) }
+
+  book
+}
+
+test "in October, the headline warns that this Christmas has no dry wood" {
+  wait_until(day_of(2027, 10, 1))
+  book = with_two_christmases(shore_book(3000, stacked_on: day_of(2027, 9, 1)))
+  expect open_book(book, "/").texts(css("hgroup > *")) == [
+    "The sauna runs 0.70 m³ short before winter 2028–29",
+    "The first shortage is in December 2027. There's enough for winter 2028–29.",
+  ]
 }
