@@ -183,6 +183,13 @@ pub fn outlook_of(book: Book, today: Day) -> Outlook {
   // Nor is it enough with nothing to burn, however little the sauna is taken to need.
   claim if result.verdict is :enough(_) { supplied(result.forecast.draws, :sauna, winter) > 0 }
 
+  // Nor does the family read that there's enough, and run out before that winter comes.
+  claim if result.verdict is :enough(_) {
+    every draw in result.forecast.draws {
+      draw.stove.room != :sauna or draw.day >= winter.end or draw.stock is not none
+    }
+  }
+
   stack_on = next_stacking_day(today)
   end = winter_of(date_of(stack_on).year + book.winters_ahead - 1).end
   ahead = forecast(book, today, month_of(end - 1))
