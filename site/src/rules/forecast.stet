@@ -158,6 +158,7 @@ pub fn forecast(book: Book, today: Day, last_month: YearMonth) -> Forecast {
   claim is_possible(result, book)
   claim overlooks_no_pile(result, book)
   claim has_every_need(result, book)
+  claim every draw in result.draws { draw.day >= today }
   claim has_planned_days(book, result.stays, today, days_of(last_month).end)
 
   stocks = stocks_of(book.yard, book.rates)

@@ -31,6 +31,9 @@ pub type Verdict =
   | enough(needed: Int)
   | short(lacking: Int, first_day: Int)
 
+// A shortage that comes before next winter is told ahead of that winter's verdict.
+pub type Headline = warning(lacking: Int, first_day: Int) | verdict(Verdict)
+
 // The plan is to stack new wood on `stack_on`, and to have enough for every day before `end`.
 pub data Outlook {
   today: Day,
@@ -39,6 +42,7 @@ pub data Outlook {
   forecast: Forecast,
   cuts: List<Cut>,
   verdict: Verdict,
+  headline: Headline,
 }
 
 // Wood is made in April, or as soon as possible until May is out.
@@ -95,11 +99,29 @@ spec fn supplied(draws: [Draw], room: Room, span: Span) -> Int {
   })
 }
 
+spec fn lacks_nothing(draws: [Draw], room: Room, span: Span) -> Bool {
+  every draw in draws {
+    draw.stove.room != room or not span.has(draw.day) or draw.stock is not none
+  }
+}
+
+spec fn is_first_shortage(day: Int, draws: [Draw], room: Room, span: Span) -> Bool {
+  span.has(day)
+    and draws.any(draw => draw.stove.room == room and draw.day == day and draw.stock is none)
+    and lacks_nothing(draws, room, Span { first: span.first, end: day })
+}
+
 fn balance_for(draws: [Draw], room: Room, span: Span) -> Balance {
   claim result.needed == drawn_for(draws, room, span)
   claim result.short == result.needed - supplied(draws, room, span)
   claim if every draw in draws { draw.litres > 0 } {
     result.short >= 0 and (result.first_short_day is none) == (result.short == 0)
+  }
+
+  claim if result.first_short_day is some(day) {
+    is_first_shortage(day, draws, room, span)
+  } else {
+    lacks_nothing(draws, room, span)
   }
 
   balance_of(draws.filter(draw => draw.stove.room == room and span.has(draw.day)))
@@ -129,7 +151,7 @@ spec fn is_verdict_on(book: Book, ahead: Forecast, winter: Span, verdict: Verdic
 fn verdict_on(book: Book, ahead: Forecast, winter: Span) -> Verdict {
   proved require is_possible(ahead, book) and has_every_need(ahead, book)
   claim is_verdict_on(book, ahead, winter, result)
-  claim if result is :enough(litres) { litres > 0 }
+  claim if result is :enough(litres) { litres > 0 and lacks_nothing(ahead.draws, :sauna, winter) }
 
   if not book.stoves.any(stove => stove.room == :sauna) { return :no_sauna }
   if days_among(ahead.stays, winter) == 0 { return :no_visits }
@@ -137,6 +159,30 @@ fn verdict_on(book: Book, ahead: Forecast, winter: Span) -> Verdict {
   if balance.needed == 0 { return :no_use }
   first_day = balance.first_short_day else return :enough(balance.needed)
   :short(balance.short, first_day)
+}
+
+// It warns just when the sauna lacks wood until then, with all that it lacks and the first day.
+spec fn is_headline_on(
+  draws: [Draw],
+  until_winter: Span,
+  verdict: Verdict,
+  headline: Headline,
+) -> Bool {
+  match headline {
+    :warning(litres, first_day) => litres > 0
+      and supplied(draws, :sauna, until_winter) + litres == drawn_for(draws, :sauna, until_winter)
+      and is_first_shortage(first_day, draws, :sauna, until_winter)
+    :verdict(told) => told == verdict and lacks_nothing(draws, :sauna, until_winter)
+  }
+}
+
+fn headline_on(draws: [Draw], until_winter: Span, verdict: Verdict) -> Headline {
+  proved require every draw in draws { draw.litres > 0 }
+  claim is_headline_on(draws, until_winter, verdict, result)
+
+  balance = balance_for(draws, :sauna, until_winter)
+  first_day = balance.first_short_day else return :verdict(verdict)
+  :warning(balance.short, first_day)
 }
 
 // What the sauna would burn on just the days of a winter that are written in the book. They're all
@@ -171,6 +217,12 @@ pub fn outlook_of(book: Book, today: Day) -> Outlook {
   claim has_every_need(result.forecast, book)
   claim has_planned_days(book, result.forecast.stays, today, result.end)
   claim is_verdict_on(book, result.forecast, winter, result.verdict)
+  claim is_headline_on(
+    result.forecast.draws,
+    Span { first: today, end: winter.first },
+    result.verdict,
+    result.headline,
+  )
   claim result.cuts.size == book.stoves.size and every i, stove in book.stoves {
     is_cut_for(stove, book, result.stack_on, result.forecast.draws, result.cuts[i])
   }
@@ -184,7 +236,7 @@ pub fn outlook_of(book: Book, today: Day) -> Outlook {
   claim if result.verdict is :enough(_) { supplied(result.forecast.draws, :sauna, winter) > 0 }
 
   // Nor does the family read that there's enough, and run out before that winter comes.
-  claim if result.verdict is :enough(_) {
+  claim if result.headline is :verdict(:enough(_)) {
     every draw in result.forecast.draws {
       draw.stove.room != :sauna or draw.day >= winter.end or draw.stock is not none
     }
@@ -195,13 +247,14 @@ pub fn outlook_of(book: Book, today: Day) -> Outlook {
   ahead = forecast(book, today, month_of(end - 1))
   cuts = book.stoves.map(stove => cut_for(stove, book, stack_on, ahead.draws))
   verdict = verdict_on(book, ahead, next_winter(today))
+  headline = headline_on(ahead.draws, Span { first: today, end: next_winter(today).first }, verdict)
 
   proof winter_has_only_winter_days(book.visits, winter)
   spec planned = (days_to_come(book.visits, winter), 0)
   spec expected =
     (days_expected(ahead.stays, winter, :winter), days_expected(ahead.stays, winter, :summer))
   proof more_days_use_more(book.stoves, book.visits, :sauna, planned, expected)
-  Outlook { today, stack_on, end, forecast: ahead, cuts, verdict }
+  Outlook { today, stack_on, end, forecast: ahead, cuts, verdict, headline }
 }
 
 pub fn Outlook.next_winter(self, room: Room) -> Balance {

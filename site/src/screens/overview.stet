@@ -1,5 +1,6 @@
 import ../layout { Layout }
-import ../rules/outlook { Outlook }
+import ../rules/days { date_of, next_winter }
+import ../rules/outlook { Outlook, Verdict }
 import ../state
 import ../words
 import ./answers { BurnNext, NextWinter, SpringCut }
@@ -8,30 +9,49 @@ import ./months { Months }
 
 data Heading { headline: Text, detail: Text }
 
-const question = "Will the sauna have enough next winter?"
-
 fn heading_for(outlook: Outlook) -> Heading {
-  match outlook.verdict {
-    :no_sauna => Heading {
+  // From October to December, "next winter" would be taken for the one that has just begun.
+  (winter, question) = if date_of(outlook.today).month >= 10 {
+    named = "winter {words.winter(next_winter(outlook.today))}"
+    (named, "Will the sauna have enough for {named}?")
+  } else {
+    ("next winter", "Will the sauna have enough next winter?")
+  }
+
+  match outlook.headline {
+    :warning(lacking, first_day) => Heading {
+      headline: "The sauna runs {words.volume(lacking)} short before {winter}",
+      detail: warning_detail(first_day, outlook.verdict, winter),
+    }
+    :verdict(:no_sauna) => Heading {
       headline: question,
       detail: "Add the sauna's stove, your piles and a visit to find out.",
     }
-    :no_visits => Heading {
+    :verdict(:no_visits) => Heading {
       headline: question,
       detail: "Add a winter visit, planned or past, to find out.",
     }
-    :no_use => Heading {
+    :verdict(:no_use) => Heading {
       headline: question,
       detail: "Its typical use on a winter day is no wood at all. Record a winter visit that heated it.",
     }
-    :enough(needed) => Heading {
-      headline: "The sauna has enough for next winter",
+    :verdict(:enough(needed)) => Heading {
+      headline: "The sauna has enough for {winter}",
       detail: "All {words.volume(needed)} that it needs is stacked, and will be dry in time.",
     }
-    :short(lacking, first_day) => Heading {
-      headline: "The sauna is {words.volume(lacking)} short for next winter",
+    :verdict(:short(lacking, first_day)) => Heading {
+      headline: "The sauna is {words.volume(lacking)} short for {winter}",
       detail: prospect_of_new_wood(outlook, first_day),
     }
+  }
+}
+
+fn warning_detail(first_short: Int, verdict: Verdict, winter: Str) -> Text {
+  first = "The first shortage is in {words.month_and_year(first_short)}."
+  match verdict {
+    :no_sauna | :no_visits | :no_use => first
+    :enough(_) => "{first} There's enough for {winter}."
+    :short(lacking, _) => "{first} It's also {words.volume(lacking)} short for {winter}."
   }
 }
 

@@ -1,8 +1,9 @@
 import test_tabs { BrowserTab, css, open_blank_tab, wait }
 
 import ../helpers { add_past_visit, book_with_visit, open_book, plan_visit, shore_book, small_book }
-import ../rules/book { Book }
+import ../rules/book { Book, unsaved }
 import ../rules/days { day_of }
+import ../rules/stove { Stove }
 
 with test_tabs
 
@@ -114,7 +115,7 @@ test "in autumn, the overview looks to the next spring and the winter after it" 
   wait_until(day_of(2027, 10, 7))
   tab = open_book(book_with_visit(christmas, 7), "/")
   expect tab.texts(css(".answer h2")) == ["Burn next", "Winter 2028–29", "Cut in spring 2028"]
-  expect tab.texts(css("h1")) == ["The sauna is 0.40 m³ short for next winter"]
+  expect tab.texts(css("h1")) == ["The sauna is 0.40 m³ short for winter 2028–29"]
 }
 
 test "a week in which nothing was lit doesn't make an empty shed enough for Christmas" {
@@ -163,4 +164,59 @@ test "in October, the headline warns that this Christmas has no dry wood" {
     "The sauna runs 0.70 m³ short before winter 2028–29",
     "The first shortage is in December 2027. There's enough for winter 2028–29.",
   ]
+}
+
+test "the warning shows even when next winter has no verdict" {
+  var book = shore_book(3000, stacked_on: day_of(2027, 2, 1))
+  plan_visit(edit book, day_of(2027, 3, 6), 7)
+  expect open_book(book, "/").texts(css("hgroup > *"))
+    == ["The sauna runs 0.70 m³ short before next winter", "The first shortage is in March 2027."]
+}
+
+// March takes all 200 litres. April lacks 300 and 30 September 50, and 1 October is next winter's.
+test "the warning adds up all that's lacking until next winter, and gives that winter's apart" {
+  var book = shore_book(200)
+  plan_visit(edit book, day_of(2027, 9, 30), 2)
+  plan_visit(edit book, day_of(2027, 4, 2), 3)
+  plan_visit(edit book, day_of(2027, 3, 6), 2)
+  expect open_book(book, "/").texts(css("hgroup > *")) == [
+    "The sauna runs 0.35 m³ short before next winter",
+    "The first shortage is in April 2027. It's also 0.10 m³ short for next winter.",
+  ]
+}
+
+test "a visit that's past and not recorded can be warned of today" {
+  var book = shore_book(200)
+  plan_visit(edit book, day_of(2027, 2, 6), 3)
+  expect open_book(book, "/").texts(css("hgroup > *"))
+    == ["The sauna runs 0.10 m³ short before next winter", "The first shortage is in March 2027."]
+}
+
+test "what the cottage lacks before next winter doesn't change the headline" {
+  var book = shore_book(1000)
+  book.save_stove(Stove { ..book.stoves[0], id: unsaved, room: :cottage, longest_log: 30 })
+  for arrives in [day_of(2027, 3, 6), christmas] { plan_visit(edit book, arrives, 3) }
+
+  tab = open_book(book, "/")
+  expect tab.texts(css("h1")) == ["The sauna has enough for next winter"]
+  expect tab.count(css("#spring-cut .alert")) == 1
+}
+
+test "the headline names next winter from 1 October to 31 December" {
+  (today, headline) = each(
+    (day_of(2027, 9, 30), "The sauna has enough for next winter"),
+    (day_of(2027, 10, 1), "The sauna is 0.40 m³ short for winter 2028–29"),
+    (day_of(2027, 12, 31), "The sauna is 0.40 m³ short for winter 2028–29"),
+    (day_of(2028, 1, 1), "The sauna is 0.40 m³ short for next winter"),
+  )
+  wait_until(today)
+  expect open_book(with_two_christmases(shore_book(1000)), "/").texts(css("h1")) == [headline]
+}
+
+test "in autumn, the question and an enough name their winter too" {
+  wait_until(day_of(2027, 10, 1))
+  expect open_book(shore_book(1400), "/").texts(css("h1"))
+    == ["Will the sauna have enough for winter 2028–29?"]
+  expect open_book(with_two_christmases(shore_book(1400)), "/").texts(css("h1"))
+    == ["The sauna has enough for winter 2028–29"]
 }
