@@ -220,3 +220,13 @@ test "in autumn, the question and an enough name their winter too" {
   expect open_book(with_two_christmases(shore_book(1400)), "/").texts(css("h1"))
     == ["The sauna has enough for winter 2028–29"]
 }
+
+// The pile is dry on 2 July.
+test "only the days before a pile is dry need bought wood" {
+  var book = shore_book(3000, stacked_on: day_of(2026, 8, 20))
+  plan_visit(edit book, day_of(2027, 7, 1), 31)
+  tab = open_book(book, "/")
+  expect tab.texts(css("#spring-cut .alert"))
+    == ["Kiuas runs short in July 2027, before new wood can dry. Buy 0.10 m³ of dry wood."]
+  expect tab.texts(css("h1")) == ["The sauna runs 0.05 m³ short before next winter"]
+}
