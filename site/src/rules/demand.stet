@@ -34,6 +34,11 @@ pub spec fn is_whole_months(span: Span, today: Day) -> Bool {
     and begins_a_month(span.end)
 }
 
+// Any run of days to come. The past is wanted today, so a span has either all of both or neither.
+spec fn is_to_come(span: Span, today: Day) -> Bool {
+  (span.first == 0 or span.first > today) and span.end > today
+}
+
 fn days_booked(visits: [Visit], month: YearMonth) -> Int {
   visits.sum(visit => visit.span().overlap(days_of(month)).size())
 }
@@ -99,10 +104,11 @@ spec fn covers(book: Book, expected: Int, planned: Int) -> Bool {
   if book.repeats_visits { expected >= planned } else { expected == planned }
 }
 
-// Up to `end`, no day of a planned visit is left out, and only the usual visits add to them.
+// Up to `end`, each day of a planned visit is expected on that very day, or today if it's past, and
+// only the usual visits add to them.
 pub spec fn has_planned_days(book: Book, stays: [Stay], today: Day, end: Int) -> Bool {
   every span: Span, season: Season {
-    if is_whole_months(span, today) and span.end <= end {
+    if is_to_come(span, today) and span.end <= end {
       covers(book, days_expected(stays, span, season), days_planned(book.visits, span, season))
     }
   }

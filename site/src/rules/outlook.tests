@@ -1,4 +1,5 @@
 import ./book { unsaved }
+import ./advice { stocks_of }
 import ./visit { Visit }
 
 const today = day_of(2027, 1, 8)
@@ -144,4 +145,53 @@ test "the October days of a long summer stay are winter days" {
   add_pile(edit book, 50, 5050, day_of(2025, 4, 1))
   plan(edit book, day_of(2027, 8, 1), 92)
   expect outlook_of(book, today).verdict == :short(1100, day_of(2027, 10, 1))
+}
+
+// What the sauna and the cottage lack on each of so many days, living through them one at a time.
+// Both burn 100 litres on a winter day and 50 on a summer one, and every pile fits both.
+fn lived_through(book: Book, now: Int, days: Int) -> List<(Int, Int)> {
+  stocks = stocks_of(book.yard, book.rates)
+  var burned = 0, lacks = List<(Int, Int)>()
+  for day in now..now + days {
+    var wanted = 0
+    for visit in book.visits {
+      for there in visit.arrives..visit.arrives + visit.days {
+        if max(there, now) != day { continue }
+        wanted += if 5 <= date_of(there).month <= 9 { 50 } else { 100 }
+      }
+    }
+
+    dry = stocks.filter(it => it.dry_from is some(from) and from <= day).sum(it => Int(it.litres))
+    in_sauna = min(wanted, dry - burned)
+    in_cottage = min(wanted, dry - burned - in_sauna)
+    burned += in_sauna + in_cottage
+    lacks.push((wanted - in_sauna, wanted - in_cottage))
+  }
+
+  lacks
+}
+
+// The piles dry from June to August, and the visits may overlap, be past, or reach into October.
+test "each room lacks on each day just what it would by living through the days" (
+  piles: List<(u8, u8)>,
+  visits: List<(u8, u8)>,
+  days_later: u8,
+) {
+  now = day_of(2027, 4, 20) + days_later / 2
+  var book = Book { ..Book.blank(), repeats_visits: false }
+  for room in [Room.cottage, :sauna] { add_stove(edit book, room, 50, 100) }
+
+  for (size, wait) in piles[..min(piles.size, 3)] {
+    add_pile(edit book, 33, 1 + Int(size) * 15, day_of(2026, 8, 1) + wait)
+  }
+
+  for (wait, days) in visits[..min(visits.size, 4)] {
+    plan(edit book, now - 20 + wait / 2, 1 + days % 60)
+  }
+
+  draws = outlook_of(book, now).forecast.draws
+  for i, lacks in lived_through(book, now, 170) {
+    day = Span { first: now + i, end: now + i + 1 }
+    expect (balance_for(draws, :sauna, day).short, balance_for(draws, :cottage, day).short) == lacks
+  }
 }
