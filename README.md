@@ -32,6 +32,7 @@ These hold for every input to the functions in site/src/rules. No proof covers w
 - **A measured reading always overrides the estimate for its date,** for the batch that was measured. Each other day follows from the day before, under the shelter that the batch had then. Noting or removing a reading changes nothing else in the batch, and a correction keeps its readings and moves. (drying.stet, wood.stet)
 - **Recording a visit takes from each pile just what was burned from it,** oldest wood first, and notes each stove's total. What's left keeps its history, and nothing else in the book changes. A record is accepted just when the visit is over and isn't recorded yet, the piles have the wood, and no stove is over 1,000 baskets. (book.stet)
 - **The pile that's suggested for a record** fits the stove and was dry by the visit's last day. If there's such a pile, one is found. (advice.stet)
+- **Wood that's dry by a planned day, fits the stove and is still unburned counts for that day, and wood that isn't dry by then never does.** Each planned day wants its wood on that very day. The exception is a day that's past and not recorded, which is treated as today. As everywhere, a pile counts only once all of it fits and is dry. (demand.stet, forecast.stet)
 - **The headline never says that the sauna has enough while the forecast leaves it lacking** on any day from today to the end of next winter. It's a warning just when the sauna lacks wood before that winter, with all that it lacks until then and the first day that it does. Otherwise it's next winter's verdict. (outlook.stet)
 - **When the verdict is that the sauna has enough for next winter,** it needs some wood, and the forecast has found all that it needs in the book's own piles, each short enough and dry on its day. No pile gives more than it has, counting what every stove burns before then. The need is each sauna stove's typical use for the expected days, and those include every planned day of that winter, at the winter rate. (outlook.stet, forecast.stet, demand.stet)
 - **When the verdict is that it's short,** the amount is that need less what the forecast found, and a stove goes short only once every pile that it may burn is used up. That's for burning in the recommended order.
@@ -47,7 +48,7 @@ A saved book or a backup is refused if a number is out of range, a reading or a 
 
 - The share of its water that wood loses in a day, which the proofs take from the rates as given. The tests have dates that were worked out separately.
 - Which months are winter, which season a recorded visit teaches, and the dates of the spring cut.
-- How many usual days are added to the planned ones. The proof says only that they take none away, and add none when they're switched off.
+- How many usual days are added to the planned ones, and on which day. The proof says only that they take none away, and add none when they're switched off.
 - That the sauna is served first, the month in which a winter's or a stove's shortage begins, the stock by month, the rounding of the cut, and that cutting as advised leaves no more lacking than there was to buy.
 - That no other order of burning would leave less lacking, over all the stoves together.
 - That every book which the page saves can be opened again.
@@ -67,7 +68,8 @@ The default drying rates are plausible guesses for Finland, and haven't been che
 - **Typical use** is each stove's average for a recorded day, for winter (October to April) and for summer. A day when it wasn't lit counts too. Until it has seven recorded days in a season, the missing ones count at your guess, and its card says so. A recorded visit that spans both seasons teaches the one that its middle is in, and a planned one counts each day in its own. If the sauna's winter use is nothing, there's no verdict.
 - **A record** suggests the pile that Burn next gives for the visit's first day, or else for its last, going by what's in the piles now. It suggests none if the visit ended over 30 days ago.
 - **Expected visits** are the planned ones, topped up so that each month is as busy as it was a year before. That errs high when a holiday moves to another month, and can be switched off. A past visit counts as still to come until it's recorded.
-- **Next winter** is the first that hasn't begun. The verdict counts only wood that's already stacked, and on a day when that runs short the sauna is served first. It speaks of that winter alone.
+- **When wood is wanted.** Each day of a planned visit wants its wood on that day, and unrecorded days that are past want theirs today. The usual days have no dates, so they want theirs on the 1st, or today in this month. The sauna is served first within each day, so stoves that share a pile all burn from it until it's gone.
+- **Next winter** is the first that hasn't begun. The verdict counts only wood that's already stacked. It speaks of that winter alone.
 - **The headline** is that verdict, unless the sauna lacks wood between today and that winter. Then it warns of that, and the line under it gives the month of the first shortage, and the verdict if there is one. What the cottage lacks never changes it. From 1 October to 31 December it names the winter, as in "winter 2028–29".
 - **Wood isn't kept back for the sauna.** The cottage may burn in July what the sauna then lacks in December.
 - **The spring cut** covers two winters, unless you change that, and is rounded up to 0.1 m³ for each stove. What's needed before new wood could dry is listed as wood to buy. From June on, it's next spring's cut.

@@ -3,13 +3,12 @@ import time { YearMonth }
 
 import ./book { Book }
 import ./days {
-  Day, Season, Span, begins_a_month, days_of, days_of_season, month_of, months_after, months_from,
-  season_of,
+  Day, Season, Span, days_of, days_of_season, month_of, months_after, months_from, season_of,
 }
 import ./stove { Room, Stove }
 import ./visit { Visit, daily_use, typical_use }
 
-// Some days in one month. Their wood is wanted on `day`, which is the first of them.
+// Days whose wood is wanted on `day`. Each planned day to come is a stay of its own.
 pub data Stay { day: Int, days: Size, season: Season }
 
 pub data Need { day: Int, stove: Stove, litres: Size }
@@ -24,14 +23,6 @@ pub spec fn days_planned(visits: [Visit], span: Span, season: Season) -> Int {
     (first, end) = (max(visit.arrives, span.first), min(visit.arrives + visit.days, span.end))
     if visit.burned is none { days_of_season(first, end, season) } else { 0 }
   })
-}
-
-// A span that runs up to the end of this month or a later one, from the start of a later one or
-// else from the beginning of time.
-pub spec fn is_whole_months(span: Span, today: Day) -> Bool {
-  (span.first == 0 or (span.first > today and begins_a_month(span.first)))
-    and span.end > today
-    and begins_a_month(span.end)
 }
 
 // Any run of days to come. The past is wanted today, so a span has either all of both or neither.
@@ -55,34 +46,37 @@ fn usual_days(visits: [Visit], month: YearMonth, today: Day) -> Int {
   most
 }
 
-spec fn days_counted_in(month: YearMonth, today: Day) -> Span {
-  days = days_of(month)
-  if days.has(today) { Span { first: 0, end: days.end } } else { days }
-}
-
 // A visit counts until it's recorded, even once it's past, as its wood is still in the book.
-fn planned_stays(visits: [Visit], month: YearMonth, today: Day) -> List<Stay> {
-  proved require today < days_of(month).end
-  spec counted = days_counted_in(month, today)
-  claim every stay in result { stay.day >= today and days_of(month).has(stay.day) }
-  claim every season: Season {
-    days_expected(result, counted, season) == days_planned(visits, counted, season)
+fn planned_stays(visit: Visit, today: Day, end: Int) -> List<Stay> {
+  claim every stay in result { stay.day >= today }
+  claim every span: Span, season: Season {
+    if is_to_come(span, today) and span.end <= end {
+      days_expected(result, span, season) == days_planned([visit], span, season)
+    }
   }
 
-  window = Span {
-    ..days_of(month),
-    first: if month == month_of(today) { 0 } else { days_of(month).first },
-  }
-
-  prove window == counted
+  if visit.burned is not none { return [] }
   var stays = List<Stay>()
-  for visit in visits {
-    if visit.burned is not none { continue }
-    part = visit.span().overlap(window)
-    day = max(part.first, today)
-    (in_winter, in_summer) = (part.days_in(:winter), part.days_in(:summer))
-    if in_winter > 0 { stays.push(Stay { day, days: in_winter, season: :winter }) }
-    if in_summer > 0 { stays.push(Stay { day, days: in_summer, season: :summer }) }
+  so_far = visit.span().overlap(Span { first: 0, end: today + 1 })
+  (in_winter, in_summer) = (so_far.days_in(:winter), so_far.days_in(:summer))
+  if in_winter > 0 {
+    stays.push(Stay { day: today, days: in_winter, season: :winter })
+  }
+
+  if in_summer > 0 {
+    stays.push(Stay { day: today, days: in_summer, season: :summer })
+  }
+
+  to_come = visit.span().overlap(Span { first: today + 1, end })
+  for day in to_come.first..to_come.end {
+    invariant every span: Span, season: Season {
+      if is_to_come(span, today) {
+        days_expected(stays, span, season)
+          == days_planned([visit], Span { first: span.first, end: min(span.end, day) }, season)
+      }
+    }
+
+    stays.push(Stay { day, days: 1, season: season_of(day) })
   }
 
   stays
@@ -119,61 +113,17 @@ pub fn expected_stays(book: Book, today: Day, last_month: YearMonth) -> List<Sta
   claim has_planned_days(book, result, today, days_of(last_month).end)
 
   var stays = List<Stay>()
-  months = months_from(month_of(today), last_month)
-  for i, month in months {
-    spec reached = if i == 0 { 0 } else { days_of(months[i - 1]).end }
+  for visit in book.visits {
+    stays.append(planned_stays(visit, today, days_of(last_month).end))
+  }
 
-    invariant every span: Span, season: Season {
-      if is_whole_months(span, today) {
-        covers(
-          book,
-          days_expected(stays, span, season),
-          planned_before(reached, book.visits, span, season),
-        )
-      }
-    }
-
-    spec counted = days_counted_in(month, today)
-    planned = planned_stays(book.visits, month, today)
-    prove counted.first == reached
-    prove every span: Span, season: Season {
-      if is_whole_months(span, today) {
-        planned_before(counted.end, book.visits, span, season)
-          == planned_before(reached, book.visits, span, season)
-            + days_expected(planned, span, season)
-      }
-    } by {
-      if is_whole_months(span, today) {
-        month_adds_its_days(book.visits, planned, counted, span, season)
-      }
-    }
-
-    stays.append(planned)
-    if book.repeats_visits and usual_stay(book.visits, month, today) is some(stay) {
-      stays.push(stay)
+  if book.repeats_visits {
+    for month in months_from(month_of(today), last_month) {
+      if usual_stay(book.visits, month, today) is some(stay) { stays.push(stay) }
     }
   }
 
   stays.sorted_by(stay => stay.day)
-}
-
-spec fn planned_before(day: Int, visits: [Visit], span: Span, season: Season) -> Int {
-  days_planned(visits, Span { first: span.first, end: min(span.end, day) }, season)
-}
-
-// A month is either all in the span or all outside it, and its stays are too.
-proof fn month_adds_its_days(
-  visits: [Visit],
-  stays: [Stay],
-  month: Span,
-  span: Span,
-  season: Season,
-) {
-  require month.first <= month.end and every stay in stays { month.has(stay.day) }
-  require days_expected(stays, month, season) == days_planned(visits, month, season)
-  require not (month.first < span.first < month.end) and not (month.first < span.end < month.end)
-  claim planned_before(month.end, visits, span, season)
-    == planned_before(month.first, visits, span, season) + days_expected(stays, span, season)
 }
 
 // What some stoves of a room burn in so many days of each season.

@@ -6,11 +6,15 @@ fn planned(arrives: Int, days: Int) -> Visit { Visit { id: 1, title: "", arrives
 
 fn recorded(arrives: Int, days: Int) -> Visit { Visit { ..planned(arrives, days), burned: Map() } }
 
-// The first day and the length of each stay, up to April 2029.
+// The day that each stay's wood is wanted on, and its length, up to April 2029.
 fn stays(visits: List<Visit>, repeats_visits: Bool = true) -> List<(Int, Int)> {
   book = Book { ..Book.blank(), visits, repeats_visits }
   found = expected_stays(book, today, YearMonth { year: 2029, month: 4 })
   found.map(stay => (stay.day, Int(stay.days)))
+}
+
+fn day_by_day(first: Int, days: Int) -> List<(Int, Int)> {
+  List.filled_by(days, i => (first + i, 1))
 }
 
 expect stays([]).is_empty()
@@ -24,18 +28,25 @@ test "last year's visits come round again, and older ones don't" {
 test "a planned visit stands in for the usual days, and isn't added to them" {
   usual = recorded(day_of(2026, 7, 10), 5)
   expect stays([usual, planned(day_of(2027, 7, 20), 3)])
-    == [(day_of(2027, 7, 1), 2), (day_of(2027, 7, 20), 3), (day_of(2028, 7, 1), 5)]
+    == [(day_of(2027, 7, 1), 2)] + day_by_day(day_of(2027, 7, 20), 3) + [(day_of(2028, 7, 1), 5)]
   expect stays([usual, planned(day_of(2027, 7, 20), 8)])
-    == [(day_of(2027, 7, 20), 8), (day_of(2028, 7, 1), 8)]
+    == day_by_day(day_of(2027, 7, 20), 8) + [(day_of(2028, 7, 1), 8)]
 }
 
-test "a visit is divided between its months" {
+test "a visit is divided into its days, up to the end of the plan" {
   expect stays([planned(day_of(2027, 12, 30), 5)], repeats_visits: false)
-    == [(day_of(2027, 12, 30), 2), (day_of(2028, 1, 1), 3)]
+    == day_by_day(day_of(2027, 12, 30), 5)
+  expect stays([planned(day_of(2029, 4, 29), 5)], repeats_visits: false)
+    == day_by_day(day_of(2029, 4, 29), 2)
 }
 
 test "a past visit that isn't recorded still needs its wood" {
   expect stays([planned(day_of(2026, 12, 30), 5)], repeats_visits: false) == [(today, 5)]
+}
+
+test "a visit that's under way wants its days so far today, and the rest as they come" {
+  expect stays([planned(today - 2, 5)], repeats_visits: false)
+    == [(today, 3)] + day_by_day(today + 1, 2)
 }
 
 test "this month has no more usual days than it has days left" {

@@ -1,4 +1,4 @@
-// Plays the expected visits forward, burning at each one the piles that would be recommended.
+// Plays the expected visits forward, burning on each day the piles that would be recommended.
 import time { YearMonth }
 
 import ./advice { Stock, may_burn, pick, stocks_of }

@@ -1,6 +1,6 @@
 import test_tabs { BrowserTab, css, wait }
 
-import ../helpers { book_with_visit, open_book }
+import ../helpers { book_with_visit, open_book, plan_visit, shore_book }
 import ../rules/days { day_of }
 
 with test_tabs
@@ -22,6 +22,16 @@ test "looking ahead shows the piles drying, and then being burned" {
   look_at(tab, day_of(2028, 1, 1))
   expect tab.texts(css(".standing")) == ["0.30 m³, dry", "All burned"]
   expect tab.texts(css(".flag")) == ["Kiuas"] and tab.count(css(".log")) == 6
+}
+
+test "a pile shrinks through a visit, a day at a time" {
+  var book = shore_book(1000)
+  plan_visit(edit book, day_of(2027, 12, 20), 3)
+  tab = open_book(book, "/")
+  for (date, left) in [(20, "1.00"), (21, "0.90"), (22, "0.80"), (23, "0.70"), (24, "0.70")] {
+    look_at(tab, day_of(2027, 12, date))
+    expect tab.texts(css(".standing")) == ["{left} m³, dry"]
+  }
 }
 
 test "playing runs to the end of the plan, and the slider interrupts it" {

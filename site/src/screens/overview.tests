@@ -68,10 +68,12 @@ test "the sauna can have enough while the cottage doesn't" {
   ]
 }
 
+// The sauna wants 1,800 litres. It has the shed's 1,000, and by then the range has burned the
+// shore.
 test "a short sauna is told whether new wood will be dry in time" {
   var book = book_with_visit(day_of(2027, 12, 1), 18)
   expect open_book(book, "/").texts(css("hgroup > *")) == [
-    "The sauna is 0.20 m³ short for next winter",
+    "The sauna is 0.80 m³ short for next winter",
     "Wood that's in the shed by 1 Apr 2027 will be dry in time.",
   ]
 
@@ -229,4 +231,13 @@ test "only the days before a pile is dry need bought wood" {
   expect tab.texts(css("#spring-cut .alert"))
     == ["Kiuas runs short in July 2027, before new wood can dry. Buy 0.10 m³ of dry wood."]
   expect tab.texts(css("h1")) == ["The sauna runs 0.05 m³ short before next winter"]
+}
+
+// Both burn for two days, and the sauna gets the last 100 litres on the third.
+test "two stoves that share a pile both burn from it until it's gone" {
+  var book = shore_book(500)
+  book.save_stove(Stove { ..book.stoves[0], id: unsaved, name: "Range", room: :cottage })
+  plan_visit(edit book, christmas, 5)
+  expect open_book(book, "/").texts(css("#next-winter .figure"))
+    == ["0.20 m³ short", "0.30 m³ short"]
 }
