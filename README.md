@@ -33,6 +33,7 @@ These hold for every input to the functions in site/src/rules. No proof covers w
 - **Recording a visit takes from each pile just what was burned from it,** oldest wood first, and notes each stove's total. What's left keeps its history, and nothing else in the book changes. A record is accepted just when the visit is over and isn't recorded yet, the piles have the wood, and no stove is over 1,000 baskets. (book.stet)
 - **The pile that's suggested for a record** fits the stove and was dry by the visit's last day. If there's such a pile, one is found. (advice.stet)
 - **Wood that's dry by a planned day, fits the stove and is still unburned counts for that day, and wood that isn't dry by then never does.** Each planned day wants its wood on that very day. The exception is a day that's past and not recorded, which is treated as today. As everywhere, a pile counts only once all of it fits and is dry. (demand.stet, forecast.stet)
+- **The sauna is served first within each day** of the forecast. (forecast.stet)
 - **The headline never says that the sauna has enough while the forecast leaves it lacking** on any day from today to the end of next winter. It's a warning just when the sauna lacks wood before that winter, with all that it lacks until then and the first day that it does. Otherwise it's next winter's verdict. (outlook.stet)
 - **When the verdict is that the sauna has enough for next winter,** it needs some wood, and the forecast has found all that it needs in the book's own piles, each short enough and dry on its day. No pile gives more than it has, counting what every stove burns before then. The need is each sauna stove's typical use for the expected days, and those include every planned day of that winter, at the winter rate. (outlook.stet, forecast.stet, demand.stet)
 - **When the verdict is that it's short,** the amount is that need less what the forecast found, and a stove goes short only once every pile that it may burn is used up. That's for burning in the recommended order.
@@ -49,7 +50,7 @@ A saved book or a backup is refused if a number is out of range, a reading or a 
 - The share of its water that wood loses in a day, which the proofs take from the rates as given. The tests have dates that were worked out separately.
 - Which months are winter, which season a recorded visit teaches, and the dates of the spring cut.
 - How many usual days are added to the planned ones, and on which day. The proof says only that they take none away, and add none when they're switched off.
-- That the sauna is served first, the month in which a winter's or a stove's shortage begins, the stock by month, the rounding of the cut, and that cutting as advised leaves no more lacking than there was to buy.
+- The month in which a winter's or a stove's shortage begins, the stock by month, the rounding of the cut, and that cutting as advised leaves no more lacking than there was to buy.
 - That no other order of burning would leave less lacking, over all the stoves together.
 - That every book which the page saves can be opened again.
 - That each form changes the batch, pile or visit that it was opened for, and that each screen asks the rules about the right day and rates. That includes Burn next, the flags in Look ahead and "Ready to burn".

@@ -174,6 +174,17 @@ pub spec fn expected_use(book: Book, stays: [Stay], room: Room, span: Span) -> I
   )
 }
 
+// The days come in order, and on each the sauna's stoves come before the cottage's.
+pub spec fn is_in_turn(day: Int, stove: Stove, next_day: Int, next_stove: Stove) -> Bool {
+  day < next_day or (day == next_day and (stove.room == :sauna or next_stove.room == :cottage))
+}
+
+pub spec fn are_in_turn(needs: [Need]) -> Bool {
+  every i in 1..needs.size {
+    is_in_turn(needs[i - 1].day, needs[i - 1].stove, needs[i].day, needs[i].stove)
+  }
+}
+
 // On a day when wood runs short, the sauna has first call on it.
 pub fn needs_of(book: Book, stays: [Stay]) -> List<Need> {
   claim every room: Room, span: Span {
@@ -184,7 +195,7 @@ pub fn needs_of(book: Book, stays: [Stay]) -> List<Need> {
     book.stoves.has(need.stove) and stays.any(stay => stay.day == need.day)
   }
 
-  claim every i in 1..result.size { result[i - 1].day <= result[i].day }
+  claim are_in_turn(result)
 
   var needs = List<Need>()
   for at, stove in book.stoves {

@@ -5,7 +5,8 @@ import ./advice { Stock, may_burn, pick, stocks_of }
 import ./book { Book }
 import ./days { Day, Span, days_of }
 import ./demand {
-  Need, Stay, expected_stays, expected_use, has_planned_days, litres_needed, needs_of,
+  Need, Stay, are_in_turn, is_in_turn, expected_stays, expected_use, has_planned_days,
+  litres_needed, needs_of,
 }
 import ./stove { Room, Stove }
 import ./yard { litres_in }
@@ -56,12 +57,10 @@ spec fn is_for_one_of(draw: Draw, needs: [Need]) -> Bool {
   draw.litres > 0 and needs.any(need => need.day == draw.day and need.stove == draw.stove)
 }
 
-spec fn is_by_day(needs: [Need]) -> Bool {
-  every i in 1..needs.size { needs[i - 1].day <= needs[i].day }
-}
-
 spec fn is_in_order(draws: [Draw]) -> Bool {
-  every i in 1..draws.size { draws[i - 1].day <= draws[i].day }
+  every i in 1..draws.size {
+    is_in_turn(draws[i - 1].day, draws[i - 1].stove, draws[i].day, draws[i].stove)
+  }
 }
 
 fn meet_needs(needs: [Need], stocks: [Stock], stoves: [Stove]) -> List<Draw> {
@@ -77,7 +76,7 @@ fn meet_needs(needs: [Need], stocks: [Stock], stoves: [Stove]) -> List<Draw> {
 
   claim every draw in result { is_for_one_of(draw, needs) }
   claim is_short_only_when_spent(result, stocks)
-  claim if is_by_day(needs) { is_in_order(result) }
+  claim if are_in_turn(needs) { is_in_order(result) }
 
   var left = stocks.list(), draws = List<Draw>()
   for at, need in needs {
@@ -86,8 +85,10 @@ fn meet_needs(needs: [Need], stocks: [Stock], stoves: [Stove]) -> List<Draw> {
       drawn_for(draws, room, span) == litres_needed(needs[..at], room, span)
     }
 
-    invariant if is_by_day(needs) {
-      is_in_order(draws) and every draw in draws { at > 0 and draw.day <= needs[at - 1].day }
+    invariant if are_in_turn(needs) {
+      is_in_order(draws) and every draw in draws {
+        at > 0 and is_in_turn(draw.day, draw.stove, needs[at - 1].day, needs[at - 1].stove)
+      }
     }
 
     var wanted: Int = need.litres
@@ -116,7 +117,7 @@ fn meet_needs(needs: [Need], stocks: [Stock], stoves: [Stove]) -> List<Draw> {
   draws
 }
 
-// The draws are a way to burn the book's own piles in its own stoves, day by day.
+// The draws are a way to burn the book's own piles in its own stoves, day by day and sauna first.
 pub spec fn is_possible(forecast: Forecast, book: Book) -> Bool {
   (stocks, draws) = (forecast.stocks, forecast.draws)
   stocks.map(stock => stock.id) == book.yard.piles.keys()
