@@ -39,6 +39,7 @@ These hold for every input to the functions in site/src/rules. No proof covers w
 - **When the verdict is that it's short,** the amount is that need less what the forecast found, and a stove goes short only once every pile that it may burn is used up. That's for burning in the recommended order.
 - **All that a stove lacks in the forecast is listed to cut or to buy,** and the cut counts only what's wanted from new birch's dry date on. (outlook.stet)
 - **Typical use** is the average for the season's recorded days, rounded up to a litre. With fewer than seven, it's the average of a week whose missing days count at the guess. (visit.stet)
+- **The name that's suggested for a split** is one that no pile has, with the lowest such number from 2 up. (yard.stet)
 - Adding, changing or removing a pile leaves the other piles alone, and saving a stove or a visit leaves the others alone. (yard.stet, book.stet)
 
 ### Checked as it runs

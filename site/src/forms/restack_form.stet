@@ -30,7 +30,7 @@ fn litres_in(portions: [Portion?], pile: Pile) -> List<Int> {
 pub view RestackForm(pile_id: Int, pile: Pile, is_split: Bool, on.close) {
   var portions = first_portions(pile, is_split)
   var onto: Int? = none
-  var name = if is_split { "{pile.name} 2" } else { pile.name }
+  var name = if is_split { state.book.yard.name_for_split(pile.name) } else { pile.name }
   var shelter = if is_split { pile.shelter } else { Shelter.shed }
   var date: Date? = date_of(state.today)
   var problem: Text? = none

@@ -1,6 +1,6 @@
 import test_tabs { css }
 
-import ../helpers { open_book, small_book }
+import ../helpers { open_book, shore_book, small_book }
 import ../rules/days { day_of }
 
 with test_tabs
@@ -19,6 +19,27 @@ test "a split is shown before it's made, and keeps the total" {
   tab.click("Woodpiles")
   expect tab.texts(css(".pile-card strong")) == ["1.00 m³", "0.40 m³", "0.20 m³"]
   expect tab.texts(css(".dryness")) == ["Dry", "Dry by 3 Sep 2027", "Dry by 25 Jul 2027"]
+}
+
+test "a split suggests the lowest number that's free, and takes any name" {
+  tab = open_book(shore_book(1000), "/piles/1")
+  for suggested in ["Shore 2", "Shore 3"] {
+    tab.click("Split")
+    expect tab.value("Name") == suggested
+    tab.click("Move the wood")
+  }
+
+  tab.visit("/piles/2")
+  tab.click("More for this pile")
+  tab.click("Remove the pile")
+  tab.visit("/piles/1")
+  tab.click("Split")
+  expect tab.value("Name") == "Shore 2"
+
+  tab.type("Name", "Shore 3")
+  tab.click("Move the wood")
+  tab.click("Woodpiles")
+  expect tab.texts(css(".pile-card h2")) == ["Shore", "Shore 3", "Shore 3"]
 }
 
 test "a pile that's restacked onto another keeps its age, and the page follows it" {

@@ -56,6 +56,25 @@ spec fn is_as_chosen(was: Yard, to: Destination, id: Int, pile: Pile) -> Bool {
 
 pub fn Yard.pile(self, id: Int) -> Pile { @piles.get(id) else fail Refusal.gone }
 
+fn Yard.has_name(self, name: Str) -> Bool {
+  claim result == any _, pile in @piles { pile.name == name }
+
+  @piles.any((_, pile) => pile.name == name)
+}
+
+// The name with the lowest number from 2 up that no pile has.
+pub fn Yard.name_for_split(self, name: Str) -> Text {
+  claim every _, pile in @piles { pile.name != result }
+  claim any lowest: Int {
+    lowest >= 2 and result == "{name} {lowest}" and every lower in 2..lowest { @has_name("{name} {lower}") }
+  }
+
+  var number = 2
+  while @has_name("{name} {number}") { number += 1 }
+
+  "{name} {number}"
+}
+
 fn Yard.store(edit self, id: Int, take pile: Pile) {
   claim identical(@piles.get(id), if (old pile).batches.is_empty() { none } else { some(old pile) })
   claim is_same_but_for(id, old self, self)
