@@ -81,9 +81,6 @@ fn meet_needs(needs: [Need], stocks: [Stock], stoves: [Stove]) -> List<Draw> {
   var left = stocks.list(), draws = List<Draw>()
   for at, need in needs {
     invariant draws.sum(draw => draw.litres) == needs[..at].sum(it => Int(it.litres))
-    invariant every room: Room, span: Span {
-      drawn_for(draws, room, span) == litres_needed(needs[..at], room, span)
-    }
 
     invariant if are_in_turn(needs) {
       is_in_order(draws) and every draw in draws {

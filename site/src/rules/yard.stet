@@ -66,7 +66,9 @@ fn Yard.has_name(self, name: Str) -> Bool {
 pub fn Yard.name_for_split(self, name: Str) -> Text {
   claim every _, pile in @piles { pile.name != result }
   claim any lowest: Int {
-    lowest >= 2 and result == "{name} {lowest}" and every lower in 2..lowest { @has_name("{name} {lower}") }
+    lowest >= 2
+      and result == "{name} {lowest}"
+      and every lower in 2..lowest { @has_name("{name} {lower}") }
   }
 
   var number = 2
