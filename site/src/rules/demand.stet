@@ -25,7 +25,8 @@ pub spec fn days_planned(visits: [Visit], span: Span, season: Season) -> Int {
   })
 }
 
-// Any run of days to come. The past is wanted today, so a span has either all of both or neither.
+// A run of days that begins after today, or else has today and all of the past, since the past's
+// wood is wanted today.
 spec fn is_to_come(span: Span, today: Day) -> Bool {
   (span.first == 0 or span.first > today) and span.end > today
 }

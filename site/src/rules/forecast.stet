@@ -5,7 +5,7 @@ import ./advice { Stock, may_burn, pick, stocks_of }
 import ./book { Book }
 import ./days { Day, Span, days_of }
 import ./demand {
-  Need, Stay, are_in_turn, is_in_turn, expected_stays, expected_use, has_planned_days,
+  Need, Stay, are_in_turn, expected_stays, expected_use, has_planned_days, is_in_turn,
   litres_needed, needs_of,
 }
 import ./stove { Room, Stove }
@@ -81,7 +81,6 @@ fn meet_needs(needs: [Need], stocks: [Stock], stoves: [Stove]) -> List<Draw> {
   var left = stocks.list(), draws = List<Draw>()
   for at, need in needs {
     invariant draws.sum(draw => draw.litres) == needs[..at].sum(it => Int(it.litres))
-
     invariant if are_in_turn(needs) {
       is_in_order(draws) and every draw in draws {
         at > 0 and is_in_turn(draw.day, draw.stove, needs[at - 1].day, needs[at - 1].stove)
