@@ -1,6 +1,6 @@
 # Cottage Firewood Book
 
-A web page for a cottage's woodpiles. It estimates when each pile will be dry, says which one to burn next and whether the sauna will have enough next winter, and works out how much to cut in spring. There's no server, and the book is kept in your browser.
+A web page for a cottage's woodpiles. It estimates when each pile will be dry, says which one to burn next and whether the sauna will have enough next winter, works out how much to cut in spring, and suggests the next job in the yard. There's no server, and the book is kept in your browser.
 
 It's written in Stet, whose pages are experimental. It has been tried only in Chromium.
 
@@ -15,10 +15,27 @@ To host it, serve what `stet release` writes to site/dist at the top of a site, 
 It opens on an example cottage. Drag **Look ahead** to watch the piles dry and burn, and then press **Start my own book**.
 
 1. Add your **stoves**, with the longest log that each takes.
-2. Add your **woodpiles**. On a pile's page you can note a moisture reading, split it or restack it.
+2. Add your **woodpiles**. On a pile's page you can note a moisture reading, or split, restack or saw it.
 3. Add **visits**. When one is over, record the baskets that it burned, and they come off the piles.
 
 **Settings** has the drying rates, and a backup to save or open. Undo takes back the last 100 changes, until the page is reloaded or another tab changes the book.
+
+### Sawing
+
+**Saw** takes an amount from each batch, as Split does, and a new length, which is that of the longest piece. Offcuts count, so no wood is lost. The wood may stay in its pile.
+
+- Sawn wood keeps its species, stacking date, readings and moves, and its estimate up to and including the sawing day. From there it dries at the new length's rate, under the shelter that it went to. It fits a stove by its present length, and can be sawn again, even on the same day.
+- A sawing is refused if it takes no wood or more than there is, or if the length is under 10 cm or isn't shorter than every batch that it takes from. So is a date in the future, or before that wood was stacked, last changed its shelter, or was last measured or sawn.
+- Sawn wood can't be restacked on a date before its sawing. Correct changes its present length, which has to stay under the one before, and can't put its stacking after a sawing.
+
+### The next job
+
+When a job in the yard would help, the overview suggests one. A job takes wood from one batch to a new pile in the woodshed, today. Its button opens the form filled in, and the other answers don't count it until that's saved.
+
+- For each stove that lacks wood, each batch is considered, sawn to that stove's longest log if it's longer. The amounts considered are what that stove has to buy, if any, and all that it lacks. Each is rounded up to 0.1 m³, but is no more than the batch has.
+- A job helps if, over all the stoves and before rounding, it leaves less to buy, or as much to buy and less to cut. It's never suggested if, between today and the end of next winter, the sauna would then lack more in all, or first run short sooner.
+- The one suggested leaves the least to buy. Ties go to the least to cut, the least wood handled, the oldest wood, the longest logs afterward, and then the pile and batch listed first.
+- It gives the totals to buy and cut afterward, adding up each stove's rounded amount. Done as suggested, it leaves just those.
 
 ## The rules that it keeps
 
@@ -79,7 +96,7 @@ The default drying rates are plausible guesses for Finland, and haven't been che
 
 ## Limits
 
-- **The estimate stops five years after a batch's last move or reading.** That matters only with slower rates or a lower limit than the usual ones. With "Uncovered" at 15%, birch from April 2020 shows as "Not drying", but a restacking restarts the estimate, which then finds that it's been dry since April 2025.
+- **The estimate stops five years after a batch's last move, reading or sawing.** That matters only with slower rates or a lower limit than the usual ones. With "Uncovered" at 15%, birch from April 2020 shows as "Not drying", but a restacking restarts the estimate, which then finds that it's been dry since April 2025. A sawing restarts it in the same way, and that's the one case in which it changes the estimate for earlier days.
 - **A recorded visit's baskets can't be edited** once Undo is gone. Remove the visit, enter it again and correct the pile.
 - **A pile's first shelter can't be edited.** Mend a wrong one by a restacking dated to the stacking day. After that the stacking day can't be made later, and making it earlier brings the old shelter back for the days added.
 
