@@ -87,6 +87,11 @@ pub fn refusal(why: Refusal) -> Text {
   match why {
     :too_early(day) => "This wood was stacked there on {date(day)}, so the date can't be earlier."
     :too_late(day) => "This wood was measured or moved on {date(day)}, so the date can't be later."
+    :measured_later(day) => "This wood was measured on {date(day)}, so the date can't be earlier."
+    :sawn_later(day) => "This wood was sawn on {date(day)}, so the date can't be earlier."
+    :sawn_earlier(day) => "This wood was sawn on {date(day)}, so the date can't be later."
+    :not_shorter(length) => "This takes wood that's {length} cm, so the new length must be shorter."
+    :sawn_from(length) => "This wood was sawn from {length} cm, so it must be shorter than that."
     :not_enough_wood => "There isn't that much wood in the pile."
     :nothing_moved => "Say how much wood to move."
     :same_pile => "The wood is in that pile already."

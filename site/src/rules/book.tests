@@ -192,3 +192,31 @@ test "whatever is done to a book, it can be opened again and holds together" (st
     book = after
   }
 }
+
+test "a book from before there was sawing still opens" {
+  text = `{"yard":{"piles":[[1,{"name":"Shore","shelter":"shed","batches":[{"wood":`
+    + `{"species":"birch","length":100,"stacked_on":20000},"litres":2000,"first_shelter":"open",`
+    + `"moves":[[20010,"shed"]],"readings":[[20020,300]]}]}]],"next_id":2},"stoves":[],"visits":[]}`
+  var batch = Batch(Wood { species: :birch, length: 100, stacked_on: 20_000 }, 2000, :open)
+  batch.move_under(:shed, 20_010)
+  batch.measure(20_020, 300)
+  expect (read_book(text) else panic("it can't be read")).yard.pile(1).batches == [batch]
+}
+
+test "a book whose sawings can't have happened isn't read" {
+  var book = small_book()
+  book.yard.change_pile(1, pile => {
+    pile.batches[0].saw(25, today - 1)
+    pile.batches[0].saw(20, today)
+  })
+
+  text = json.encode(book)
+  expect read_book(text) == book
+  (written, edited) = each(
+    (":{today - 1},", ":5,"),
+    (":{today - 1},", ":{today + 1},"),
+    (`"length_before":25`, `"length_before":20`),
+    (`"length_before":25`, `"length_before":33`),
+  )
+  expect read_book(text.replace(written, edited)) is none
+}

@@ -1,7 +1,10 @@
 // How wet a batch is on each day, and the day from which it's dry.
 import ./days { Day, date_of }
 import ./rates { Rates }
-import ./wood { Batch, Reading, Shelter, after_move, history_of, shelter_on }
+import ./wood {
+  Batch, Centimetres, Reading, Shelter, after_move, after_sawing, can_be_sawn, history_of,
+  shelter_on,
+}
 
 // Moisture is counted in millionths of the wood's weight, so that a slow day isn't rounded away.
 pub type Moisture = Int where 0 <= it <= 1_000_000
@@ -10,7 +13,7 @@ pub const percent = 10_000
 // Outdoors, wood gets no drier than the air lets it.
 const air_dry = 14 * percent
 
-// How far the estimate runs past a batch's last move or reading.
+// How far the estimate runs past a batch's last move, reading or sawing.
 pub const years_estimated = 5
 
 pub fn measured(reading: Reading) -> Moisture { reading * percent / 10 }
@@ -46,7 +49,7 @@ fn after_a_day(moisture: Moisture, loss: Int) -> Moisture {
 }
 
 // The estimate for one day. It's that day's reading, or else the day before's estimate, less what
-// that day took out of it under the shelter that it had then.
+// that day took out of it at the length and under the shelter that it had then.
 spec fn estimate(batch: Batch, rates: Rates, day: Int) -> Int {
   require day <= 200_000
 
@@ -56,15 +59,18 @@ spec fn estimate(batch: Batch, rates: Rates, day: Int) -> Int {
 
   if day <= batch.wood.stacked_on { return batch.wood.species.fresh_percent * 10_000 }
   before = estimate(batch, rates, day - 1)
-  loss = rates.daily_loss(batch.wood, shelter_on(batch, day - 1), date_of(day - 1).month)
+  loss =
+    rates.daily_loss(batch.wood_on(day - 1), shelter_on(batch, day - 1), date_of(day - 1).month)
   before - (max(before - 140_000, 0) * loss + 500_000) / 1_000_000
 }
 
-// The days that the estimate covers, which go on for five years after each move and reading.
+// The days that the estimate covers, which go on for five years after each move, reading and
+// sawing.
 spec fn is_estimated(batch: Batch, day: Int) -> Bool {
   day >= batch.wood.stacked_on
     and (day <= batch.last_moved() + 5 * 365
-      or batch.readings.any((read_on, _) => day <= read_on + 5 * 365))
+      or batch.readings.any((read_on, _) => day <= read_on + 5 * 365)
+      or batch.sawings.any(sawing => day <= sawing.day + 5 * 365))
 }
 
 // A reading replaces the estimate for its day, and the estimate goes on from there.
@@ -76,11 +82,10 @@ pub fn curve_of(batch: Batch, rates: Rates) -> Curve {
   }
 
   first_day = batch.wood.stacked_on
-  last_entry = max(batch.last_moved(), batch.readings.keys().max() else first_day)
   var values = List<Moisture>()
   var moisture: Moisture = batch.wood.species.fresh_percent * percent
   var shelter = batch.first_shelter
-  for day in first_day..=last_entry + years_estimated * 365 {
+  for day in first_day..=batch.last_entry() + years_estimated * 365 {
     invariant values.size == day - first_day
     invariant every read_on, reading in batch.readings {
       read_on >= day or values[read_on - first_day] == reading * 1000
@@ -97,7 +102,8 @@ pub fn curve_of(batch: Batch, rates: Rates) -> Curve {
     }
 
     values.push(moisture)
-    moisture = after_a_day(moisture, rates.daily_loss(batch.wood, shelter, date_of(day).month))
+    loss = rates.daily_loss(batch.wood_on(day), shelter, date_of(day).month)
+    moisture = after_a_day(moisture, loss)
   }
 
   Curve { first_day, values }
@@ -133,8 +139,28 @@ pub proof fn moved_wood_keeps_its_drying(
   same_past_same_estimate(batch, moved, rates, day)
 }
 
+// The harm in a sawing: logs that are taken to have dried as if they had always been short.
+pub proof fn sawn_wood_keeps_its_drying(
+  batch: Batch,
+  sawn: Batch,
+  length: Centimetres,
+  shelter: Shelter,
+  sawn_on: Day,
+  rates: Rates,
+  day: Int,
+) {
+  require can_be_sawn(batch, length, sawn_on)
+    and history_of(sawn) == after_sawing(after_move(batch, shelter, sawn_on), length, sawn_on)
+  require day <= sawn_on and is_estimated(batch, day)
+  claim curve_of(sawn, rates).on(day) == curve_of(batch, rates).on(day)
+
+  same_past_same_estimate(batch, sawn, rates, day)
+}
+
 proof fn same_past_same_estimate(a: Batch, b: Batch, rates: Rates, day: Int) {
-  require a.wood == b.wood and a.first_shelter == b.first_shelter and day <= 200_000
+  require a.wood.species == b.wood.species and a.wood.stacked_on == b.wood.stacked_on
+  require a.first_shelter == b.first_shelter and day <= 200_000
+  require every earlier: Int { earlier >= day or a.wood_on(earlier) == b.wood_on(earlier) }
   require every entry: Day { a.readings.get(entry) == b.readings.get(entry) }
   require every entry: Day { entry >= day or a.moves.get(entry) == b.moves.get(entry) }
   claim shelter_on(a, day - 1) == shelter_on(b, day - 1)

@@ -83,3 +83,50 @@ test "at the usual rates, even the slowest wood is dry before its estimate stops
   wood = Wood { species: each(Species.all), length: 200, stacked_on: day_of(2026, each(1..=12), 1) }
   expect dry_date(Batch(wood, 1000, :open), Rates {}) is not none
 }
+
+// The dates are the ticket's.
+test "sawn wood dries at its new length's rate from the sawing day on, and not before" {
+  march_1 = day_of(2027, 3, 1)
+  var batch = birch(length: 100)
+  long = curve_of(batch, Rates {})
+  expect dry_date(batch, Rates {}) == day_of(2027, 4, 30)
+
+  batch.saw(33, march_1)
+  sawn = curve_of(batch, Rates {})
+  for day in april_1..=march_1 { expect sawn.on(day) == long.on(day) }
+
+  expect sawn.on(march_1 + 1) < long.on(march_1 + 1)
+  expect dry_date(batch, Rates {}) == day_of(2027, 4, 17)
+}
+
+// Each day of April takes 6,916 millionths of the spare water at 100 cm, 9,221 at 50 and 11,065
+// at 25.
+test "wood that's sawn several times dries on each day at the length that it was left at" {
+  var batch = birch(length: 100)
+  for (length, day) in [(70, 1), (50, 1), (25, 2)] { batch.saw(length, april_1 + day) }
+
+  curve = curve_of(batch, Rates {})
+  expect List.filled_by(3, i => curve.on(april_1 + i) - curve.on(april_1 + i + 1))
+    == [2144, 2839, 3375]
+}
+
+test "a sawing restarts the five years" {
+  var rates = Rates {}, batch = birch(shelter: :open, length: 100)
+  rates.shelters[:open] = 5
+  batch.saw(50, april_1 + 100)
+  curve = curve_of(batch, rates)
+  last = april_1 + 100 + 5 * 365
+  expect curve.on(last - 1) > curve.on(last) and curve.on(last + 400) == curve.on(last)
+}
+
+test "a sawing finds what a move would in the years since the estimate stopped" {
+  today = day_of(2027, 3, 1)
+  var rates = Rates {}
+  rates.shelters[:open] = 15
+  old_birch = Batch(Wood { species: :birch, length: 33, stacked_on: day_of(2020, 4, 1) }, 1, :open)
+  var sawn = copy old_birch, moved = copy old_birch
+  sawn.saw(25, today)
+  moved.move_under(:shed, today)
+  expect dry_date(old_birch, rates) is none and dry_date(sawn, rates) is not none
+  expect dry_date(sawn, rates) == dry_date(moved, rates)
+}

@@ -59,13 +59,15 @@ pub spec fn can_divide(batches: [Batch], amounts: [Int]) -> Bool {
   amounts.size == batches.size and every i, batch in batches { 0 <= amounts[i] <= batch.litres }
 }
 
-// None of the wood came to its place after the day.
+// None of the wood came to its place, or was sawn, after the day.
 spec fn were_there(batches: [Batch], day: Day) -> Bool {
-  every batch in batches { batch.last_moved() <= day }
+  every batch in batches { batch.last_moved() <= day and batch.last_sawn() <= day }
 }
 
 pub spec fn asked_were_there(batches: [Batch], amounts: [Int], day: Day) -> Bool {
-  every i, batch in batches { amounts.get(i) == 0 or batch.last_moved() <= day }
+  every i, batch in batches {
+    amounts.get(i) == 0 or (batch.last_moved() <= day and batch.last_sawn() <= day)
+  }
 }
 
 // Divides the batches into what's taken and what's left, given the litres to take from each.

@@ -4,6 +4,11 @@ import ./days { Day }
 pub type Refusal =
   | too_early(earliest: Day)
   | too_late(latest: Day)
+  | measured_later(earliest: Day)
+  | sawn_later(earliest: Day)
+  | sawn_earlier(latest: Day)
+  | not_shorter(length: Int)
+  | sawn_from(length: Int)
   | not_enough_wood
   | nothing_moved
   | same_pile
