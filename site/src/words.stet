@@ -94,6 +94,8 @@ pub fn refusal(why: Refusal) -> Text {
     :sawn_from(length) => "This wood was sawn from {length} cm, so it must be shorter than that."
     :not_enough_wood => "There isn't that much wood in the pile."
     :nothing_moved => "Say how much wood to move."
+    :nothing_sawn => "Say how much wood to saw."
+    :in_the_future => "The date can't be in the future."
     :same_pile => "The wood is in that pile already."
     :gone => "That is no longer in the book."
     :already_recorded => "This visit has been recorded already."

@@ -114,8 +114,10 @@ type Step =
   | top_up(pile: u8, Species, age: u8)
   | split(pile: u8, Shelter, days_ago: u8)
   | restack(pile: u8, onto: u8, days_ago: u8)
+  | saw(pile: u8, onto: u8, shorter_by: u8, days_ago: u8)
   | measure(pile: u8, batch: u8, days_ago: u8)
   | redate(pile: u8, batch: u8, age: u8)
+  | shorten(pile: u8, batch: u8, age: u8)
   | remove_batch(pile: u8, batch: u8)
   | add_stove
   | remove_stove(u8)
@@ -137,11 +139,19 @@ fn take_step(edit book: Book, step: Step) {
       all = book.yard.pile(one_of(piles, n)).batches.map(batch => Int(batch.litres))
       _ = book.yard.restack(one_of(piles, n), all, :onto(one_of(piles, onto)), today - days_ago)
     }
+    :saw(n, onto, shorter_by, days_ago) => {
+      (from, to) = (one_of(piles, n), one_of(piles, onto))
+      halves = book.yard.pile(from).batches.map(batch => batch.litres / 2)
+      _ = book.yard.saw(from, halves, 32 - shorter_by % 23, :onto(to), today - days_ago, today)
+    }
     :measure(n, at, days_ago) => book.yard.change_pile(one_of(piles, n), pile => {
       pile.batches[at % pile.batches.size].measure(today - days_ago, 250)
     })
     :redate(n, at, age) => book.yard.change_pile(one_of(piles, n), pile => {
       pile.batches[at % pile.batches.size].correct(cut(:birch, age), 150)
+    })
+    :shorten(n, at, age) => book.yard.change_pile(one_of(piles, n), pile => {
+      pile.batches[at % pile.batches.size].correct(Wood { ..cut(:birch, age), length: 20 }, 150)
     })
     :remove_batch(n, at) => book.yard.change_pile(one_of(piles, n), pile => {
       _ = pile.batches.remove(at % pile.batches.size)

@@ -3,7 +3,10 @@ import json { Json }
 
 import ./days { Day }
 import ./refusal { Refusal }
-import ./wood { Batch, History, Litres, Shelter, Wood, after_move, history_of, max_litres }
+import ./wood {
+  Batch, Centimetres, History, Litres, Shelter, Species, Wood, after_move, after_sawing,
+  can_be_sawn, history_of, max_litres,
+}
 
 pub data Pile { name: Text, shelter: Shelter, batches: List<Batch> }
 pub Pile is Json
@@ -22,7 +25,18 @@ pub spec fn litres_of(batches: [Batch], wood: Wood) -> Int {
   batches.sum(batch => if batch.wood == wood { Int(batch.litres) } else { 0 })
 }
 
-// How much there is with the same age, readings and moves.
+// How much there is of one species and age, at any length.
+pub spec fn litres_aged(batches: [Batch], species: Species, stacked_on: Int) -> Int {
+  batches.sum(batch => {
+    if batch.wood.species == species and batch.wood.stacked_on == stacked_on {
+      Int(batch.litres)
+    } else {
+      0
+    }
+  })
+}
+
+// How much there is with the same age, readings, moves and sawings.
 pub spec fn litres_with(batches: [Batch], history: History) -> Int {
   batches.sum(batch => if history_of(batch) == history { Int(batch.litres) } else { 0 })
 }
@@ -53,6 +67,54 @@ pub spec fn arriving(
 
 spec fn litres_once_moved(batches: [Batch], shelter: Shelter, day: Day, history: History) -> Int {
   batches.sum(it => if after_move(it, shelter, day) == history { Int(it.litres) } else { 0 })
+}
+
+// How much of what's asked for has this history once it has been sawn and put under the shelter.
+pub spec fn arriving_sawn(
+  batches: [Batch],
+  amounts: [Int],
+  length: Centimetres,
+  shelter: Shelter,
+  day: Day,
+  history: History,
+) -> Int {
+  range_list(0, amounts.size).sum(i => {
+    if batches.get(i) is some(batch)
+        and after_sawing(after_move(batch, shelter, day), length, day) == history {
+      amounts[i]
+    } else {
+      0
+    }
+  })
+}
+
+spec fn litres_once_sawn(
+  batches: [Batch],
+  length: Centimetres,
+  shelter: Shelter,
+  day: Day,
+  history: History,
+) -> Int {
+  batches.sum(it => {
+    if after_sawing(after_move(it, shelter, day), length, day) == history {
+      Int(it.litres)
+    } else {
+      0
+    }
+  })
+}
+
+spec fn can_all_be_sawn(batches: [Batch], length: Centimetres, day: Day) -> Bool {
+  every batch in batches { can_be_sawn(batch, length, day) }
+}
+
+pub spec fn asked_can_be_sawn(
+  batches: [Batch],
+  amounts: [Int],
+  length: Centimetres,
+  day: Day,
+) -> Bool {
+  every i, batch in batches { amounts.get(i) == 0 or can_be_sawn(batch, length, day) }
 }
 
 pub spec fn can_divide(batches: [Batch], amounts: [Int]) -> Bool {
@@ -101,6 +163,26 @@ pub fn divide(batches: [Batch], amounts: [Int]) -> (List<Batch>, List<Batch>) {
     }
   }
 
+  claim if succeeds {
+    every species: Species, day: Int {
+      litres_aged(result.0, species, day) + litres_aged(result.1, species, day)
+        == litres_aged(batches, species, day)
+    }
+  }
+
+  claim if succeeds {
+    every length: Centimetres, shelter: Shelter, day: Day, history: History {
+      litres_once_sawn(result.0, length, shelter, day, history)
+        == arriving_sawn(batches, amounts, length, shelter, day, history)
+    }
+  }
+
+  claim if succeeds {
+    every length: Centimetres, day: Day {
+      can_all_be_sawn(result.0, length, day) == asked_can_be_sawn(batches, amounts, length, day)
+    }
+  }
+
   if amounts.size != batches.size { fail Refusal.gone }
   var taken = List<Batch>(), left = List<Batch>()
   for i, batch in batches {
@@ -136,6 +218,35 @@ fn resized(take batch: Batch, litres: Litres) -> Batch {
   batch
 }
 
+pub fn sawn_to(batches: [Batch], length: Centimetres, day: Day) -> List<Batch> {
+  claim succeeds == can_all_be_sawn(batches, length, day)
+  claim if succeeds {
+    were_there(result, day) and total_of(result) == total_of(batches)
+  }
+
+  claim if succeeds {
+    every species: Species, stacked_on: Int {
+      litres_aged(result, species, stacked_on) == litres_aged(batches, species, stacked_on)
+    }
+  }
+
+  claim if succeeds {
+    every shelter: Shelter, history: History {
+      litres_once_moved(result, shelter, day, history)
+        == litres_once_sawn(batches, length, shelter, day, history)
+    }
+  }
+
+  var sawn = List<Batch>()
+  for batch in batches {
+    var shorter = copy batch
+    shorter.saw(length, day)
+    sawn.push(shorter)
+  }
+
+  sawn
+}
+
 // Wood that comes back to the rest of its batch joins it again.
 pub fn Pile.add(edit self, take batch: Batch) {
   claim identical(self, Pile { ..old self, batches: @batches })
@@ -157,6 +268,14 @@ pub fn Pile.receive(edit self, batches: [Batch], day: Day) {
   claim if succeeds {
     every wood: Wood {
       litres_of(@batches, wood) == litres_of(old @batches, wood) + litres_of(batches, wood)
+    }
+  }
+
+  claim if succeeds {
+    every species: Species, stacked_on: Int {
+      litres_aged(@batches, species, stacked_on)
+        == litres_aged(old @batches, species, stacked_on)
+          + litres_aged(batches, species, stacked_on)
     }
   }
 

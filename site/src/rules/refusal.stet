@@ -11,6 +11,8 @@ pub type Refusal =
   | sawn_from(length: Int)
   | not_enough_wood
   | nothing_moved
+  | nothing_sawn
+  | in_the_future
   | same_pile
   | gone
   | already_recorded

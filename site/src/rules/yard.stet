@@ -1,12 +1,13 @@
-// All the piles, and the moving of wood between them. A pile that's emptied leaves the yard.
+// All the piles, and the moving and sawing of their wood. A pile that's emptied leaves the yard.
 import json { Json }
 
 import ./days { Day }
 import ./pile {
-  Pile, arriving, asked_were_there, can_divide, divide, leaving, litres_of, litres_with, total_of,
+  Pile, arriving, arriving_sawn, asked_can_be_sawn, asked_were_there, can_divide, divide, leaving,
+  litres_aged, litres_of, litres_with, sawn_to, total_of,
 }
 import ./refusal { Refusal }
-import ./wood { Batch, History, Litres, Shelter, Wood }
+import ./wood { Batch, Centimetres, History, Litres, Shelter, Species, Wood }
 
 pub type Yard { pub readonly piles: Map<Int, Pile> = Map(), next_id: Int = 1 }
   claim every id, _ in @piles { id < @next_id }
@@ -19,6 +20,10 @@ pub fn Yard.new() -> Yard { Yard {} }
 
 pub spec fn stock_of(yard: Yard, wood: Wood) -> Int {
   yard.piles.values().sum(pile => litres_of(pile.batches, wood))
+}
+
+spec fn stock_aged(yard: Yard, species: Species, stacked_on: Int) -> Int {
+  yard.piles.values().sum(pile => litres_aged(pile.batches, species, stacked_on))
 }
 
 pub spec fn litres_in(yard: Yard, id: Int) -> Int { total_of(batches_in(yard, id)) }
@@ -41,6 +46,22 @@ spec fn can_restack(yard: Yard, from: Int, amounts: [Int], to: Destination, day:
     and amounts.sum() > 0
     and asked_were_there(batches, amounts, day)
     and if to is :onto(id) { id != from and yard.piles.has(id) } else { true }
+}
+
+// There's some wood to saw, all of it could be sawn on that day, and it has somewhere to go.
+spec fn can_saw(
+  yard: Yard,
+  from: Int,
+  amounts: [Int],
+  length: Centimetres,
+  to: Destination,
+  day: Day,
+) -> Bool {
+  batches = batches_in(yard, from)
+  can_divide(batches, amounts)
+    and amounts.sum() > 0
+    and asked_can_be_sawn(batches, amounts, length, day)
+    and if to is :onto(id) { yard.piles.has(id) } else { true }
 }
 
 spec fn is_as_chosen(was: Yard, to: Destination, id: Int, pile: Pile) -> Bool {
@@ -110,6 +131,14 @@ pub fn Yard.remove(edit self, id: Int) {
   _ = @piles.swap_remove(id)
 }
 
+// The destination's id and pile. A new one is empty, and isn't in the yard yet.
+fn Yard.pile_at(self, to: Destination) -> (Int, Pile) {
+  match to {
+    :new_pile(name, shelter) => (@next_id, Pile { name, shelter, batches: [] })
+    :onto(id) => (id, @pile(id))
+  }
+}
+
 // Moves the given litres of each batch in a pile, and returns the id of the pile that they go to.
 // Splitting a pile is moving part of it to a new one.
 pub fn Yard.restack(edit self, from: Int, amounts: [Int], to: Destination, day: Day) -> Int {
@@ -154,11 +183,7 @@ pub fn Yard.restack(edit self, from: Int, amounts: [Int], to: Destination, day: 
   (taken, left) = divide(source.batches, amounts)
   if taken.is_empty() { fail Refusal.nothing_moved }
 
-  (target_id, target) = match to {
-    :new_pile(name, shelter) => (@next_id, Pile { name, shelter, batches: [] })
-    :onto(id) => (id, @pile(id))
-  }
-
+  (target_id, target) = @pile_at(to)
   if target_id == from { fail Refusal.same_pile }
   prove total_of(target.batches) == litres_in(self, target_id)
   prove identical(target.batches, batches_in(self, target_id))
@@ -172,6 +197,66 @@ pub fn Yard.restack(edit self, from: Int, amounts: [Int], to: Destination, day: 
   }
 
   @store(from, Pile { ..source, batches: left })
+  @store(target_id, grown)
+  target_id
+}
+
+// Saws the given litres of each batch in a pile, and returns the id of the pile that they go to,
+// which may be the same one.
+pub fn Yard.saw(
+  edit self,
+  from: Int,
+  amounts: [Int],
+  length: Centimetres,
+  to: Destination,
+  day: Day,
+  today: Day,
+) -> Int {
+  // The harm: wood that's lost, made up, or taken for older than it is.
+  claim every species: Species, stacked_on: Int {
+    stock_aged(self, species, stacked_on) == stock_aged(old self, species, stacked_on)
+  }
+
+  // Just the litres asked for leave each batch, and they arrive sawn, with its readings and moves.
+  spec source_batches = batches_in(old self, from)
+  claim if succeeds {
+    @piles.get(result) is some(pile) and every history: History {
+      litres_with(pile.batches, history)
+        == litres_with(batches_in(old self, result), history)
+          - (if result == from { leaving(source_batches, amounts, history) } else { 0 })
+          + arriving_sawn(source_batches, amounts, length, pile.shelter, day, history)
+    }
+  }
+
+  claim if succeeds and result != from {
+    every history: History {
+      litres_with(batches_in(self, from), history)
+        == litres_with(source_batches, history) - leaving(source_batches, amounts, history)
+    }
+  }
+
+  claim if succeeds {
+    @piles.get(result) is some(pile) and is_as_chosen(old self, to, result, pile)
+  }
+
+  claim succeeds == (day <= today and can_saw(old self, from, amounts, length, to, day))
+  claim if fails { identical(self, old self) }
+  claim if succeeds {
+    every id: Int {
+      id == from or id == result or identical(@piles.get(id), (old @piles).get(id))
+    }
+  }
+
+  if day > today { fail Refusal.in_the_future }
+  source = @pile(from)
+  (taken, left) = divide(source.batches, amounts)
+  if taken.is_empty() { fail Refusal.nothing_sawn }
+
+  rest = Pile { ..source, batches: left }
+  (target_id, target) = @pile_at(to)
+  var grown = if target_id == from { rest } else { target }
+  grown.receive(sawn_to(taken, length, day), day)
+  if target_id != from { @store(from, rest) }
   @store(target_id, grown)
   target_id
 }

@@ -117,3 +117,54 @@ test "moved wood keeps its readings, and is as wet as it was on each day up to t
     for earlier in 20_000..=day { expect after.on(earlier) == before.on(earlier) }
   }
 }
+
+test "sawn wood goes to a new pile, onto another, or stays in its own" {
+  short_pine = Wood { ..new_pine, length: 25 }
+  var yard = two_piles()
+  expect yard.saw(2, [100], 25, :new_pile("Porch", :covered), 20_500, 20_500) == 3
+  expect yard.saw(2, [200], 25, :onto(1), 20_500, 20_500) == 1
+  expect yard.saw(2, [50], 25, :onto(2), 20_500, 20_500) == 2
+  expect contents(yard, 1) == [(old_birch, 1000), (short_pine, 200)]
+  expect contents(yard, 2) == [(new_pine, 250), (short_pine, 50)]
+  expect contents(yard, 3) == [(short_pine, 100)]
+  expect yard.piles.all((_, pile) => pile.batches.all(batch => batch.shelter() == pile.shelter))
+}
+
+test "wood that's sawn alike on one day is one batch, and its pile keeps its place" {
+  var yard = two_piles()
+  _ = yard.saw(1, [400], 25, :onto(1), 20_500, 20_500)
+  _ = yard.saw(1, [600, 0], 25, :onto(1), 20_500, 20_500)
+  expect contents(yard, 1) == [(Wood { ..old_birch, length: 25 }, 1000)]
+  expect yard.piles.keys() == [1, 2]
+}
+
+test "a sawing that can't have happened is refused, going by just the batches that it takes from" {
+  var yard = two_piles()
+  _ = yard.restack(2, [600], :onto(1), 20_500)
+  expect yard.saw(1, [0, 0], 25, :onto(1), 20_500, 20_500) fails Refusal.nothing_sawn
+  expect yard.saw(1, [0, 601], 25, :onto(1), 20_500, 20_500) fails Refusal.not_enough_wood
+  expect yard.saw(1, [1, 600], 33, :onto(1), 20_500, 20_500) fails Refusal.not_shorter(33)
+  expect yard.saw(1, [1, 600], 25, :onto(1), 20_499, 20_500) fails Refusal.too_early(20_500)
+  expect yard.saw(1, [1, 600], 25, :onto(1), 20_501, 20_500) fails Refusal.in_the_future
+  expect yard.saw(1, [1, 600], 25, :onto(2), 20_500, 20_500) fails Refusal.gone
+  expect yard.saw(1, [1, 0], 25, :onto(1), 20_499, 20_500) == 1
+  expect yard.saw(1, [0, 600, 0], 33, :onto(1), 20_500, 20_500) == 1
+}
+
+test "sawn wood keeps its readings, and is as wet as it was on each day up to the sawing" (
+  sawings: List<(Shelter, u8)>,
+) {
+  var yard = two_piles(), id = 2, day = 20_450, length = 50
+  yard.change_pile(2, pile => pile.batches[0].measure(20_440, 444))
+  for (shelter, gap) in sawings[..min(sawings.size, 4)] {
+    before = curve_of(yard.pile(id).batches[0], Rates {})
+    day += gap
+    length -= 10
+    id = yard.saw(id, [yard.pile(id).litres() / 2], length, :new_pile("Sawn", shelter), day, day)
+    sawn = yard.pile(id).batches[0]
+    after = curve_of(sawn, Rates {})
+    expect sawn.wood == Wood { ..new_pine, length } and sawn.readings.get(20_440) == 444
+    expect yard.piles.values().sum(pile => pile.litres()) == 1600
+    for earlier in 20_400..=day { expect after.on(earlier) == before.on(earlier) }
+  }
+}
