@@ -6,7 +6,7 @@ import ./rules/book { Book, Burn, unsaved }
 import ./rules/days { day_of }
 import ./rules/stove { Stove }
 import ./rules/visit { Visit }
-import ./rules/wood { Wood }
+import ./rules/wood { Shelter, Wood }
 
 // The shed's birch has been dry since 19 September 2026, and the shore's pine is wet.
 pub fn small_book() -> Book {
@@ -44,10 +44,15 @@ pub fn book_with_visit(arrives: Int, days: Int) -> Book {
 }
 
 // One sauna stove, one pile of birch, and no usual days. Unless it's dated later, the pile is dry.
-pub fn shore_book(litres: Int, stacked_on: Int = day_of(2025, 4, 1)) -> Book {
+pub fn shore_book(
+  litres: Int,
+  stacked_on: Int = day_of(2025, 4, 1),
+  length: Int = 33,
+  shelter: Shelter = :shed,
+) -> Book {
   var book = Book { ..Book.blank(), repeats_visits: false }
   book.save_stove(Stove { ..small_book().stoves[0], id: unsaved })
-  _ = book.yard.stack("Shore", :shed, Wood { species: :birch, length: 33, stacked_on }, litres)
+  _ = book.yard.stack("Shore", shelter, Wood { species: :birch, length, stacked_on }, litres)
   book
 }
 

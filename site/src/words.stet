@@ -90,6 +90,7 @@ pub fn refusal(why: Refusal) -> Text {
     :measured_later(day) => "This wood was measured on {date(day)}, so the date can't be earlier."
     :sawn_later(day) => "This wood was sawn on {date(day)}, so the date can't be earlier."
     :sawn_earlier(day) => "This wood was sawn on {date(day)}, so the date can't be later."
+    :no_such_length => "Give a length from 10 to 200 cm."
     :not_shorter(length) => "This takes wood that's {length} cm, so the new length must be shorter."
     :sawn_from(length) => "This wood was sawn from {length} cm, so it must be shorter than that."
     :not_enough_wood => "There isn't that much wood in the pile."

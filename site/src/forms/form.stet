@@ -46,10 +46,16 @@ pub view FormDialog(
 }
 
 // The earliest date stops a year that's typed as "26" from being taken for the year 26.
-pub view DateField(label: Str, edit date: Date?, latest: Int) {
+pub view DateField(label: Str, edit date: Date?, latest: Int?) {
   <label>
     {label}
-    <input type="date" required min="1980-01-01" max="{date_of(latest)}" value={edit @date}/>
+    <input
+      type="date"
+      required
+      min="1980-01-01"
+      max={latest.map(day => "{date_of(day)}")}
+      value={edit @date}
+    />
   </label>
 }
 

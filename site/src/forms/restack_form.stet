@@ -1,23 +1,47 @@
-// Splitting and restacking are one form, with different amounts to begin with.
+// Splitting, restacking and sawing are one form, which begins differently for each.
 import router
 import time { Date }
 
 import ../pictures/portrait { DryBadge, PilePortrait }
 import ../rules/advice { stock_of }
-import ../rules/days { date_of }
+import ../rules/days { Day, date_of }
 import ../rules/pile { Pile }
-import ../rules/wood { Shelter }
-import ../rules/yard { Destination }
+import ../rules/refusal { Refusal }
+import ../rules/wood { Centimetres, Shelter }
+import ../rules/yard { Destination, Yard }
 import ../state
 import ../words { CubicMetres }
 import ./form { DateField, FormDialog, NameField, ShelterField, day_in }
 
 type Portion = CubicMetres where 0 <= it <= 1000, "Give from 0 to 1000 m³, such as 0.5."
 
-fn first_portions(pile: Pile, is_split: Bool) -> List<Portion?> {
-  pile.batches.map(batch => {
-    Portion.of(words.cubic_metres(if is_split { batch.litres / 2 } else { batch.litres }))
-  })
+pub table Work | verb: Str {
+  split        | "Split"
+  restack      | "Restack"
+  saw          | "Saw"
+}
+
+// What the form holds when it opens. There are litres for each batch.
+pub data Draft { work: Work, litres: List<Int>, name: Text, shelter: Shelter }
+
+pub fn draft_for(work: Work, pile: Pile, yard: Yard) -> Draft {
+  if work == :restack {
+    all = pile.batches.map(batch => Int(batch.litres))
+    return Draft { work, litres: all, name: pile.name, shelter: :shed }
+  }
+
+  halves = pile.batches.map(batch => batch.litres / 2)
+  Draft { work, litres: halves, name: yard.name_for_split(pile.name), shelter: pile.shelter }
+}
+
+// What the fields ask for. `length` is none for wood that's only moved.
+data Order { from: Int, amounts: List<Int>, length: Int?, to: Destination, day: Day }
+
+// Returns the id of the pile that the wood goes to.
+fn Order.carry_out(self, edit yard: Yard, today: Day) -> Int {
+  typed = @length else return yard.restack(@from, @amounts, @to, @day)
+  length = Centimetres.of(typed) else fail Refusal.no_such_length
+  yard.saw(@from, @amounts, length, @to, @day, today)
 }
 
 // A field that's left blank moves nothing.
@@ -27,27 +51,33 @@ fn litres_in(portions: [Portion?], pile: Pile) -> List<Int> {
   })
 }
 
-pub view RestackForm(pile_id: Int, pile: Pile, is_split: Bool, on.close) {
-  var portions = first_portions(pile, is_split)
+pub view RestackForm(pile_id: Int, pile: Pile, draft: Draft, on.close) {
+  var portions = draft.litres.map(litres => Portion.of(words.cubic_metres(litres)))
+  var length: Int? = none
   var onto: Int? = none
-  var name = if is_split { state.book.yard.name_for_split(pile.name) } else { pile.name }
-  var shelter = if is_split { pile.shelter } else { Shelter.shed }
+  var name = draft.name
+  var shelter = draft.shelter
   var date: Date? = date_of(state.today)
   var problem: Text? = none
 
-  live amounts = litres_in(@portions, pile)
+  live is_sawing = draft.work == :saw
   live destination: Destination = if @onto is some(id) {
     :onto(id)
   } else {
     :new_pile(@name.trim(), @shelter)
   }
 
+  fn filled_in() -> Order? {
+    if @is_sawing and @length is none { return none }
+    amounts = litres_in(@portions, pile)
+    Order { from: pile_id, amounts, length: @length, to: @destination, day: try day_in(@date) }
+  }
+
   fn save() {
-    day = day_in(@date) else return
+    order = filled_in() else return
+    done = "{if @is_sawing { "Sawed" } else { "Moved" }} {words.volume(order.amounts.sum())}."
     var target = 0
-    @problem = state.change("Moved {words.volume(@amounts.sum())}.", book => {
-      target = book.yard.restack(pile_id, @amounts, @destination, day)
-    })
+    @problem = state.change(done, book => target = order.carry_out(edit book.yard, state.today))
 
     if @problem is not none { return }
     if not state.book.yard.piles.has(pile_id) { router.replace("/piles/{target}") }
@@ -55,8 +85,8 @@ pub view RestackForm(pile_id: Int, pile: Pile, is_split: Bool, on.close) {
   }
 
   <FormDialog
-    title="{if is_split { "Split" } else { "Restack" }} {pile.name}"
-    accept="Move the wood"
+    title="{draft.work.verb} {pile.name}"
+    accept={if @is_sawing { "Saw the wood" } else { "Move the wood" }}
     problem={@problem}
     on.submit={save()}
     on.close={on.close()}
@@ -71,17 +101,29 @@ pub view RestackForm(pile_id: Int, pile: Pile, is_split: Bool, on.close) {
         </span>
       </label>
     }
+    if @is_sawing {
+      <label>
+        "New length of the longest piece, cm"
+        <input required inputmode="numeric" value={edit @length}/>
+      </label>
+    }
     <div class="pair">
       <label>
         "To"
         <select value={edit @onto}>
           <option value="">"A new pile"</option>
+          if @is_sawing { <option value="{pile_id}">"This pile"</option> }
           for id, other in state.book.yard.piles if id != pile_id {
             <option value="{id}">{other.name}</option>
           }
         </select>
       </label>
-      <DateField label="Moved on" date={edit @date} latest={state.today}/>
+      if @is_sawing {
+        // A sawing's own refusal explains a date in the future.
+        <DateField label="Sawn on" date={edit @date} latest={none}/>
+      } else {
+        <DateField label="Moved on" date={edit @date} latest={state.today}/>
+      }
     </div>
     if @onto is none {
       <div class="pair">
@@ -89,16 +131,17 @@ pub view RestackForm(pile_id: Int, pile: Pile, is_split: Bool, on.close) {
         <ShelterField shelter={edit @shelter}/>
       </div>
     }
-    <Preview piles={piles_after(pile_id, @amounts, @destination, @date)}/>
+    <Preview piles={piles_after(filled_in())}/>
   </FormDialog>
 }
 
-// What would be left, and the pile that the wood would go to. It's empty for a move that's refused.
-fn piles_after(from: Int, amounts: [Int], to: Destination, date: Date?) -> List<Pile> {
-  day = day_in(date) else return []
+// What would be left, and the pile that the wood would go to. It's empty for work that's refused.
+fn piles_after(filled_in: Order?) -> List<Pile> {
+  order = filled_in else return []
   var yard = copy state.book.yard
-  target = yard.restack(from, amounts, to, day) catch _ { return [] }
-  [from, target].filter_map(id => yard.piles.get(id).map(pile => copy pile))
+  target = order.carry_out(edit yard, state.today) catch _ { return [] }
+  ids: List<Int> = if target == order.from { [target] } else { [order.from, target] }
+  ids.filter_map(id => yard.piles.get(id).map(pile => copy pile))
 }
 
 view Preview(piles: List<Pile>) {

@@ -1,6 +1,7 @@
-import test_tabs { css }
+import test_tabs { BrowserTab, css }
 
 import ../helpers { open_book, shore_book, small_book }
+import ../rules/book { Book }
 import ../rules/days { day_of }
 
 with test_tabs
@@ -102,5 +103,155 @@ test "each batch gives the amount in its own field, on the date that was typed" 
     "Stacked 1 Apr 2026 in the woodshed. Restacked 15 Jan 2027 in the open.",
     "Stacked 1 Sep 2026 under a cover. Restacked 1 Oct 2026 in the woodshed. "
       + "Restacked 15 Jan 2027 in the open.",
+  ]
+}
+
+const new_length = "New length of the longest piece, cm"
+
+fn metre_logs() -> Book {
+  shore_book(2000, stacked_on: day_of(2026, 4, 1), length: 100)
+}
+
+fn saw_in_place(tab: BrowserTab, amount: Str, length: Str, date: Str) {
+  tab.click("Saw")
+  tab.type(css(portion), amount)
+  tab.type(new_length, length)
+  tab.type("To", "This pile")
+  tab.type("Sawn on", date)
+  tab.click("Saw the wood")
+}
+
+// Reads why the open form was refused, and closes it.
+fn refusal(tab: BrowserTab) -> List<Text> {
+  reason = tab.texts(css("dialog .alert"))
+  tab.click("Cancel")
+  reason
+}
+
+fn burn_next(tab: BrowserTab) -> List<Text> {
+  tab.click("Overview")
+  tab.texts(css("#burn-next .figure"))
+}
+
+test "a sawing is shown before it's made, leaves the wood as wet as it was, and can be undone" {
+  tab = open_book(metre_logs(), "/piles/1")
+  expect tab.texts(css(".batch dd")) == ["2.00 m³", "100 cm", "about 22%", "30 Apr 2027"]
+  tab.click("Saw")
+  tab.type(css(portion), "0.50")
+  expect tab.count(css("figcaption")) == 0
+  tab.type(new_length, "33")
+  tab.type("Shelter", "Uncovered")
+  expect tab.texts(css("figcaption span"))
+    == ["Shore: 1.50 m³", "Dry by 30 Apr 2027", "Shore 2: 0.50 m³", "Dry by 16 May 2027"]
+
+  tab.type("Shelter", "Woodshed")
+  tab.click("Saw the wood")
+  expect tab.texts(css(".batch dd")) == ["1.50 m³", "100 cm", "about 22%", "30 Apr 2027"]
+  tab.click("Woodpiles")
+  tab.click("Shore 2")
+  expect tab.texts(css(".batch dd")) == ["0.50 m³", "33 cm", "about 22%", "17 Apr 2027"]
+  expect tab.texts(css(".history"))
+    == ["Stacked 1 Apr 2026 in the woodshed. Sawn from 100 to 33 cm on 1 Mar 2027."]
+  expect burn_next(tab) == ["Nothing yet"]
+
+  tab.click("Undo")
+  tab.click("Woodpiles")
+  expect tab.texts(css(".pile-card h2, .pile-card strong")) == ["Shore", "2.00 m³"]
+}
+
+test "wood that's sawn twice in its pile keeps both sawings, which later changes can't go behind" {
+  tab = open_book(metre_logs(), "/piles/1")
+  saw_in_place(tab, "2", "50", "2026-06-01")
+  expect tab.texts(css(".batch dd")) == ["2.00 m³", "50 cm", "about 20%", "28 Jan 2027"]
+  expect burn_next(tab) == ["Shore"]
+
+  tab.visit("/piles/1")
+  saw_in_place(tab, "2", "25", "2027-03-01")
+  tab.reload()
+  expect tab.texts(css(".batch dd")) == ["2.00 m³", "25 cm", "about 20%", "28 Jan 2027"]
+  expect tab.texts(css(".history")) == [
+    "Stacked 1 Apr 2026 in the woodshed. Sawn from 100 to 50 cm on 1 Jun 2026. "
+      + "Sawn from 50 to 25 cm on 1 Mar 2027.",
+  ]
+
+  tab.click("Correct")
+  tab.type("Log length, cm", "50")
+  tab.click("Save")
+  expect refusal(tab) == ["This wood was sawn from 50 cm, so it must be shorter than that."]
+  tab.click("Correct")
+  tab.type("Split and stacked on", "2026-06-02")
+  tab.click("Save")
+  expect refusal(tab) == ["This wood was sawn on 1 Jun 2026, so the date can't be later."]
+  tab.click("Restack")
+  tab.type("Moved on", "2027-02-28")
+  tab.click("Move the wood")
+  expect refusal(tab) == ["This wood was sawn on 1 Mar 2027, so the date can't be earlier."]
+  expect tab.is_disabled("Undo")
+}
+
+fn measured_metre_logs() -> Book {
+  var book = metre_logs()
+  book.yard.change_pile(1, pile => pile.batches[0].measure(day_of(2027, 2, 1), 300))
+  book
+}
+
+test "a sawing that can't have happened is refused with a reason, and changes nothing" {
+  tab = open_book(measured_metre_logs(), "/piles/1")
+  before = tab.stored(:local, "firewood-book")
+  for (amount, length, date, reason) in [
+    ("2", "100", "2027-03-01", "This takes wood that's 100 cm, so the new length must be shorter."),
+    ("2", "9", "2027-03-01", "Give a length from 10 to 200 cm."),
+    (
+      "2",
+      "50",
+      "2027-01-31",
+      "This wood was measured on 1 Feb 2027, so the date can't be earlier.",
+    ),
+    ("2", "50", "2027-03-02", "The date can't be in the future."),
+    ("0", "50", "2027-03-01", "Say how much wood to saw."),
+    ("2.01", "50", "2027-03-01", "There isn't that much wood in the pile."),
+  ] {
+    saw_in_place(tab, amount, length, date)
+    expect refusal(tab) == [reason]
+  }
+
+  expect tab.stored(:local, "firewood-book") == before
+}
+
+test "sawn wood keeps its reading, and a new one still overrides the estimate" {
+  tab = open_book(measured_metre_logs(), "/piles/1")
+  expect tab.texts(css(".dryness")) == ["Dry by 21 Jul 2027"]
+  saw_in_place(tab, "2", "50", "2027-03-01")
+  expect tab.texts(css(".readings span")) == ["30.0% on 1 Feb 2027"]
+  expect tab.texts(css(".dryness")) == ["Dry by 21 Jun 2027"]
+
+  tab.click("Add a reading")
+  tab.type("Moisture, %", "19")
+  tab.click("Save")
+  expect burn_next(tab) == ["Shore"]
+}
+
+test "part of a pile that's sawn where it is shows as one pile, which is still too long" {
+  tab = open_book(metre_logs(), "/piles/1")
+  tab.click("Saw")
+  tab.type(new_length, "50")
+  tab.type("To", "This pile")
+  expect tab.texts(css("figcaption span")) == ["Shore: 2.00 m³", "Dry by 30 Apr 2027"]
+  tab.click("Saw the wood")
+  expect tab.texts(css(".batch dl > :nth-child(2) dd")) == ["100 cm", "50 cm"]
+  expect tab.texts(css(".suitability small")) == ["Too long, as it takes 50 cm"]
+}
+
+test "a history has the moves and the sawings in the order of their days" {
+  var book = metre_logs()
+  _ = book.yard.restack(1, [2000], :new_pile("Shore", :covered), day_of(2026, 5, 1))
+  for (from, length) in [(2, 50), (3, 33)] {
+    _ = book.yard.saw(from, [2000], length, :new_pile("Shore", :open), day_of(2026, 6, 1), 21_000)
+  }
+
+  expect open_book(book, "/piles/4").texts(css(".history")) == [
+    "Stacked 1 Apr 2026 in the woodshed. Restacked 1 May 2026 under a cover. "
+      + "Sawn from 100 to 50 cm on 1 Jun 2026. Sawn from 50 to 33 cm on 1 Jun 2026. "
+      + "Restacked 1 Jun 2026 in the open.",
   ]
 }

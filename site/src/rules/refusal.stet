@@ -7,6 +7,7 @@ pub type Refusal =
   | measured_later(earliest: Day)
   | sawn_later(earliest: Day)
   | sawn_earlier(latest: Day)
+  | no_such_length
   | not_shorter(length: Int)
   | sawn_from(length: Int)
   | not_enough_wood

@@ -1,6 +1,7 @@
 import test_tabs { BrowserTab, css, open_blank_tab, open_tab }
 
 import ../helpers { open_book, small_book }
+import ../rules/days { day_of }
 
 with test_tabs
 
@@ -43,6 +44,19 @@ test "a backup brings back a book that was emptied" {
   open_file(tab, backup.text())
   tab.click("Replace it")
   expect pile_names(tab) == ["Shed", "Shore"]
+}
+
+test "a backup keeps a sawing" {
+  var book = small_book()
+  _ = book.yard.saw(1, [1000], 25, :onto(1), day_of(2027, 2, 1), day_of(2027, 3, 1))
+  tab = open_book(book, "/settings")
+  tab.click("Save a backup")
+
+  phone = open_tab("/settings", browser: "phone")
+  open_file(phone, tab.downloads()[0].text())
+  phone.visit("/piles/1")
+  expect phone.texts(css(".history"))
+    == ["Stacked 1 Apr 2026 in the woodshed. Sawn from 50 to 25 cm on 1 Feb 2027."]
 }
 
 test "a file that isn't a book changes nothing" {

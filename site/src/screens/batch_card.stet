@@ -13,13 +13,21 @@ type Form = reading | correction
 // Such as "Stacked 12 Apr 2025 in the open. Restacked 3 May 2025 in the woodshed."
 fn history(batch: Batch) -> Text {
   first_shelter = batch.moves.get(batch.wood.stacked_on) else batch.first_shelter
-  var text = "Stacked {words.date(batch.wood.stacked_on)} {first_shelter.phrase}."
-  for day in batch.moves.keys().sorted() {
-    if day == batch.wood.stacked_on { continue }
-    text.add(" Restacked {words.date(day)} {batch.moves[day].phrase}.")
+  var entries = List<(Int, Text)>()
+  for i, sawing in batch.sawings {
+    length = batch.sawings.get(i + 1)?.length_before else batch.wood.length
+    entries.push(
+      (sawing.day, " Sawn from {sawing.length_before} to {length} cm on {words.date(sawing.day)}.")
+    )
   }
 
-  text
+  for day, shelter in batch.moves {
+    if day == batch.wood.stacked_on { continue }
+    entries.push((day, " Restacked {words.date(day)} {shelter.phrase}."))
+  }
+
+  since = entries.sorted_by(entry => entry.0).map(entry => entry.1).join("")
+  "Stacked {words.date(batch.wood.stacked_on)} {first_shelter.phrase}.{since}"
 }
 
 pub view BatchCard(pile_id: Int, position: Int, batch: Batch, curve: Curve, batch_count: Int) {

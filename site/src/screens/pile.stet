@@ -4,7 +4,7 @@ import router
 import widgets/menus
 
 import ../forms/pile_forms { RenameForm }
-import ../forms/restack_form { RestackForm }
+import ../forms/restack_form { RestackForm, Work, draft_for }
 import ../forms/wood_forms { AddWoodForm }
 import ../layout { Layout }
 import ../pictures/drying_chart { DryingChart }
@@ -17,7 +17,7 @@ import ../state
 import ../words
 import ./batch_card { BatchCard }
 
-type Form = split | restack | more_wood | name
+type Form = work(Work) | more_wood | name
 
 view PileScreen(id: Int) at "/piles/{id}" in Layout {
   if state.book.yard.piles.get(id) is some(pile)
@@ -95,8 +95,11 @@ view PileActions(id: Int, pile: Pile) {
   }
 
   <div class="row">
-    <button on.click={@form = :split}><Icon name={icons.split}/>"Split"</button>
-    <button on.click={@form = :restack}><Icon name={icons.arrow_right_left}/>"Restack"</button>
+    <button on.click={@form = :work(:split)}><Icon name={icons.split}/>"Split"</button>
+    <button on.click={@form = :work(:restack)}>
+      <Icon name={icons.arrow_right_left}/>"Restack"
+    </button>
+    <button on.click={@form = :work(:saw)}><Icon name={icons.ruler}/>"Saw"</button>
     <menus.Menu aria-label="More for this pile" class="icon">
       view label() { <Icon name={icons.ellipsis}/> }
       <menus.MenuItem on.click={@form = :more_wood}>"Add fresh wood"</menus.MenuItem>
@@ -105,10 +108,10 @@ view PileActions(id: Int, pile: Pile) {
     </menus.Menu>
     if @form is some(form) {
       match form {
-        :split | :restack => <RestackForm
+        :work(work) => <RestackForm
           pile_id={id}
           pile={pile}
-          is_split={form == :split}
+          draft={draft_for(work, pile, state.book.yard)}
           on.close={@form = none}
         />
         :more_wood => <AddWoodForm pile_id={id} on.close={@form = none}/>
