@@ -88,6 +88,13 @@ fn cut_for(stove: Stove, book: Book, stack_on: Day, draws: [Draw]) -> Cut {
   Cut { stove, dry_from, to_cut, to_buy: all.short - to_cut, first_short_day: all.first_short_day }
 }
 
+// Nobody saws to the litre, and a little over does no harm.
+pub fn rounded_up(litres: Int) -> Int {
+  claim litres <= result < litres + 100 and result % 100 == 0
+
+  litres.ceil_div(100) * 100
+}
+
 // What a room's stoves get from the piles over some time.
 spec fn supplied(draws: [Draw], room: Room, span: Span) -> Int {
   draws.sum(draw => {
@@ -111,7 +118,7 @@ spec fn is_first_shortage(day: Int, draws: [Draw], room: Room, span: Span) -> Bo
     and lacks_nothing(draws, room, Span { first: span.first, end: day })
 }
 
-fn balance_for(draws: [Draw], room: Room, span: Span) -> Balance {
+pub fn balance_for(draws: [Draw], room: Room, span: Span) -> Balance {
   claim result.needed == drawn_for(draws, room, span)
   claim result.short == result.needed - supplied(draws, room, span)
   claim if every draw in draws { draw.litres > 0 } {

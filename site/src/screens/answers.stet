@@ -4,7 +4,7 @@ import icons { Icon }
 
 import ../rules/advice { Stock, recommend }
 import ../rules/days { date_of, next_winter }
-import ../rules/outlook { Balance, Cut }
+import ../rules/outlook { Balance, Cut, rounded_up }
 import ../rules/stove { Room, Stove }
 import ../state
 import ../words
@@ -90,9 +90,6 @@ view Coverage(name: Str, balance: Balance) {
     </p>
   </div>
 }
-
-// Nobody saws to the litre, and a little over does no harm.
-fn rounded_up(litres: Int) -> Int { litres.ceil_div(100) * 100 }
 
 view CutLine(cut: Cut) {
   <li>
