@@ -1,10 +1,10 @@
 // Splitting, restacking and sawing are one form, which begins differently for each.
-import router
 import time { Date }
 
 import ../pictures/portrait { DryBadge, PilePortrait }
 import ../rules/advice { stock_of }
 import ../rules/days { Day, date_of }
+import ../rules/job { Job }
 import ../rules/pile { Pile }
 import ../rules/refusal { Refusal }
 import ../rules/wood { Centimetres, Shelter }
@@ -22,7 +22,14 @@ pub table Work | verb: Str {
 }
 
 // What the form holds when it opens. There are litres for each batch.
-pub data Draft { work: Work, litres: List<Int>, name: Text, shelter: Shelter }
+pub data Draft {
+  work: Work,
+  litres: List<Int>,
+  length: Int? = none,
+  name: Text,
+  shelter: Shelter,
+  is_exact: Bool = false,
+}
 
 pub fn draft_for(work: Work, pile: Pile, yard: Yard) -> Draft {
   if work == :restack {
@@ -32,6 +39,17 @@ pub fn draft_for(work: Work, pile: Pile, yard: Yard) -> Draft {
 
   halves = pile.batches.map(batch => batch.litres / 2)
   Draft { work, litres: halves, name: yard.name_for_split(pile.name), shelter: pile.shelter }
+}
+
+pub fn draft_of_job(job: Job, pile: Pile, yard: Yard) -> Draft {
+  Draft {
+    work: if job.sawn_to is none { :split } else { :saw },
+    litres: job.amounts(pile),
+    length: job.sawn_to.map(length => Int(length)),
+    name: yard.name_for_split(pile.name),
+    shelter: :shed,
+    is_exact: true,
+  }
 }
 
 // What the fields ask for. `length` is none for wood that's only moved.
@@ -44,16 +62,20 @@ fn Order.carry_out(self, edit yard: Yard, today: Day) -> Int {
   yard.saw(@from, @amounts, length, @to, @day, today)
 }
 
-// A field that's left blank moves nothing.
-fn litres_in(portions: [Portion?], pile: Pile) -> List<Int> {
+// A field that's left blank moves nothing. A job's 700 litres aren't taken for all of a batch of
+// 703, though both show as 0.70 m³, since the job's promise is for just that amount.
+fn litres_in(portions: [Portion?], pile: Pile, draft: Draft) -> List<Int> {
   List.filled_by(min(portions.size, pile.batches.size), i => {
-    words.unrounded((portions[i]?.units else 0) * 10, pile.batches[i].litres)
+    typed = (portions[i]?.units else 0) * 10
+    if draft.is_exact and draft.litres.get(i) == typed { return typed }
+    words.unrounded(typed, pile.batches[i].litres)
   })
 }
 
-pub view RestackForm(pile_id: Int, pile: Pile, draft: Draft, on.close) {
+// If the pile is emptied, `on.empty` is given the id of the pile that its wood went to.
+pub view RestackForm(pile_id: Int, pile: Pile, draft: Draft, on.empty: Int, on.close) {
   var portions = draft.litres.map(litres => Portion.of(words.cubic_metres(litres)))
-  var length: Int? = none
+  var length = draft.length
   var onto: Int? = none
   var name = draft.name
   var shelter = draft.shelter
@@ -69,7 +91,7 @@ pub view RestackForm(pile_id: Int, pile: Pile, draft: Draft, on.close) {
 
   fn filled_in() -> Order? {
     if @is_sawing and @length is none { return none }
-    amounts = litres_in(@portions, pile)
+    amounts = litres_in(@portions, pile, draft)
     Order { from: pile_id, amounts, length: @length, to: @destination, day: try day_in(@date) }
   }
 
@@ -80,7 +102,7 @@ pub view RestackForm(pile_id: Int, pile: Pile, draft: Draft, on.close) {
     @problem = state.change(done, book => target = order.carry_out(edit book.yard, state.today))
 
     if @problem is not none { return }
-    if not state.book.yard.piles.has(pile_id) { router.replace("/piles/{target}") }
+    if not state.book.yard.piles.has(pile_id) { on.empty(target) }
     on.close()
   }
 

@@ -1,10 +1,13 @@
-// The three things that the book is opened for: what to burn, whether it will last, and what to
-// cut.
+// The things that the book is opened for: what to burn, whether it will last, what to cut, and
+// what to do in the yard.
 import icons { Icon }
 
+import ../forms/restack_form { Draft, RestackForm, draft_of_job }
 import ../rules/advice { Stock, recommend }
 import ../rules/days { date_of, next_winter }
+import ../rules/job { Job, Suggestion, next_job }
 import ../rules/outlook { Balance, Cut, rounded_up }
+import ../rules/pile { Pile }
 import ../rules/stove { Room, Stove }
 import ../state
 import ../words
@@ -141,4 +144,61 @@ pub view SpringCut() {
       }
     }
   </Answer>
+}
+
+// The form keeps the job that it was opened for, even if the suggestion changes at midnight.
+data OpenJob { pile_id: Int, pile: Pile, draft: Draft }
+
+fn amount_or_nothing(litres: Int) -> Text {
+  if litres == 0 { "nothing" } else { words.volume(litres) }
+}
+
+fn promise(suggestion: Suggestion) -> Text {
+  if suggestion.to_buy == 0 and suggestion.to_cut == 0 {
+    return "That leaves nothing to buy or cut."
+  }
+
+  "That leaves {amount_or_nothing(suggestion.to_buy)} to buy and {amount_or_nothing(suggestion.to_cut)} to cut."
+}
+
+pub view NextJob() {
+  var form: OpenJob? = none
+  live suggestion = next_job(state.book, state.outlook)
+
+  fn open_form(job: Job, pile: Pile) {
+    @form = OpenJob { pile_id: job.pile, pile, draft: draft_of_job(job, pile, state.book.yard) }
+  }
+
+  if @suggestion is some(suggestion)
+      and state.book.yard.piles.get(suggestion.job.pile) is some(pile)
+      and pile.batches.get(suggestion.job.batch) is some(batch) {
+    job = suggestion.job
+    <Answer title="Next job" icon={icons.list_checks} id="next-job">
+      <div class="entry">
+        <small class="muted">"Today"</small>
+        <span class="figure">
+          if job.sawn_to is some(length) {
+            "Saw {words.volume(job.litres)} to {length} cm"
+          } else {
+            "Move {words.volume(job.litres)}"
+          }
+        </span>
+        <p>
+          "Take it from the {words.batch_name(batch)} in "
+          <a href="/piles/{job.pile}">{pile.name}</a>
+          ", and stack it as a new pile in the woodshed."
+        </p>
+      </div>
+      <p>{promise(suggestion)}</p>
+      <div><button class="primary" on.click={open_form(job, pile)}>"Record this job"</button></div>
+    </Answer>
+  }
+  if @form is some(form) {
+    <RestackForm
+      pile_id={form.pile_id}
+      pile={form.pile}
+      draft={form.draft}
+      on.close={@form = none}
+    />
+  }
 }

@@ -2,10 +2,11 @@
 // screen gives it the right ones, by asking them all about the same pile.
 import test_tabs { BrowserTab, css, wait }
 
-import ../helpers { book_with_visit, open_book, small_book }
-import ../rules/book { Book }
+import ../helpers { book_with_visit, open_book, plan_visit, shore_book, small_book }
+import ../rules/book { Book, read_book, unsaved }
 import ../rules/days { day_of }
-import ../rules/wood { Wood }
+import ../rules/stove { Stove }
+import ../rules/wood { Batch, Wood }
 
 with test_tabs
 
@@ -97,4 +98,135 @@ test "whether new wood is in time for the sauna doesn't depend on the cottage's 
   book.stoves[1].longest_log = 200
   expect open_book(book, "/")
     .is_visible("Wood that's in the shed by 1 Apr 2027 will be dry in time.")
+}
+
+const long_ago = day_of(2024, 4, 1)
+const last_month = day_of(2027, 2, 1)
+
+// Each stove wants 700 litres in March, and 700 in December.
+fn with_two_weeks(take book: Book) -> Book {
+  plan_visit(edit book, day_of(2027, 3, 6), 7)
+  plan_visit(edit book, day_of(2027, 12, 20), 7)
+  book
+}
+
+fn with_range(take book: Book) -> Book {
+  book.save_stove(Stove { ..small_book().stoves[1], id: unsaved })
+  book
+}
+
+fn job_card(tab: BrowserTab) -> List<Text> { tab.texts(css("#next-job .figure, #next-job p")) }
+
+// The total to cut, and then each stove's wood to buy.
+fn cut_and_buy(tab: BrowserTab) -> List<Text> {
+  tab.texts(css("#spring-cut .figure, #spring-cut .alert"))
+    .map(text => text.split_text(". ").list().last() else "")
+}
+
+fn do_the_job(tab: BrowserTab, button: Str) {
+  tab.click("Record this job")
+  tab.click(button)
+  expect tab.address() == "/" and tab.count(css("dialog[open]")) == 0
+}
+
+fn piles(tab: BrowserTab) -> List<Text> {
+  tab.click("Woodpiles")
+  tab.texts(css(".pile-card h2, .pile-card strong, .pile-card .dryness"))
+}
+
+test "dry metre logs are sawn, in place of buying and cutting" {
+  tab = open_book(with_two_weeks(shore_book(6000, stacked_on: long_ago, length: 100)), "/")
+  expect cut_and_buy(tab) == ["0.70 m³", "Buy 0.70 m³ of dry wood."]
+  expect job_card(tab) == [
+    "Saw 1.40 m³ to 50 cm",
+    "Take it from the 100 cm birch stacked 1 Apr 2024 in Shore, and stack it as a new pile in the woodshed.",
+    "That leaves nothing to buy or cut.",
+  ]
+
+  do_the_job(tab, "Saw the wood")
+  expect tab.texts(css("h1")) == ["The sauna has enough for next winter"]
+  expect cut_and_buy(tab) == ["Nothing"] and job_card(tab).is_empty()
+  expect piles(tab) == ["Shore", "4.60 m³", "Dry", "Shore 2", "1.40 m³", "Dry"]
+}
+
+test "two fresh baskets are moved off a dry pile, which is less work than moving the dry wood" {
+  var book = with_two_weeks(shore_book(4000, stacked_on: long_ago))
+  fresh = Wood { species: :birch, length: 33, stacked_on: last_month }
+  book.yard.change_pile(1, pile => pile.add(Batch(fresh, 100, :shed)))
+  tab = open_book(book, "/")
+  expect cut_and_buy(tab) == ["Nothing", "Buy 0.70 m³ of dry wood."]
+  expect job_card(tab) == [
+    "Move 0.10 m³",
+    "Take it from the 33 cm birch stacked 1 Feb 2027 in Shore, and stack it as a new pile in the woodshed.",
+    "That leaves nothing to buy or cut.",
+  ]
+
+  do_the_job(tab, "Move the wood")
+  expect cut_and_buy(tab) == ["Nothing"] and job_card(tab).is_empty()
+  expect piles(tab)[..5] == ["Shore", "4.00 m³", "Dry", "Shore 2", "0.10 m³"]
+}
+
+test "uncovered wood is put under a roof in time for winter" {
+  tab = open_book(with_two_weeks(shore_book(2000, stacked_on: last_month, shelter: :open)), "/")
+  expect cut_and_buy(tab) == ["0.70 m³", "Buy 0.70 m³ of dry wood."]
+  expect job_card(tab)[0] == "Move 0.70 m³"
+  expect job_card(tab)[2] == "That leaves 0.70 m³ to buy and nothing to cut."
+
+  do_the_job(tab, "Move the wood")
+  expect cut_and_buy(tab) == ["Nothing", "Buy 0.70 m³ of dry wood."] and job_card(tab).is_empty()
+  expect piles(tab)[3..] == ["Shore 2", "0.70 m³", "Dry by 5 Aug 2027"]
+}
+
+test "the sauna's December wood isn't sawn for the range" {
+  tab = open_book(
+    with_range(with_two_weeks(shore_book(1400, stacked_on: long_ago, length: 50))),
+    "/",
+  )
+  expect cut_and_buy(tab) == ["0.70 m³", "Buy 0.70 m³ of dry wood."] and job_card(tab).is_empty()
+}
+
+test "what the sauna can spare is sawn for the range" {
+  tab = open_book(
+    with_range(with_two_weeks(shore_book(2100, stacked_on: long_ago, length: 50))),
+    "/",
+  )
+  expect job_card(tab)[0] == "Saw 0.70 m³ to 33 cm"
+  expect job_card(tab)[2] == "That leaves nothing to buy and 0.70 m³ to cut."
+
+  do_the_job(tab, "Saw the wood")
+  expect tab.texts(css("h1")) == ["The sauna has enough for next winter"]
+  expect cut_and_buy(tab) == ["0.70 m³"] and job_card(tab).is_empty()
+}
+
+test "a job that empties its pile stays on the overview, where the next one appears" {
+  var book = with_two_weeks(shore_book(1000, stacked_on: long_ago, length: 100))
+  _ = book.yard.stack("Shore 2", :open, book.yard.pile(1).batches[0].wood, 500)
+  tab = open_book(book, "/")
+  tab.click("Record this job")
+  expect tab.value("Name") == "Shore 3"
+  tab.click("Cancel")
+
+  do_the_job(tab, "Saw the wood")
+  expect job_card(tab)[0] == "Saw 0.40 m³ to 50 cm"
+  do_the_job(tab, "Saw the wood")
+  expect job_card(tab).is_empty()
+  tab.click("Undo")
+  expect job_card(tab)[0] == "Saw 0.40 m³ to 50 cm"
+}
+
+// Each of these batches shows as 1.40 m³.
+test "the form takes just the job's litres, though the batch is a little more or less" {
+  (in_batch, afterward) = each((1403, "3 1400"), (1397, "1397"))
+  tab = open_book(with_two_weeks(shore_book(in_batch, stacked_on: long_ago, length: 100)), "/")
+  do_the_job(tab, "Saw the wood")
+  saved = read_book(tab.stored(:local, "firewood-book") else "") else panic("it can't be read")
+  expect saved.yard.piles.values().map(pile => "{pile.litres()}").join(" ") == afterward
+}
+
+test "the job is beside the spring cut, and fits a phone" {
+  tab = open_book(with_two_weeks(shore_book(6000, stacked_on: long_ago, length: 100)), "/")
+  tab.resize(1280, 900)
+  expect tab.bounding_box(css("#next-job")).y == tab.bounding_box(css("#spring-cut")).y
+  tab.resize(360, 740)
+  expect not tab.overflows_horizontally(css("html"))
 }

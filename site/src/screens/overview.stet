@@ -3,7 +3,7 @@ import ../rules/days { date_of, next_winter }
 import ../rules/outlook { Outlook, Verdict }
 import ../state
 import ../words
-import ./answers { BurnNext, NextWinter, SpringCut }
+import ./answers { BurnNext, NextJob, NextWinter, SpringCut }
 import ./look_ahead { LookAhead }
 import ./months { Months }
 
@@ -85,6 +85,7 @@ view Overview() at "/" in Layout {
     <BurnNext/>
     <NextWinter/>
     <SpringCut/>
+    <NextJob/>
   </div>
   if not state.stocks.is_empty() { <Months/> }
 }

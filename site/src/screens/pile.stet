@@ -112,6 +112,7 @@ view PileActions(id: Int, pile: Pile) {
           pile_id={id}
           pile={pile}
           draft={draft_for(work, pile, state.book.yard)}
+          on.empty={router.replace("/piles/{value}")}
           on.close={@form = none}
         />
         :more_wood => <AddWoodForm pile_id={id} on.close={@form = none}/>
