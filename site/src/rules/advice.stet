@@ -78,6 +78,11 @@ spec fn goes_before(a: Stock, b: Stock, stoves: [Stove]) -> Bool {
   take_a < take_b or (take_a == take_b and a.oldest_day < b.oldest_day)
 }
 
+// Of the piles that a stove may burn, the one with the lowest rank goes first.
+pub fn Stock.rank(self, stoves: [Stove]) -> (Int, Int, Int) {
+  (Int(stoves.count(stove => @fits(stove))), @oldest_day, @id)
+}
+
 // Returns the position of the best pile. That's the oldest, except that wood which fewer stoves can
 // take goes first, so that a big stove doesn't eat a small one's short logs.
 pub fn pick(stocks: [Stock], stove: Stove, stoves: [Stove], day: Int) -> Int? {
@@ -104,7 +109,7 @@ pub fn pick(stocks: [Stock], stove: Stove, stoves: [Stove], day: Int) -> Int? {
   var best: Int? = none, best_rank = (0, 0, 0)
   for i, stock in stocks {
     if not (stock.litres > 0 and stock.fits(stove) and stock.is_dry(day)) { continue }
-    rank = (Int(stoves.count(other => stock.fits(other))), stock.oldest_day, stock.id)
+    rank = stock.rank(stoves)
     if best is none or rank < best_rank { (best, best_rank) = (i, rank) }
   }
 

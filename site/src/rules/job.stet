@@ -1,9 +1,12 @@
 // The job in the yard that would help most: sawing, parting dry wood from wet, or getting wood
 // under a roof in time.
+import ./advice { Stock, stock_of }
 import ./book { Book }
-import ./days { Day, Span, next_winter }
-import ./outlook { Cut, Outlook, balance_for, outlook_of, rounded_up }
+import ./days { Day }
+import ./outlook { Outlook, outlook_of, rounded_up }
 import ./pile { Pile }
+import ./rates { Rates }
+import ./trial { Lack, Trial, lack_in }
 import ./wood { Batch, Centimetres }
 import ./yard { Destination }
 
@@ -12,9 +15,6 @@ pub data Job { pile: Int, batch: Int, litres: Int, sawn_to: Centimetres? }
 
 // What would be left to buy and to cut, adding up each stove's rounded amount.
 pub data Suggestion { job: Job, to_buy: Int, to_cut: Int }
-
-// What's lacking, before rounding. The sauna's figures are from today to the end of next winter.
-data Lack { to_buy: Int, to_cut: Int, in_sauna: Int, sauna_short_from: Int? }
 
 // The litres to take from each batch of the job's pile.
 pub fn Job.amounts(self, pile: Pile) -> List<Int> {
@@ -34,60 +34,74 @@ fn book_after(job: Job, book: Book, today: Day) -> Book {
   after
 }
 
-fn through_next_winter(today: Day) -> Span { Span { first: today, end: next_winter(today).end } }
-
-fn lack_in(outlook: Outlook) -> Lack {
-  sauna = balance_for(outlook.forecast.draws, :sauna, through_next_winter(outlook.today))
-  Lack {
-    to_buy: outlook.cuts.sum(cut => cut.to_buy),
-    to_cut: outlook.cuts.sum(cut => cut.to_cut),
-    in_sauna: sauna.short,
-    sauna_short_from: sauna.first_short_day,
-  }
-}
-
-fn Lack.is_better_than(self, before: Lack) -> Bool {
+fn is_better(after: Lack, before: Lack) -> Bool {
   never_short = Int.max_value()
-  (@to_buy, @to_cut) < (before.to_buy, before.to_cut)
-    and @in_sauna <= before.in_sauna
-    and (@sauna_short_from else never_short) >= (before.sauna_short_from else never_short)
+  (after.to_buy, after.to_cut) < (before.to_buy, before.to_cut)
+    and after.in_sauna <= before.in_sauna
+    and (after.sauna_short_from else never_short) >= (before.sauna_short_from else never_short)
 }
 
-// Stoves of one size often ask for the same job, which is listed once.
-fn jobs_on(batch: Batch, pile: Int, position: Int, cuts: [Cut]) -> List<Job> {
-  var jobs = List<Job>()
-  for cut in cuts {
+// The pile that the whole batch would make in the woodshed. Its id comes after every other.
+fn new_stock(batch: Batch, sawn_to: Centimetres?, rates: Rates, today: Day) -> Stock {
+  var worked = copy batch
+  if sawn_to is some(length) { worked.saw(length, today) }
+  worked.move_under(:shed, today)
+  stock_of(Int.max_value(), Pile { name: "", shelter: :shed, batches: [worked] }, rates)
+}
+
+// The jobs to consider for one batch, each with the stocks that it would leave. How much is taken
+// doesn't change how wood dries, so the drying is worked out once for both of a stove's amounts.
+fn jobs_on(
+  id: Int,
+  pile: Pile,
+  position: Int,
+  rates: Rates,
+  outlook: Outlook,
+) -> List<(Job, List<Stock>)> {
+  batch = pile.batches[position]
+  var rest = copy pile
+  _ = rest.batches.remove(position)
+  without_batch = stock_of(id, rest, rates)
+
+  var jobs = List<(Job, List<Stock>)>()
+  for cut in outlook.cuts {
+    amounts = [cut.to_buy, cut.to_buy + cut.to_cut].filter(litres => litres > 0)
+    if amounts.is_empty() { continue }
     longest = cut.stove.longest_log
     sawn_to: Centimetres? = if batch.wood.length > longest { longest } else { none }
-    for wanted in [cut.to_buy, cut.to_buy + cut.to_cut] {
-      job = Job { pile, batch: position, litres: min(rounded_up(wanted), batch.litres), sawn_to }
-      if wanted > 0 and not jobs.has(job) { jobs.push(job) }
+    moved = new_stock(batch, sawn_to, rates, outlook.today) catch _ { continue }
+    for wanted in amounts {
+      litres = min(rounded_up(wanted), batch.litres)
+      job = Job { pile: id, batch: position, litres, sawn_to }
+      if jobs.any(other => other.0 == job) { continue }
+      var stocks = copy outlook.forecast.stocks
+      for edit stock in stocks {
+        if stock.id != id { continue }
+        if litres == batch.litres { stock = copy without_batch } else { stock.litres -= litres }
+      }
+
+      stocks.push(Stock { ..moved, litres })
+      jobs.push((job, stocks))
     }
   }
 
   jobs
 }
 
-// Piles are listed by their ids.
 fn best_job(book: Book, outlook: Outlook) -> Job? {
   before = lack_in(outlook)
+  if before.to_buy + before.to_cut == 0 { return none }
+  trial = Trial(book, outlook)
   var best: Job? = none, best_rank = (0, 0, 0, 0, 0, 0, 0)
   for id, pile in book.yard.piles {
     for position, batch in pile.batches {
-      for job in jobs_on(batch, id, position, outlook.cuts) {
-        after = book_after(job, book, outlook.today) catch _ { continue }
-        lack = lack_in(outlook_of(after, outlook.today))
-        if not lack.is_better_than(before) { continue }
-        length: Int = job.sawn_to else batch.wood.length
-        rank = (
-          lack.to_buy,
-          lack.to_cut,
-          job.litres,
-          Int(batch.wood.stacked_on),
-          -length,
-          id,
-          Int(position),
-        )
+      for (job, stocks) in jobs_on(id, pile, position, book.rates, outlook) {
+        lack = trial.lack_with(stocks)
+        if not is_better(lack, before) { continue }
+
+        // Piles are listed by their ids.
+        (stacked_on, length) = (Int(batch.wood.stacked_on), Int(job.sawn_to else batch.wood.length))
+        rank = (lack.to_buy, lack.to_cut, job.litres, stacked_on, -length, id, job.batch)
         if best is none or rank < best_rank { (best, best_rank) = (job, rank) }
       }
     }
@@ -96,11 +110,16 @@ fn best_job(book: Book, outlook: Outlook) -> Job? {
   best
 }
 
-// `outlook` is the book's own, as it stands.
+// `outlook` is the book's own, as it stands. The quick trial only chooses the job. What's promised
+// comes from doing it in a copy of the book, and from the same forecast that the page shows.
 pub fn next_job(book: Book, outlook: Outlook) -> Suggestion? {
   job = try best_job(book, outlook)
   done = book_after(job, book, outlook.today) catch _ { panic("the best job can't be done") }
   after = outlook_of(done, outlook.today)
+  if not is_better(lack_in(after), lack_in(outlook)) {
+    panic("the trial and the forecast disagree")
+  }
+
   Suggestion {
     job,
     to_buy: after.cuts.sum(cut => rounded_up(cut.to_buy)),

@@ -1,8 +1,10 @@
+import random
+
 import ./book { unsaved }
-import ./days { day_of }
+import ./days { date_of, day_of }
 import ./stove { Room, Stove }
 import ./visit { Visit }
-import ./wood { Shelter, Wood }
+import ./wood { Shelter, Species, Wood }
 
 const today = day_of(2027, 3, 1)
 const long_ago = day_of(2024, 4, 1)
@@ -66,7 +68,7 @@ test "a job that saves a litre helps, though the rounded totals are the same" {
   expect suggested(book) == Suggestion { job: job(1, 1, sawn_to: 50), to_buy: 700, to_cut: 700 }
 }
 
-// The fresh wood would leave 700 litres lacking in all, and the old wood leaves 1,300.
+// Moving the fresh wood would leave 700 litres lacking in all, and sawing the old leaves 1,300.
 test "less to buy comes before less to cut" {
   var book = sauna_book()
   add_pile(edit book, birch(33, last_month), 2000, shelter: :open)
@@ -114,9 +116,9 @@ test "a job that would leave the sauna lacking more isn't suggested" {
 test "the sauna may not run short sooner, even if it lacks less in all" {
   before = Lack { to_buy: 700, to_cut: 700, in_sauna: 200, sauna_short_from: today + 9 }
   after = Lack { ..before, to_buy: 0, in_sauna: 100 }
-  expect after.is_better_than(before)
-  expect not Lack { ..after, sauna_short_from: today + 8 }.is_better_than(before)
-  expect not Lack { ..after, in_sauna: 201, sauna_short_from: today + 10 }.is_better_than(before)
+  expect is_better(after, before)
+  expect not is_better(Lack { ..after, sauna_short_from: today + 8 }, before)
+  expect not is_better(Lack { ..after, in_sauna: 201, sauna_short_from: today + 10 }, before)
 }
 
 // A clock that's put back leaves entries like this one.
@@ -125,4 +127,117 @@ test "a job that the book would refuse isn't suggested" {
   add_pile(edit book, birch(100, long_ago), 6000)
   book.yard.change_pile(1, pile => pile.batches[0].measure(today + 1, 150))
   expect suggested(book) is none
+}
+
+// The litres that the sauna lacks from now to the end of next winter, and the first day that it
+// does.
+fn sauna_shortage(outlook: Outlook) -> (Int, Int) {
+  year = date_of(outlook.today).year + if date_of(outlook.today).month < 10 { 1 } else { 2 }
+  missing = outlook.forecast.draws.filter(draw => {
+    draw.stove.room == :sauna and draw.stock is none and draw.day < day_of(year, 5, 1)
+  })
+
+  (missing.sum(draw => draw.litres), missing.map(draw => draw.day).min() else 99_999)
+}
+
+fn buy_and_cut(outlook: Outlook, step: Int) -> (Int, Int) {
+  (
+    outlook.cuts.sum(cut => (cut.to_buy + step - 1) / step * step),
+    outlook.cuts.sum(cut => (cut.to_cut + step - 1) / step * step),
+  )
+}
+
+// The ticket's words: every job is done in a copy of the book, which gets a whole new outlook.
+fn by_trying_every_job(book: Book, now: Day) -> Suggestion? {
+  before = outlook_of(book, now)
+  var helpful = List<((Int, Int, Int, Int, Int), Suggestion)>()
+  for id in book.yard.piles.keys().sorted() {
+    batches = book.yard.pile(id).batches
+    for at, batch in batches {
+      for cut in before.cuts {
+        length = min(batch.wood.length, cut.stove.longest_log)
+        is_sawn = length != batch.wood.length
+        for wanted in [cut.to_buy, cut.to_buy + cut.to_cut] {
+          if wanted == 0 { continue }
+          litres = min((wanted + 99) / 100 * 100, batch.litres)
+          var done = copy book, amounts = List.filled(batches.size, 0)
+          amounts[at] = litres
+          _ = if is_sawn {
+            done.yard.saw(id, amounts, length, :new_pile("New", :shed), now, now)
+          } else {
+            done.yard.restack(id, amounts, :new_pile("New", :shed), now)
+          }
+
+          after = outlook_of(done, now)
+          (was, would_be) = (sauna_shortage(before), sauna_shortage(after))
+          exact = buy_and_cut(after, 1)
+          if exact >= buy_and_cut(before, 1) or would_be.0 > was.0 or would_be.1 < was.1 {
+            continue
+          }
+
+          (to_buy, to_cut) = buy_and_cut(after, 100)
+          tried = job(id, litres, sawn_to: if is_sawn { length } else { none }, batch: at)
+          rank = (exact.0, exact.1, litres, Int(batch.wood.stacked_on), -Int(length))
+          helpful.push((rank, Suggestion { job: tried, to_buy, to_cut }))
+        }
+      }
+    }
+  }
+
+  helpful.sorted_by(it => it.0).first().map(it => copy it.1)
+}
+
+// There are few lengths and ages, so that jobs often tie. Visits may overlap, or be past.
+fn drawn_book(seed: u64, now: Day) -> Book {
+  var rng = random.new(seed)
+  var book = Book {
+    ..Book.blank(),
+    repeats_visits: rng.below(3) == 0,
+    winters_ahead: 1 + rng.below(2),
+  }
+
+  for _ in 0..=rng.below(3) {
+    add_stove(
+      edit book,
+      Room.all[rng.below(2)],
+      [25, 33, 50][rng.below(3)],
+      litres_a_day: 30 + rng.below(90),
+    )
+  }
+
+  for _ in 0..=rng.below(3) {
+    plan(edit book, now - 10 + rng.below(400), 1 + rng.below(14))
+  }
+
+  plan(edit book, book.visits[0].arrives + rng.below(4), 1 + rng.below(5))
+  for i in 0..=rng.below(5) {
+    wood = Wood {
+      species: Species.all[rng.below(2)],
+      length: [25, 33, 50, 100][rng.below(4)],
+      stacked_on: now - [10, 200, 400, 1000][rng.below(4)],
+    }
+
+    litres = [100, 700, 1 + rng.below(3000)][rng.below(3)]
+    if i > 0 and rng.below(2) == 0 {
+      book.yard.change_pile(1, pile => pile.add(Batch(wood, litres, pile.shelter)))
+    } else {
+      add_pile(edit book, wood, litres, shelter: Shelter.all[rng.below(3)])
+    }
+  }
+
+  book
+}
+
+test "the job is the one that's found by trying them all, and so is the next" (
+  seed: u64,
+  days_later: u8,
+) {
+  set_time_limit(120s)
+  now = today + days_later
+  var book = drawn_book(seed, now)
+  for _ in 0..2 {
+    suggestion = next_job(book, outlook_of(book, now))
+    expect suggestion == by_trying_every_job(book, now)
+    book = book_after((suggestion else return).job, book, now)
+  }
 }

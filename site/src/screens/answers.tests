@@ -230,3 +230,23 @@ test "the job is beside the spring cut, and fits a phone" {
   tab.resize(360, 740)
   expect not tab.overflows_horizontally(css("html"))
 }
+
+// Only Shore is big enough for two stoves' week in March, and 40 cm is the longest that two take.
+test "the job is found among 30 piles of three batches, for four stoves" {
+  var book = with_two_weeks(shore_book(1400, stacked_on: long_ago, length: 100))
+  for longest_log in [25, 30, 40] {
+    book.save_stove(Stove { ..small_book().stoves[1], id: unsaved, longest_log })
+  }
+
+  for i in 2..=30 {
+    wood = Wood { species: :aspen, length: 100, stacked_on: long_ago + i }
+    id = book.yard.stack("Pile {i}", :covered, wood, 1000)
+    for length in [80, 90] {
+      book.yard.change_pile(id, pile => pile.add(Batch(Wood { ..wood, length }, 1000, :covered)))
+    }
+  }
+
+  tab = open_book(book, "/")
+  expect job_card(tab)[0] == "Saw 1.40 m³ to 40 cm"
+  expect job_card(tab)[2] == "That leaves 1.40 m³ to buy and 2.80 m³ to cut."
+}

@@ -1,0 +1,94 @@
+// What the stoves would lack with other piles. It burns them as the forecast does, but keeps only
+// the totals, which makes it quick enough to try hundreds of jobs.
+import ./advice { Stock }
+import ./book { Book }
+import ./days { Day, Span, next_winter }
+import ./demand { needs_of }
+import ./outlook { Outlook, balance_for }
+import ./stove { Stove }
+
+// What's lacking, before rounding. The sauna's figures are from today to the end of next winter.
+pub data Lack { to_buy: Int, to_cut: Int, in_sauna: Int, sauna_short_from: Int? }
+
+// All that a stove wants on a day, and how it counts if it isn't there.
+data Want {
+  day: Int,
+  stove_id: Int,
+  longest_log: Int,
+  litres: Int,
+  can_be_cut: Bool,
+  is_for_sauna: Bool,
+}
+
+pub type Trial { stoves: List<Stove>, wants: List<Want> }
+
+pub fn through_next_winter(today: Day) -> Span {
+  Span { first: today, end: next_winter(today).end }
+}
+
+pub fn lack_in(outlook: Outlook) -> Lack {
+  sauna = balance_for(outlook.forecast.draws, :sauna, through_next_winter(outlook.today))
+  Lack {
+    to_buy: outlook.cuts.sum(cut => cut.to_buy),
+    to_cut: outlook.cuts.sum(cut => cut.to_cut),
+    in_sauna: sauna.short,
+    sauna_short_from: sauna.first_short_day,
+  }
+}
+
+pub fn Trial.new(book: Book, outlook: Outlook) -> Trial {
+  watched = through_next_winter(outlook.today)
+  var wants = List<Want>()
+  for need in needs_of(book, outlook.forecast.stays) {
+    (day, stove) = (need.day, need.stove)
+    if wants.last() is some(last) and last.day == day and last.stove_id == stove.id {
+      wants[wants.size - 1].litres += need.litres
+      continue
+    }
+
+    wants.push(Want {
+      day,
+      stove_id: stove.id,
+      longest_log: stove.longest_log,
+      litres: need.litres,
+      can_be_cut: outlook.cuts.any(
+        cut => cut.stove.id == stove.id and cut.dry_from is some(dry) and dry <= day
+      ),
+      is_for_sauna: stove.room == :sauna and watched.has(day),
+    })
+  }
+
+  Trial { stoves: book.stoves, wants }
+}
+
+pub fn Trial.lack_with(self, stocks: [Stock]) -> Lack {
+  usable = stocks.filter(stock => @stoves.any(stove => stock.fits(stove)))
+  var left = usable.sorted_by(stock => stock.rank(@stoves))
+  var lack = Lack { to_buy: 0, to_cut: 0, in_sauna: 0, sauna_short_from: none }
+  for want in @wants {
+    short = burn(edit left, want)
+    if want.can_be_cut { lack.to_cut += short } else { lack.to_buy += short }
+    if want.is_for_sauna and short > 0 {
+      lack.in_sauna += short
+      if lack.sauna_short_from is none { lack.sauna_short_from = want.day }
+    }
+  }
+
+  lack
+}
+
+// Burns the stocks in their order, and drops those that are emptied. Returns the litres still
+// wanted.
+fn burn(edit stocks: List<Stock>, want: Want) -> Int {
+  var wanted = want.litres
+  while wanted > 0 {
+    i = stocks.find_where(it => it.longest_log <= want.longest_log and it.is_dry(want.day))
+      else break
+    litres = min(wanted, stocks[i].litres)
+    wanted -= litres
+    stocks[i].litres -= litres
+    if stocks[i].litres == 0 { _ = stocks.remove(i) }
+  }
+
+  wanted
+}
