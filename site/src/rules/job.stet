@@ -2,8 +2,9 @@
 // under a roof in time.
 import ./advice { Stock, stock_of }
 import ./book { Book }
-import ./days { Day }
-import ./outlook { Outlook, outlook_of, rounded_up }
+import ./days { Day, Span, next_winter }
+import ./forecast { Draw, drawn_for }
+import ./outlook { Cut, Outlook, lacks_nothing, outlook_of, rounded_up, supplied }
 import ./pile { Pile }
 import ./rates { Rates }
 import ./trial { Lack, Trial, lack_in }
@@ -110,9 +111,38 @@ fn best_job(book: Book, outlook: Outlook) -> Job? {
   best
 }
 
+spec fn is_as_promised(suggestion: Suggestion, book: Book, before: Outlook) -> Bool {
+  done = book_after(suggestion.job, book, before.today) catch _ { return false }
+  after = outlook_of(done, before.today)
+  suggestion.to_buy == after.cuts.sum(cut => cut.to_buy.ceil_div(100) * 100)
+    and suggestion.to_cut == after.cuts.sum(cut => cut.to_cut.ceil_div(100) * 100)
+    and leaves_less(after.cuts, before.cuts)
+    and spares_the_sauna(after.forecast.draws, before.forecast.draws, before.today)
+}
+
+spec fn leaves_less(after: [Cut], before: [Cut]) -> Bool {
+  saved = before.sum(cut => cut.to_buy) - after.sum(cut => cut.to_buy)
+  saved > 0 or (saved == 0 and after.sum(cut => cut.to_cut) < before.sum(cut => cut.to_cut))
+}
+
+// The harm: the family does the job, and comes to a cold sauna that would have been warm. To the
+// end of next winter it lacks no more, and it's never short unless it would have been by that day.
+spec fn spares_the_sauna(after: [Draw], before: [Draw], today: Day) -> Bool {
+  span = Span { first: today, end: next_winter(today).end }
+  drawn_for(after, :sauna, span) - supplied(after, :sauna, span)
+      <= drawn_for(before, :sauna, span) - supplied(before, :sauna, span)
+    and every end in today..=span.end {
+      so_far = Span { first: today, end }
+      lacks_nothing(after, :sauna, so_far) or not lacks_nothing(before, :sauna, so_far)
+    }
+}
+
 // `outlook` is the book's own, as it stands. The quick trial only chooses the job. What's promised
 // comes from doing it in a copy of the book, and from the same forecast that the page shows.
 pub fn next_job(book: Book, outlook: Outlook) -> Suggestion? {
+  // Done as suggested, the job is accepted, and leaves just what it promised.
+  claim if result is some(it) { is_as_promised(it, book, outlook) }
+
   job = try best_job(book, outlook)
   done = book_after(job, book, outlook.today) catch _ { panic("the best job can't be done") }
   after = outlook_of(done, outlook.today)

@@ -96,7 +96,7 @@ pub fn rounded_up(litres: Int) -> Int {
 }
 
 // What a room's stoves get from the piles over some time.
-spec fn supplied(draws: [Draw], room: Room, span: Span) -> Int {
+pub spec fn supplied(draws: [Draw], room: Room, span: Span) -> Int {
   draws.sum(draw => {
     if draw.stove.room == room and span.has(draw.day) and draw.stock is not none {
       draw.litres
@@ -106,7 +106,7 @@ spec fn supplied(draws: [Draw], room: Room, span: Span) -> Int {
   })
 }
 
-spec fn lacks_nothing(draws: [Draw], room: Room, span: Span) -> Bool {
+pub spec fn lacks_nothing(draws: [Draw], room: Room, span: Span) -> Bool {
   every draw in draws {
     draw.stove.room != room or not span.has(draw.day) or draw.stock is not none
   }

@@ -69,26 +69,20 @@ spec fn litres_once_moved(batches: [Batch], shelter: Shelter, day: Day, history:
   batches.sum(it => if after_move(it, shelter, day) == history { Int(it.litres) } else { 0 })
 }
 
-// How much of what's asked for has this history once it has been sawn and put under the shelter.
-pub spec fn arriving_sawn(
-  batches: [Batch],
-  amounts: [Int],
-  length: Centimetres,
-  shelter: Shelter,
-  day: Day,
-  history: History,
-) -> Int {
-  range_list(0, amounts.size).sum(i => {
-    if batches.get(i) is some(batch)
-        and after_sawing(after_move(batch, shelter, day), length, day) == history {
-      amounts[i]
-    } else {
-      0
-    }
-  })
+// The part of each batch that's asked for.
+pub spec fn asked_of(batches: [Batch], amounts: [Int]) -> [Batch] {
+  if amounts.is_empty() { return [] }
+  last = amounts.size - 1
+  earlier = asked_of(batches, amounts[..last])
+  if batches.get(last) is some(batch) and Litres.of(amounts[last]) is some(litres) {
+    earlier + [resized(batch, litres)]
+  } else {
+    earlier
+  }
 }
 
-spec fn litres_once_sawn(
+// How much has this history once it has been sawn and put under the shelter.
+pub spec fn litres_once_sawn(
   batches: [Batch],
   length: Centimetres,
   shelter: Shelter,
@@ -104,17 +98,8 @@ spec fn litres_once_sawn(
   })
 }
 
-spec fn can_all_be_sawn(batches: [Batch], length: Centimetres, day: Day) -> Bool {
+pub spec fn can_all_be_sawn(batches: [Batch], length: Centimetres, day: Day) -> Bool {
   every batch in batches { can_be_sawn(batch, length, day) }
-}
-
-pub spec fn asked_can_be_sawn(
-  batches: [Batch],
-  amounts: [Int],
-  length: Centimetres,
-  day: Day,
-) -> Bool {
-  every i, batch in batches { amounts.get(i) == 0 or can_be_sawn(batch, length, day) }
 }
 
 pub spec fn can_divide(batches: [Batch], amounts: [Int]) -> Bool {
@@ -170,18 +155,7 @@ pub fn divide(batches: [Batch], amounts: [Int]) -> (List<Batch>, List<Batch>) {
     }
   }
 
-  claim if succeeds {
-    every length: Centimetres, shelter: Shelter, day: Day, history: History {
-      litres_once_sawn(result.0, length, shelter, day, history)
-        == arriving_sawn(batches, amounts, length, shelter, day, history)
-    }
-  }
-
-  claim if succeeds {
-    every length: Centimetres, day: Day {
-      can_all_be_sawn(result.0, length, day) == asked_can_be_sawn(batches, amounts, length, day)
-    }
-  }
+  claim if succeeds { identical(result.0, asked_of(batches, amounts)) }
 
   if amounts.size != batches.size { fail Refusal.gone }
   var taken = List<Batch>(), left = List<Batch>()
@@ -205,6 +179,13 @@ pub fn divide(batches: [Batch], amounts: [Int]) -> (List<Batch>, List<Batch>) {
       were_there(taken, day) == asked_were_there(batches[..i], amounts, day)
     }
 
+    invariant every species: Species, day: Int {
+      litres_aged(taken, species, day) + litres_aged(left, species, day)
+        == litres_aged(batches[..i], species, day)
+    }
+
+    invariant identical(taken, asked_of(batches, amounts[..i]))
+
     if not (0 <= amounts[i] <= batch.litres) { fail Refusal.not_enough_wood }
     if amounts[i] > 0 { taken.push(resized(batch, amounts[i])) }
     if amounts[i] < batch.litres { left.push(resized(batch, batch.litres - amounts[i])) }
@@ -214,6 +195,11 @@ pub fn divide(batches: [Batch], amounts: [Int]) -> (List<Batch>, List<Batch>) {
 }
 
 fn resized(take batch: Batch, litres: Litres) -> Batch {
+  claim result.litres == litres and identical(history_of(result), history_of(old batch))
+  claim every shelter: Shelter, day: Day {
+    identical(after_move(result, shelter, day), after_move(old batch, shelter, day))
+  }
+
   batch.litres = litres
   batch
 }
@@ -241,6 +227,13 @@ pub fn sawn_to(batches: [Batch], length: Centimetres, day: Day) -> List<Batch> {
   for batch in batches {
     var shorter = copy batch
     shorter.saw(length, day)
+    prove every shelter: Shelter {
+      identical(
+        after_move(shorter, shelter, day),
+        after_sawing(after_move(batch, shelter, day), length, day),
+      )
+    }
+
     sawn.push(shorter)
   }
 

@@ -144,6 +144,11 @@ pub fn Batch.last_entry(self) -> Day {
 pub fn Batch.wood_on(self, day: Int) -> Wood {
   claim result.species == @wood.species and result.stacked_on == @wood.stacked_on
   claim if day >= @last_sawn() { result == @wood }
+  claim every i, sawing in @sawings {
+    if day < sawing.day and (i == 0 or @sawings[i - 1].day <= day) {
+      result.length == sawing.length_before
+    }
+  }
 
   next = @sawings.first_where(sawing => sawing.day > day) else return @wood
   Wood { ..@wood, length: next.length_before }

@@ -3,8 +3,8 @@ import json { Json }
 
 import ./days { Day }
 import ./pile {
-  Pile, arriving, arriving_sawn, asked_can_be_sawn, asked_were_there, can_divide, divide, leaving,
-  litres_aged, litres_of, litres_with, sawn_to, total_of,
+  Pile, arriving, asked_of, can_all_be_sawn, asked_were_there, can_divide, divide, leaving,
+  litres_aged, litres_of, litres_once_sawn, litres_with, sawn_to, total_of,
 }
 import ./refusal { Refusal }
 import ./wood { Batch, Centimetres, History, Litres, Shelter, Species, Wood }
@@ -60,7 +60,7 @@ spec fn can_saw(
   batches = batches_in(yard, from)
   can_divide(batches, amounts)
     and amounts.sum() > 0
-    and asked_can_be_sawn(batches, amounts, length, day)
+    and can_all_be_sawn(asked_of(batches, amounts), length, day)
     and if to is :onto(id) { yard.piles.has(id) } else { true }
 }
 
@@ -224,7 +224,7 @@ pub fn Yard.saw(
       litres_with(pile.batches, history)
         == litres_with(batches_in(old self, result), history)
           - (if result == from { leaving(source_batches, amounts, history) } else { 0 })
-          + arriving_sawn(source_batches, amounts, length, pile.shelter, day, history)
+          + litres_once_sawn(asked_of(source_batches, amounts), length, pile.shelter, day, history)
     }
   }
 
