@@ -108,6 +108,12 @@ pub fn pick(stocks: [Stock], stove: Stove, stoves: [Stove], day: Int) -> Int? {
 
   var best: Int? = none, best_rank = (0, 0, 0)
   for i, stock in stocks {
+    invariant if best is some(at) { 0 <= at < i and best_rank == stocks[at].rank(stoves) }
+    invariant every seen in stocks[..i] {
+      not (seen.litres > 0 and seen.fits(stove) and seen.is_dry(day))
+        or (best is some(at) and not goes_before(seen, stocks[at], stoves))
+    }
+
     if not (stock.litres > 0 and stock.fits(stove) and stock.is_dry(day)) { continue }
     rank = stock.rank(stoves)
     if best is none or rank < best_rank { (best, best_rank) = (i, rank) }

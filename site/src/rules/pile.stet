@@ -224,7 +224,12 @@ pub fn sawn_to(batches: [Batch], length: Centimetres, day: Day) -> List<Batch> {
   }
 
   var sawn = List<Batch>()
-  for batch in batches {
+  for i, batch in batches {
+    invariant every shelter: Shelter, history: History {
+      litres_once_moved(sawn, shelter, day, history)
+        == litres_once_sawn(batches[..i], length, shelter, day, history)
+    }
+
     var shorter = copy batch
     shorter.saw(length, day)
     prove every shelter: Shelter {
