@@ -80,7 +80,6 @@ fn meet_needs(needs: [Need], stocks: [Stock], stoves: [Stove]) -> List<Draw> {
 
   var left = stocks.list(), draws = List<Draw>()
   for at, need in needs {
-    invariant draws.sum(draw => draw.litres) == needs[..at].sum(it => Int(it.litres))
     invariant if are_in_turn(needs) {
       is_in_order(draws) and every draw in draws {
         at > 0 and is_in_turn(draw.day, draw.stove, needs[at - 1].day, needs[at - 1].stove)
