@@ -12,7 +12,7 @@ To host it, serve what `stet release` writes to site/dist at the top of a site, 
 
 ## Open question
 
-Should a sawing fill in the years after an estimate has stopped? A sawing is to leave the estimate unchanged up to its day, and also to restart the five years as a move does. Those clash for wood with no entry in the five years before, since a move's restart fills in the years between. For now a sawing does the same (see Limits). At the usual rates all wood is dry by then, so no dry date changes.
+Should a sawing fill in the years after an estimate has stopped? A sawing is to leave the estimate unchanged up to its day, and also to restart the five years as a move does. Those clash for wood with no entry in the five years before, since a move's restart fills in the years between. For now a sawing does the same (see Limits). At the usual rates fresh wood is dry within those five years, so its dry date doesn't change.
 
 ## Using it
 
