@@ -10,10 +10,6 @@ It's written in Stet, whose pages are experimental. It has been tried only in Ch
 
 To host it, serve what `stet release` writes to site/dist at the top of a site, with index.html as the answer for any other path.
 
-## Open question
-
-Should a sawing fill in the years after an estimate has stopped? A sawing is to leave the estimate unchanged up to its day, and also to restart the five years as a move does. Those clash for wood with no entry in the five years before, since a move's restart fills in the years between. For now a sawing does the same (see Limits). At the usual rates fresh wood is dry within those five years, so its dry date doesn't change.
-
 ## Using it
 
 It opens on an example cottage. Drag **Look ahead** to watch the piles dry and burn, and then press **Start my own book**.
@@ -24,11 +20,21 @@ It opens on an example cottage. Drag **Look ahead** to watch the piles dry and b
 
 **Settings** has the drying rates, and a backup to save or open. Undo takes back the last 100 changes, until the page is reloaded or another tab changes the book.
 
+### Using up a pile first
+
+A stove's form has **Use up first**, which lists every pile as Woodpiles does, and begins as "No pile". The stove's card names a pile that's chosen.
+
+- The chosen pile moves to the front of that stove's burning order, and the others keep their order behind it. It's still passed over while it's too long for the stove or isn't dry.
+- Burn next, Look ahead, the pile suggested for a record and all that's worked out from the forecast follow that order, even if it leaves more to buy or cut. Burn next says when it gives a stove its chosen pile.
+- Each stove has its own choice, and two may choose the same pile. A choice doesn't keep the pile from the other stoves, or change their order. Choosing changes no pile, visit or other stove.
+- The choice stays with the pile when it's renamed, and when wood is added or taken. It never passes to another pile, even one that gets all the wood or has the same name.
+- When the pile leaves the book, the stove is back to "No pile", and one Undo brings back both. That includes a pile that's restacked or sawn whole into a new one.
+
 ### Sawing
 
 **Saw** takes an amount from each batch, as Split does, and a new length, which is that of the longest piece. Offcuts count, so no wood is lost. The wood may stay in its pile.
 
-- Sawn wood keeps its species, stacking date, readings and moves, and its estimate up to and including the sawing day. From there it dries at the new length's rate, under the shelter that it went to. It fits a stove by its present length, and can be sawn again, even on the same day.
+- Sawn wood keeps its species, stacking date, readings and moves, and its estimate up to and including the sawing day, unless that had stopped (see Limits). From there it dries at the new length's rate, under the shelter that it went to. It fits a stove by its present length, and can be sawn again, even on the same day.
 - A sawing is refused if it takes no wood or more than there is, or if the length is under 10 cm or isn't shorter than every batch that it takes from. So is a date in the future, or before that wood was stacked, last changed its shelter, or was last measured or sawn.
 - The form opens as Split's does, with half of each batch going to a new pile. The length has to be typed.
 - Sawn wood can't be restacked on a date before its sawing. Correct changes its present length, which has to stay under the one before, and can't put its stacking after a sawing.
@@ -94,7 +100,7 @@ The default drying rates are plausible guesses for Finland, and haven't been che
 - **A reading** belongs only to the batch that it's entered on. If it's dated before a split, enter it on both halves, or the other can be recommended though the wood was measured wet.
 - **A pile** is judged by its longest log and its wettest batch. Its oldest batch burns first, and it leaves the book when it's empty.
 - **A split** suggests the pile's name with the lowest number from 2 up that gives a name no pile has, letter for letter. You may type any name, even one that's taken.
-- **Burn next** is the oldest suitable pile, except that wood which fewer stoves can take goes first.
+- **Burn next** is the oldest suitable pile, except that wood which fewer stoves can take goes first. A stove's chosen pile goes before both.
 - **Typical use** is each stove's average for a recorded day, for winter (October to April) and for summer. A day when it wasn't lit counts too. Until it has seven recorded days in a season, the missing ones count at your guess, and its card says so. A recorded visit that spans both seasons teaches the one that its middle is in, and a planned one counts each day in its own. If the sauna's winter use is nothing, there's no verdict.
 - **A record** suggests the pile that Burn next gives for the visit's first day, or else for its last, going by what's in the piles now. It suggests none if the visit ended over 30 days ago.
 - **Expected visits** are the planned ones, topped up so that each month is as busy as it was a year before. That errs high when a holiday moves to another month, and can be switched off. A past visit counts as still to come until it's recorded.
@@ -107,7 +113,7 @@ The default drying rates are plausible guesses for Finland, and haven't been che
 
 ## Limits
 
-- **The estimate stops five years after a batch's last move, reading or sawing.** That matters only with slower rates or a lower limit than the usual ones. With "Uncovered" at 15%, birch from April 2020 shows as "Not drying", but a restacking restarts the estimate, which then finds that it's been dry since April 2025. A sawing restarts it in the same way, and that's the one case in which it changes the estimate for earlier days.
+- **The estimate stops five years after a batch's last move, reading or sawing.** That matters only with slower rates or a lower limit than the usual ones. With "Uncovered" at 15%, birch from April 2020 shows as "Not drying", but a restacking restarts the estimate, which then finds that it's been dry since April 2025. A sawing fills in the years between in the same way, and that's the one case in which it changes the estimate for earlier days.
 - **A recorded visit's baskets can't be edited** once Undo is gone. Remove the visit, enter it again and correct the pile.
 - **A sawing can't be taken back or redated** once Undo is gone. Correct mends only the present length.
 - **Jobs are found one at a time,** so none is suggested where only two together would help.
