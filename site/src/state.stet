@@ -55,6 +55,7 @@ pub fn change(done: Str, make: fn(edit Book) fails Refusal) -> ignorable Text? {
   before = copy @book
   var after = copy before
   make(edit after) catch why { return words.refusal(why) }
+  after.drop_stale_choices()
   if after == before { return none }
 
   // This tab may not have heard yet of a change that another has saved.

@@ -49,12 +49,27 @@ pub fn Book.save_stove(edit self, stove: Stove) {
     @stoves == (old @stoves).with_item_at(i, stove)
   }
 
+  claim identical(self, Book { ..old self, stoves: @stoves, last_id: @last_id })
+
   if stove.id == unsaved {
     id = @new_id()
     @stoves.push(Stove { ..stove, id })
   } else {
     at = @stoves.find_where(it => it.id == stove.id) else fail Refusal.gone
     @stoves[at] = stove
+  }
+}
+
+// A stove whose chosen pile has left the book goes back to having none.
+pub fn Book.drop_stale_choices(edit self) {
+  claim identical(self, Book { ..old self, stoves: @stoves })
+  claim @stoves.size == old @stoves.size and every i, was in old @stoves {
+    is_kept = was.use_first is some(id) and @yard.piles.has(id)
+    @stoves[i] == if is_kept { was } else { Stove { ..was, use_first: none } }
+  }
+
+  for edit stove in @stoves {
+    if stove.use_first is some(id) and not @yard.piles.has(id) { stove.use_first = none }
   }
 }
 
@@ -175,7 +190,12 @@ pub fn Book.record_visit(edit self, id: Int, burns: [Burn], today: Day) {
 
 // Reads a saved book or a backup. It's none for text that the page couldn't have written.
 pub fn read_book(text: Str) -> Book? {
-  book = try json.try_decode<Book>(text)
+  // The harm: a choice that names no pile, and so would pass to the next one to get that id.
+  claim if result is some(opened) {
+    every stove in opened.stoves { stove.use_first is not some(id) or opened.yard.piles.has(id) }
+  }
+
+  var book = try json.try_decode<Book>(text)
   if book.last_id < unsaved { return none }
   ids = book.stoves.map(stove => stove.id) + book.visits.map(visit => visit.id)
   if Set.of(ids).size < ids.size or ids.any(id => not (unsaved < id <= book.last_id)) {
@@ -183,5 +203,6 @@ pub fn read_book(text: Str) -> Book? {
   }
 
   if book.yard.piles.any((_, pile) => pile.batches.is_empty()) { return none }
+  book.drop_stale_choices()
   book
 }

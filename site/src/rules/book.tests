@@ -119,6 +119,8 @@ type Step =
   | redate(pile: u8, batch: u8, age: u8)
   | shorten(pile: u8, batch: u8, age: u8)
   | remove_batch(pile: u8, batch: u8)
+  | remove_pile(u8)
+  | choose(stove: u8, pile: u8)
   | add_stove
   | remove_stove(u8)
   | visit(pile: u8, litres: u8)
@@ -156,6 +158,11 @@ fn take_step(edit book: Book, step: Step) {
     :remove_batch(n, at) => book.yard.change_pile(one_of(piles, n), pile => {
       _ = pile.batches.remove(at % pile.batches.size)
     })
+    :remove_pile(n) => book.yard.remove(one_of(piles, n))
+    :choose(at, n) => {
+      if book.stoves.is_empty() { fail Refusal.gone }
+      book.save_stove(Stove { ..book.stoves[at % book.stoves.size], use_first: one_of(piles, n) })
+    }
     :add_stove => book.save_stove(Stove { ..sauna, id: unsaved })
     :remove_stove(n) => {
       id = one_of(book.stoves.map(it => it.id), n)
@@ -171,6 +178,8 @@ fn take_step(edit book: Book, step: Step) {
       book.visits.retain(it => it.id != id)
     }
   }
+
+  book.drop_stale_choices()
 }
 
 fn cut(species: Species, age: u8) -> Wood {
@@ -201,6 +210,38 @@ test "whatever is done to a book, it can be opened again and holds together" (st
 
     book = after
   }
+}
+
+test "a choice stays for as long as its pile does, and passes to no other" (steps: List<Step>) {
+  var book = small_book()
+  book.stoves[0].use_first = 1
+  var chosen = Map.of(book.stoves, stove => (stove.id, 1)), gone = Set<Int>()
+  for step in steps {
+    var after = copy book
+    take_step(edit after, step) catch _ { continue }
+    if step is :choose(at, n) {
+      chosen[book.stoves[at % book.stoves.size].id] = one_of(book.yard.piles.keys(), n)
+    }
+
+    for id, _ in book.yard.piles {
+      if not after.yard.piles.has(id) { gone.add(id) }
+    }
+
+    expect after.yard.piles.all((id, _) => not gone.has(id))
+    for stove in after.stoves {
+      expect stove.use_first
+        == if chosen.get(stove.id) is some(id) and not gone.has(id) { some(id) } else { none }
+    }
+
+    book = after
+  }
+}
+
+test "a backup's choice is kept, unless it names no pile" {
+  (written, opened) = each((2, some(2)), (3, none), (-1, none))
+  var book = small_book()
+  book.stoves[0].use_first = written
+  expect read_book(json.encode(book))?.stoves == [Stove { ..sauna, use_first: opened }]
 }
 
 test "a book from before there was sawing still opens" {

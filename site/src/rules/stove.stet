@@ -24,6 +24,8 @@ pub data Stove {
   longest_log: Centimetres,
   winter_guess: Burned,
   summer_guess: Burned,
+  // The id of the pile that it's to use up before any other.
+  use_first: Int? = none,
 }
 
 pub Stove is Json
