@@ -72,19 +72,27 @@ pub fn stocks_of(yard: Yard, rates: Rates) -> List<Stock> {
   yard.piles.map((id, pile) => stock_of(id, pile, rates))
 }
 
-spec fn goes_before(a: Stock, b: Stock, stoves: [Stove]) -> Bool {
-  take_a = stoves.count(stove => a.longest_log <= stove.longest_log)
-  take_b = stoves.count(stove => b.longest_log <= stove.longest_log)
+// A stove's burning order. Of the other stoves, only the lengths that they take count.
+spec fn goes_before(a: Stock, b: Stock, stove: Stove, stoves: [Stove]) -> Bool {
+  if stove.use_first == b.id { return false }
+  if stove.use_first == a.id { return true }
+  take_a = stoves.count(it => a.longest_log <= it.longest_log)
+  take_b = stoves.count(it => b.longest_log <= it.longest_log)
   take_a < take_b or (take_a == take_b and a.oldest_day < b.oldest_day)
 }
 
-// Of the piles that a stove may burn, the one with the lowest rank goes first.
+// Behind a stove's chosen pile, the one with the lowest rank goes first.
 pub fn Stock.rank(self, stoves: [Stove]) -> (Int, Int, Int) {
   (Int(stoves.count(stove => @fits(stove))), @oldest_day, @id)
 }
 
-// Returns the position of the best pile. That's the oldest, except that wood which fewer stoves can
-// take goes first, so that a big stove doesn't eat a small one's short logs.
+fn Stock.rank_for(self, stove: Stove, stoves: [Stove]) -> (Bool, (Int, Int, Int)) {
+  (stove.use_first != @id, @rank(stoves))
+}
+
+// Returns the position of the best pile. That's the stove's chosen one, or else the oldest, except
+// that wood which fewer stoves can take goes first, so that a big stove doesn't eat a small one's
+// short logs.
 pub fn pick(stocks: [Stock], stove: Stove, stoves: [Stove], day: Int) -> Int? {
   claim if result is some(i) {
     0 <= i < stocks.size
@@ -102,20 +110,23 @@ pub fn pick(stocks: [Stock], stove: Stove, stoves: [Stove], day: Int) -> Int? {
   claim if result is some(i) {
     every stock in stocks {
       not (stock.litres > 0 and stock.fits(stove) and stock.is_dry(day))
-        or not goes_before(stock, stocks[i], stoves)
+        or not goes_before(stock, stocks[i], stove, stoves)
     }
   }
 
-  var best: Int? = none, best_rank = (0, 0, 0)
+  var best: Int? = none, best_rank = (false, (0, 0, 0))
   for i, stock in stocks {
-    invariant if best is some(at) { 0 <= at < i and best_rank == stocks[at].rank(stoves) }
+    invariant if best is some(at) {
+      0 <= at < i and best_rank == stocks[at].rank_for(stove, stoves)
+    }
+
     invariant every seen in stocks[..i] {
       not (seen.litres > 0 and seen.fits(stove) and seen.is_dry(day))
-        or (best is some(at) and not goes_before(seen, stocks[at], stoves))
+        or (best is some(at) and not goes_before(seen, stocks[at], stove, stoves))
     }
 
     if not (stock.litres > 0 and stock.fits(stove) and stock.is_dry(day)) { continue }
-    rank = stock.rank(stoves)
+    rank = stock.rank_for(stove, stoves)
     if best is none or rank < best_rank { (best, best_rank) = (i, rank) }
   }
 
@@ -143,6 +154,7 @@ pub fn recommend(yard: Yard, rates: Rates, stove: Stove, stoves: [Stove], day: S
         or not goes_before(
           stock_of(other_id, other, rates),
           stock_of(id, yard.piles[id], rates),
+          stove,
           stoves,
         )
     }

@@ -53,6 +53,28 @@ test "one long or wet batch rules out its whole pile" {
   expect advised(yard, sauna) == 2
 }
 
+// Left to itself, the sauna would burn 3, 2, 4 and then 1.
+test "the chosen pile goes first, and the others keep their order behind it" {
+  (chosen, order) = each((1, [1, 3, 2, 4]), (2, [2, 3, 4, 1]), (3, [3, 2, 4, 1]), (4, [4, 3, 2, 1]))
+  var yard = yard_of([(30, 2025), (50, 2025), (50, 2024), (30, 2024)])
+  for id in order {
+    expect advised(yard, Stove { ..sauna, use_first: chosen }) == id
+    yard.remove(id)
+  }
+}
+
+test "a chosen pile is passed over while it's too long or isn't dry" {
+  yard = yard_of([(30, 2024), (33, 2026)])
+  expect advised(yard, Stove { ..range, use_first: 2 }) == 1
+  expect advised(yard, Stove { ..sauna, use_first: 2 }, day: day_of(2026, 8, 19)) == 1
+  expect advised(yard, Stove { ..sauna, use_first: 2 }, day: day_of(2026, 8, 20)) == 2
+}
+
+test "one stove's choice neither keeps a pile from another nor sends it there" {
+  stoves = [Stove { ..sauna, use_first: each(1, 2) }, range]
+  expect recommend(yard_of([(30, 2025), (30, 2024)]), Rates {}, range, stoves, today) == 2
+}
+
 // Pile 1 is dry from 20 August, and pile 2, which the sauna prefers, from 19 September.
 test "a visit's likely pile is the one advised on its first day, or else on its last" {
   (month, day, days, likely) =

@@ -26,6 +26,14 @@ test "wood that dries later doesn't help an earlier visit, and long wood never d
   expect draws([(5, 30), (6, 30)], stocks) == [(30, none), (30, some(0))]
 }
 
+test "a chosen pile is burned from the day that it's dry until it's gone" {
+  stove = Stove { ..sauna, use_first: 2 }
+  needs = List.filled_by(3, i => Need { day: 5 + i, stove, litres: 30 })
+  burned = meet_needs(needs, [stock(1, 100), stock(2, 50, dry_from: 6)], [stove])
+  expect burned.map(draw => (draw.litres, draw.stock))
+    == [(30, some(0)), (30, some(1)), (20, some(1)), (10, some(0))]
+}
+
 test "a day's wood is still in its pile that morning" {
   burned = Draw { day: 5, stove: sauna, litres: 30, stock: 0 }
   ahead = Forecast { stocks: [stock(1, 100)], stays: [], draws: [burned] }
@@ -52,7 +60,7 @@ fn least_lacking(needs: [Need], stocks: [Stock]) -> Int {
   worst
 }
 
-test "no other order of burning would leave less lacking in all" (
+test "with no pile chosen, no other order of burning would leave less lacking in all" (
   piles: List<(u8, u8, u8)>,
   wanted: List<(u8, u8)>,
 ) {

@@ -113,6 +113,20 @@ test "a job that would leave the sauna lacking more isn't suggested" {
   expect suggested(book) == Suggestion { job: job(1, 700, sawn_to: 33), to_buy: 0, to_cut: 1400 }
 }
 
+// Shared with the sauna, the short logs last three of December's days, so the range lacks 400
+// litres. Sawing that much adds only two days, since the sauna burns its chosen pile for longer
+// too.
+test "a job is found for what a choice leaves lacking" {
+  var book = sauna_book()
+  add_stove(edit book, :cottage, 33)
+  add_pile(edit book, birch(50, long_ago), 2000)
+  add_pile(edit book, birch(33, long_ago + 1), 2000)
+  expect suggested(book) is none
+
+  book.stoves[0].use_first = 2
+  expect suggested(book) == Suggestion { job: job(1, 400, sawn_to: 33), to_buy: 0, to_cut: 200 }
+}
+
 test "the sauna may not run short sooner, even if it lacks less in all" {
   before = Lack { to_buy: 700, to_cut: 700, in_sauna: 200, sauna_short_from: today + 9 }
   after = Lack { ..before, to_buy: 0, in_sauna: 100 }
@@ -228,16 +242,31 @@ fn drawn_book(seed: u64, now: Day) -> Book {
   book
 }
 
+fn expect_two_best_jobs(take book: Book, now: Day) {
+  for _ in 0..2 {
+    suggestion = next_job(book, outlook_of(book, now))
+    expect suggestion == by_trying_every_job(book, now)
+    book = book_after((suggestion else return).job, book, now)
+  }
+}
+
 test "the job is the one that's found by trying them all, and so is the next" (
   seed: u64,
   days_later: u8,
 ) {
   set_time_limit(120s)
   now = today + days_later
-  var book = drawn_book(seed, now)
-  for _ in 0..2 {
-    suggestion = next_job(book, outlook_of(book, now))
-    expect suggestion == by_trying_every_job(book, now)
-    book = book_after((suggestion else return).job, book, now)
+  expect_two_best_jobs(drawn_book(seed, now), now)
+}
+
+test "that's also so when stoves have piles to use up first" (seed: u64, days_later: u8) {
+  set_time_limit(120s)
+  now = today + days_later
+  var book = drawn_book(seed, now), rng = random.new(~seed)
+  ids = book.yard.piles.keys()
+  for edit stove in book.stoves {
+    if rng.below(4) > 0 { stove.use_first = ids[rng.below(ids.size)] }
   }
+
+  expect_two_best_jobs(book, now)
 }

@@ -104,6 +104,7 @@ test "after cutting as advised, no more is lacking than it said to buy" (
   piles: List<(u8, u8, u8)>,
   visits: List<(u8, u8)>,
   days_later: u8,
+  choices: (u8, u8),
 ) {
   now = today + days_later
   var book = Book.blank()
@@ -116,6 +117,10 @@ test "after cutting as advised, no more is lacking than it said to buy" (
   for (wait, days) in visits[..min(visits.size, 5)] {
     plan(edit book, now + Int(wait) * 3, 1 + days % 14)
   }
+
+  book.stoves[0].use_first = choices.0 % 4
+  book.stoves[1].use_first = choices.1 % 4
+  book.drop_stale_choices()
 
   advised = outlook_of(book, now)
   for cut in advised.cuts {

@@ -15,6 +15,7 @@ data Want {
   day: Int,
   stove_id: Int,
   longest_log: Int,
+  use_first: Int?,
   litres: Int,
   can_be_cut: Bool,
   is_for_sauna: Bool,
@@ -50,6 +51,7 @@ pub fn Trial.new(book: Book, outlook: Outlook) -> Trial {
       day,
       stove_id: stove.id,
       longest_log: stove.longest_log,
+      use_first: stove.use_first,
       litres: need.litres,
       can_be_cut: outlook.cuts.any(
         cut => cut.stove.id == stove.id and cut.dry_from is some(dry) and dry <= day
@@ -77,13 +79,24 @@ pub fn Trial.lack_with(self, stocks: [Stock]) -> Lack {
   lack
 }
 
-// Burns the stocks in their order, and drops those that are emptied. Returns the litres still
-// wanted.
+fn Want.can_burn(self, stock: Stock) -> Bool {
+  stock.longest_log <= @longest_log and stock.is_dry(@day)
+}
+
+// The position of the stove's chosen pile if it may be burned, or else of the first that may.
+fn Want.next_among(self, stocks: [Stock]) -> Int? {
+  if @use_first is some(id) and stocks.find_where(it => it.id == id and @can_burn(it)) is some(i) {
+    return i
+  }
+
+  stocks.find_where(it => @can_burn(it))
+}
+
+// Burns the stocks, and drops those that are emptied. Returns the litres still wanted.
 fn burn(edit stocks: List<Stock>, want: Want) -> Int {
   var wanted = want.litres
   while wanted > 0 {
-    i = stocks.find_where(it => it.longest_log <= want.longest_log and it.is_dry(want.day))
-      else break
+    i = want.next_among(stocks) else break
     litres = min(wanted, stocks[i].litres)
     wanted -= litres
     stocks[i].litres -= litres
