@@ -21,6 +21,7 @@ pub view StoveForm(stove: Stove, on.close) {
   var longest_log: Centimetres? = stove.longest_log
   var in_winter = BasketCount.of(words.in_baskets(stove.winter_guess))
   var in_summer = BasketCount.of(words.in_baskets(stove.summer_guess))
+  var use_first = stove.use_first
   var problem: Text? = none
 
   fn save() {
@@ -31,6 +32,7 @@ pub view StoveForm(stove: Stove, on.close) {
       longest_log: @longest_log else return,
       winter_guess: litres_in(@in_winter else return),
       summer_guess: litres_in(@in_summer else return),
+      use_first: @use_first,
     }
 
     @problem = state.change("Saved {edited.name}.", book => book.save_stove(edited))
@@ -68,5 +70,15 @@ pub view StoveForm(stove: Stove, on.close) {
       "A guess will do. Until you've recorded {days_to_learn} days in that season, it stands in for "
       "the missing ones."
     </p>
+    <label>
+      "Use up first"
+      <select value={edit @use_first}>
+        <option value="">"No pile"</option>
+        for stock in state.stocks {
+          pile = state.book.yard.piles.get(stock.id) else continue
+          <option value="{stock.id}">{pile.name}</option>
+        }
+      </select>
+    </label>
   </FormDialog>
 }

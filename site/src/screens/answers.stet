@@ -45,6 +45,7 @@ view StoveAdvice(stove: Stove) {
         and state.book.yard.piles.get(stock.id) is some(pile) {
       <a class="figure" href="/piles/{stock.id}">{pile.name}</a>
       <p>"{words.contents(pile, stock)}, {words.volume(stock.litres)} left"</p>
+      if stove.use_first == stock.id { <p class="muted">"You chose to use this up first."</p> }
     } else {
       <span class="figure">"Nothing yet"</span>
       <p>{why_nothing(stove, state.stocks)}</p>

@@ -62,6 +62,9 @@ view StoveCard(stove: Stove, on.choose) {
       <div>
         <h2>{stove.name}</h2>
         <p class="muted">"Heats the {stove.room.name}, with logs up to {stove.longest_log} cm"</p>
+        if stove.use_first is some(id) and state.book.yard.piles.get(id) is some(pile) {
+          <p class="choice">"Use up first: {pile.name}"</p>
+        }
       </div>
     </div>
     <dl class="pair">
