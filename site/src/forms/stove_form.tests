@@ -168,3 +168,93 @@ test "a new stove may choose any pile, but isn't sent to one that's too long or 
     == ["Use up first: Shore", "Use up first: Shed", "Use up first: Shore"]
   expect burn_next(tab) == ["Shed", "Nothing yet", "Nothing yet"]
 }
+
+// Range has chosen Shore, and the tab is on Shore's page.
+fn open_chosen_pile() -> BrowserTab {
+  tab = open_cottage()
+  choose(tab, "Range", "Shore")
+  tab.click("Woodpiles")
+  tab.click("Shore")
+  tab
+}
+
+test "a choice stays with a pile that's split and renamed, and doesn't follow the wood" {
+  tab = open_chosen_pile()
+  tab.click("Split")
+  tab.type(css("dialog .input input"), "0.20")
+  tab.click("Move the wood")
+  tab.click("More for this pile")
+  tab.click("Rename")
+  tab.type("Name", "Jetty")
+  tab.click("Save")
+  expect choices(tab) == ["No pile", "Jetty"] and burn_next(tab) == ["Shed", "Jetty", chose]
+  expect on_13_march(tab) == [
+    "Kiuas / Shed / 1.30 m³, dry",
+    "Range / Porch / 0.60 m³, dry",
+    "Jetty / All burned",
+    "Shore 2 / 0.20 m³, dry",
+  ]
+}
+
+test "a choice stays when fresh wood is added, though the pile then has to wait" {
+  tab = open_chosen_pile()
+  tab.click("More for this pile")
+  tab.click("Add fresh wood")
+  tab.type("Amount, stacked m³", "0.10")
+  tab.click("Add the wood")
+  expect choices(tab) == ["No pile", "Shore"] and burn_next(tab) == ["Shed", "Porch"]
+}
+
+test "a choice stays with a pile that's all sawn where it stands" {
+  tab = open_chosen_pile()
+  tab.click("Saw")
+  tab.type(css("dialog .input input"), "0.50")
+  tab.type("New length of the longest piece, cm", "25")
+  tab.type("To", "This pile")
+  tab.click("Saw the wood")
+  expect choices(tab) == ["No pile", "Shore"] and burn_next(tab) == ["Shed", "Shore", chose]
+}
+
+test "a choice doesn't pass to a pile that gets all the wood" {
+  tab = open_chosen_pile()
+  tab.click("Restack")
+  tab.type("To", each("A new pile", "Porch"))
+  tab.click("Move the wood")
+  expect choices(tab) == ["No pile", "No pile"] and burn_next(tab) == ["Shed", "Porch"]
+}
+
+test "a record suggests the chosen pile, and one that empties it ends the choice until Undo" {
+  tab = open_cottage()
+  choose(tab, "Range", "Shore")
+  tab.click("Visits")
+  tab.click("Add a visit")
+  tab.type("Occasion", "Weekend")
+  tab.type("First day", "2027-02-27")
+  tab.type("Days", "2")
+  tab.click("Save")
+  expect tab.value("From which pile for Kiuas") == "1"
+  expect tab.value("From which pile for Range") == "3"
+
+  tab.type("Baskets in Kiuas", "0")
+  tab.type("Baskets in Range", "10")
+  tab.click("Record")
+  expect choices(tab) == ["No pile", "No pile"] and burn_next(tab) == ["Shed", "Porch"]
+
+  tab.click("Undo")
+  expect choices(tab) == ["No pile", "Shore"] and burn_next(tab) == ["Shed", "Shore", chose]
+}
+
+test "a choice doesn't pass to a new pile with the same name and the same wood" {
+  tab = open_chosen_pile()
+  tab.click("More for this pile")
+  tab.click("Remove the pile")
+  tab.click("Add a pile")
+  tab.type("Name", "Shore")
+  tab.type("Log length, cm", "33")
+  tab.type("Amount, stacked m³", "0.50")
+  tab.type("Split and stacked on", "2025-04-01")
+  tab.click("Add the pile")
+  expect_usual_answers(tab)
+  tab.reload()
+  expect_usual_answers(tab)
+}

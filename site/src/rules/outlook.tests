@@ -133,6 +133,24 @@ test "after cutting as advised, no more is lacking than it said to buy" (
   expect still_short <= advised.cuts.sum(cut => cut.to_buy)
 }
 
+// The sauna and the range share the chosen pile for 7 of the 10 days, so the range lacks 300
+// litres. It burns new wood before logs that the smallest stove can take, and the sauna gets those
+// instead.
+test "cutting as advised may not be enough where another stove has chosen the pile that it spares" {
+  var book = Book { ..Book.blank(), repeats_visits: false }
+  add_stove(edit book, :sauna, 50, 100)
+  add_stove(edit book, :cottage, 33, 100)
+  add_stove(edit book, :cottage, 25, 0)
+  add_pile(edit book, 50, 2000, day_of(2025, 4, 1))
+  add_pile(edit book, 25, 1400, day_of(2025, 4, 1))
+  plan(edit book, day_of(2027, 12, 10), 10)
+  book.stoves[0].use_first = 2
+  expect outlook_of(book, today).cuts.map(cut => cut.to_cut) == [0, 300, 0]
+
+  add_pile(edit book, 33, 300, day_of(2027, 4, 1))
+  expect outlook_of(book, today).cuts.map(cut => cut.to_cut) == [0, 200, 0]
+}
+
 // Both burn for three days, which leaves 100 litres for the fourth.
 test "when a day's wood won't stretch to both stoves, the sauna is served first" {
   var book = Book.blank()
