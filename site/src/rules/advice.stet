@@ -133,6 +133,13 @@ pub fn pick(stocks: [Stock], stove: Stove, stoves: [Stove], day: Int) -> Int? {
   best
 }
 
+spec fn may_burn_chosen(yard: Yard, rates: Rates, stove: Stove, day: Int) -> Bool {
+  stove.use_first is some(id)
+    and yard.piles.get(id) is some(pile)
+    and total_of(pile.batches) > 0
+    and may_burn(pile, rates, stove, day)
+}
+
 // Returns the id of the pile to burn in this stove.
 pub fn recommend(yard: Yard, rates: Rates, stove: Stove, stoves: [Stove], day: Size) -> Int? {
   claim if result is some(id) {
@@ -145,6 +152,9 @@ pub fn recommend(yard: Yard, rates: Rates, stove: Stove, stoves: [Stove], day: S
       total_of(pile.batches) <= 0 or not may_burn(pile, rates, stove, day)
     }
   }
+
+  // The harm: being sent to other wood while the chosen pile could be burned.
+  claim if may_burn_chosen(yard, rates, stove, day) { result == stove.use_first }
 
   // No pile that could be burned should have gone before it.
   claim if result is some(id) {
@@ -175,6 +185,8 @@ pub fn likely_pile(yard: Yard, rates: Rates, stove: Stove, stoves: [Stove], visi
       total_of(pile.batches) <= 0 or not may_burn(pile, rates, stove, last_day)
     }
   }
+
+  claim if may_burn_chosen(yard, rates, stove, visit.arrives) { result == stove.use_first }
 
   on_arrival = recommend(yard, rates, stove, stoves, visit.arrives)
   if on_arrival is not none { return on_arrival }

@@ -35,6 +35,17 @@ spec fn is_short_only_when_spent(draws: [Draw], stocks: [Stock]) -> Bool {
   }
 }
 
+// A stove passes over its chosen pile only while that's too long, not dry or used up.
+spec fn burns_chosen_first(draws: [Draw], stocks: [Stock]) -> Bool {
+  every at, draw in draws {
+    every i, stock in stocks {
+      not (draw.stove.use_first == stock.id and stock.fits(draw.stove) and stock.is_dry(draw.day))
+        or (draw.stock is some(burned) and stocks.get(burned)?.id == stock.id)
+        or drawn_from(draws[..at], i) == stock.litres
+    }
+  }
+}
+
 spec fn is_allowed(draw: Draw, stocks: [Stock]) -> Bool {
   if draw.stock is some(i) {
     0 <= i < stocks.size and stocks[i].fits(draw.stove) and stocks[i].is_dry(draw.day)
@@ -47,7 +58,8 @@ spec fn is_accounted_for(stocks: [Stock], left: [Stock], draws: [Draw]) -> Bool 
   left.size == stocks.size
     and every draw in draws { is_allowed(draw, stocks) }
     and every i in 0..stocks.size {
-      left[i].longest_log == stocks[i].longest_log
+      left[i].id == stocks[i].id
+        and left[i].longest_log == stocks[i].longest_log
         and left[i].dry_from == stocks[i].dry_from
         and left[i].litres + drawn_from(draws, i) == stocks[i].litres
     }
@@ -76,6 +88,7 @@ fn meet_needs(needs: [Need], stocks: [Stock], stoves: [Stove]) -> List<Draw> {
 
   claim every draw in result { is_for_one_of(draw, needs) }
   claim is_short_only_when_spent(result, stocks)
+  claim burns_chosen_first(result, stocks)
   claim if are_in_turn(needs) { is_in_order(result) }
 
   var left = stocks.list(), draws = List<Draw>()
@@ -143,6 +156,17 @@ pub spec fn overlooks_no_pile(forecast: Forecast, book: Book) -> Bool {
   }
 }
 
+// A stove burns its chosen pile whenever it may, until all of that pile has been burned.
+pub spec fn follows_choices(forecast: Forecast, book: Book) -> Bool {
+  every at, draw in forecast.draws {
+    every i, stock in forecast.stocks {
+      not (draw.stove.use_first == stock.id and may_feed(stock.id, draw, book))
+        or (draw.stock is some(burned) and forecast.stocks.get(burned)?.id == stock.id)
+        or drawn_from(forecast.draws[..at], i) == litres_in(book.yard, stock.id)
+    }
+  }
+}
+
 // Over any time, a room burns or lacks just its stoves' typical use for the days expected.
 pub spec fn has_every_need(forecast: Forecast, book: Book) -> Bool {
   every room: Room, span: Span {
@@ -153,6 +177,7 @@ pub spec fn has_every_need(forecast: Forecast, book: Book) -> Bool {
 pub fn forecast(book: Book, today: Day, last_month: YearMonth) -> Forecast {
   claim is_possible(result, book)
   claim overlooks_no_pile(result, book)
+  claim follows_choices(result, book)
   claim has_every_need(result, book)
   claim every draw in result.draws { draw.day >= today }
   claim has_planned_days(book, result.stays, today, days_of(last_month).end)
