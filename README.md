@@ -55,13 +55,15 @@ When a job in the yard would help, the overview suggests one. A job takes wood f
 These hold for every input to the functions in site/src/rules. No proof covers what a screen passes to them or draws from their answers, or a call that panics, as one would on a sum too large for 64 bits.
 
 - **Wood is never recommended for a stove that it's too long for, or before its estimated dry date.** That holds for every batch in the pile. If any pile qualifies, one is recommended, in the order given under Burn next below. The dry date is the first day from which no estimate or reading of the batch is over the limit. (advice.stet, drying.stet)
+- **A stove's chosen pile goes first whenever it may be burned.** It's the one recommended, and the one suggested for a record if it was dry by the visit's first day. In the forecast the stove burns nothing else while that pile fits, is dry and has wood left. Behind it the usual order of recommendation holds, whatever the other stoves have chosen. (advice.stet, forecast.stet)
+- **Choosing a pile changes no pile, visit or other stove.** Dropping the choices of piles that have left the book changes nothing else, and a book never opens with a choice that names no pile. That the page drops them after every change is only tested. (book.stet)
 - **Restacking preserves the amount of wood and each batch's age.** Just the litres asked for leave each batch, and they arrive in the chosen pile with that batch's stacking date, readings, moves and sawings. The only change is a note of the new shelter, which replaces any move on the same day. Batches are joined only if they differ in nothing but size. Other piles are untouched. A move is accepted just when it asks for some wood, has another pile to go to, and isn't dated before that wood was stacked, last changed its shelter or was last sawn. A refused one changes nothing. (yard.stet, pile.stet, wood.stet)
 - **Moved wood keeps the drying that it had done.** Its estimate is the same for each day up to the move. That stops where the old estimate did, five years after the batch's last move, reading or sawing. (drying.stet)
 - **Sawing preserves the amount of wood, and each batch's age and readings.** Just the litres asked for leave each batch, and they arrive in the chosen pile at the new length, with that batch's species, stacking date, readings, moves and earlier sawings. The only other changes are a note of the sawing, and one of the new shelter as in a restacking. Other piles are untouched. A sawing is accepted just when its pile is there and none of the refusals under Sawing applies, and a refused one changes nothing. (yard.stet, pile.stet, wood.stet)
 - **Sawn wood keeps the drying that it had done.** Its estimate is the same for each day up to and including the sawing day. As with a move, that stops where the old estimate did. (drying.stet)
 - **A job that's suggested is accepted by the book, and leaves just the totals to buy and cut that it promised.** That's for the sawing or move that `book_after` makes of it, on the same day. That the filled-in form makes the same one is only tested. (job.stet)
 - **A measured reading always overrides the estimate for its date,** for the batch that was measured. Each other day follows from the day before, at the length and under the shelter that the batch had then. Noting or removing a reading changes nothing else in the batch. A correction keeps its readings, moves and sawings, and can't put its stacking after any of them, or make it as long as it was before a sawing. (drying.stet, wood.stet)
-- **Recording a visit takes from each pile just what was burned from it,** oldest wood first, and notes each stove's total. What's left keeps its history, and nothing else in the book changes. A record is accepted just when the visit is over and isn't recorded yet, the piles have the wood, and no stove is over 1,000 baskets. (book.stet)
+- **Recording a visit takes from each pile just what was burned from it,** oldest wood first, and notes each stove's total. What's left keeps its history, and nothing else in the book changes, though the page then drops any choice of a pile that was emptied. A record is accepted just when the visit is over and isn't recorded yet, the piles have the wood, and no stove is over 1,000 baskets. (book.stet)
 - **The pile that's suggested for a record** fits the stove and was dry by the visit's last day. If there's such a pile, one is found. (advice.stet)
 - **Wood that's dry by a planned day, fits the stove and is still unburned counts for that day, and wood that isn't dry by then never does.** Each planned day wants its wood on that very day. The exception is a day that's past and not recorded, which is treated as today. As everywhere, a pile counts only once all of it fits and is dry. (demand.stet, forecast.stet)
 - **The sauna is served first within each day** of the forecast. (forecast.stet)
@@ -75,7 +77,7 @@ These hold for every input to the functions in site/src/rules. No proof covers w
 
 ### Checked as it runs
 
-A saved book or a backup is refused if a number is out of range, a reading, a move or a sawing is older than its wood, the sawings are out of order or don't shorten it, a pile is empty, or an id could be given twice.
+A saved book or a backup is refused if a number is out of range, a reading, a move or a sawing is older than its wood, the sawings are out of order or don't shorten it, a pile is empty, or an id could be given twice. A choice of a pile that isn't in the book opens as "No pile".
 
 A quick trial chooses the next job, and the whole forecast then checks on every call that it helps, and that the sauna would lack no more and run short no sooner. It's proved that no job is suggested without passing that check. (job.stet)
 
@@ -84,9 +86,10 @@ A quick trial chooses the next job, and the whole forecast then checks on every 
 - The share of its water that wood loses in a day, which the proofs take from the rates as given. The tests have dates that were worked out separately.
 - Which months are winter, which season a recorded visit teaches, and the dates of the spring cut.
 - How many usual days are added to the planned ones, and on which day. The proof says only that they take none away, and add none when they're switched off.
-- The month in which a winter's or a stove's shortage begins, the stock by month, the rounded totals on the spring cut's card, and that cutting as advised leaves no more lacking than there was to buy.
-- That no other order of burning would leave less lacking, over all the stoves together.
-- That a job is found whenever one helps, and that it's the best. A drawn test compares it with doing every job in a copy of the book.
+- The month in which a winter's or a stove's shortage begins, the stock by month, the rounded totals on the spring cut's card, and that cutting as advised leaves no more lacking than there was to buy. That last test has two stoves (see Limits).
+- That with no pile chosen, no other order of burning would leave less lacking, over all the stoves together.
+- That a choice stays with its pile through every kind of change, ends when the pile leaves, and never passes to another.
+- That a job is found whenever one helps, and that it's the best. A drawn test compares it with doing every job in a copy of the book, both with and without chosen piles.
 - That every book which the page saves can be opened again.
 - That each form changes the batch, pile or visit that it was opened for, and that each screen asks the rules about the right day and rates. That includes Burn next, the flags in Look ahead and "Ready to burn".
 - Everything else that the page shows, and its saving, Undo and use in two tabs.
@@ -116,6 +119,7 @@ The default drying rates are plausible guesses for Finland, and haven't been che
 - **The estimate stops five years after a batch's last move, reading or sawing.** That matters only with slower rates or a lower limit than the usual ones. With "Uncovered" at 15%, birch from April 2020 shows as "Not drying", but a restacking restarts the estimate, which then finds that it's been dry since April 2025. A sawing fills in the years between in the same way, and that's the one case in which it changes the estimate for earlier days.
 - **A recorded visit's baskets can't be edited** once Undo is gone. Remove the visit, enter it again and correct the pile.
 - **A sawing can't be taken back or redated** once Undo is gone. Correct mends only the present length.
+- **With a chosen pile, cutting as advised may not be enough.** The cut is what the forecast lacks. With three sizes of stove, one may burn its new wood before a pile that another has chosen, and the other then takes more of that pile. What's still lacking shows once the new wood is in the book.
 - **Jobs are found one at a time,** so none is suggested where only two together would help.
 - **A pile's first shelter can't be edited.** Mend a wrong one by a restacking dated to the stacking day, before the wood is moved or sawn. After that the stacking day can't be made later, and making it earlier brings the old shelter back for the days added.
 
@@ -123,4 +127,4 @@ The default drying rates are plausible guesses for Finland, and haven't been che
 
 In site/src, rules/ has the types and plain functions, state.stet the saved book, and screens/, forms/ and pictures/ the views. Each file's tests are beside it.
 
-It uses Stet's look, data table, dialogs, menus, toasts, tooltips, icons, undo and file button. It leaves out tabs, since each screen has an address. The charts are drawn by hand, as there's no part for them.
+It uses Stet's look, data table, dialogs, menus, toasts, tooltips, icons, undo and file button. It leaves out tabs, since each screen has an address, and the combobox, since a cottage's piles fit in a plain list. The charts are drawn by hand, as there's no part for them.
