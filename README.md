@@ -52,34 +52,47 @@ When a job in the yard would help, the overview suggests one. A job takes wood f
 
 ### Proved
 
-These hold for every input to the functions in site/src/rules. No proof covers what a screen passes to them or draws from their answers, or a call that panics, as one would on a sum too large for 64 bits.
+These hold for every input to the functions in site/src/rules, with three gaps that they share:
 
-- **Wood is never recommended for a stove that it's too long for, or before its estimated dry date.** That holds for every batch in the pile. If any pile qualifies, one is recommended, in the order given under Burn next below. The dry date is the first day from which no estimate or reading of the batch is over the limit. (advice.stet, drying.stet)
-- **A stove's chosen pile goes first whenever it may be burned.** It's the one recommended, and the one suggested for a record if it was dry by the visit's first day. In the forecast the stove burns nothing else while that pile fits, is dry and has wood left. Behind it the usual order of recommendation holds, whatever the other stoves have chosen. (advice.stet, forecast.stet)
-- **Choosing a pile changes no pile, visit or other stove.** Dropping the choices of piles that have left the book changes nothing else, and a book never opens with a choice that names no pile. That the page drops them after every change is only tested. (book.stet)
-- **Restacking preserves the amount of wood and each batch's age.** Just the litres asked for leave each batch, and they arrive in the chosen pile with that batch's stacking date, readings, moves and sawings. The only change is a note of the new shelter, which replaces any move on the same day. Batches are joined only if they differ in nothing but size. Other piles are untouched. A move is accepted just when it asks for some wood, has another pile to go to, and isn't dated before that wood was stacked, last changed its shelter or was last sawn. A refused one changes nothing. (yard.stet, pile.stet, wood.stet)
-- **Moved wood keeps the drying that it had done.** Its estimate is the same for each day up to the move. That stops where the old estimate did, five years after the batch's last move, reading or sawing. (drying.stet)
-- **Sawing preserves the amount of wood, and each batch's age and readings.** Just the litres asked for leave each batch, and they arrive in the chosen pile at the new length, with that batch's species, stacking date, readings, moves and earlier sawings. The only other changes are a note of the sawing, and one of the new shelter as in a restacking. Other piles are untouched. A sawing is accepted just when its pile is there and none of the refusals under Sawing applies, and a refused one changes nothing. (yard.stet, pile.stet, wood.stet)
-- **Sawn wood keeps the drying that it had done.** Its estimate is the same for each day up to and including the sawing day. As with a move, that stops where the old estimate did. (drying.stet)
-- **A job that's suggested is accepted by the book, and leaves just the totals to buy and cut that it promised.** That's for the sawing or move that `book_after` makes of it, on the same day. That the filled-in form makes the same one is only tested. (job.stet)
-- **A measured reading always overrides the estimate for its date,** for the batch that was measured. Each other day follows from the day before, at the length and under the shelter that the batch had then. Noting or removing a reading changes nothing else in the batch. A correction keeps its readings, moves and sawings, and can't put its stacking after any of them, or make it as long as it was before a sawing. (drying.stet, wood.stet)
-- **Recording a visit takes from each pile just what was burned from it,** oldest wood first, and notes each stove's total. What's left keeps its history, and nothing else in the book changes, though the page then drops any choice of a pile that was emptied. A record is accepted just when the visit is over and isn't recorded yet, the piles have the wood, and no stove is over 1,000 baskets. (book.stet)
-- **The pile that's suggested for a record** fits the stove and was dry by the visit's last day. If there's such a pile, one is found. (advice.stet)
-- **Wood that's dry by a planned day, fits the stove and is still unburned counts for that day, and wood that isn't dry by then never does.** Each planned day wants its wood on that very day. The exception is a day that's past and not recorded, which is treated as today. As everywhere, a pile counts only once all of it fits and is dry. (demand.stet, forecast.stet)
-- **The sauna is served first within each day** of the forecast. (forecast.stet)
-- **The headline never says that the sauna has enough while the forecast leaves it lacking** on any day from today to the end of next winter. It's a warning just when the sauna lacks wood before that winter, with all that it lacks until then and the first day that it does. Otherwise it's next winter's verdict. (outlook.stet)
-- **When the verdict is that the sauna has enough for next winter,** it needs some wood, and the forecast has found all that it needs in the book's own piles, each short enough and dry on its day. No pile gives more than it has, counting what every stove burns before then. The need is each sauna stove's typical use for the expected days, and those include every planned day of that winter, at the winter rate. (outlook.stet, forecast.stet, demand.stet)
-- **When the verdict is that it's short,** the amount is that need less what the forecast found, and a stove goes short only once every pile that it may burn is used up. That's for burning in the recommended order.
-- **All that a stove lacks in the forecast is listed to cut or to buy,** and the cut counts only what's wanted from new birch's dry date on. (outlook.stet)
-- **Typical use** is the average for the season's recorded days, rounded up to a litre. With fewer than seven, it's the average of a week whose missing days count at the guess. (visit.stet)
-- **The name that's suggested for a split** is one that no pile has, with the lowest such number from 2 up. (yard.stet)
-- Adding, changing or removing a pile leaves the other piles alone, and saving a stove or a visit leaves the others alone. (yard.stet, book.stet)
+- No proof covers what a screen passes to them or draws from their answers, or a call that panics, as one would on a sum too large for 64 bits.
+- A batch's estimate stops five years after its last move, reading or sawing (see Limits), and so do the rules about it.
+- "Enough" and "short" are about the forecast, which may not be what happens. Some of what goes into it is only tested: the number of usual days, the order of the piles that aren't chosen, and how a room's need is divided among its stoves.
+
+**What to burn** (advice.stet, drying.stet, forecast.stet, book.stet)
+
+- **Wood is never recommended for a stove that it's too long for, or before its estimated dry date.** That holds for every batch in the pile. The dry date is the first day from which no estimate or reading of the batch is over the limit.
+- **If any pile may be burned, Burn next gives one,** in the order described below. Other stoves' choices don't change that order.
+- **A stove's chosen pile goes first whenever it may be burned.** Burn next gives it, and in the forecast the stove burns nothing else while that pile fits, is dry and has wood left.
+- **Choosing a pile changes no pile, visit or other stove.** Ending the choice of a pile that has left the book changes nothing else, and a book never opens with a choice that names no pile. That a choice ends as soon as its pile leaves is only tested.
+- **The pile that's suggested for a record** fits the stove and was dry by the visit's last day. It's the chosen pile if that fits and was dry by the first day. One is found if any will do, though the form leaves it out for a visit that ended over 30 days ago.
+
+**The piles** (yard.stet, pile.stet, wood.stet, drying.stet, book.stet)
+
+- **Restacking and sawing preserve the amount of wood and each batch's age.** Just the amount asked for leaves each batch. It arrives in the pile that you named with its species, stacking date, readings, moves and sawings, and other piles are untouched. Batches are joined only if they differ in nothing but size.
+- **A restacking changes only the wood's shelter, and a sawing only its length and shelter.** A new shelter replaces any that was noted for the same day.
+- **Moved or sawn wood keeps the drying that it had done.** Its estimate is the same for each day up to and including that one.
+- **A restacking or a sawing is refused only for a reason, and then changes nothing.** A sawing's reasons are under Sawing. A restacking is refused if it takes no wood or more than there is, has no other pile to go to, or is dated before that wood was stacked, last changed its shelter or was last sawn.
+- **A measured reading always overrides the estimate for its date,** for the batch that it's entered on. Each other day follows from the day before, at the length and under the shelter that the batch had then. Noting or removing a reading changes nothing else in the batch.
+- **A correction keeps a batch's readings, moves and sawings.** It can't put the stacking after any of them, or make the logs as long as they were before a sawing.
+- **Recording a visit takes from each pile just what you say was burned from it,** oldest wood first, and notes each stove's total. What's left keeps its history, and nothing else changes, except that a choice ends with an emptied pile. A record is accepted just when the visit is over and isn't recorded yet, the piles have the wood, and no stove is over 1,000 baskets.
+- **The name that's suggested for a split** is one that no pile has, with the lowest such number from 2 up.
+- **Adding, changing or removing a pile leaves the other piles alone,** and saving a stove or a visit leaves the others alone.
+
+**The forecast** (visit.stet, demand.stet, forecast.stet, outlook.stet, job.stet)
+
+- **Typical use** is the average for the season's recorded days, rounded up to a litre. With fewer than seven, it's the average of a week whose missing days count at the guess.
+- **Each planned day wants its wood on that very day,** or today if it's past and not recorded. A pile counts for that day just when all of it fits the stove and is dry by then. No pile gives more than it has, and a stove goes short only once every pile that it may burn is used up.
+- **The sauna is served first within each day.** A month's usual days all fall on one day, so the sauna takes its wood for all of them before the cottage takes any. If the two share a pile, the forecast can then find enough for a sauna that would really run short. Plan the visits to see how the pile is shared.
+- **The headline never says that the sauna has enough while the forecast leaves it lacking** on any day from today to the end of next winter. It's a warning just when the sauna lacks wood before that winter, and then gives all that it lacks until then and when that begins. Otherwise it's next winter's verdict.
+- **"Enough" for next winter means that the sauna needs some wood, and the forecast has found all of it** in the book's own piles. "Short" gives the need less what was found. The need is the sauna stoves' typical use for the expected days, which include every planned day of that winter, at the winter rate.
+- **All that a stove lacks in the forecast is listed to cut or to buy,** and the cut counts only what's wanted from new birch's dry date on. It isn't proved that getting those amounts ends the shortage, and with a chosen pile it may not (see Limits).
+- **A suggested job promises just the totals to buy and cut that the forecast gives once it's done,** on the same day. That its filled-in form records that same job is only tested.
 
 ### Checked as it runs
 
 A saved book or a backup is refused if a number is out of range, a reading, a move or a sawing is older than its wood, the sawings are out of order or don't shorten it, a pile is empty, or an id could be given twice. A choice of a pile that isn't in the book opens as "No pile".
 
-A quick trial chooses the next job, and the whole forecast then checks on every call that it helps, and that the sauna would lack no more and run short no sooner. It's proved that no job is suggested without passing that check. (job.stet)
+Before a job is suggested, it's done in a copy of the book. That checks on every call that the book accepts it, that it helps, and that the sauna would lack no more and run short no sooner. It's proved that no job is suggested without passing that check. (job.stet)
 
 ### Only tested
 
@@ -87,7 +100,8 @@ A quick trial chooses the next job, and the whole forecast then checks on every 
 - Which months are winter, which season a recorded visit teaches, and the dates of the spring cut.
 - How many usual days are added to the planned ones, and on which day. The proof says only that they take none away, and add none when they're switched off.
 - The month in which a winter's or a stove's shortage begins, the stock by month, the rounded totals on the spring cut's card, and that cutting as advised leaves no more lacking than there was to buy. That last test has two stoves (see Limits).
-- That with no pile chosen, no other order of burning would leave less lacking, over all the stoves together.
+- That the forecast and a record's suggestion follow Burn next's order for the piles that aren't chosen, and that with no pile chosen, no other order would leave less lacking over all the stoves together.
+- That each stove gets its own part of its room's need. The proof is of the room's total.
 - That a choice stays with its pile through every kind of change, ends when the pile leaves, and never passes to another.
 - That a job is found whenever one helps, and that it's the best. A drawn test compares it with doing every job in a copy of the book, both with and without chosen piles.
 - That every book which the page saves can be opened again.
@@ -107,7 +121,7 @@ The default drying rates are plausible guesses for Finland, and haven't been che
 - **Typical use** is each stove's average for a recorded day, for winter (October to April) and for summer. A day when it wasn't lit counts too. Until it has seven recorded days in a season, the missing ones count at your guess, and its card says so. A recorded visit that spans both seasons teaches the one that its middle is in, and a planned one counts each day in its own. If the sauna's winter use is nothing, there's no verdict.
 - **A record** suggests the pile that Burn next gives for the visit's first day, or else for its last, going by what's in the piles now. It suggests none if the visit ended over 30 days ago.
 - **Expected visits** are the planned ones, topped up so that each month is as busy as it was a year before. That errs high when a holiday moves to another month, and can be switched off. A past visit counts as still to come until it's recorded.
-- **When wood is wanted.** Each day of a planned visit wants its wood on that day, and unrecorded days that are past want theirs today. The usual days have no dates, so they want theirs on the 1st, or today in this month. The sauna is served first within each day, so stoves that share a pile all burn from it until it's gone.
+- **When wood is wanted.** Each day of a planned visit wants its wood on that day, and unrecorded days that are past want theirs today. The usual days have no dates, so they want theirs on the 1st, or today in this month. The sauna is served first within each day, so through a planned visit, stoves that share a pile all burn from it until it's gone. For a month's usual days, the sauna takes all that it needs first.
 - **Next winter** is the first that hasn't begun. The verdict counts only wood that's already stacked. It speaks of that winter alone.
 - **The headline** is that verdict, unless the sauna lacks wood between today and that winter. Then it warns of that, and the line under it gives the month of the first shortage, and the verdict if there is one. What the cottage lacks never changes it. From 1 October to 31 December it names the winter, as in "winter 2028–29".
 - **Wood isn't kept back for the sauna.** The cottage may burn in July what the sauna then lacks in December.
@@ -119,7 +133,7 @@ The default drying rates are plausible guesses for Finland, and haven't been che
 - **The estimate stops five years after a batch's last move, reading or sawing.** That matters only with slower rates or a lower limit than the usual ones. With "Uncovered" at 15%, birch from April 2020 shows as "Not drying", but a restacking restarts the estimate, which then finds that it's been dry since April 2025. A sawing fills in the years between in the same way, and that's the one case in which it changes the estimate for earlier days.
 - **A recorded visit's baskets can't be edited** once Undo is gone. Remove the visit, enter it again and correct the pile.
 - **A sawing can't be taken back or redated** once Undo is gone. Correct mends only the present length.
-- **With a chosen pile, cutting as advised may not be enough.** The cut is what the forecast lacks. With three sizes of stove, one may burn its new wood before a pile that another has chosen, and the other then takes more of that pile. What's still lacking shows once the new wood is in the book.
+- **With a chosen pile, cutting or buying as advised may not be enough.** The amounts are what the forecast lacks. But a stove may burn its new wood before a pile that another has chosen, and the other then takes more of that pile. That can happen with three sizes of stove, or with two if the wood that you buy is older than the chosen pile. What's still lacking shows once the new wood is in the book.
 - **Jobs are found one at a time,** so none is suggested where only two together would help.
 - **A pile's first shelter can't be edited.** Mend a wrong one by a restacking dated to the stacking day, before the wood is moved or sawn. After that the stacking day can't be made later, and making it earlier brings the old shelter back for the days added.
 
