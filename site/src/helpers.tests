@@ -6,7 +6,7 @@ import ./rules/book { Book, Burn, unsaved }
 import ./rules/days { day_of }
 import ./rules/stove { Stove }
 import ./rules/visit { Visit }
-import ./rules/wood { Shelter, Wood }
+import ./rules/wood { Batch, Shelter, Wood }
 
 // The shed's birch has been dry since 19 September 2026, and the shore's pine is wet.
 pub fn small_book() -> Book {
@@ -54,6 +54,17 @@ pub fn shore_book(
   book.save_stove(Stove { ..small_book().stoves[0], id: unsaved })
   _ = book.yard.stack("Shore", shelter, Wood { species: :birch, length, stacked_on }, litres)
   book
+}
+
+// It heats the cottage, takes 33 cm, and burns as much as the sauna's stove does.
+pub fn add_range(edit book: Book) {
+  book.save_stove(Stove { ..small_book().stoves[1], id: unsaved, summer_guess: 50 })
+}
+
+// Adds birch to the first pile.
+pub fn add_batch(edit book: Book, litres: Int, stacked_on: Int, length: Int = 33) {
+  wood = Wood { species: :birch, length, stacked_on }
+  book.yard.change_pile(1, pile => pile.add(Batch(wood, litres, pile.shelter)))
 }
 
 pub fn plan_visit(edit book: Book, arrives: Int, days: Int) -> ignorable Int {
