@@ -2,7 +2,7 @@
 import json { Json }
 
 import ./days { Day }
-import ./pile { litres_with, stacked_by }
+import ./pile { litres_with, longer_than, stacked_by }
 import ./rates { Rates }
 import ./refusal { Refusal }
 import ./stove { Burned, Stove }
@@ -100,6 +100,21 @@ spec fn taken_from(burns: [Burn], pile: Int) -> Int {
   burns.sum(burn => if burn.pile == pile { Int(burn.litres) } else { 0 })
 }
 
+// What was burned from a pile in the stoves that take logs of more than this length.
+spec fn taken_over(burns: [Burn], stoves: [Stove], pile: Int, length: Int) -> Int {
+  burns.sum(burn => {
+    if burn.pile == pile and stove_of(burn, stoves) is some(stove) and stove.longest_log > length {
+      Int(burn.litres)
+    } else {
+      0
+    }
+  })
+}
+
+fn stove_of(burn: Burn, stoves: [Stove]) -> read Stove? {
+  stoves.first_where(stove => stove.id == burn.stove)
+}
+
 spec fn burned_in(burns: [Burn], stove: Int) -> Int {
   burns.sum(burn => if burn.stove == stove { Int(burn.litres) } else { 0 })
 }
@@ -116,6 +131,14 @@ spec fn has_lost_oldest(burns: [Burn], was: Yard, now: Yard) -> Bool {
   every id: Int, day: Int {
     stacked_by(batches_in(now, id), day)
       == max(stacked_by(batches_in(was, id), day) - taken_from(burns, id), 0)
+  }
+}
+
+// Logs of any length have left a pile only as far as stoves that take them have burned from it.
+spec fn spares_long_logs(burns: [Burn], stoves: [Stove], was: Yard, now: Yard) -> Bool {
+  every id: Int, length: Int {
+    longer_than(batches_in(was, id), length) - longer_than(batches_in(now, id), length)
+      <= taken_over(burns, stoves, id, length)
   }
 }
 
@@ -147,6 +170,9 @@ pub fn Book.record_visit(edit self, id: Int, burns: [Burn], today: Day) {
   claim if succeeds {
     has_lost_oldest(burns, old @yard, @yard) and keeps_histories(old @yard, @yard)
   }
+
+  // The harm: logs that no stove could have burned leave the book, and those that it did burn stay.
+  claim if succeeds { spares_long_logs(burns, @stoves, old @yard, @yard) }
 
   // The visit says what each stove burned, and nothing else in the book changes.
   spec place = (old @visits).find_where(it => it.id == id)

@@ -1,4 +1,7 @@
+import random
+
 import ./days { day_of }
+import ./drying { dry_date }
 import ./visit { Typical, typical_use }
 import ./wood { Batch, Shelter, Species, Wood }
 
@@ -47,6 +50,93 @@ test "a visit can't burn more than a pile has, or be recorded before its last da
 
   going_on = plan(edit book, today - 1, 3)
   expect book.record_visit(going_on, [burn(1)], today) fails Refusal.not_over
+}
+
+// The visit's last day was 5 days ago. Each batch is dry long before that, from that very day, from
+// the next, or not yet. There are few ages, so that batches often tie.
+fn mixed_book(edit rng: random.Rng) -> Book {
+  var book = Book.blank()
+  for longest_log in [50, 25, 33] {
+    book.save_stove(Stove { ..sauna, id: unsaved, name: "{longest_log} cm", longest_log })
+  }
+
+  _ = plan(edit book, today - 7, 3)
+  for i in 0..2 + rng.below(7) {
+    wood = Wood {
+      species: Species.all[i % 5],
+      length: [25, 25, 33, 50, 100][rng.below(5)],
+      stacked_on: today - 1000 - rng.below(3),
+    }
+
+    litres = 1 + rng.below(6)
+    id = if i < 2 { book.yard.stack("Pile", :shed, wood, litres) } else { 1 + rng.below(2) }
+    book.yard.change_pile(id, pile => {
+      if i >= 2 { pile.batches.push(Batch(wood, litres, :shed)) }
+      edit batch = pile.batches[pile.batches.size - 1]
+      if rng.below(2) == 0 {
+        batch.measure(today - 20, 300)
+        batch.measure(today - 5 + rng.below(2), [200, 200, 300][rng.below(3)])
+      }
+    })
+  }
+
+  book
+}
+
+// The ticket's words, a litre at a time. It returns the batches that are left in a pile.
+fn left_after(book: Book, id: Int, burns: [Burn], last_day: Int) -> List<Batch> {
+  var batches = book.yard.pile(id).batches
+  for stove in book.stoves.sorted_by(it => it.longest_log) {
+    for _ in 0..burns
+        .filter(it => it.pile == id and it.stove == stove.id)
+        .sum(it => Int(it.litres)) {
+      fitting = List
+        .filled_by(batches.size, i => i)
+        .filter(i => batches[i].wood.length <= stove.longest_log)
+      dry = fitting.filter(i => dry_date(batches[i], book.rates) is some(day) and day <= last_day)
+      at = (if dry.is_empty() { fitting } else { dry }).min_by(i => batches[i].wood.stacked_on)
+        else fail Refusal.too_little_fits(stove.name)
+      if batches[at].litres == 1 { _ = batches.remove(at) } else { batches[at].litres -= 1 }
+    }
+  }
+
+  batches.sorted_by(batch => batch.wood.stacked_on)
+}
+
+test "a record takes just the wood that the stoves would have burned, or is refused" (seed: u64) {
+  var rng = random.new(seed)
+  before = mixed_book(edit rng)
+  burns = List.filled_by(1 + rng.below(4), _ => {
+    Burn {
+      stove: 1 + rng.below(3),
+      litres: rng.below(5),
+      pile: [some(1), some(2), none][rng.below(3)],
+    }
+  })
+
+  var book = copy before, refusals = List<Refusal>(), left = List<List<Batch>>()
+  for id, pile in before.yard.piles {
+    if burns.filter(it => it.pile == id).sum(it => Int(it.litres)) > pile.litres() {
+      expect book.record_visit(4, burns, today) fails Refusal.not_enough_wood
+      return
+    }
+
+    left.push(left_after(before, id, burns, today - 5) catch why {
+      refusals.push(why)
+      continue
+    })
+  }
+
+  book.record_visit(4, burns, today) catch why {
+    expect refusals.has(why) and book == before
+    return
+  }
+
+  expect refusals.is_empty()
+  for i, batches in left {
+    now = book.yard.piles.get(i + 1)?.batches else []
+    expect now.sorted_by(batch => batch.wood.stacked_on) == batches
+  }
 }
 
 test "typical use is the average by day, for each season apart" {

@@ -303,6 +303,11 @@ pub spec fn stacked_by(batches: [Batch], day: Int) -> Int {
   batches.sum(batch => if batch.wood.stacked_on <= day { Int(batch.litres) } else { 0 })
 }
 
+// How much is longer than a stove of that size takes.
+pub spec fn longer_than(batches: [Batch], length: Int) -> Int {
+  batches.sum(batch => if batch.wood.length > length { Int(batch.litres) } else { 0 })
+}
+
 // Takes wood to burn, from the oldest batch first.
 pub fn Pile.burn(edit self, litres: Litres) {
   claim fails == (litres > total_of(old @batches))

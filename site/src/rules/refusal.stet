@@ -11,6 +11,7 @@ pub type Refusal =
   | not_shorter(length: Int)
   | sawn_from(length: Int)
   | not_enough_wood
+  | too_little_fits(stove: Text)
   | nothing_moved
   | nothing_sawn
   | in_the_future
