@@ -20,6 +20,11 @@ It opens on an example cottage. Drag **Look ahead** to watch the piles dry and b
 
 **Settings** has the drying rates, and a backup to save or open. Undo takes back the last 100 changes, until the page is reloaded or another tab changes the book.
 
+### Recording a visit
+
+- A record takes only batches that fit the stove. Those that were dry by the visit's last day go first, oldest first, and then the others, oldest first. Stoves that take shorter logs get theirs first.
+- It's refused if a pile has too little wood, or enough but too little that fits a stove. The refusal then names that stove.
+
 ### Using up a pile first
 
 A stove's form has **Use up first**, which lists every pile as Woodpiles does, and begins as "No pile". The stove's card names a pile that's chosen.

@@ -65,7 +65,7 @@ test "fresh wood dries under its own pile's shelter" {
 
 test "a correction that leaves the amount as it's shown doesn't round it" {
   var book = small_book()
-  book.yard.change_pile(1, pile => pile.burn(25))
+  book.yard.change_pile(1, pile => pile.batches[0].litres -= 25)
   tab = open_book(book, "/piles/1")
   tab.click("Correct")
   tab.type("Log length, cm", "33")

@@ -59,7 +59,7 @@ test "a pile that's restacked onto another keeps its age, and the page follows i
 
 test "moving all of an uneven amount leaves no crumb behind" {
   var book = small_book()
-  book.yard.change_pile(2, pile => pile.burn(25))
+  book.yard.change_pile(2, pile => pile.batches[0].litres -= 25)
   tab = open_book(book, "/piles/2")
   tab.click("Restack")
   tab.click("Move the wood")

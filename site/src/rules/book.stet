@@ -2,7 +2,7 @@
 import json { Json }
 
 import ./days { Day }
-import ./pile { litres_with, longer_than, stacked_by }
+import ./pile { fitting, litres_with, longer_than }
 import ./rates { Rates }
 import ./refusal { Refusal }
 import ./stove { Burned, Stove }
@@ -103,13 +103,20 @@ spec fn taken_from(burns: [Burn], pile: Int) -> Int {
 // What was burned from a pile in the stoves that take logs of more than this length.
 spec fn taken_over(burns: [Burn], stoves: [Stove], pile: Int, length: Int) -> Int {
   burns.sum(burn => {
-    if burn.pile == pile and stove_of(burn, stoves) is some(stove) and stove.longest_log > length {
-      Int(burn.litres)
-    } else {
-      0
-    }
+    if burn.pile == pile and longest_for(burn, stoves) > length { Int(burn.litres) } else { 0 }
   })
 }
+
+// And in the others.
+spec fn taken_up_to(burns: [Burn], stoves: [Stove], pile: Int, length: Int) -> Int {
+  claim result + taken_over(burns, stoves, pile, length) == taken_from(burns, pile)
+
+  burns.sum(burn => {
+    if burn.pile == pile and longest_for(burn, stoves) <= length { Int(burn.litres) } else { 0 }
+  })
+}
+
+fn longest_for(burn: Burn, stoves: [Stove]) -> Int { stove_of(burn, stoves)?.longest_log else 0 }
 
 fn stove_of(burn: Burn, stoves: [Stove]) -> read Stove? {
   stoves.first_where(stove => stove.id == burn.stove)
@@ -127,17 +134,11 @@ spec fn has_fallen_by(burns: [Burn], was: Yard, now: Yard) -> Bool {
   }
 }
 
-spec fn has_lost_oldest(burns: [Burn], was: Yard, now: Yard) -> Bool {
-  every id: Int, day: Int {
-    stacked_by(batches_in(now, id), day)
-      == max(stacked_by(batches_in(was, id), day) - taken_from(burns, id), 0)
-  }
-}
-
 // Logs of any length have left a pile only as far as stoves that take them have burned from it.
 spec fn spares_long_logs(burns: [Burn], stoves: [Stove], was: Yard, now: Yard) -> Bool {
   every id: Int, length: Int {
-    longer_than(batches_in(was, id), length) - longer_than(batches_in(now, id), length)
+    0
+      <= longer_than(batches_in(was, id), length) - longer_than(batches_in(now, id), length)
       <= taken_over(burns, stoves, id, length)
   }
 }
@@ -157,19 +158,47 @@ spec fn is_record_of(burns: [Burn], burned: Map<Int, Burned>) -> Bool {
   }
 }
 
-// No pile is overdrawn, and no stove is over a thousand baskets.
-spec fn could_have_burned(burns: [Burn], yard: Yard) -> Bool {
-  every pile: Int { taken_from(burns, pile) <= litres_in(yard, pile) }
+// Each stove is in the book and within a thousand baskets. No pile is overdrawn, and neither is the
+// part of it that fits the stoves up to any size.
+spec fn could_have_burned(burns: [Burn], stoves: [Stove], yard: Yard) -> Bool {
+  every burn in burns { stove_of(burn, stoves) is not none }
     and every stove: Int { burned_in(burns, stove) <= 50_000 }
+    and every pile: Int { taken_from(burns, pile) <= litres_in(yard, pile) }
+    and every pile: Int, length: Int {
+      taken_up_to(burns, stoves, pile, length) <= fitting(batches_in(yard, pile), length)
+    }
+}
+
+// Each stove's total. It fails for one that's over the limit, or a pile that's overdrawn.
+fn totals_of(burns: [Burn], yard: Yard) -> Map<Int, Burned> {
+  claim if succeeds { is_record_of(burns, result) }
+  claim succeeds
+    == (every stove: Int { burned_in(burns, stove) <= 50_000 }
+      and every pile: Int { taken_from(burns, pile) <= litres_in(yard, pile) })
+
+  var burned = Map<Int, Burned>()
+  for i, burn in burns {
+    invariant is_record_of(burns[..i], burned)
+    invariant every pile: Int {
+      taken_from(burns[..i], pile) == 0 or taken_from(burns, pile) <= litres_in(yard, pile)
+    }
+
+    total = Int(burned.get(burn.stove) else 0) + burn.litres
+    burned[burn.stove] = Burned.of(total) else fail Refusal.too_much_burned
+    if burn.pile is some(id) {
+      taken = burns.sum(it => if it.pile == id { Int(it.litres) } else { 0 })
+      if taken > (yard.piles.get(id)?.litres() else 0) { fail Refusal.not_enough_wood }
+    }
+  }
+
+  burned
 }
 
 // Notes what a visit burned, and takes that wood from its piles.
 pub fn Book.record_visit(edit self, id: Int, burns: [Burn], today: Day) {
   claim if fails { identical(self, old self) }
   claim if succeeds { has_fallen_by(burns, old @yard, @yard) }
-  claim if succeeds {
-    has_lost_oldest(burns, old @yard, @yard) and keeps_histories(old @yard, @yard)
-  }
+  claim if succeeds { keeps_histories(old @yard, @yard) }
 
   // The harm: logs that no stove could have burned leave the book, and those that it did burn stay.
   claim if succeeds { spares_long_logs(burns, @stoves, old @yard, @yard) }
@@ -190,24 +219,42 @@ pub fn Book.record_visit(edit self, id: Int, burns: [Burn], today: Day) {
     == (place is some(i)
       and old @visits[i].burned is none
       and old @visits[i].arrives + old @visits[i].days - 1 <= today
-      and could_have_burned(burns, old @yard))
+      and could_have_burned(burns, @stoves, old @yard))
 
   at = @visits.find_where(it => it.id == id) else fail Refusal.gone
   if @visits[at].burned is not none { fail Refusal.already_recorded }
   if not @visits[at].is_over(today) { fail Refusal.not_over }
 
-  var yard = @yard, burned = Map<Int, Burned>()
-  for i, burn in burns {
-    invariant has_fallen_by(burns[..i], @yard, yard) and is_record_of(burns[..i], burned)
-    invariant has_lost_oldest(burns[..i], @yard, yard) and keeps_histories(@yard, yard)
+  burned = totals_of(burns, @yard)
+  last_day = @visits[at].span().end - 1
 
-    total = Int(burned.get(burn.stove) else 0) + burn.litres
-    burned[burn.stove] = Burned.of(total) else fail Refusal.too_much_burned
+  // Otherwise a big stove could take the only logs that a small one can have burned.
+  smallest_first = burns.sorted_by(burn => longest_for(burn, @stoves))
+  var yard = @yard
+  for i, burn in smallest_first {
+    invariant has_fallen_by(smallest_first[..i], @yard, yard) and keeps_histories(@yard, yard)
+    invariant spares_long_logs(smallest_first[..i], @stoves, @yard, yard)
+    invariant every seen in smallest_first[..i] { stove_of(seen, @stoves) is not none }
+
+    stove = stove_of(burn, @stoves) else fail Refusal.gone
     if burn.pile is some(pile_id) and Litres.of(burn.litres) is some(litres) {
-      // An earlier burn in this list may have emptied the pile.
-      if not yard.piles.has(pile_id) { fail Refusal.not_enough_wood }
-      yard.change_pile(pile_id, pile => pile.burn(litres))
+      prove taken_over(smallest_first[..i], @stoves, pile_id, stove.longest_log) == 0
+      prove taken_up_to(smallest_first[..i], @stoves, pile_id, stove.longest_log) + litres
+        <= taken_up_to(smallest_first, @stoves, pile_id, stove.longest_log)
+      prove taken_from(smallest_first[..i], pile_id) + litres
+        <= taken_up_to(burns, @stoves, pile_id, stove.longest_log)
+      prove litres <= fitting(batches_in(yard, pile_id), stove.longest_log)
+        or taken_up_to(burns, @stoves, pile_id, stove.longest_log)
+          > fitting(batches_in(@yard, pile_id), stove.longest_log)
+      yard.change_pile(pile_id, pile => pile.burn(litres, stove, @rates, last_day))
     }
+  }
+
+  prove spares_long_logs(burns, @stoves, @yard, yard) and has_fallen_by(burns, @yard, yard)
+  prove every pile: Int, length: Int {
+    fitting(batches_in(yard, pile), length) >= 0
+      and taken_from(burns, pile) - taken_over(burns, @stoves, pile, length)
+        <= fitting(batches_in(@yard, pile), length)
   }
 
   @yard = yard

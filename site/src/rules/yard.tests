@@ -7,6 +7,15 @@ import ./stove { Stove }
 const old_birch = Wood { species: :birch, length: 33, stacked_on: 20_000 }
 const new_pine = Wood { species: :pine, length: 50, stacked_on: 20_400 }
 
+const sauna = Stove {
+  id: 1,
+  name: "Sauna",
+  room: :sauna,
+  longest_log: 50,
+  winter_guess: 0,
+  summer_guess: 0,
+}
+
 // Pile 1 has 1,000 litres of birch in the shed, and pile 2 has 600 of pine in the open.
 fn two_piles() -> Yard {
   var yard = Yard()
@@ -42,15 +51,6 @@ test "wood that's split off and put back is one batch again" {
 }
 
 test "a half that was measured wet keeps its reading when it's put back, and isn't recommended" {
-  sauna = Stove {
-    id: 1,
-    name: "Sauna",
-    room: :sauna,
-    longest_log: 33,
-    winter_guess: 0,
-    summer_guess: 0,
-  }
-
   var yard = two_piles()
   half = yard.restack(1, [400], :new_pile("Half", :shed), 20_500)
   yard.change_pile(half, pile => pile.batches[0].measure(20_501, 350))
@@ -89,7 +89,7 @@ test "a restacking that can't have happened is refused" {
 test "burning takes the oldest batch first" {
   var yard = two_piles()
   _ = yard.restack(1, [200], :onto(2), 20_500)
-  yard.change_pile(2, pile => pile.burn(250))
+  yard.change_pile(2, pile => pile.burn(250, sauna, Rates {}, 21_500))
   expect contents(yard, 2) == [(new_pine, 550)]
 }
 
