@@ -1,6 +1,8 @@
 import test_tabs { BrowserTab, css, open_blank_tab, wait }
 
-import ../helpers { add_past_visit, book_with_visit, open_book, plan_visit, shore_book, small_book }
+import ../helpers {
+  add_past_visit, add_range, book_with_visit, open_book, plan_visit, shore_book, small_book,
+}
 import ../rules/book { Book, unsaved }
 import ../rules/days { day_of }
 import ../rules/stove { Stove }
@@ -240,4 +242,22 @@ test "two stoves that share a pile both burn from it until it's gone" {
   plan_visit(edit book, christmas, 5)
   expect open_book(book, "/").texts(css("#next-winter .figure"))
     == ["0.20 m³ short", "0.30 m³ short"]
+}
+
+// Both burn for three days, and the sauna gets the last 100 litres on the fourth.
+test "the usual days share a pile just as those days do once they're planned" {
+  var book = Book { ..shore_book(700), repeats_visits: true }
+  add_range(edit book)
+  add_past_visit(edit book, day_of(2026, 12, 20), 7, 700)
+  if each(false, true) { plan_visit(edit book, christmas, 7) }
+  expect open_book(book, "/").texts(css("h1, #next-winter .figure"))
+    == ["The sauna is 0.30 m³ short for next winter", "0.30 m³ short", "0.40 m³ short"]
+}
+
+test "so do past days that aren't recorded, which all want their wood today" {
+  var book = shore_book(700)
+  add_range(edit book)
+  plan_visit(edit book, day_of(2026, 12, 20), 7)
+  expect open_book(book, "/").texts(css("h1"))
+    == ["The sauna runs 0.30 m³ short before next winter"]
 }
