@@ -171,50 +171,65 @@ test "the October days of a long summer stay are winter days" {
   expect outlook_of(book, today).verdict == :short(1100, day_of(2027, 10, 21))
 }
 
-// What the sauna and the cottage lack on each of so many days, living through them one at a time.
-// Both burn 100 litres on a winter day and 50 on a summer one, and every pile fits both.
-fn lived_through(book: Book, now: Int, days: Int) -> List<(Int, Int)> {
+// What the sauna and the cottage lack on each of so many dates, living through their days one at a
+// time. Both burn 100 litres on a winter day and 50 on a summer one, and every pile fits both. The
+// outlook only says how many usual days a date has.
+fn lived_through(book: Book, outlook: Outlook, dates: Int) -> List<(Int, Int)> {
   stocks = stocks_of(book.yard, book.rates)
   var burned = 0, lacks = List<(Int, Int)>()
-  for day in now..now + days {
-    var wanted = 0
-    for visit in book.visits {
+  for date in outlook.today..outlook.today + dates {
+    var days = List<Int>()
+    for visit in book.visits.filter(it => it.burned is none).sorted_by(it => it.arrives) {
       for there in visit.arrives..visit.arrives + visit.days {
-        if max(there, now) != day { continue }
-        wanted += if 5 <= date_of(there).month <= 9 { 50 } else { 100 }
+        if max(there, outlook.today) == date { days.push(there) }
       }
     }
 
-    dry = stocks.filter(it => it.dry_from is some(from) and from <= day).sum(it => Int(it.litres))
-    in_sauna = min(wanted, dry - burned)
-    in_cottage = min(wanted, dry - burned - in_sauna)
-    burned += in_sauna + in_cottage
-    lacks.push((wanted - in_sauna, wanted - in_cottage))
+    days.grow_to(outlook.days_in(Span { first: date, end: date + 1 }), date)
+    dry = stocks.filter(it => it.dry_from is some(from) and from <= date).sum(it => Int(it.litres))
+    var lack = (0, 0)
+    for day in days {
+      wanted = if 5 <= date_of(day).month <= 9 { 50 } else { 100 }
+      in_sauna = min(wanted, dry - burned)
+      in_cottage = min(wanted, dry - burned - in_sauna)
+      burned += in_sauna + in_cottage
+      lack = (lack.0 + wanted - in_sauna, lack.1 + wanted - in_cottage)
+    }
+
+    lacks.push(lack)
   }
 
   lacks
 }
 
 // The piles dry from June to August, and the visits may overlap, be past, or reach into October.
-test "each room lacks on each day just what it would by living through the days" (
+// Last year's give the usual days, and teach the stoves nothing.
+test "each room lacks on each date just what it would by living through the days" (
   piles: List<(u8, u8)>,
   visits: List<(u8, u8)>,
+  last_year: List<(u8, u8)>,
   days_later: u8,
 ) {
   now = day_of(2027, 4, 20) + days_later / 2
-  var book = Book { ..Book.blank(), repeats_visits: false }
+  var book = Book { ..Book.blank(), repeats_visits: not last_year.is_empty() }
   for room in [Room.cottage, :sauna] { add_stove(edit book, room, 50, 100) }
 
   for (size, wait) in piles[..min(piles.size, 3)] {
     add_pile(edit book, 33, 1 + Int(size) * 15, day_of(2026, 8, 1) + wait)
   }
 
+  for (wait, days) in last_year[..min(last_year.size, 3)] {
+    plan(edit book, now - 365 + wait / 2, 1 + days % 20)
+    book.visits[book.visits.size - 1].burned = Map()
+  }
+
   for (wait, days) in visits[..min(visits.size, 4)] {
     plan(edit book, now - 20 + wait / 2, 1 + days % 60)
   }
 
-  draws = outlook_of(book, now).forecast.draws
-  for i, lacks in lived_through(book, now, 170) {
+  outlook = outlook_of(book, now)
+  draws = outlook.forecast.draws
+  for i, lacks in lived_through(book, outlook, 170) {
     day = Span { first: now + i, end: now + i + 1 }
     expect (balance_for(draws, :sauna, day).short, balance_for(draws, :cottage, day).short) == lacks
   }
