@@ -87,7 +87,7 @@ These hold for every input to the functions in site/src/rules, with three gaps t
 
 - **Typical use** is the average for the season's recorded days, rounded up to a litre. With fewer than seven, it's the average of a week whose missing days count at the guess.
 - **Each planned day wants its wood on that very day,** or today if it's past and not recorded. A pile counts for that day just when all of it fits the stove and is dry by then. No pile gives more than it has, and a stove goes short only once every pile that it may burn is used up.
-- **The sauna is served first within each day.** A month's usual days all fall on one day, so the sauna takes its wood for all of them before the cottage takes any. If the two share a pile, the forecast can then find enough for a sauna that would really run short. Plan the visits to see how the pile is shared.
+- **Days are served one at a time, and the sauna first within each,** even when several want their wood on one date.
 - **The headline never says that the sauna has enough while the forecast leaves it lacking** on any day from today to the end of next winter. It's a warning just when the sauna lacks wood before that winter, and then gives all that it lacks until then and when that begins. Otherwise it's next winter's verdict.
 - **"Enough" for next winter means that the sauna needs some wood, and the forecast has found all of it** in the book's own piles. "Short" gives the need less what was found. The need is the sauna stoves' typical use for the expected days, which include every planned day of that winter, at the winter rate.
 - **All that a stove lacks in the forecast is listed to cut or to buy,** and the cut counts only what's wanted from new birch's dry date on. It isn't proved that getting those amounts ends the shortage, and with a chosen pile it may not (see Limits).
@@ -126,7 +126,7 @@ The default drying rates are plausible guesses for Finland, and haven't been che
 - **Typical use** is each stove's average for a recorded day, for winter (October to April) and for summer. A day when it wasn't lit counts too. Until it has seven recorded days in a season, the missing ones count at your guess, and its card says so. A recorded visit that spans both seasons teaches the one that its middle is in, and a planned one counts each day in its own. If the sauna's winter use is nothing, there's no verdict.
 - **A record** suggests the pile that Burn next gives for the visit's first day, or else for its last, going by what's in the piles now. It suggests none if the visit ended over 30 days ago.
 - **Expected visits** are the planned ones, topped up so that each month is as busy as it was a year before. That errs high when a holiday moves to another month, and can be switched off. A past visit counts as still to come until it's recorded.
-- **When wood is wanted.** Each day of a planned visit wants its wood on that day, and unrecorded days that are past want theirs today. The usual days have no dates, so they want theirs on the 1st, or today in this month. The sauna is served first within each day, so through a planned visit, stoves that share a pile all burn from it until it's gone. For a month's usual days, the sauna takes all that it needs first.
+- **When wood is wanted.** Each day of a planned visit wants its wood on that day, and unrecorded days that are past want theirs today. The usual days have no dates, so they want theirs on the 1st, or today in this month. Days that want their wood on one date are served one at a time, the earliest visit's first and the usual ones last. The sauna is served first within each day, so stoves that share a pile all burn from it until it's gone.
 - **Next winter** is the first that hasn't begun. The verdict counts only wood that's already stacked. It speaks of that winter alone.
 - **The headline** is that verdict, unless the sauna lacks wood between today and that winter. Then it warns of that, and the line under it gives the month of the first shortage, and the verdict if there is one. What the cottage lacks never changes it. From 1 October to 31 December it names the winter, as in "winter 2028–29".
 - **Wood isn't kept back for the sauna.** The cottage may burn in July what the sauna then lacks in December.

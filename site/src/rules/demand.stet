@@ -8,13 +8,14 @@ import ./days {
 import ./stove { Room, Stove }
 import ./visit { Visit, daily_use, typical_use }
 
-// Days whose wood is wanted on `day`. Each planned day to come is a stay of its own.
-pub data Stay { day: Int, days: Size, season: Season }
+// One day at the cottage, whose wood is wanted on `day`. Several can want theirs on the same date.
+pub data Stay { day: Int, season: Season }
 
-pub data Need { day: Int, stove: Stove, litres: Size }
+// What a stove wants for one stay. `stay` is a position in the list of stays.
+pub data Need { day: Int, stay: Int, stove: Stove, litres: Size }
 
 pub spec fn days_expected(stays: [Stay], span: Span, season: Season) -> Int {
-  stays.sum(stay => if span.has(stay.day) and stay.season == season { Int(stay.days) } else { 0 })
+  stays.count(stay => span.has(stay.day) and stay.season == season)
 }
 
 // The days of visits that are in the book and haven't been recorded.
@@ -58,18 +59,7 @@ fn planned_stays(visit: Visit, today: Day, end: Int) -> List<Stay> {
 
   if visit.burned is not none { return [] }
   var stays = List<Stay>()
-  so_far = visit.span().overlap(Span { first: 0, end: today + 1 })
-  (in_winter, in_summer) = (so_far.days_in(:winter), so_far.days_in(:summer))
-  if in_winter > 0 {
-    stays.push(Stay { day: today, days: in_winter, season: :winter })
-  }
-
-  if in_summer > 0 {
-    stays.push(Stay { day: today, days: in_summer, season: :summer })
-  }
-
-  to_come = visit.span().overlap(Span { first: today + 1, end })
-  for day in to_come.first..to_come.end {
+  for day in visit.arrives..min(visit.span().end, end) {
     invariant every span: Span, season: Season {
       if is_to_come(span, today) {
         days_expected(stays, span, season)
@@ -77,22 +67,18 @@ fn planned_stays(visit: Visit, today: Day, end: Int) -> List<Stay> {
       }
     }
 
-    stays.push(Stay { day, days: 1, season: season_of(day) })
+    stays.push(Stay { day: max(day, today), season: season_of(day) })
   }
 
   stays
 }
 
-fn usual_stay(visits: [Visit], month: YearMonth, today: Day) -> Stay? {
-  claim if result is some(stay) { stay.day >= today }
+fn usual_stays(visits: [Visit], month: YearMonth, today: Day) -> List<Stay> {
+  claim every stay in result { stay.day >= today }
 
   rest = Span { first: max(days_of(month).first, today), end: days_of(month).end }
   days = min(usual_days(visits, month, today) - days_booked(visits, month), rest.size())
-  if days > 0 {
-    Stay { day: rest.first, days, season: season_of(rest.first) }
-  } else {
-    none
-  }
+  List.filled(max(days, 0), Stay { day: rest.first, season: season_of(rest.first) })
 }
 
 spec fn covers(book: Book, expected: Int, planned: Int) -> Bool {
@@ -109,18 +95,19 @@ pub spec fn has_planned_days(book: Book, stays: [Stay], today: Day, end: Int) ->
   }
 }
 
+// Of the stays on one date, the earliest visit's come first and the usual ones last.
 pub fn expected_stays(book: Book, today: Day, last_month: YearMonth) -> List<Stay> {
   claim every stay in result { stay.day >= today }
   claim has_planned_days(book, result, today, days_of(last_month).end)
 
   var stays = List<Stay>()
-  for visit in book.visits {
+  for visit in book.visits.sorted_by(it => it.arrives) {
     stays.append(planned_stays(visit, today, days_of(last_month).end))
   }
 
   if book.repeats_visits {
     for month in months_from(month_of(today), last_month) {
-      if usual_stay(book.visits, month, today) is some(stay) { stays.push(stay) }
+      stays.append(usual_stays(book.visits, month, today))
     }
   }
 
@@ -175,15 +162,22 @@ pub spec fn expected_use(book: Book, stays: [Stay], room: Room, span: Span) -> I
   )
 }
 
-// The days come in order, and on each the sauna's stoves come before the cottage's.
-pub spec fn is_in_turn(day: Int, stove: Stove, next_day: Int, next_stove: Stove) -> Bool {
-  day < next_day or (day == next_day and (stove.room == :sauna or next_stove.room == :cottage))
+// The dates come in order, the stays of one date one at a time, and within each the sauna's stoves
+// come before the cottage's.
+pub spec fn is_in_turn(first: Turn, next: Turn) -> Bool {
+  if first.day != next.day { return first.day < next.day }
+  if first.stay != next.stay { return first.stay < next.stay }
+  first.room == :sauna or next.room == :cottage
+}
+
+pub spec data Turn { day: Int, stay: Int, room: Room }
+
+pub spec fn turn_of(need: Need) -> Turn {
+  Turn { day: need.day, stay: need.stay, room: need.stove.room }
 }
 
 pub spec fn are_in_turn(needs: [Need]) -> Bool {
-  every i in 1..needs.size {
-    is_in_turn(needs[i - 1].day, needs[i - 1].stove, needs[i].day, needs[i].stove)
-  }
+  every i in 1..needs.size { is_in_turn(turn_of(needs[i - 1]), turn_of(needs[i])) }
 }
 
 // On a day when wood runs short, the sauna has first call on it.
@@ -193,7 +187,10 @@ pub fn needs_of(book: Book, stays: [Stay]) -> List<Need> {
   }
 
   claim every need in result {
-    book.stoves.has(need.stove) and stays.any(stay => stay.day == need.day)
+    book.stoves.has(need.stove)
+      and stays.get(need.stay) is some(stay)
+      and stay.day == need.day
+      and need.litres == daily_use(need.stove, stay.season, book.visits)
   }
 
   claim are_in_turn(result)
@@ -225,10 +222,10 @@ pub fn needs_of(book: Book, stays: [Stay]) -> List<Need> {
             }
       }
 
-      litres_a_day = if stay.season == :winter { in_winter } else { in_summer }
-      needs.push(Need { day: stay.day, stove, litres: litres_a_day * stay.days })
+      litres = if stay.season == :winter { in_winter } else { in_summer }
+      needs.push(Need { day: stay.day, stay: i, stove, litres })
     }
   }
 
-  needs.sorted_by(need => (need.day, need.stove.room != :sauna))
+  needs.sorted_by(need => (need.day, need.stay, need.stove.room != :sauna))
 }

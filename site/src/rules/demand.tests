@@ -6,11 +6,11 @@ fn planned(arrives: Int, days: Int) -> Visit { Visit { id: 1, title: "", arrives
 
 fn recorded(arrives: Int, days: Int) -> Visit { Visit { ..planned(arrives, days), burned: Map() } }
 
-// The day that each stay's wood is wanted on, and its length, up to April 2029.
+// Each date on which wood is wanted, and for how many days, up to April 2029.
 fn stays(visits: List<Visit>, repeats_visits: Bool = true) -> List<(Int, Int)> {
   book = Book { ..Book.blank(), visits, repeats_visits }
   found = expected_stays(book, today, YearMonth { year: 2029, month: 4 })
-  found.map(stay => (stay.day, Int(stay.days)))
+  found.chunks_by(stay => stay.day).map(same => (same[0].day, Int(same.size)))
 }
 
 fn day_by_day(first: Int, days: Int) -> List<(Int, Int)> {
@@ -47,6 +47,13 @@ test "a past visit that isn't recorded still needs its wood" {
 test "a visit that's under way wants its days so far today, and the rest as they come" {
   expect stays([planned(today - 2, 5)], repeats_visits: false)
     == [(today, 3)] + day_by_day(today + 1, 2)
+}
+
+test "days that want their wood today come in the order of their visits, however those were entered" {
+  visits = [planned(day_of(2026, 12, 20), 1), planned(day_of(2026, 9, 30), 2)]
+  book = Book { ..Book.blank(), visits, repeats_visits: false }
+  expect expected_stays(book, today, month_of(today)).map(stay => stay.season)
+    == [:summer, :winter, :winter]
 }
 
 test "this month has no more usual days than it has days left" {
@@ -102,6 +109,6 @@ test "each month to come is as busy as it has been since a year ago, or as it's 
     // Visits that overlap can add up to more days than the month has.
     length = YearMonth { year, month }.last_day().day
     expected = found.filter(it => date_of(it.day).year == year and date_of(it.day).month == month)
-    expect expected.sum(stay => Int(stay.days)) == min(busiest, booked + length)
+    expect expected.size == min(busiest, booked + length)
   }
 }

@@ -5,14 +5,14 @@ import ./advice { Stock, may_burn, pick, stocks_of }
 import ./book { Book }
 import ./days { Day, Span, days_of }
 import ./demand {
-  Need, Stay, are_in_turn, expected_stays, expected_use, has_planned_days, is_in_turn,
-  litres_needed, needs_of,
+  Need, Stay, Turn, turn_of, are_in_turn, expected_stays, expected_use, has_planned_days,
+  is_in_turn, litres_needed, needs_of,
 }
 import ./stove { Room, Stove }
 import ./yard { litres_in }
 
 // `stock` is a position in the list of stocks. It's none for wood that's wanted and isn't there.
-pub data Draw { day: Int, stove: Stove, litres: Int, stock: Int? }
+pub data Draw { day: Int, stay: Int, stove: Stove, litres: Int, stock: Int? }
 
 pub data Forecast { stocks: List<Stock>, stays: List<Stay>, draws: List<Draw> }
 
@@ -69,10 +69,12 @@ spec fn is_for_one_of(draw: Draw, needs: [Need]) -> Bool {
   draw.litres > 0 and needs.any(need => need.day == draw.day and need.stove == draw.stove)
 }
 
+spec fn turn_in(draw: Draw) -> Turn {
+  Turn { day: draw.day, stay: draw.stay, room: draw.stove.room }
+}
+
 spec fn is_in_order(draws: [Draw]) -> Bool {
-  every i in 1..draws.size {
-    is_in_turn(draws[i - 1].day, draws[i - 1].stove, draws[i].day, draws[i].stove)
-  }
+  every i in 1..draws.size { is_in_turn(turn_in(draws[i - 1]), turn_in(draws[i])) }
 }
 
 fn meet_needs(needs: [Need], stocks: [Stock], stoves: [Stove]) -> List<Draw> {
@@ -94,9 +96,8 @@ fn meet_needs(needs: [Need], stocks: [Stock], stoves: [Stove]) -> List<Draw> {
   var left = stocks.list(), draws = List<Draw>()
   for at, need in needs {
     invariant if are_in_turn(needs) {
-      is_in_order(draws) and every draw in draws {
-        at > 0 and is_in_turn(draw.day, draw.stove, needs[at - 1].day, needs[at - 1].stove)
-      }
+      is_in_order(draws)
+        and every draw in draws { at > 0 and is_in_turn(turn_in(draw), turn_of(needs[at - 1])) }
     }
 
     var wanted: Int = need.litres
@@ -117,7 +118,7 @@ fn meet_needs(needs: [Need], stocks: [Stock], stoves: [Stove]) -> List<Draw> {
         left[i].litres -= litres
       }
 
-      draws.push(Draw { day: need.day, stove: need.stove, litres, stock })
+      draws.push(Draw { day: need.day, stay: need.stay, stove: need.stove, litres, stock })
       wanted -= litres
     }
   }

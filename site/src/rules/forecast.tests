@@ -12,7 +12,7 @@ fn stock(id: Int, litres: Int, longest_log: Int = 33, dry_from: Int = 0) -> Stoc
 }
 
 fn draws(needs: [(Int, Int)], stocks: [Stock]) -> List<(Int, Int?)> {
-  wanted = needs.map(((day, litres)) => Need { day, stove: sauna, litres })
+  wanted = needs.map(((day, litres)) => Need { day, stay: day, stove: sauna, litres })
   meet_needs(wanted, stocks, [sauna]).map(draw => (draw.litres, draw.stock))
 }
 
@@ -28,14 +28,14 @@ test "wood that dries later doesn't help an earlier visit, and long wood never d
 
 test "a chosen pile is burned from the day that it's dry until it's gone" {
   stove = Stove { ..sauna, use_first: 2 }
-  needs = List.filled_by(3, i => Need { day: 5 + i, stove, litres: 30 })
+  needs = List.filled_by(3, i => Need { day: 5 + i, stay: i, stove, litres: 30 })
   burned = meet_needs(needs, [stock(1, 100), stock(2, 50, dry_from: 6)], [stove])
   expect burned.map(draw => (draw.litres, draw.stock))
     == [(30, some(0)), (30, some(1)), (20, some(1)), (10, some(0))]
 }
 
 test "a day's wood is still in its pile that morning" {
-  burned = Draw { day: 5, stove: sauna, litres: 30, stock: 0 }
+  burned = Draw { day: 5, stay: 0, stove: sauna, litres: 30, stock: 0 }
   ahead = Forecast { stocks: [stock(1, 100)], stays: [], draws: [burned] }
   expect ahead.stocks_on(5)[0].litres == 100 and ahead.stocks_on(6)[0].litres == 70
 }
@@ -72,7 +72,7 @@ test "with no pile chosen, no other order of burning would leave less lacking in
 
   needs = List.filled_by(min(wanted.size, 10), day => {
     (litres, which) = wanted[day]
-    Need { day, stove: stoves[which % 3], litres }
+    Need { day, stay: day, stove: stoves[which % 3], litres }
   })
 
   lacking = meet_needs(needs, stocks, stoves).filter(draw => draw.stock is none)

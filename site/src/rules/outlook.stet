@@ -138,13 +138,13 @@ pub fn balance_for(draws: [Draw], room: Room, span: Span) -> Balance {
 fn days_among(stays: [Stay], span: Span) -> Int {
   claim result == days_expected(stays, span, :winter) + days_expected(stays, span, :summer)
 
-  stays.sum(stay => if span.has(stay.day) { Int(stay.days) } else { 0 })
+  stays.count(stay => span.has(stay.day))
 }
 
 // The verdict says what the forecast's sauna gets from the piles, against what its days need.
 spec fn is_verdict_on(book: Book, ahead: Forecast, winter: Span, verdict: Verdict) -> Bool {
   has_sauna = book.stoves.any(stove => stove.room == :sauna)
-  has_days = ahead.stays.any(stay => winter.has(stay.day) and stay.days > 0)
+  has_days = ahead.stays.any(stay => winter.has(stay.day))
   needed = expected_use(book, ahead.stays, :sauna, winter)
   from_piles = supplied(ahead.draws, :sauna, winter)
   match verdict {

@@ -10,7 +10,7 @@ import ./stove { Stove }
 // What's lacking, before rounding. The sauna's figures are from today to the end of next winter.
 pub data Lack { to_buy: Int, to_cut: Int, in_sauna: Int, sauna_short_from: Int? }
 
-// All that a stove wants on a day, and how it counts if it isn't there.
+// What a stove wants on a date before another's turn comes, and how it counts if it isn't there.
 data Want {
   day: Int,
   stove_id: Int,
