@@ -261,3 +261,15 @@ test "so do past days that aren't recorded, which all want their wood today" {
   expect open_book(book, "/").texts(css("h1"))
     == ["The sauna runs 0.30 m³ short before next winter"]
 }
+
+test "a month has no more days than it has left, so no wood is bought for them" {
+  (date, days, to_buy) = each((27, "5", ""), (25, "7", "Buy 0.20 m³ of dry wood."))
+  var book = Book { ..shore_book(500), repeats_visits: true }
+  add_past_visit(edit book, day_of(2026, 12, 18), 14, 1400)
+  plan_visit(edit book, day_of(2027, 12, 27), 5)
+  wait_until(day_of(2027, 12, date))
+  tab = open_book(book, "/")
+  tab.click("The numbers, month by month")
+  expect tab.texts(css("td"))[..2] == ["December 2027", days]
+  expect (tab.texts(css("#spring-cut .alert")).join("").cut_text("can dry. ").1 else "") == to_buy
+}
