@@ -73,8 +73,18 @@ fn planned_stays(visit: Visit, today: Day, end: Int) -> List<Stay> {
   stays
 }
 
+// How many dates from `first` up to `end` are in no visit.
+spec fn free_dates(visits: [Visit], first: Int, end: Int) -> Int {
+  range_list(first, end).count(day => {
+    every visit in visits { day < visit.arrives or day >= visit.arrives + visit.days }
+  })
+}
+
 fn usual_stays(visits: [Visit], month: YearMonth, today: Day) -> List<Stay> {
   claim every stay in result { stay.day >= today }
+
+  // The harm: wood is bought for days that the month has no room for.
+  claim result.size <= free_dates(visits, max(days_of(month).first, today), days_of(month).end)
 
   rest = Span { first: max(days_of(month).first, today), end: days_of(month).end }
   days = min(usual_days(visits, month, today) - days_booked(visits, month), rest.size())

@@ -82,14 +82,33 @@ fn days_there(visits: [Visit], year: Int, month: Int) -> Int {
   days
 }
 
-test "each month to come is as busy as it has been since a year ago, or as it's planned to be" (
+// The month's dates, from `now` on, on which nobody is there.
+fn dates_with_nobody(visits: [Visit], month: YearMonth, now: Int) -> Int {
+  var free = 0
+  for date in 1..=month.last_day().day {
+    day = day_of(month.year, month.month, date)
+    if day >= now and visits.all(it => day < it.arrives or day >= it.arrives + it.days) {
+      free += 1
+    }
+  }
+
+  free
+}
+
+// Half of the visits begin near today's date in some year, so that they overlap and fill the month.
+test "each month is topped up to as busy as it has been since a year ago, as far as it has room" (
   drawn: List<(u8, u8)>,
   days_later: u8,
 ) {
   now = today + Int(days_later) * 3 / 2
   visits = drawn[..min(drawn.size, 6)].map(((wait, days)) => {
-    arrives = now - 500 + Int(wait) * 5
-    if arrives + 20 < now {
+    arrives = if days % 40 < 20 {
+      now - 500 + Int(wait) * 5
+    } else {
+      now - 375 + 365 * Int(wait % 3) + wait % 20
+    }
+
+    if arrives + days % 20 <= now {
       recorded(arrives, 1 + days % 20)
     } else {
       planned(arrives, 1 + days % 20)
@@ -97,8 +116,10 @@ test "each month to come is as busy as it has been since a year ago, or as it's 
   })
 
   this_month = month_of(now)
-  found = expected_stays(Book { ..Book.blank(), visits }, now, months_after(this_month, 30))
-  for ahead in 1..=30 {
+  (book, last_month) = (Book { ..Book.blank(), visits }, months_after(this_month, 30))
+  with_usual = expected_stays(book, now, last_month)
+  without = expected_stays(Book { ..book, repeats_visits: false }, now, last_month)
+  for ahead in 0..=30 {
     YearMonth { year, month } = months_after(this_month, ahead)
     booked = days_there(visits, year, month)
     var busiest = booked
@@ -106,9 +127,12 @@ test "each month to come is as busy as it has been since a year ago, or as it's 
       busiest = max(busiest, days_there(visits, year - years_back, month))
     }
 
-    // Visits that overlap can add up to more days than the month has.
-    length = YearMonth { year, month }.last_day().day
-    expected = found.filter(it => date_of(it.day).year == year and date_of(it.day).month == month)
-    expect expected.size == min(busiest, booked + length)
+    found = [with_usual, without].map(all => {
+      all.count(it => date_of(it.day).year == year and date_of(it.day).month == month)
+    })
+
+    expect found[0] - found[1]
+      == min(busiest - booked, dates_with_nobody(visits, YearMonth { year, month }, now))
+    if ahead > 0 { expect found[1] == booked }
   }
 }
