@@ -125,7 +125,7 @@ The default drying rates are plausible guesses for Finland, and haven't been che
 - **Burn next** is the oldest suitable pile, except that wood which fewer stoves can take goes first. A stove's chosen pile goes before both.
 - **Typical use** is each stove's average for a recorded day, for winter (October to April) and for summer. A day when it wasn't lit counts too. Until it has seven recorded days in a season, the missing ones count at your guess, and its card says so. A recorded visit that spans both seasons teaches the one that its middle is in, and a planned one counts each day in its own. If the sauna's winter use is nothing, there's no verdict.
 - **A record** suggests the pile that Burn next gives for the visit's first day, or else for its last, going by what's in the piles now. It suggests none if the visit ended over 30 days ago.
-- **Expected visits** are the planned ones, topped up so that each month is as busy as it was a year before. That errs high when a holiday moves to another month, and can be switched off. A past visit counts as still to come until it's recorded.
+- **Expected visits** are the planned ones, topped up so that each month is as busy as it was a year before. That errs high when a holiday moves to another month, and can be switched off. A month gets no more usual days than it has dates, from today on, that no visit covers. A past visit counts as still to come until it's recorded.
 - **When wood is wanted.** Each day of a planned visit wants its wood on that day, and unrecorded days that are past want theirs today. The usual days have no dates, so they want theirs on the 1st, or today in this month. Days that want their wood on one date are served one at a time, the earliest visit's first and the usual ones last. The sauna is served first within each day, so stoves that share a pile all burn from it until it's gone.
 - **Next winter** is the first that hasn't begun. The verdict counts only wood that's already stacked. It speaks of that winter alone.
 - **The headline** is that verdict, unless the sauna lacks wood between today and that winter. Then it warns of that, and the line under it gives the month of the first shortage, and the verdict if there is one. What the cottage lacks never changes it. From 1 October to 31 December it names the winter, as in "winter 2028–29".

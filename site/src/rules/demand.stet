@@ -87,8 +87,17 @@ fn usual_stays(visits: [Visit], month: YearMonth, today: Day) -> List<Stay> {
   claim result.size <= free_dates(visits, max(days_of(month).first, today), days_of(month).end)
 
   rest = Span { first: max(days_of(month).first, today), end: days_of(month).end }
-  days = min(usual_days(visits, month, today) - days_booked(visits, month), rest.size())
-  List.filled(max(days, 0), Stay { day: rest.first, season: season_of(rest.first) })
+  wanted = usual_days(visits, month, today) - days_booked(visits, month)
+  var stays = List<Stay>()
+  for day in rest.first..rest.end {
+    invariant stays.size <= free_dates(visits, rest.first, day)
+
+    if stays.size < wanted and not visits.any(visit => visit.span().has(day)) {
+      stays.push(Stay { day: rest.first, season: season_of(rest.first) })
+    }
+  }
+
+  stays
 }
 
 spec fn covers(book: Book, expected: Int, planned: Int) -> Bool {
