@@ -255,3 +255,42 @@ test "a history has the moves and the sawings in the order of their days" {
       + "Restacked 1 Jun 2026 in the open.",
   ]
 }
+
+fn open_measured_pile() -> BrowserTab {
+  var book = shore_book(2000, stacked_on: day_of(2026, 4, 1))
+  book.yard.change_pile(1, pile => pile.batches[0].measure(day_of(2027, 2, 1), 180))
+  open_book(book, "/piles/1")
+}
+
+fn move_into_the_open(tab: BrowserTab, button: Str, date: Str) {
+  tab.click(button)
+  tab.type("Shelter", "Uncovered")
+  tab.type("Moved on", date)
+  tab.click("Move the wood")
+}
+
+test "a split that's dated before a reading is refused until the reading is removed" {
+  tab = open_measured_pile()
+  before = tab.stored(:local, "firewood-book")
+  move_into_the_open(tab, "Split", "2026-04-15")
+  expect tab.texts(css("dialog .alert")) == [
+    "That wood was measured later. Remove the reading, move the wood, and enter the reading again where it belongs.",
+  ]
+  expect tab.stored(:local, "firewood-book") == before
+
+  tab.click("Cancel")
+  tab.click("Remove the reading of 1 Feb 2027")
+  move_into_the_open(tab, "Split", "2026-04-15")
+  tab.visit("/piles/2")
+  expect tab.texts(css(".dryness")) == ["Dry by 18 Jul 2027"]
+}
+
+test "a split on the reading's day keeps it, and so does an earlier move of the whole batch" {
+  (button, date, litres) =
+    each(("Split", "2027-02-01", "1.00 m³"), ("Restack", "2026-04-15", "2.00 m³"))
+  tab = open_measured_pile()
+  move_into_the_open(tab, button, date)
+  tab.visit("/piles/2")
+  expect tab.texts(css(".batch dl > :first-child dd, .readings span"))
+    == [litres, "18.0% on 1 Feb 2027"]
+}
