@@ -120,6 +120,16 @@ pub spec fn asked_were_there(batches: [Batch], amounts: [Int], day: Day) -> Bool
   }
 }
 
+// No batch is parted before a day on which it was measured, since nobody could then say which part
+// the reading belongs to.
+pub spec fn shares_no_later_reading(batches: [Batch], amounts: [Int], day: Day) -> Bool {
+  every i, batch in batches {
+    amounts.get(i) == 0
+      or amounts.get(i) == batch.litres
+      or every read_on, _ in batch.readings { read_on <= day }
+  }
+}
+
 // Divides the batches into what's taken and what's left, given the litres to take from each.
 pub fn divide(batches: [Batch], amounts: [Int]) -> (List<Batch>, List<Batch>) {
   claim if succeeds {

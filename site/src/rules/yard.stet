@@ -4,7 +4,7 @@ import json { Json }
 import ./days { Day }
 import ./pile {
   Pile, arriving, asked_of, can_all_be_sawn, asked_were_there, can_divide, divide, leaving,
-  litres_aged, litres_of, litres_once_sawn, litres_with, sawn_to, total_of,
+  litres_aged, litres_of, litres_once_sawn, litres_with, sawn_to, shares_no_later_reading, total_of,
 }
 import ./refusal { Refusal }
 import ./wood { Batch, Centimetres, History, Litres, Shelter, Species, Wood }
@@ -171,6 +171,9 @@ pub fn Yard.restack(edit self, from: Int, amounts: [Int], to: Destination, day: 
     @piles.get(result) is some(pile) and is_as_chosen(old self, to, result, pile)
   }
 
+  // The harm: wet wood passes for dry, by a reading that was taken of other wood.
+  claim if succeeds { shares_no_later_reading(source_batches, amounts, day) }
+
   claim succeeds == can_restack(old self, from, amounts, to, day)
   claim if fails { identical(self, old self) }
   claim if succeeds {
@@ -239,6 +242,7 @@ pub fn Yard.saw(
     @piles.get(result) is some(pile) and is_as_chosen(old self, to, result, pile)
   }
 
+  claim if succeeds { shares_no_later_reading(source_batches, amounts, day) }
   claim succeeds == (day <= today and can_saw(old self, from, amounts, length, to, day))
   claim if fails { identical(self, old self) }
   claim if succeeds {
