@@ -76,7 +76,7 @@ These hold for every input to the functions in site/src/rules, with three gaps t
 - **Restacking and sawing preserve the amount of wood and each batch's age.** Just the amount asked for leaves each batch. It arrives in the pile that you named with its species, stacking date, readings, moves and sawings, and other piles are untouched. Batches are joined only if they differ in nothing but size.
 - **A restacking changes only the wood's shelter, and a sawing only its length and shelter.** A new shelter replaces any that was noted for the same day.
 - **Moved or sawn wood keeps the drying that it had done.** Its estimate is the same for each day up to and including that one.
-- **A restacking or a sawing is refused only for a reason, and then changes nothing.** A sawing's reasons are under Sawing. A restacking is refused if it takes no wood or more than there is, has no other pile to go to, or is dated before that wood was stacked, last changed its shelter or was last sawn.
+- **A restacking or a sawing is refused only for a reason, and then changes nothing.** A sawing's reasons are under Sawing. A restacking is refused if it takes no wood or more than there is, has no other pile to go to, is dated before that wood was stacked, last changed its shelter or was last sawn, or takes part of a batch and is dated before its last reading. So neither gives a later reading to two parts of a batch.
 - **A measured reading always overrides the estimate for its date,** for the batch that it's entered on. Each other day follows from the day before, at the length and under the shelter that the batch had then. Noting or removing a reading changes nothing else in the batch.
 - **A correction keeps a batch's readings, moves and sawings.** It can't put the stacking after any of them, or make the logs as long as they were before a sawing.
 - **Recording a visit takes from each pile just what you say was burned from it,** oldest wood first, and notes each stove's total. What's left keeps its history, and nothing else changes, except that a choice ends with an emptied pile. A record is accepted just when the visit is over and isn't recorded yet, the piles have the wood, and no stove is over 1,000 baskets.
@@ -119,7 +119,7 @@ The default drying rates are plausible guesses for Finland, and haven't been che
 
 - **Amounts** are stacked cubic metres, and a basket is 50 litres. Species are taken to give the same heat.
 - **Drying.** Fresh wood starts at 45 to 55% and tends toward 14%, by a daily share that depends on its species, length and shelter and on the month. It's dry at 20%, unless you change that. The estimate starts again from each reading, and never has wood getting wetter.
-- **A reading** belongs only to the batch that it's entered on. If it's dated before a split, enter it on both halves, or the other can be recommended though the wood was measured wet.
+- **A reading** belongs only to the batch that it's entered on. If it's dated before a split, enter it on both halves, or the other can be recommended though the wood was measured wet. A split or restacking that takes only part of a batch can't be dated before that batch's last reading, since the book can't know which part was measured. A whole batch can move on such a date, with its readings.
 - **A pile** is judged by its longest log and its wettest batch. Its oldest batch burns first, and it leaves the book when it's empty.
 - **A split** suggests the pile's name with the lowest number from 2 up that gives a name no pile has, letter for letter. You may type any name, even one that's taken.
 - **Burn next** is the oldest suitable pile, except that wood which fewer stoves can take goes first. A stove's chosen pile goes before both.

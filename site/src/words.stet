@@ -88,6 +88,7 @@ pub fn refusal(why: Refusal) -> Text {
     :too_early(day) => "This wood was stacked there on {date(day)}, so the date can't be earlier."
     :too_late(day) => "This wood was measured or moved on {date(day)}, so the date can't be later."
     :measured_later(day) => "This wood was measured on {date(day)}, so the date can't be earlier."
+    :part_measured_later => "That wood was measured later. Remove the reading, move the wood, and enter the reading again where it belongs."
     :sawn_later(day) => "This wood was sawn on {date(day)}, so the date can't be earlier."
     :sawn_earlier(day) => "This wood was sawn on {date(day)}, so the date can't be later."
     :no_such_length => "Give a length from 10 to 200 cm."

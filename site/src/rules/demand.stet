@@ -120,12 +120,21 @@ pub fn expected_stays(book: Book, today: Day, last_month: YearMonth) -> List<Sta
   claim has_planned_days(book, result, today, days_of(last_month).end)
 
   var stays = List<Stay>()
-  for visit in book.visits.sorted_by(it => it.arrives) {
+  earliest_first = book.visits.sorted_by(visit => visit.arrives)
+  for i, visit in earliest_first {
+    invariant every span: Span, season: Season {
+      if is_to_come(span, today) and span.end <= days_of(last_month).end {
+        days_expected(stays, span, season) == days_planned(earliest_first[..i], span, season)
+      }
+    }
+
     stays.append(planned_stays(visit, today, days_of(last_month).end))
   }
 
   if book.repeats_visits {
     for month in months_from(month_of(today), last_month) {
+      invariant has_planned_days(book, stays, today, days_of(last_month).end)
+
       stays.append(usual_stays(book.visits, month, today))
     }
   }

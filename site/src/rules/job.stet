@@ -74,7 +74,7 @@ fn jobs_on(
     for wanted in amounts {
       litres = min(rounded_up(wanted), batch.litres)
       job = Job { pile: id, batch: position, litres, sawn_to }
-      if jobs.any(other => other.0 == job) { continue }
+      if jobs.any(other => other.0 == job) or not batch.can_give(litres, outlook.today) { continue }
       var stocks = copy outlook.forecast.stocks
       for edit stock in stocks {
         if stock.id != id { continue }

@@ -143,6 +143,21 @@ test "a job that the book would refuse isn't suggested" {
   expect suggested(book) is none
 }
 
+test "nor is one that parts a batch before its reading, though all of that batch may go" {
+  (in_batch, litres) = each((6000, none), (1000, some(1000)))
+  var book = sauna_book()
+  add_pile(edit book, birch(50, long_ago), in_batch)
+  book.yard.change_pile(1, pile => {
+    pile.batches[0].measure(today + 1, 150)
+
+    // This keeps the pile from being burned, and is too wet to be of any use by December.
+    pile.add(Batch(birch(100, last_month), 9000, :shed))
+    pile.batches[1].measure(today, 800)
+  })
+
+  expect suggested(book)?.job.litres == litres
+}
+
 // The litres that the sauna lacks from now to the end of next winter, and the first day that it
 // does.
 fn sauna_shortage(outlook: Outlook) -> (Int, Int) {

@@ -130,6 +130,31 @@ pub spec fn shares_no_later_reading(batches: [Batch], amounts: [Int], day: Day) 
   }
 }
 
+pub fn check_readings(batches: [Batch], amounts: [Int], day: Day) {
+  require amounts.size == batches.size
+  claim succeeds == shares_no_later_reading(batches, amounts, day)
+
+  for i, batch in batches {
+    if not batch.can_give(amounts[i], day) { fail Refusal.part_measured_later }
+  }
+}
+
+pub proof fn sawn_wood_has_no_later_reading(
+  batches: [Batch],
+  amounts: [Int],
+  length: Centimetres,
+  day: Day,
+) {
+  require amounts.size <= batches.size and can_all_be_sawn(asked_of(batches, amounts), length, day)
+  claim every i, amount in amounts {
+    not (1 <= amount <= max_litres) or every read_on, _ in batches[i].readings { read_on <= day }
+  }
+
+  if amounts.size > 0 {
+    sawn_wood_has_no_later_reading(batches, amounts[..amounts.size - 1], length, day)
+  }
+}
+
 // Divides the batches into what's taken and what's left, given the litres to take from each.
 pub fn divide(batches: [Batch], amounts: [Int]) -> (List<Batch>, List<Batch>) {
   claim if succeeds {

@@ -5,6 +5,7 @@ pub type Refusal =
   | too_early(earliest: Day)
   | too_late(latest: Day)
   | measured_later(earliest: Day)
+  | part_measured_later
   | sawn_later(earliest: Day)
   | sawn_earlier(latest: Day)
   | no_such_length

@@ -140,6 +140,15 @@ pub fn Batch.last_entry(self) -> Day {
   max(max(@last_moved(), @last_sawn()), @readings.keys().max() else @wood.stacked_on)
 }
 
+// Whether so many litres can be moved on the day. If only a part went before a reading, the book
+// couldn't know which part was measured.
+pub fn Batch.can_give(self, litres: Int, day: Day) -> Bool {
+  claim result
+    == (litres == 0 or litres == @litres or every read_on, _ in @readings { read_on <= day })
+
+  litres == 0 or litres == @litres or @readings.all((read_on, _) => read_on <= day)
+}
+
 // The wood at the length that it had at the end of a day.
 pub fn Batch.wood_on(self, day: Int) -> Wood {
   claim result.species == @wood.species and result.stacked_on == @wood.stacked_on

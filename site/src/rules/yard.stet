@@ -3,8 +3,9 @@ import json { Json }
 
 import ./days { Day }
 import ./pile {
-  Pile, arriving, asked_of, can_all_be_sawn, asked_were_there, can_divide, divide, leaving,
-  litres_aged, litres_of, litres_once_sawn, litres_with, sawn_to, shares_no_later_reading, total_of,
+  Pile, arriving, asked_of, can_all_be_sawn, asked_were_there, can_divide, check_readings, divide,
+  sawn_wood_has_no_later_reading, leaving, litres_aged, litres_of, litres_once_sawn, litres_with,
+  sawn_to, shares_no_later_reading, total_of,
 }
 import ./refusal { Refusal }
 import ./wood { Batch, Centimetres, History, Litres, Shelter, Species, Wood }
@@ -39,12 +40,14 @@ spec fn is_same_but_for(id: Int, was: Yard, now: Yard) -> Bool {
   }
 }
 
-// There's some wood to move, it was there on that day, and it has somewhere else to go.
+// There's some wood to move, it was there on that day, it isn't part of a batch that was measured
+// later, and it has somewhere else to go.
 spec fn can_restack(yard: Yard, from: Int, amounts: [Int], to: Destination, day: Day) -> Bool {
   batches = batches_in(yard, from)
   can_divide(batches, amounts)
     and amounts.sum() > 0
     and asked_were_there(batches, amounts, day)
+    and shares_no_later_reading(batches, amounts, day)
     and if to is :onto(id) { id != from and yard.piles.has(id) } else { true }
 }
 
@@ -101,6 +104,12 @@ pub fn Yard.name_for_split(self, name: Str) -> Text {
 fn Yard.store(edit self, id: Int, take pile: Pile) {
   claim identical(@piles.get(id), if (old pile).batches.is_empty() { none } else { some(old pile) })
   claim is_same_but_for(id, old self, self)
+
+  claim every species: Species, stacked_on: Int {
+    stock_aged(self, species, stacked_on) - litres_aged((old pile).batches, species, stacked_on)
+      == stock_aged(old self, species, stacked_on)
+        - litres_aged(batches_in(old self, id), species, stacked_on)
+  }
 
   @next_id = max(@next_id, id + 1)
   if pile.batches.is_empty() { _ = @piles.swap_remove(id) } else { @piles[id] = pile }
@@ -199,6 +208,8 @@ pub fn Yard.restack(edit self, from: Int, amounts: [Int], to: Destination, day: 
         + arriving(source_batches, amounts, grown.shelter, day, history)
   }
 
+  // This comes last, since removing the reading wouldn't mend any of the other refusals.
+  check_readings(source.batches, amounts, day)
   @store(from, Pile { ..source, batches: left })
   @store(target_id, grown)
   target_id
@@ -260,6 +271,14 @@ pub fn Yard.saw(
   (target_id, target) = @pile_at(to)
   var grown = if target_id == from { rest } else { target }
   grown.receive(sawn_to(taken, length, day), day)
+  proof sawn_wood_has_no_later_reading(source_batches, amounts, length, day)
+  prove every species: Species, stacked_on: Int {
+    litres_aged(grown.batches, species, stacked_on)
+        + (if target_id == from { 0 } else { litres_aged(rest.batches, species, stacked_on) })
+      == litres_aged(batches_in(self, target_id), species, stacked_on)
+        + (if target_id == from { 0 } else { litres_aged(source_batches, species, stacked_on) })
+  }
+
   if target_id != from { @store(from, rest) }
   @store(target_id, grown)
   target_id

@@ -86,6 +86,20 @@ test "a restacking that can't have happened is refused" {
   expect yard.restack(2, [10], :onto(1), 20_399) fails Refusal.too_early(20_400)
 }
 
+test "only a batch that's parted has to be without a later reading, and other refusals come first" {
+  var yard = two_piles()
+  _ = yard.restack(2, [600], :onto(1), 20_500)
+  yard.change_pile(1, pile => {
+    for day in [20_600, 20_100] { pile.batches[0].measure(day, 180) }
+  })
+
+  porch = Destination.new_pile("Porch", :open)
+  expect yard.restack(1, [999, 600], porch, 20_599) fails Refusal.part_measured_later
+  expect yard.restack(1, [999, 600], porch, 20_499) fails Refusal.too_early(20_500)
+  expect yard.restack(1, [0, 100], porch, 20_599) == 3
+  expect yard.restack(1, [1000, 100], porch, 20_599) == 4
+}
+
 test "burning takes the oldest batch first" {
   var yard = two_piles()
   _ = yard.restack(1, [200], :onto(2), 20_500)
