@@ -86,3 +86,74 @@ test "the stove that takes shorter logs gets its wood first" {
   tab.click("Record")
   expect in_shore(tab) == ["0.20 m³", "50 cm"]
 }
+
+const outside = "Wood that isn't in the book"
+const say_which = "Say which pile Kiuas burned from."
+
+// No pile is suggested, since the visit ended over 30 days ago.
+fn open_last_christmas(take book: Book) -> BrowserTab {
+  plan_visit(edit book, day_of(2026, 12, 20), 7)
+  plan_visit(edit book, christmas, 7)
+  tab = open_book(book, "/visits")
+  tab.click("Record Holiday")
+  tab
+}
+
+fn sources(tab: BrowserTab) -> List<Text> { tab.texts(css("dialog option:checked")) }
+
+test "an old visit's baskets are refused until I say where they came from" {
+  (from, left, headline) = each(
+    ("Shore (20.0 baskets)", "0.30 m³", "The sauna is 0.40 m³ short for next winter"),
+    (outside, "1.00 m³", "The sauna has enough for next winter"),
+  )
+  tab = open_last_christmas(shore_book(1000))
+  before = tab.stored(:local, "firewood-book")
+  tab.type("Baskets in Kiuas", "14")
+  expect refusal(tab) == [say_which] and sources(tab) == ["Choose a pile"]
+  expect tab.stored(:local, "firewood-book") == before
+
+  tab.type("From which pile for Kiuas", from)
+  expect refusal(tab).is_empty()
+  expect in_shore(tab)[0] == left and headline_and_advice(tab)[0] == headline
+}
+
+test "a stove that burned nothing needs no pile" {
+  tab = open_last_christmas(shore_book(1000))
+  tab.type("Baskets in Kiuas", "0")
+  expect refusal(tab).is_empty() and tab.count(css("tbody tr")) == 1
+}
+
+test "an extra line needs a pile, unless it's left blank" {
+  tab = open_last_week(shore_book(1000))
+  tab.type("Baskets in Kiuas", "4")
+  tab.click("Also from another pile")
+  tab.type("Baskets in Kiuas, also", "10")
+  expect refusal(tab) == [say_which] and sources(tab) == ["Shore (20.0 baskets)", "Choose a pile"]
+
+  tab.type("Baskets in Kiuas, also", "")
+  expect refusal(tab).is_empty() and in_shore(tab)[0] == "0.80 m³"
+}
+
+test "the refusal names the first stove that lacks a pile, even if that's on its extra line" {
+  var book = shore_book(1000)
+  add_range(edit book)
+  tab = open_last_christmas(book)
+  tab.type("Baskets in Kiuas", "0")
+  tab.type("Baskets in Range", "0.1")
+  expect refusal(tab) == ["Say which pile Range burned from."]
+
+  tab.click(css("fieldset:first-of-type .link"))
+  tab.type("Baskets in Kiuas, also", "1")
+  expect refusal(tab) == [say_which]
+}
+
+test "a book with no piles has none to choose" {
+  var book = shore_book(1000)
+  book.yard.remove(1)
+  tab = open_last_christmas(book)
+  tab.click("Also from another pile")
+  for line in ["Kiuas", "Kiuas, also"] { tab.type("Baskets in {line}", "7") }
+
+  expect tab.texts(css("dialog option")) == [outside, outside] and refusal(tab).is_empty()
+  expect tab.texts(css("tbody td"))[3] == "14.0"
+}
