@@ -2,6 +2,7 @@
 import ../rules/advice { likely_pile }
 import ../rules/book { Book, Burn }
 import ../rules/days { Day }
+import ../rules/source { Source, first_source }
 import ../rules/stove { Stove, basket_litres }
 import ../rules/visit { Visit, typical_total }
 import ../state
@@ -12,13 +13,13 @@ import ./form { BasketCount, FormDialog, litres_in }
 const days_counted_as_recent = 30
 
 // A stove has more than one line if a pile ran out partway.
-data Line { stove: Int, baskets: BasketCount? = none, pile: Int? = none, is_extra: Bool = false }
+data Line { stove: Int, source: Source, baskets: BasketCount? = none, is_extra: Bool = false }
 
 fn first_lines(book: Book, visit: Visit, today: Day) -> List<Line> {
   is_recent = today - visit.span().end < days_counted_as_recent
   book.stoves.map(stove => {
     pile = likely_pile(book.yard, book.rates, stove, book.stoves, visit)
-    Line { stove: stove.id, pile: if is_recent { pile } else { none } }
+    Line { stove: stove.id, source: first_source(if is_recent { pile } else { none }, book.yard) }
   })
 }
 
@@ -26,9 +27,18 @@ pub view RecordForm(visit: Visit, on.close) {
   var lines = first_lines(state.book, visit, state.today)
   var problem: Text? = none
 
+  fn add_line(stove: Stove) {
+    @lines.push(Line {
+      stove: stove.id,
+      source: first_source(none, state.book.yard),
+      is_extra: true,
+    })
+  }
+
   fn save() {
     burns = @lines.map(line => {
-      Burn { stove: line.stove, litres: litres_in(line.baskets else 0), pile: line.pile }
+      pile: Int? = if line.source is :pile(id) { id } else { none }
+      Burn { stove: line.stove, litres: litres_in(line.baskets else 0), pile }
     })
 
     @problem = state.change("Recorded {visit.title}.", book => {
@@ -55,16 +65,25 @@ pub view RecordForm(visit: Visit, on.close) {
         for i, line in @lines key i {
           if line.stove == stove.id { <LineFields line={edit @lines[i]} stove={stove}/> }
         }
-        <button
-          type="button"
-          class="link"
-          on.click={@lines.push(Line { stove: stove.id, is_extra: true })}
-        >
+        <button type="button" class="link" on.click={add_line(stove)}>
           "Also from another pile"
         </button>
       </fieldset>
     }
   </FormDialog>
+}
+
+fn option_for(source: Source) -> Text {
+  match source {
+    :unsaid => ""
+    :outside => "outside"
+    :pile(id) => "{id}"
+  }
+}
+
+fn source_in(option: Str) -> Source {
+  if option.to_int() is some(id) { return :pile(id) }
+  if option == "outside" { :outside } else { :unsaid }
 }
 
 view LineFields(edit line: Line, stove: Stove) {
@@ -82,8 +101,12 @@ view LineFields(edit line: Line, stove: Stove) {
     </label>
     <label>
       "From"
-      <select aria-label="From which pile for {@which}" value={edit @line.pile}>
-        <option value="">"Wood that isn't in the book"</option>
+      <select
+        aria-label="From which pile for {@which}"
+        value={option_for(@line.source)}
+        on.change={@line.source = source_in(value)}
+      >
+        <option value="outside">"Wood that isn't in the book"</option>
         for id, pile in state.book.yard.piles {
           <option value="{id}">"{pile.name} ({words.baskets(pile.litres())})"</option>
         }
