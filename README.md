@@ -22,6 +22,7 @@ It opens on an example cottage. Drag **Look ahead** to watch the piles dry and b
 
 ### Recording a visit
 
+- Wherever the form suggests no pile, "From" begins as "Choose a pile", and a line with more than 0 baskets is refused until you choose a pile or "Wood that isn't in the book". The refusal names the first such stove. In a book with no piles, it begins as "Wood that isn't in the book".
 - A record takes only batches that fit the stove. Those that were dry by the visit's last day go first, oldest first, and then the others, oldest first. Stoves that take shorter logs get theirs first.
 - It's refused if a pile has too little wood, or enough but too little that fits a stove. The refusal then names that stove.
 

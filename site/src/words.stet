@@ -96,6 +96,7 @@ pub fn refusal(why: Refusal) -> Text {
     :sawn_from(length) => "This wood was sawn from {length} cm, so it must be shorter than that."
     :not_enough_wood => "There isn't that much wood in the pile."
     :too_little_fits(stove) => "There isn't that much wood in the pile that fits {stove}."
+    :no_pile_chosen(stove) => "Say which pile {stove} burned from."
     :nothing_moved => "Say how much wood to move."
     :nothing_sawn => "Say how much wood to saw."
     :in_the_future => "The date can't be in the future."

@@ -2,7 +2,7 @@
 import ../rules/advice { likely_pile }
 import ../rules/book { Book, Burn }
 import ../rules/days { Day }
-import ../rules/source { Source, first_source }
+import ../rules/source { Source, burn_from, first_source }
 import ../rules/stove { Stove, basket_litres }
 import ../rules/visit { Visit, typical_total }
 import ../state
@@ -23,6 +23,14 @@ fn first_lines(book: Book, visit: Visit, today: Day) -> List<Line> {
   })
 }
 
+// It goes stove by stove, as the form does, so a refusal names the first one that's at fault.
+fn burns_of(lines: [Line], stoves: [Stove]) -> List<Burn> {
+  stoves.flat_map(stove => {
+    own = lines.filter(line => line.stove == stove.id)
+    own.map(line => burn_from(line.source, stove, litres_in(line.baskets else 0)))
+  })
+}
+
 pub view RecordForm(visit: Visit, on.close) {
   var lines = first_lines(state.book, visit, state.today)
   var problem: Text? = none
@@ -36,13 +44,8 @@ pub view RecordForm(visit: Visit, on.close) {
   }
 
   fn save() {
-    burns = @lines.map(line => {
-      pile: Int? = if line.source is :pile(id) { id } else { none }
-      Burn { stove: line.stove, litres: litres_in(line.baskets else 0), pile }
-    })
-
     @problem = state.change("Recorded {visit.title}.", book => {
-      book.record_visit(visit.id, burns, state.today)
+      book.record_visit(visit.id, burns_of(@lines, book.stoves), state.today)
     })
 
     if @problem is none { on.close() }
@@ -106,6 +109,7 @@ view LineFields(edit line: Line, stove: Stove) {
         value={option_for(@line.source)}
         on.change={@line.source = source_in(value)}
       >
+        if not state.book.yard.piles.is_empty() { <option value="">"Choose a pile"</option> }
         <option value="outside">"Wood that isn't in the book"</option>
         for id, pile in state.book.yard.piles {
           <option value="{id}">"{pile.name} ({words.baskets(pile.litres())})"</option>

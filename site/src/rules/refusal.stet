@@ -13,6 +13,7 @@ pub type Refusal =
   | sawn_from(length: Int)
   | not_enough_wood
   | too_little_fits(stove: Text)
+  | no_pile_chosen(stove: Text)
   | nothing_moved
   | nothing_sawn
   | in_the_future

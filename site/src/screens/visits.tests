@@ -14,7 +14,11 @@ fn add_visit(tab: BrowserTab, title: Str, first_day: Str, days: Int) {
   tab.click("Save")
 }
 
+const outside = "Wood that isn't in the book"
+
+// No pile is ever suggested for the range, since the one that fits it is wet.
 fn record(tab: BrowserTab, in_sauna: Str, in_range: Str) {
+  if in_range != "0" { tab.type("From which pile for Range", outside) }
   tab.type("Baskets in Kiuas", in_sauna)
   tab.type("Baskets in Range", in_range)
   tab.click("Record")
@@ -53,10 +57,12 @@ test "a past visit takes wood from the recommended pile, and teaches the stove" 
   expect tab.texts(css("dd"))[..2] == ["2.2 baskets", "Partly your guess, with 2 days recorded"]
 }
 
-test "a visit from long ago leaves the piles alone" {
+test "a visit from long ago can leave the piles alone" {
   tab = open_book(small_book(), "/visits")
   add_visit(tab, "Last July", "2026-07-01", 10)
+  tab.type("From which pile for Kiuas", outside)
   record(tab, "9", "0")
+  expect tab.texts(css("tbody td"))[3] == "9.0"
   expect pile_sizes(tab) == ["1.00 m³", "0.60 m³"]
 }
 
@@ -107,9 +113,14 @@ test "a recorded visit that's renamed stays recorded, so its wood can't be taken
 
 // Today is 30 days after 30 January.
 test "a pile is suggested only for a visit that ended in the last 30 days" {
-  (last_day, left) = each(("2027-01-30", "0.90 m³"), ("2027-01-29", "1.00 m³"))
+  (last_day, from, left) = each(
+    ("2027-01-30", "Shed (20.0 baskets)", "0.90 m³"),
+    ("2027-01-29", "Choose a pile", "1.00 m³"),
+  )
   tab = open_book(small_book(), "/visits")
   add_visit(tab, "Day trip", last_day, 1)
+  expect tab.texts(css("dialog option:checked")) == [from, "Choose a pile"]
+  if from == "Choose a pile" { tab.type("From which pile for Kiuas", outside) }
   record(tab, "2", "0")
   expect pile_sizes(tab)[0] == left
 }
