@@ -67,6 +67,10 @@ pub fn add_batch(edit book: Book, litres: Int, stacked_on: Int, length: Int = 33
   book.yard.change_pile(1, pile => pile.add(Batch(wood, litres, pile.shelter)))
 }
 
+pub fn add_pile(edit book: Book, name: Str, litres: Int, stacked_on: Int, length: Int = 33) {
+  _ = book.yard.stack(name, :shed, Wood { species: :birch, length, stacked_on }, litres)
+}
+
 pub fn plan_visit(edit book: Book, arrives: Int, days: Int) -> ignorable Int {
   book.save_visit(Visit { id: unsaved, title: "Holiday", arrives, days }, day_of(2027, 3, 1))
 }

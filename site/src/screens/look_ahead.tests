@@ -1,7 +1,11 @@
 import test_tabs { BrowserTab, css, wait }
 
-import ../helpers { book_with_visit, open_book, plan_visit, shore_book }
+import ../helpers {
+  add_batch, add_pile, add_range, book_with_visit, open_book, plan_visit, shore_book,
+}
+import ../rules/book { Book }
 import ../rules/days { day_of }
+import ../rules/wood { Batch, Wood }
 
 with test_tabs
 
@@ -45,4 +49,54 @@ test "playing runs to the end of the plan, and the slider interrupts it" {
   tab.click("Play the seasons")
   wait(20s)
   expect tab.texts(css(".when strong")) == ["30 Apr 2029"] and tab.is_visible("Play the seasons")
+}
+
+// Each pile's flags, name and amount.
+fn scene(tab: BrowserTab) -> List<Text> { tab.texts(css(".scene :is(.flag, strong, .standing)")) }
+
+// Kiuas burns the last of Shore's 50 cm logs on 12 March, and that leaves only 33 cm wood there.
+fn mixed_shore_book(short_litres: Int) -> Book {
+  var book = shore_book(700, stacked_on: day_of(2024, 4, 1), length: 50)
+  add_range(edit book)
+  add_batch(edit book, short_litres, day_of(2025, 4, 1))
+  add_pile(edit book, "Porch", 700, day_of(2025, 5, 1))
+  for arrives in [day_of(2027, 3, 6), day_of(2027, 12, 20)] { plan_visit(edit book, arrives, 7) }
+
+  book
+}
+
+test "a small stove goes to a pile on the very day that its long logs are gone" {
+  tab = open_book(mixed_shore_book(700), "/")
+  expect tab.texts(css("h1, #next-winter .figure"))
+    == ["The sauna is 0.30 m³ short for next winter", "0.30 m³ short", "0.40 m³ short"]
+
+  look_at(tab, day_of(2027, 3, 12))
+  expect scene(tab) == ["Kiuas", "Shore", "0.80 m³, dry", "Range", "Porch", "0.10 m³, dry"]
+  look_at(tab, day_of(2027, 3, 13))
+  expect scene(tab) == ["Kiuas", "Range", "Shore", "0.60 m³, dry", "Porch", "0.10 m³, dry"]
+}
+
+test "no cut or job is advised for wood that burning will uncover" {
+  tab = open_book(mixed_shore_book(1400), "/")
+  expect tab.texts(css("#spring-cut :is(.figure, .alert), #next-job")) == ["Nothing"]
+}
+
+test "a pile is as old as the wood that's left in it" {
+  var book = shore_book(200, stacked_on: day_of(2023, 4, 1))
+  add_batch(edit book, 1000, day_of(2025, 4, 1))
+  add_pile(edit book, "Porch", 1000, day_of(2024, 4, 1))
+  plan_visit(edit book, day_of(2027, 3, 6), 2)
+  tab = open_book(book, "/")
+  look_at(tab, day_of(2027, 3, 8))
+  expect scene(tab) == ["Shore", "1.00 m³, dry", "Kiuas", "Porch", "1.00 m³, dry"]
+}
+
+test "of two batches of one age, the picture loses the one that's listed first" {
+  var book = shore_book(200)
+  pine = Wood { ..book.yard.pile(1).batches[0].wood, species: :pine }
+  book.yard.change_pile(1, pile => pile.add(Batch(pine, 200, :shed)))
+  plan_visit(edit book, day_of(2027, 3, 6), 2)
+  tab = open_book(book, "/")
+  look_at(tab, day_of(2027, 3, 8))
+  expect tab.count(css(".log")) == 4 and tab.count(css(".log.pine")) == 4
 }
