@@ -1,3 +1,13 @@
+import random
+
+import ./advice { recommend }
+import ./book { unsaved }
+import ./days { day_of, month_of }
+import ./pile { Pile }
+import ./visit { Visit }
+import ./wood { Batch, Species, Wood }
+import ./yard { Yard }
+
 const sauna = Stove {
   id: 1,
   name: "Sauna",
@@ -77,4 +87,90 @@ test "with no pile chosen, no other order of burning would leave less lacking in
 
   lacking = meet_needs(needs, stocks, stoves).filter(draw => draw.stock is none)
   expect lacking.sum(draw => draw.litres) == least_lacking(needs, stocks)
+}
+
+const today = day_of(2027, 3, 1)
+
+// The batches are small, so that several can go in a day, and there are few ages, so that they tie.
+// Some are dry only from a day of the visit.
+fn mixed_book(seed: u64) -> Book {
+  var rng = random.new(seed), book = Book { ..Book.blank(), repeats_visits: false }
+  piles = 1 + rng.below(3)
+  for i in 0..piles + rng.below(7) {
+    wood = Wood {
+      species: Species.all[i % 5],
+      length: [25, 33, 50][rng.below(3)],
+      stacked_on: today - 1000 - rng.below(4),
+    }
+
+    var batch = Batch(wood, 1 + rng.below(5), :shed)
+    if rng.below(6) == 0 {
+      batch.measure(today - 1, 300)
+      batch.measure(today + rng.below(4), 200)
+    }
+
+    if i < piles {
+      id = book.yard.stack("Pile", :shed, wood, 1)
+      book.yard.change_pile(id, pile => pile.batches = [batch])
+    } else {
+      book.yard.change_pile(1 + rng.below(piles), pile => pile.batches.push(batch))
+    }
+  }
+
+  for room in [Room.sauna, :cottage, :cottage] {
+    book.save_stove(Stove {
+      ..sauna,
+      id: unsaved,
+      room,
+      longest_log: [25, 33, 50, 50][rng.below(4)],
+      winter_guess: rng.below(4),
+      use_first: if rng.below(4) == 0 { 1 + rng.below(piles) } else { none },
+    })
+  }
+
+  _ = book.save_visit(Visit { id: unsaved, title: "Visit", arrives: today, days: 5 }, today)
+  book
+}
+
+// From the oldest batch, or the first listed of equals.
+fn take_a_litre(edit pile: Pile) {
+  var oldest = 0
+  for i, batch in pile.batches {
+    if batch.wood.stacked_on < pile.batches[oldest].wood.stacked_on { oldest = i }
+  }
+
+  if pile.batches[oldest].litres == 1 {
+    _ = pile.batches.remove(oldest)
+  } else {
+    pile.batches[oldest].litres -= 1
+  }
+}
+
+// The family asks Burn next for each litre, and takes it out of a real yard.
+test "the forecast and its flags give the pile that Burn next would from the wood then left" (
+  seed: u64,
+) {
+  set_time_limit(120s)
+  book = mixed_book(seed)
+  ahead = forecast(book, today, month_of(today))
+  var yard = copy book.yard, lived = List<(Int, Int, Int?)>()
+  for day in today..today + 5 {
+    stocks = ahead.stocks_on(day)
+    for stove in book.stoves {
+      expect pick(stocks, stove, book.stoves, day).map(i => stocks[i].id)
+        == recommend(yard, book.rates, stove, book.stoves, day)
+    }
+
+    for stove in book.stoves {
+      for _ in 0..stove.winter_guess {
+        advised = recommend(yard, book.rates, stove, book.stoves, day)
+        lived.push((day, stove.id, advised))
+        if advised is some(id) { yard.change_pile(id, take_a_litre) }
+      }
+    }
+  }
+
+  expect lived == ahead.draws.flat_map(draw => {
+    List.filled(draw.litres, (draw.day, draw.stove.id, draw.stock.map(i => ahead.stocks[i].id)))
+  })
 }
