@@ -21,11 +21,11 @@ fn dampness_of(moisture: Int, dry_percent: Int) -> Dampness {
   if moisture <= (dry_percent + 18) * percent { :damp } else { :green }
 }
 
-// The logs from the bottom up, once all but `litres` has been burned. The oldest burn first, so
-// they go on top.
+// The logs from the bottom up, once all but `litres` has been burned. The oldest burn first, or
+// the first listed of equals, so they go on top.
 pub fn logs_of(pile: Pile, curves: [Curve], day: Int, litres: Int, dry_percent: Int) -> List<Log> {
   litres_a_log = max(basket_litres, pile.litres().ceil_div(most_logs))
-  newest_first = List.filled_by(curves.size, i => i).sorted_by(i => -Int(curves[i].first_day))
+  newest_first = List.filled_by(curves.size, i => i).sorted_by(i => curves[i].first_day).reversed()
   var logs = List<Log>(), stacked = 0
   for i in newest_first {
     batch = pile.batches[i]

@@ -114,8 +114,9 @@ fn meet_needs(needs: [Need], stocks: [Stock], stoves: [Stove]) -> List<Draw> {
       stock = pick(left, need.stove, stoves, need.day)
       var litres = wanted
       if stock is some(i) {
-        litres = min(wanted, left[i].litres)
-        left[i].litres -= litres
+        // Once a batch is gone, another pile may be the one to burn.
+        litres = min(wanted, left[i].on_top())
+        left[i] = stocks[i].down_to(left[i].litres - litres)
       }
 
       draws.push(Draw { day: need.day, stay: need.stay, stove: need.stove, litres, stock })
@@ -192,14 +193,14 @@ pub fn forecast(book: Book, today: Day, last_month: YearMonth) -> Forecast {
 pub fn Forecast.stocks_on(self, day: Int) -> List<Stock> {
   claim result.size == @stocks.size
   claim every i, stock in result {
-    stock == Stock { ..@stocks[i], litres: stock.litres }
+    stock == @stocks[i].down_to(stock.litres)
       and stock.litres == @stocks[i].litres - drawn_from(@draws.filter(draw => draw.day < day), i)
   }
 
-  var stocks = copy @stocks
+  var left = @stocks.map(stock => stock.litres)
   for draw in @draws {
-    if draw.day < day and draw.stock is some(i) { stocks[i].litres -= draw.litres }
+    if draw.day < day and draw.stock is some(i) { left[i] -= draw.litres }
   }
 
-  stocks
+  List.filled_by(left.size, i => @stocks[i].down_to(left[i]))
 }

@@ -18,7 +18,8 @@ const sauna = Stove {
 }
 
 fn stock(id: Int, litres: Int, longest_log: Int = 33, dry_from: Int = 0) -> Stock {
-  Stock { id, litres, longest_log, oldest_day: id, dry_from }
+  wood = Wood { species: :birch, length: longest_log, stacked_on: id }
+  Stock(id, if litres == 0 { [] } else { [Batch(wood, litres, :shed)] }, dry_from)
 }
 
 fn draws(needs: [(Int, Int)], stocks: [Stock]) -> List<(Int, Int?)> {
@@ -70,7 +71,7 @@ fn least_lacking(needs: [Need], stocks: [Stock]) -> Int {
   worst
 }
 
-test "with no pile chosen, no other order of burning would leave less lacking in all" (
+test "with one batch to a pile and none chosen, no other order would leave less lacking in all" (
   piles: List<(u8, u8, u8)>,
   wanted: List<(u8, u8)>,
 ) {

@@ -78,10 +78,16 @@ fn jobs_on(
       var stocks = copy outlook.forecast.stocks
       for edit stock in stocks {
         if stock.id != id { continue }
-        if litres == batch.litres { stock = copy without_batch } else { stock.litres -= litres }
+        if litres == batch.litres {
+          stock = copy without_batch
+        } else {
+          var left = copy pile.batches
+          left[position].litres -= litres
+          stock = Stock(id, left, stock.dry_from)
+        }
       }
 
-      stocks.push(Stock { ..moved, litres })
+      stocks.push(moved.down_to(litres))
       jobs.push((job, stocks))
     }
   }

@@ -356,6 +356,17 @@ fn oldest_first(batches: [Batch]) -> List<Batch> {
   batches.sorted_by(batch => batch.wood.stacked_on)
 }
 
+// The litres that are burned after the batch at a position: those that are younger, and those of its
+// own age that are listed after it.
+pub spec fn beneath(batches: [Batch], at: Int) -> Int {
+  require 0 <= at < batches.size
+  claim 0 <= result <= total_of(batches) - batches[at].litres
+
+  day = batches[at].wood.stacked_on
+  batches[..at].sum(it => if it.wood.stacked_on > day { Int(it.litres) } else { 0 })
+    + batches[at + 1..].sum(it => if it.wood.stacked_on >= day { Int(it.litres) } else { 0 })
+}
+
 fn is_dry(batch: Batch, rates: Rates, day: Int) -> Bool {
   dry_date(batch, rates) is some(dry) and dry <= day
 }

@@ -21,6 +21,11 @@ data Want {
   is_for_sauna: Bool,
 }
 
+// The stock is as it was when its top batch was begun, and `on_top` is what's left of that batch.
+data Burning { stock: Stock, on_top: Int }
+
+fn begin(stock: Stock) -> Burning { Burning { stock, on_top: stock.on_top() } }
+
 pub type Trial { stoves: List<Stove>, wants: List<Want> }
 
 pub fn through_next_winter(today: Day) -> Span {
@@ -65,10 +70,10 @@ pub fn Trial.new(book: Book, outlook: Outlook) -> Trial {
 
 pub fn Trial.lack_with(self, stocks: [Stock]) -> Lack {
   usable = stocks.filter(stock => @stoves.any(stove => stock.fits(stove)))
-  var left = usable.sorted_by(stock => stock.rank(@stoves))
+  var left = usable.sorted_by(stock => stock.rank(@stoves)).map(begin)
   var lack = Lack { to_buy: 0, to_cut: 0, in_sauna: 0, sauna_short_from: none }
   for want in @wants {
-    short = burn(edit left, want)
+    short = burn(edit left, want, @stoves)
     if want.can_be_cut { lack.to_cut += short } else { lack.to_buy += short }
     if want.is_for_sauna and short > 0 {
       lack.in_sauna += short
@@ -84,23 +89,30 @@ fn Want.can_burn(self, stock: Stock) -> Bool {
 }
 
 // The position of the stove's chosen pile if it may be burned, or else of the first that may.
-fn Want.next_among(self, stocks: [Stock]) -> Int? {
-  if @use_first is some(id) and stocks.find_where(it => it.id == id and @can_burn(it)) is some(i) {
+fn Want.next_among(self, piles: [Burning]) -> Int? {
+  if @use_first is some(id) and piles.find_where(it => it.stock.id == id and @can_burn(it.stock)) is some(i) {
     return i
   }
 
-  stocks.find_where(it => @can_burn(it))
+  piles.find_where(it => @can_burn(it.stock))
 }
 
-// Burns the stocks, and drops those that are emptied. Returns the litres still wanted.
-fn burn(edit stocks: List<Stock>, want: Want) -> Int {
+// Burns the piles, and keeps them in order of rank. One that loses a batch is ranked again, or
+// dropped if it's empty. Returns the litres still wanted.
+fn burn(edit piles: List<Burning>, want: Want, stoves: [Stove]) -> Int {
   var wanted = want.litres
   while wanted > 0 {
-    i = want.next_among(stocks) else break
-    litres = min(wanted, stocks[i].litres)
+    i = want.next_among(piles) else break
+    litres = min(wanted, piles[i].on_top)
     wanted -= litres
-    stocks[i].litres -= litres
-    if stocks[i].litres == 0 { _ = stocks.remove(i) }
+    piles[i].on_top -= litres
+    if piles[i].on_top > 0 { continue }
+
+    was = piles.remove(i).stock
+    if was.litres == was.on_top() { continue }
+    rest = was.down_to(was.litres - was.on_top())
+    rank = rest.rank(stoves)
+    piles.insert(piles.partition_point(it => it.stock.rank(stoves) < rank), begin(rest))
   }
 
   wanted
