@@ -28,7 +28,7 @@ pub type Stock {
     @layers.any(it => it.beneath < @litres and it.length == @longest_log)
       and @layers.any(it => it.beneath < @litres and it.stacked_on == @oldest_day)
   } else {
-    @longest_log == 0
+    @longest_log == 0 and @oldest_day == 0
   }
 
 fn judged(id: Int, layers: [Layer], litres: Size, dry_from: Int?) -> Stock {
@@ -84,6 +84,9 @@ pub fn Stock.down_to(self, litres: Size) -> Stock {
   judged(@id, @layers, litres, @dry_from)
 }
 
+// A stock that's down to all of its litres is as it was.
+pub proof fn nothing_burned(stock: Stock) { claim identical(stock.down_to(stock.litres), stock) }
+
 // What's left of the batch that's burned next.
 pub fn Stock.on_top(self) -> Size {
   claim result <= @litres and (result > 0) == (@litres > 0)
@@ -123,11 +126,36 @@ fn last_dry_date(pile: Pile, rates: Rates) -> Int? {
   last
 }
 
-// The stock fits and is dry just when the pile may be burned.
-pub spec fn stands_for(stock: Stock, pile: Pile, rates: Rates) -> Bool {
-  every stove: Stove, day: Int {
-    day < 0 or (stock.fits(stove) and stock.is_dry(day)) == may_burn(pile, rates, stove, day)
+// The same rule once the pile has been burned down to so many litres, oldest batch first.
+pub spec fn may_burn_rest(pile: Pile, litres: Int, rates: Rates, stove: Stove, day: Int) -> Bool {
+  are_dry(pile.batches, rates, day) and every i, batch in pile.batches {
+    beneath(pile.batches, i) >= litres or batch.wood.length <= stove.longest_log
   }
+}
+
+// The stock has the pile's batches, and fits and is dry just when the pile may be burned.
+pub spec fn stands_for(stock: Stock, pile: Pile, rates: Rates) -> Bool {
+  has_layers_of(stock, pile.batches)
+    and every day: Int {
+      day < 0 or stock.is_dry(day) == are_dry(pile.batches, rates, day)
+    }
+    and every stove: Stove, day: Int {
+      day < 0 or (stock.fits(stove) and stock.is_dry(day)) == may_burn(pile, rates, stove, day)
+    }
+}
+
+pub proof fn rest_stands_for_rest(
+  stock: Stock,
+  rest: Stock,
+  pile: Pile,
+  rates: Rates,
+  stove: Stove,
+  day: Int,
+) {
+  require stands_for(stock, pile, rates) and day >= 0
+  require identical(rest.layers, stock.layers) and rest.dry_from == stock.dry_from
+  claim (rest.fits(stove) and rest.is_dry(day))
+    == may_burn_rest(pile, rest.litres, rates, stove, day)
 }
 
 pub fn stock_of(id: Int, pile: Pile, rates: Rates) -> Stock {
@@ -153,12 +181,13 @@ pub fn stocks_of(yard: Yard, rates: Rates) -> List<Stock> {
 }
 
 // A stove's burning order. Of the other stoves, only the lengths that they take count.
-spec fn goes_before(a: Stock, b: Stock, stove: Stove, stoves: [Stove]) -> Bool {
+pub spec fn goes_before(a: Stock, b: Stock, stove: Stove, stoves: [Stove]) -> Bool {
   if stove.use_first == b.id { return false }
   if stove.use_first == a.id { return true }
   take_a = stoves.count(it => a.longest_log <= it.longest_log)
   take_b = stoves.count(it => b.longest_log <= it.longest_log)
-  take_a < take_b or (take_a == take_b and a.oldest_day < b.oldest_day)
+  if take_a != take_b { return take_a < take_b }
+  a.oldest_day < b.oldest_day or (a.oldest_day == b.oldest_day and a.id < b.id)
 }
 
 // Behind a stove's chosen pile, the one with the lowest rank goes first.

@@ -1,7 +1,10 @@
 // Plays the expected visits forward, burning on each day the piles that would be recommended.
 import time { YearMonth }
 
-import ./advice { Stock, may_burn, pick, stocks_of }
+import ./advice {
+  Stock, goes_before, may_burn_rest, nothing_burned, pick, rest_stands_for_rest, stands_for,
+  stocks_of,
+}
 import ./book { Book }
 import ./days { Day, Span, days_of }
 import ./demand {
@@ -25,44 +28,50 @@ pub spec fn drawn_for(draws: [Draw], room: Room, span: Span) -> Int {
   draws.sum(draw => if draw.stove.room == room and span.has(draw.day) { draw.litres } else { 0 })
 }
 
-// A stove goes short only once each pile that it could burn has been used up.
-spec fn is_short_only_when_spent(draws: [Draw], stocks: [Stock]) -> Bool {
-  every at, draw in draws {
-    draw.stock is not none or every i, stock in stocks {
-      not (stock.fits(draw.stove) and stock.is_dry(draw.day))
-        or drawn_from(draws[..at], i) == stock.litres
-    }
-  }
+// A pile once the draws have been burned.
+spec fn rest_of(stocks: [Stock], i: Int, draws: [Draw]) -> Stock {
+  stocks[i].down_to(Size.of(stocks[i].litres - drawn_from(draws, i)) else 0)
 }
 
-// A stove passes over its chosen pile only while that's too long, not dry or used up.
-spec fn burns_chosen_first(draws: [Draw], stocks: [Stock]) -> Bool {
-  every at, draw in draws {
-    every i, stock in stocks {
-      not (draw.stove.use_first == stock.id and stock.fits(draw.stove) and stock.is_dry(draw.day))
-        or (draw.stock is some(burned) and stocks.get(burned)?.id == stock.id)
-        or drawn_from(draws[..at], i) == stock.litres
-    }
-  }
+spec fn can_feed(stock: Stock, draw: Draw) -> Bool {
+  stock.litres > 0 and stock.fits(draw.stove) and stock.is_dry(draw.day)
 }
 
-spec fn is_allowed(draw: Draw, stocks: [Stock]) -> Bool {
+// The draw is from the pile that's first in the stove's order, going by what the earlier ones left,
+// and stays within its top batch. It's lacking only if no pile will do.
+spec fn is_next(draw: Draw, earlier: [Draw], stocks: [Stock], stoves: [Stove]) -> Bool {
   if draw.stock is some(i) {
-    0 <= i < stocks.size and stocks[i].fits(draw.stove) and stocks[i].is_dry(draw.day)
+    0 <= i < stocks.size
+      and can_feed(rest_of(stocks, i, earlier), draw)
+      and draw.litres <= rest_of(stocks, i, earlier).on_top()
+      and every j in 0..stocks.size {
+        not can_feed(rest_of(stocks, j, earlier), draw)
+          or not goes_before(
+            rest_of(stocks, j, earlier),
+            rest_of(stocks, i, earlier),
+            draw.stove,
+            stoves,
+          )
+      }
   } else {
-    true
+    every j in 0..stocks.size { not can_feed(rest_of(stocks, j, earlier), draw) }
+  }
+}
+
+// No pile is ever overdrawn, and each draw is the one that's next.
+spec fn are_as_advised(draws: [Draw], stocks: [Stock], stoves: [Stove]) -> Bool {
+  every at, draw in draws {
+    is_next(draw, draws[..at], stocks, stoves)
+      and every i, stock in stocks { 0 <= drawn_from(draws[..at], i) <= stock.litres }
   }
 }
 
 spec fn is_accounted_for(stocks: [Stock], left: [Stock], draws: [Draw]) -> Bool {
-  left.size == stocks.size
-    and every draw in draws { is_allowed(draw, stocks) }
-    and every i in 0..stocks.size {
-      left[i].id == stocks[i].id
-        and left[i].longest_log == stocks[i].longest_log
-        and left[i].dry_from == stocks[i].dry_from
-        and left[i].litres + drawn_from(draws, i) == stocks[i].litres
-    }
+  left.size == stocks.size and every i in 0..stocks.size {
+    drawn_from(draws, i) >= 0
+      and left[i].litres + drawn_from(draws, i) == stocks[i].litres
+      and identical(left[i], stocks[i].down_to(left[i].litres))
+  }
 }
 
 spec fn is_for_one_of(draw: Draw, needs: [Need]) -> Bool {
@@ -78,8 +87,8 @@ spec fn is_in_order(draws: [Draw]) -> Bool {
 }
 
 fn meet_needs(needs: [Need], stocks: [Stock], stoves: [Stove]) -> List<Draw> {
-  // The forecast never counts on wood that's too long or not yet dry.
-  claim every draw in result { is_allowed(draw, stocks) }
+  // The harm: the family burns as advised, and ends up with other wood than was forecast.
+  claim are_as_advised(result, stocks, stoves)
 
   // It doesn't burn the same wood twice, or lose sight of a need.
   claim every i in 0..stocks.size { drawn_from(result, i) <= stocks[i].litres }
@@ -89,9 +98,11 @@ fn meet_needs(needs: [Need], stocks: [Stock], stoves: [Stove]) -> List<Draw> {
   }
 
   claim every draw in result { is_for_one_of(draw, needs) }
-  claim is_short_only_when_spent(result, stocks)
-  claim burns_chosen_first(result, stocks)
   claim if are_in_turn(needs) { is_in_order(result) }
+
+  prove every stock in stocks { identical(stock.down_to(stock.litres), stock) } by {
+    nothing_burned(stock)
+  }
 
   var left = stocks.list(), draws = List<Draw>()
   for at, need in needs {
@@ -104,6 +115,7 @@ fn meet_needs(needs: [Need], stocks: [Stock], stoves: [Stove]) -> List<Draw> {
     while wanted > 0 {
       // Each litre of a pile is either drawn or left, and each litre of a need is drawn or wanted.
       invariant wanted >= 0 and is_accounted_for(stocks, left, draws)
+      invariant are_as_advised(draws, stocks, stoves)
       invariant draws.sum(draw => draw.litres) + wanted == needs[..at + 1].sum(it => Int(it.litres))
       invariant every room: Room, span: Span {
         drawn_for(draws, room, span)
@@ -112,6 +124,7 @@ fn meet_needs(needs: [Need], stocks: [Stock], stoves: [Stove]) -> List<Draw> {
       }
 
       stock = pick(left, need.stove, stoves, need.day)
+      prove every i in 0..stocks.size { identical(left[i], rest_of(stocks, i, draws)) }
       var litres = wanted
       if stock is some(i) {
         // Once a batch is gone, another pile may be the one to burn.
@@ -119,7 +132,9 @@ fn meet_needs(needs: [Need], stocks: [Stock], stoves: [Stove]) -> List<Draw> {
         left[i] = stocks[i].down_to(left[i].litres - litres)
       }
 
-      draws.push(Draw { day: need.day, stay: need.stay, stove: need.stove, litres, stock })
+      draw = Draw { day: need.day, stay: need.stay, stove: need.stove, litres, stock }
+      prove is_next(draw, draws, stocks, stoves)
+      draws.push(draw)
       wanted -= litres
     }
   }
@@ -133,26 +148,29 @@ pub spec fn is_possible(forecast: Forecast, book: Book) -> Bool {
   stocks.map(stock => stock.id) == book.yard.piles.keys()
     and every i, stock in stocks { drawn_from(draws, i) <= litres_in(book.yard, stock.id) }
     and is_in_order(draws)
-    and every draw in draws {
+    and every at, draw in draws {
       draw.litres > 0
         and book.stoves.has(draw.stove)
         and if draw.stock is some(i) {
-          stocks.get(i) is some(stock) and may_feed(stock.id, draw, book)
+          stocks.get(i) is some(stock)
+            and may_feed(stock.id, drawn_from(draws[..at], i), draw, book)
         } else {
           true
         }
     }
 }
 
-spec fn may_feed(id: Int, draw: Draw, book: Book) -> Bool {
-  book.yard.piles.get(id) is some(pile) and may_burn(pile, book.rates, draw.stove, draw.day)
+// Whether the stove may burn what's left of a pile once so many litres are gone.
+spec fn may_feed(id: Int, burned: Int, draw: Draw, book: Book) -> Bool {
+  book.yard.piles.get(id) is some(pile)
+    and may_burn_rest(pile, litres_in(book.yard, id) - burned, book.rates, draw.stove, draw.day)
 }
 
 // Wood is lacking only once each of the book's piles that the stove may burn has been used up.
 pub spec fn overlooks_no_pile(forecast: Forecast, book: Book) -> Bool {
   every at, draw in forecast.draws {
     draw.stock is not none or every i, stock in forecast.stocks {
-      not may_feed(stock.id, draw, book)
+      not may_feed(stock.id, drawn_from(forecast.draws[..at], i), draw, book)
         or drawn_from(forecast.draws[..at], i) == litres_in(book.yard, stock.id)
     }
   }
@@ -162,9 +180,28 @@ pub spec fn overlooks_no_pile(forecast: Forecast, book: Book) -> Bool {
 pub spec fn follows_choices(forecast: Forecast, book: Book) -> Bool {
   every at, draw in forecast.draws {
     every i, stock in forecast.stocks {
-      not (draw.stove.use_first == stock.id and may_feed(stock.id, draw, book))
+      not (draw.stove.use_first == stock.id
+          and may_feed(stock.id, drawn_from(forecast.draws[..at], i), draw, book))
         or (draw.stock is some(burned) and forecast.stocks.get(burned)?.id == stock.id)
         or drawn_from(forecast.draws[..at], i) == litres_in(book.yard, stock.id)
+    }
+  }
+}
+
+// The stocks are the book's own piles, and are burned in Burn next's order as they shrink.
+pub spec fn follows_advice(forecast: Forecast, book: Book) -> Bool {
+  are_as_advised(forecast.draws, forecast.stocks, book.stoves) and every stock in forecast.stocks {
+    book.yard.piles.get(stock.id) is some(pile) and stands_for(stock, pile, book.rates)
+  }
+}
+
+proof fn rests_are_the_piles(forecast: Forecast, book: Book) {
+  require follows_advice(forecast, book) and every draw in forecast.draws { draw.day >= 0 }
+  claim every at, draw in forecast.draws {
+    every i, stock in forecast.stocks {
+      burned = drawn_from(forecast.draws[..at], i)
+      can_feed(rest_of(forecast.stocks, i, forecast.draws[..at]), draw)
+        == (burned != litres_in(book.yard, stock.id) and may_feed(stock.id, burned, draw, book))
     }
   }
 }
@@ -180,13 +217,16 @@ pub fn forecast(book: Book, today: Day, last_month: YearMonth) -> Forecast {
   claim is_possible(result, book)
   claim overlooks_no_pile(result, book)
   claim follows_choices(result, book)
+  claim follows_advice(result, book)
   claim has_every_need(result, book)
   claim every draw in result.draws { draw.day >= today }
   claim has_planned_days(book, result.stays, today, days_of(last_month).end)
 
   stocks = stocks_of(book.yard, book.rates)
   stays = expected_stays(book, today, last_month)
-  Forecast { stocks, stays, draws: meet_needs(needs_of(book, stays), stocks, book.stoves) }
+  ahead = Forecast { stocks, stays, draws: meet_needs(needs_of(book, stays), stocks, book.stoves) }
+  proof rests_are_the_piles(ahead, book)
+  ahead
 }
 
 // The piles as they're expected to stand on the morning of a day.

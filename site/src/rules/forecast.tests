@@ -6,7 +6,6 @@ import ./days { day_of, month_of }
 import ./pile { Pile }
 import ./visit { Visit }
 import ./wood { Batch, Species, Wood }
-import ./yard { Yard }
 
 const sauna = Stove {
   id: 1,

@@ -8,7 +8,7 @@ import ./demand {
 }
 import ./drying { dry_date }
 import ./forecast {
-  Draw, Forecast, drawn_for, follows_choices, forecast, has_every_need, is_possible,
+  Draw, Forecast, drawn_for, follows_advice, follows_choices, forecast, has_every_need, is_possible,
   overlooks_no_pile,
 }
 import ./stove { Room, Stove }
@@ -223,6 +223,7 @@ pub fn outlook_of(book: Book, today: Day) -> Outlook {
   claim result.today == today and winter.end <= result.end
   claim is_possible(result.forecast, book) and overlooks_no_pile(result.forecast, book)
   claim has_every_need(result.forecast, book) and follows_choices(result.forecast, book)
+  claim follows_advice(result.forecast, book)
   claim has_planned_days(book, result.forecast.stays, today, result.end)
   claim is_verdict_on(book, result.forecast, winter, result.verdict)
   claim is_headline_on(

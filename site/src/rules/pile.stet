@@ -356,8 +356,8 @@ fn oldest_first(batches: [Batch]) -> List<Batch> {
   batches.sorted_by(batch => batch.wood.stacked_on)
 }
 
-// The litres that are burned after the batch at a position: those that are younger, and those of its
-// own age that are listed after it.
+// The litres that are burned after the batch at a position: those that are younger, and those of
+// its own age that are listed after it.
 pub spec fn beneath(batches: [Batch], at: Int) -> Int {
   require 0 <= at < batches.size
   claim 0 <= result <= total_of(batches) - batches[at].litres

@@ -90,7 +90,8 @@ fn Want.can_burn(self, stock: Stock) -> Bool {
 
 // The position of the stove's chosen pile if it may be burned, or else of the first that may.
 fn Want.next_among(self, piles: [Burning]) -> Int? {
-  if @use_first is some(id) and piles.find_where(it => it.stock.id == id and @can_burn(it.stock)) is some(i) {
+  if @use_first is some(id)
+      and piles.find_where(it => it.stock.id == id and @can_burn(it.stock)) is some(i) {
     return i
   }
 
