@@ -2,7 +2,9 @@
 // screen gives it the right ones, by asking them all about the same pile.
 import test_tabs { BrowserTab, css, wait }
 
-import ../helpers { book_with_visit, open_book, plan_visit, shore_book, small_book }
+import ../helpers {
+  add_pile, add_range, book_with_visit, open_book, plan_visit, shore_book, small_book,
+}
 import ../rules/book { Book, read_book, unsaved }
 import ../rules/days { day_of }
 import ../rules/stove { Stove }
@@ -249,4 +251,41 @@ test "the job is found among 30 piles of three batches, for four stoves" {
   tab = open_book(book, "/")
   expect job_card(tab)[0] == "Saw 1.40 m³ to 40 cm"
   expect job_card(tab)[2] == "That leaves 1.40 m³ to buy and 2.80 m³ to cut."
+}
+
+const may_need_more = "With a pile chosen to use up first, you may need more. Look again once the new wood is in the book."
+
+fn warns_of_choice(tab: BrowserTab) -> Bool { tab.texts(css("#spring-cut p")).has(may_need_more) }
+
+// Pile 1 is Shore, which both stoves can burn, and pile 2 is Shed, which only Kiuas can.
+fn shore_and_shed(arrives: Int) -> Book {
+  var book = shore_book(1400)
+  add_range(edit book)
+  add_pile(edit book, "Shed", 2000, long_ago, length: 50)
+  plan_visit(edit book, arrives, 10)
+  book
+}
+
+test "with a chosen pile, the card says that what I'm told to buy may be too little" {
+  var book = shore_and_shed(day_of(2027, 3, 6))
+  book.stoves[0].use_first = 1
+  first = open_book(book, "/")
+  expect cut_and_buy(first) == ["Nothing", "Buy 0.30 m³ of dry wood."] and warns_of_choice(first)
+
+  add_pile(edit book, "Bought", 300, long_ago)
+  again = open_book(book, "/")
+  expect cut_and_buy(again) == ["Nothing", "Buy 0.20 m³ of dry wood."] and warns_of_choice(again)
+}
+
+test "it doesn't if the choice leaves nothing to get, or if there's no choice" {
+  var book = shore_and_shed(day_of(2027, 3, 6))
+  book.stoves[0].use_first = 2
+  chosen = open_book(book, "/")
+  expect cut_and_buy(chosen) == ["Nothing"] and not warns_of_choice(chosen)
+
+  book.stoves[0].use_first = none
+  book.yard.remove(2)
+  short = open_book(book, "/")
+  expect cut_and_buy(short) == ["Nothing", "Buy 0.30 m³ of dry wood.", "Buy 0.30 m³ of dry wood."]
+  expect not warns_of_choice(short)
 }
