@@ -289,3 +289,16 @@ test "it doesn't if the choice leaves nothing to get, or if there's no choice" {
   expect cut_and_buy(short) == ["Nothing", "Buy 0.30 m³ of dry wood.", "Buy 0.30 m³ of dry wood."]
   expect not warns_of_choice(short)
 }
+
+// In March the range's shortage has to be bought, and in December it can be cut.
+test "the warning shows just when any stove has a choice and the card has anything to get" {
+  set_time_limit(120s)
+  chooser = each(none, some(0), some(1))
+  (month, in_shore, asks) = each((3, 999, true), (12, 999, true), (12, 2000, false))
+  var book = shore_and_shed(day_of(2027, month, 6))
+  book.yard.change_pile(1, pile => pile.batches[0].litres = in_shore)
+  if chooser is some(i) { book.stoves[i].use_first = 1 }
+  tab = open_book(book, "/")
+  expect (cut_and_buy(tab) != ["Nothing"]) == asks
+  expect warns_of_choice(tab) == (asks and chooser is not none)
+}
