@@ -139,7 +139,7 @@ The default drying rates are plausible guesses for Finland, and haven't been che
 - **The estimate stops five years after a batch's last move, reading or sawing.** That matters only with slower rates or a lower limit than the usual ones. With "Uncovered" at 15%, birch from April 2020 shows as "Not drying", but a restacking restarts the estimate, which then finds that it's been dry since April 2025. A sawing fills in the years between in the same way, and that's the one case in which it changes the estimate for earlier days.
 - **A recorded visit's baskets can't be edited** once Undo is gone. Remove the visit, enter it again and correct the pile.
 - **A sawing can't be taken back or redated** once Undo is gone. Correct mends only the present length.
-- **With a chosen pile, cutting or buying as advised may not be enough.** The amounts are what the forecast lacks. But a stove may burn its new wood before a pile that another has chosen, and the other then takes more of that pile. That can happen with three sizes of stove, or with two if the wood that you buy is older than the chosen pile. What's still lacking shows once the new wood is in the book.
+- **With a chosen pile, cutting or buying as advised may not be enough.** The amounts are what the forecast lacks. But a stove may burn its new wood before a pile that another has chosen, and the other then takes more of that pile. That can happen with three sizes of stove, or with two if the wood that you buy is older than the chosen pile. What's still lacking shows once the new wood is in the book. The spring cut's card says so whenever a stove has a chosen pile and there's anything to buy or cut.
 - **Jobs are found one at a time,** so none is suggested where only two together would help.
 - **A pile's first shelter can't be edited.** Mend a wrong one by a restacking dated to the stacking day, before the wood is moved or sawn. After that the stacking day can't be made later, and making it earlier brings the old shelter back for the days added.
 

@@ -116,6 +116,8 @@ pub view SpringCut() {
 
   live total = @outlook.cuts.sum(cut => rounded_up(cut.to_cut))
   live last_month = words.month_and_year(@outlook.end - 1)
+  live may_need_more = state.book.stoves.any(stove => stove.use_first is not none)
+    and @outlook.cuts.any(cut => cut.to_buy + cut.to_cut > 0)
 
   <Answer title={@title} icon={icons.axe} id="spring-cut">
     if state.book.stoves.is_empty() or @outlook.forecast.stays.is_empty() {
@@ -136,6 +138,12 @@ pub view SpringCut() {
         <p class="alert warning">
           "{cut.stove.name} runs short in {words.month_and_year(cut.first_short_day else state.today)}, "
           "before new wood can dry. Buy {words.volume(rounded_up(cut.to_buy))} of dry wood."
+        </p>
+      }
+      if @may_need_more {
+        <p>
+          "With a pile chosen to use up first, you may need more. "
+          "Look again once the new wood is in the book."
         </p>
       }
       if @total > 0 {
