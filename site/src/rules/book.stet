@@ -107,7 +107,7 @@ spec fn taken_over(burns: [Burn], stoves: [Stove], pile: Int, length: Int) -> In
   })
 }
 
-// And in the others.
+// What was burned from a pile in the stoves that take this length at most.
 spec fn taken_up_to(burns: [Burn], stoves: [Stove], pile: Int, length: Int) -> Int {
   claim result + taken_over(burns, stoves, pile, length) == taken_from(burns, pile)
 

@@ -151,6 +151,31 @@ test "cutting as advised may not be enough where another stove has chosen the pi
   expect outlook_of(book, today).cuts.map(cut => cut.to_cut) == [0, 200, 0]
 }
 
+// The big stove burns the old wood that's bought for it first, so it uncovers the third pile's
+// short logs a day later, and the smallest stove goes without on that day.
+test "nor may buying as advised be, where it leaves a mixed pile's long logs on top for longer" {
+  now = day_of(2027, 3, 1)
+  var book = Book { ..Book.blank(), repeats_visits: false }
+  for (room, longest_log) in [(Room.cottage, 50), (:cottage, 33), (:sauna, 25)] {
+    add_stove(edit book, room, longest_log, 100)
+  }
+
+  for (length, litres, age) in [(33, 400, 10), (50, 100, 900), (50, 300, 900)] {
+    add_pile(edit book, length, litres, now - age)
+  }
+
+  short = Wood { species: :birch, length: 25, stacked_on: now - 400 }
+  book.yard.change_pile(3, pile => pile.add(Batch(short, 200, :shed)))
+  plan(edit book, day_of(2027, 9, 9), 10)
+  expect outlook_of(book, now).cuts.map(it => (it.to_buy, it.to_cut))
+    == [(50, 0), (0, 50), (0, 400)]
+
+  add_pile(edit book, 50, 50, now - 1000)
+  add_pile(edit book, 33, 50, day_of(2027, 4, 1))
+  add_pile(edit book, 25, 400, day_of(2027, 4, 1))
+  expect outlook_of(book, now).cuts.map(it => (it.to_buy, it.to_cut)) == [(0, 0), (0, 0), (0, 50)]
+}
+
 // Both burn for three days, which leaves 100 litres for the fourth.
 test "when a day's wood won't stretch to both stoves, the sauna is served first" {
   var book = Book.blank()

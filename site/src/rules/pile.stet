@@ -371,7 +371,7 @@ fn is_dry(batch: Batch, rates: Rates, day: Int) -> Bool {
   dry_date(batch, rates) is some(dry) and dry <= day
 }
 
-// How much of that is dry on the day, or how much isn't.
+// How much of the wood that fits is dry on the day, or how much isn't.
 spec fn fitting_if(dry: Bool, batches: [Batch], length: Int, rates: Rates, day: Int) -> Int {
   batches.sum(batch => {
     if batch.wood.length <= length and is_dry(batch, rates, day) == dry {
