@@ -84,9 +84,6 @@ pub fn Stock.down_to(self, litres: Size) -> Stock {
   judged(@id, @layers, litres, @dry_from)
 }
 
-// A stock that's down to all of its litres is as it was.
-pub proof fn nothing_burned(stock: Stock) { claim identical(stock.down_to(stock.litres), stock) }
-
 // What's left of the batch that's burned next.
 pub fn Stock.on_top(self) -> Size {
   claim result <= @litres and (result > 0) == (@litres > 0)
@@ -142,20 +139,6 @@ pub spec fn stands_for(stock: Stock, pile: Pile, rates: Rates) -> Bool {
     and every stove: Stove, day: Int {
       day < 0 or (stock.fits(stove) and stock.is_dry(day)) == may_burn(pile, rates, stove, day)
     }
-}
-
-pub proof fn rest_stands_for_rest(
-  stock: Stock,
-  rest: Stock,
-  pile: Pile,
-  rates: Rates,
-  stove: Stove,
-  day: Int,
-) {
-  require stands_for(stock, pile, rates) and day >= 0
-  require identical(rest.layers, stock.layers) and rest.dry_from == stock.dry_from
-  claim (rest.fits(stove) and rest.is_dry(day))
-    == may_burn_rest(pile, rest.litres, rates, stove, day)
 }
 
 pub fn stock_of(id: Int, pile: Pile, rates: Rates) -> Stock {

@@ -1,10 +1,7 @@
 // Plays the expected visits forward, burning on each day the piles that would be recommended.
 import time { YearMonth }
 
-import ./advice {
-  Stock, goes_before, may_burn_rest, nothing_burned, pick, rest_stands_for_rest, stands_for,
-  stocks_of,
-}
+import ./advice { Stock, goes_before, may_burn_rest, pick, stands_for, stocks_of }
 import ./book { Book }
 import ./days { Day, Span, days_of }
 import ./demand {
@@ -100,10 +97,6 @@ fn meet_needs(needs: [Need], stocks: [Stock], stoves: [Stove]) -> List<Draw> {
   claim every draw in result { is_for_one_of(draw, needs) }
   claim if are_in_turn(needs) { is_in_order(result) }
 
-  prove every stock in stocks { identical(stock.down_to(stock.litres), stock) } by {
-    nothing_burned(stock)
-  }
-
   var left = stocks.list(), draws = List<Draw>()
   for at, need in needs {
     invariant if are_in_turn(needs) {
@@ -124,7 +117,6 @@ fn meet_needs(needs: [Need], stocks: [Stock], stoves: [Stove]) -> List<Draw> {
       }
 
       stock = pick(left, need.stove, stoves, need.day)
-      prove every i in 0..stocks.size { identical(left[i], rest_of(stocks, i, draws)) }
       var litres = wanted
       if stock is some(i) {
         // Once a batch is gone, another pile may be the one to burn.
@@ -132,9 +124,7 @@ fn meet_needs(needs: [Need], stocks: [Stock], stoves: [Stove]) -> List<Draw> {
         left[i] = stocks[i].down_to(left[i].litres - litres)
       }
 
-      draw = Draw { day: need.day, stay: need.stay, stove: need.stove, litres, stock }
-      prove is_next(draw, draws, stocks, stoves)
-      draws.push(draw)
+      draws.push(Draw { day: need.day, stay: need.stay, stove: need.stove, litres, stock })
       wanted -= litres
     }
   }

@@ -111,6 +111,11 @@ fn Yard.store(edit self, id: Int, take pile: Pile) {
         - litres_aged(batches_in(old self, id), species, stacked_on)
   }
 
+  claim every wood: Wood {
+    stock_of(self, wood) - litres_of((old pile).batches, wood)
+      == stock_of(old self, wood) - litres_of(batches_in(old self, id), wood)
+  }
+
   @next_id = max(@next_id, id + 1)
   if pile.batches.is_empty() { _ = @piles.swap_remove(id) } else { @piles[id] = pile }
 }
@@ -206,6 +211,12 @@ pub fn Yard.restack(edit self, from: Int, amounts: [Int], to: Destination, day: 
     litres_with(grown.batches, history)
       == litres_with(batches_in(self, target_id), history)
         + arriving(source_batches, amounts, grown.shelter, day, history)
+  }
+
+  // What one pile loses, the other gains.
+  prove every wood: Wood {
+    litres_of(grown.batches, wood) + litres_of(left, wood)
+      == litres_of(batches_in(self, target_id), wood) + litres_of(source_batches, wood)
   }
 
   // This comes last, since removing the reading wouldn't mend any of the other refusals.
