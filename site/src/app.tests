@@ -1,9 +1,10 @@
 // In a page test, today is 1 March 2027.
 import test_tabs { css, open_tab }
 
-import ./helpers { open_book, small_book }
+import ./helpers { open_book }
 import ./rules/book { Book, Burn, unsaved }
 import ./rules/days { day_of }
+import ./rules/samples { small_book }
 import ./rules/stove { Stove }
 import ./rules/visit { Visit }
 import ./rules/wood { Batch, Wood }

@@ -1,7 +1,8 @@
 import test_tabs { BrowserTab, css, role }
 
-import ../helpers { open_book, small_book }
+import ../helpers { open_book }
 import ../rules/book { read_book }
+import ../rules/samples { small_book }
 
 with test_tabs
 

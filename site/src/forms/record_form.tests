@@ -1,13 +1,12 @@
 // Which wood a record takes, and what the other screens then say.
 import test_tabs { BrowserTab, css }
 
-import ../helpers { add_batch, add_range, open_book, plan_visit, shore_book }
+import ../helpers { open_book }
 import ../rules/book { Book }
 import ../rules/days { day_of }
+import ../rules/samples { add_batch, add_range, christmas, plan_visit, shore_book }
 
 with test_tabs
-
-const christmas = day_of(2027, 12, 20)
 
 // Opens the record of five days from 20 February.
 fn open_last_week(take book: Book) -> BrowserTab {

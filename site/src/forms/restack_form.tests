@@ -1,8 +1,9 @@
 import test_tabs { BrowserTab, css }
 
-import ../helpers { open_book, shore_book, small_book }
+import ../helpers { open_book }
 import ../rules/book { Book }
 import ../rules/days { day_of }
+import ../rules/samples { shore_book, small_book }
 
 with test_tabs
 

@@ -1,8 +1,9 @@
 // Choosing a pile to use up first, and what every screen then says.
 import test_tabs { BrowserTab, css, open_blank_tab, open_tab }
 
-import ../helpers { open_book, small_book }
+import ../helpers { open_book }
 import ../rules/book { read_book }
+import ../rules/samples { small_book }
 
 with test_tabs
 

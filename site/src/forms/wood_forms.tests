@@ -1,6 +1,7 @@
 import test_tabs { BrowserTab, css, open_tab }
 
-import ../helpers { open_book, small_book }
+import ../helpers { open_book }
+import ../rules/samples { small_book }
 
 with test_tabs
 

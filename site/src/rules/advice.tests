@@ -1,13 +1,9 @@
 import ./days { day_of }
+import ./samples { kiuas }
 import ./wood { Wood }
 
 const today = day_of(2027, 1, 8)
-const sauna = stove(1, longest_log: 50)
-const range = stove(2, longest_log: 30)
-
-fn stove(id: Int, longest_log: Int) -> Stove {
-  Stove { id, name: "Stove", room: :sauna, longest_log, winter_guess: 40, summer_guess: 40 }
-}
+const small_stove = Stove { ..kiuas, id: 2, longest_log: 30 }
 
 // A pile of birch in the shed for each length and year. The ids count from 1.
 fn yard_of(piles: [(Int, Int)]) -> Yard {
@@ -21,36 +17,36 @@ fn yard_of(piles: [(Int, Int)]) -> Yard {
 }
 
 fn advised(yard: Yard, chosen: Stove, day: Int = today) -> Int? {
-  recommend(yard, Rates {}, chosen, [sauna, range], day)
+  recommend(yard, Rates {}, chosen, [kiuas, small_stove], day)
 }
 
-expect advised(Yard(), sauna) is none
-expect advised(yard_of([(50, 2026), (50, 2024), (50, 2025)]), sauna) == 2
-expect advised(yard_of([(50, 2025), (50, 2025)]), sauna) == 1
+expect advised(Yard(), kiuas) is none
+expect advised(yard_of([(50, 2026), (50, 2024), (50, 2025)]), kiuas) == 2
+expect advised(yard_of([(50, 2025), (50, 2025)]), kiuas) == 1
 
 test "a log may be as long as the stove takes, and no longer" {
-  expect advised(yard_of([(30, 2025)]), range) == 1
-  expect advised(yard_of([(31, 2025)]), range) is none
+  expect advised(yard_of([(30, 2025)]), small_stove) == 1
+  expect advised(yard_of([(31, 2025)]), small_stove) is none
 }
 
 test "short logs are saved for the stove that needs them" {
   yard = yard_of([(30, 2024), (50, 2026)])
-  expect advised(yard, sauna) == 2 and advised(yard, range) == 1
+  expect advised(yard, kiuas) == 2 and advised(yard, small_stove) == 1
 }
 
 test "a pile is recommended on its dry date, and not the day before" {
   yard = yard_of([(33, 2026)])
-  expect advised(yard, sauna, day: day_of(2026, 8, 19)) is none
-  expect advised(yard, sauna, day: day_of(2026, 8, 20)) == 1
+  expect advised(yard, kiuas, day: day_of(2026, 8, 19)) is none
+  expect advised(yard, kiuas, day: day_of(2026, 8, 20)) == 1
 }
 
 test "one long or wet batch rules out its whole pile" {
   var yard = yard_of([(30, 2024), (50, 2024)])
   _ = yard.restack(2, [10], :onto(1), today)
-  expect advised(yard, range) is none
+  expect advised(yard, small_stove) is none
 
   yard.change_pile(1, pile => pile.batches[1].measure(today, 201))
-  expect advised(yard, sauna) == 2
+  expect advised(yard, kiuas) == 2
 }
 
 // Left to itself, the sauna would burn 3, 2, 4 and then 1.
@@ -58,21 +54,21 @@ test "the chosen pile goes first, and the others keep their order behind it" {
   (chosen, order) = each((1, [1, 3, 2, 4]), (2, [2, 3, 4, 1]), (3, [3, 2, 4, 1]), (4, [4, 3, 2, 1]))
   var yard = yard_of([(30, 2025), (50, 2025), (50, 2024), (30, 2024)])
   for id in order {
-    expect advised(yard, Stove { ..sauna, use_first: chosen }) == id
+    expect advised(yard, Stove { ..kiuas, use_first: chosen }) == id
     yard.remove(id)
   }
 }
 
 test "a chosen pile is passed over while it's too long or isn't dry" {
   yard = yard_of([(30, 2024), (33, 2026)])
-  expect advised(yard, Stove { ..range, use_first: 2 }) == 1
-  expect advised(yard, Stove { ..sauna, use_first: 2 }, day: day_of(2026, 8, 19)) == 1
-  expect advised(yard, Stove { ..sauna, use_first: 2 }, day: day_of(2026, 8, 20)) == 2
+  expect advised(yard, Stove { ..small_stove, use_first: 2 }) == 1
+  expect advised(yard, Stove { ..kiuas, use_first: 2 }, day: day_of(2026, 8, 19)) == 1
+  expect advised(yard, Stove { ..kiuas, use_first: 2 }, day: day_of(2026, 8, 20)) == 2
 }
 
 test "one stove's choice neither keeps a pile from another nor sends it there" {
-  stoves = [Stove { ..sauna, use_first: each(1, 2) }, range]
-  expect recommend(yard_of([(30, 2025), (30, 2024)]), Rates {}, range, stoves, today) == 2
+  stoves = [Stove { ..kiuas, use_first: each(1, 2) }, small_stove]
+  expect recommend(yard_of([(30, 2025), (30, 2024)]), Rates {}, small_stove, stoves, today) == 2
 }
 
 // Pile 1 is dry from 20 August, and pile 2, which the sauna prefers, from 19 September.
@@ -80,6 +76,6 @@ test "a visit's likely pile is the one advised on its first day, or else on its 
   (month, day, days, likely) =
     each((8, 18, 2, none), (8, 18, 3, some(1)), (9, 18, 5, some(1)), (9, 19, 1, some(2)))
   visit = Visit { id: 1, title: "Visit", arrives: day_of(2026, month, day), days }
-  stoves = [sauna, stove(2, longest_log: 33)]
-  expect likely_pile(yard_of([(33, 2026), (50, 2026)]), Rates {}, sauna, stoves, visit) == likely
+  stoves = [kiuas, Stove { ..small_stove, longest_log: 33 }]
+  expect likely_pile(yard_of([(33, 2026), (50, 2026)]), Rates {}, kiuas, stoves, visit) == likely
 }

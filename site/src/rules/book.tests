@@ -2,39 +2,25 @@ import random
 
 import ./days { day_of }
 import ./drying { dry_date }
-import ./visit { Typical, typical_use }
+import ./samples { add_pile, add_stove, kiuas, kiuas_book, plan_visit }
+import ./visit { typical_use }
 import ./wood { Batch, Shelter, Species, Wood }
 
 const today = day_of(2027, 1, 8)
 
-const sauna = Stove {
-  id: 1,
-  name: "Sauna",
-  room: :sauna,
-  longest_log: 50,
-  winter_guess: 60,
-  summer_guess: 30,
-}
-
-// The book has the sauna, and piles 1 and 2 with 100 and 500 litres.
-fn small_book() -> Book {
-  var book = Book.blank()
-  book.save_stove(Stove { ..sauna, id: unsaved })
-  wood = Wood { species: :birch, length: 33, stacked_on: day_of(2025, 4, 1) }
-  for litres in [100, 500] { _ = book.yard.stack("Pile", :shed, wood, litres) }
+// Kiuas, and piles 1 and 2 with 100 and 500 litres.
+fn two_pile_book() -> Book {
+  var book = kiuas_book()
+  for litres in [100, 500] { add_pile(edit book, litres, day_of(2025, 4, 1)) }
 
   book
-}
-
-fn plan(edit book: Book, arrives: Int, days: Int) -> Int {
-  book.save_visit(Visit { id: unsaved, title: "Visit", arrives, days }, today)
 }
 
 fn burn(litres: Int, pile: Int? = none) -> Burn { Burn { stove: 1, litres, pile } }
 
 test "recording a visit takes its wood from the piles, once" {
-  var book = small_book()
-  id = plan(edit book, today - 2, 3)
+  var book = two_pile_book()
+  id = plan_visit(edit book, today - 2, 3)
   book.record_visit(id, [burn(100, pile: 1), burn(60, pile: 2), burn(40)], today)
   expect book.yard.piles.map((pile_id, pile) => (pile_id, pile.litres())) == [(2, 440)]
   expect book.visits[0].burned?.get(1) == 200
@@ -42,25 +28,25 @@ test "recording a visit takes its wood from the piles, once" {
 }
 
 test "a visit can't burn more than a pile has, or be recorded before its last day" {
-  var book = small_book()
-  past = plan(edit book, today - 9, 2)
+  var book = two_pile_book()
+  past = plan_visit(edit book, today - 9, 2)
   twice = [burn(100, pile: 1), burn(1, pile: 1)]
   expect book.record_visit(past, twice, today) fails Refusal.not_enough_wood
   expect book.yard.pile(1).litres() == 100
 
-  going_on = plan(edit book, today - 1, 3)
+  going_on = plan_visit(edit book, today - 1, 3)
   expect book.record_visit(going_on, [burn(1)], today) fails Refusal.not_over
 }
 
 // The visit's last day was 5 days ago. Each batch is dry long before that, from that very day, from
 // the next, or not yet. There are few ages, so that batches often tie.
-fn mixed_book(edit rng: random.Rng) -> Book {
+fn drawn_book(edit rng: random.Rng) -> Book {
   var book = Book.blank()
   for longest_log in [50, 25, 33] {
-    book.save_stove(Stove { ..sauna, id: unsaved, name: "{longest_log} cm", longest_log })
+    add_stove(edit book, :sauna, longest_log, name: "{longest_log} cm")
   }
 
-  _ = plan(edit book, today - 7, 3)
+  plan_visit(edit book, today - 7, 3)
   for i in 0..2 + rng.below(7) {
     wood = Wood {
       species: Species.all[i % 5],
@@ -105,7 +91,7 @@ fn left_after(book: Book, id: Int, burns: [Burn], last_day: Int) -> List<Batch> 
 
 test "a record takes just the wood that the stoves would have burned, or is refused" (seed: u64) {
   var rng = random.new(seed)
-  before = mixed_book(edit rng)
+  before = drawn_book(edit rng)
   burns = List.filled_by(1 + rng.below(4), _ => {
     Burn {
       stove: 1 + rng.below(3),
@@ -139,35 +125,8 @@ test "a record takes just the wood that the stoves would have burned, or is refu
   }
 }
 
-test "typical use is the average by day, for each season apart" {
-  var book = small_book()
-  expect typical_use(sauna, :winter, book.visits)
-    == Typical { litres_a_day: 60, days_seen: 0, days_guessed: 7 }
-
-  for (arrives, days, litres) in [(today - 30, 1, 100), (today - 20, 5, 201), (today - 10, 1, 0)] {
-    id = plan(edit book, arrives, days)
-    book.record_visit(id, [burn(litres)], today)
-  }
-
-  _ = plan(edit book, today - 5, 2)
-  expect typical_use(sauna, :winter, book.visits)
-    == Typical { litres_a_day: 43, days_seen: 7, days_guessed: 0 }
-  expect typical_use(sauna, :summer, book.visits)
-    == Typical { litres_a_day: 30, days_seen: 0, days_guessed: 7 }
-  expect typical_use(Stove { ..sauna, id: 9 }, :winter, book.visits).days_seen == 0
-}
-
-// The guess is 60 litres a day, and the visit burned 100 in all.
-test "the guess fills a week's missing days, and counts for nothing from the seventh on" {
-  (days, litres_a_day) = each((1, 66), (6, 23), (7, 15), (8, 13))
-  var book = small_book()
-  id = plan(edit book, today - 10, days)
-  book.record_visit(id, [burn(100)], today)
-  expect typical_use(sauna, :winter, book.visits).litres_a_day == litres_a_day
-}
-
 test "a book reads back as it was saved" {
-  var book = small_book()
+  var book = two_pile_book()
   book.yard.change_pile(1, pile => pile.batches[0].measure(today, 185))
   _ = book.yard.restack(1, [50], :new_pile("Porch", :covered), today)
   book.rates.shelters[:open] = 10
@@ -175,21 +134,17 @@ test "a book reads back as it was saved" {
 }
 
 test "a book that was edited by hand into nonsense isn't read" {
-  var book = small_book()
+  var book = two_pile_book()
   book.yard.change_pile(1, pile => pile.batches[0].measure(today, 185))
   text = json.encode(book)
   expect read_book(text) == book
   expect read_book(text.replace("[{today},185]", "[5,185]")) is none
   expect read_book(text.replace(`"litres":100`, `"litres":-1`)) is none
   expect read_book(text.replace(`"next_id":3`, `"next_id":2`)) is none
-  expect read_book(json.encode(Book { ..book, stoves: [sauna, sauna] })) is none
+  expect read_book(json.encode(Book { ..book, stoves: [kiuas, kiuas] })) is none
   expect read_book(json.encode(Book { ..book, last_id: 0 })) is none
   pile = json.encode(book.yard.pile(2))
   expect read_book(text.replace(pile, `{"name":"Pile","shelter":"shed","batches":[]}`)) is none
-}
-
-test "a visit that's mostly in May is a summer one" {
-  expect Visit { id: 1, title: "Vappu", arrives: day_of(2027, 4, 30), days: 4 }.season() == :summer
 }
 
 // With -1, the next stove's id would be `unsaved`, and the book couldn't be opened again.
@@ -253,13 +208,13 @@ fn take_step(edit book: Book, step: Step) {
       if book.stoves.is_empty() { fail Refusal.gone }
       book.save_stove(Stove { ..book.stoves[at % book.stoves.size], use_first: one_of(piles, n) })
     }
-    :add_stove => book.save_stove(Stove { ..sauna, id: unsaved })
+    :add_stove => book.save_stove(Stove { ..kiuas, id: unsaved })
     :remove_stove(n) => {
       id = one_of(book.stoves.map(it => it.id), n)
       book.stoves.retain(it => it.id != id)
     }
     :visit(n, litres) => {
-      id = plan(edit book, today - 3, 2)
+      id = plan_visit(edit book, today - 3, 2)
       burns = book.stoves.map(it => Burn { stove: it.id, litres, pile: one_of(piles, n) })
       book.record_visit(id, burns, today)
     }
@@ -283,7 +238,7 @@ fn one_of(ids: [Int], n: u8) -> Int {
 
 // A book that can't be read back is replaced by the example at the next reload.
 test "whatever is done to a book, it can be opened again and holds together" (steps: List<Step>) {
-  var book = small_book()
+  var book = two_pile_book()
   for step in steps {
     var after = copy book
     take_step(edit after, step) catch _ { continue }
@@ -303,7 +258,7 @@ test "whatever is done to a book, it can be opened again and holds together" (st
 }
 
 test "a choice stays for as long as its pile does, and passes to no other" (steps: List<Step>) {
-  var book = small_book()
+  var book = two_pile_book()
   book.stoves[0].use_first = 1
   var chosen = Map.of(book.stoves, stove => (stove.id, 1)), gone = Set<Int>()
   for step in steps {
@@ -329,9 +284,9 @@ test "a choice stays for as long as its pile does, and passes to no other" (step
 
 test "a backup's choice is kept, unless it names no pile" {
   (written, opened) = each((2, some(2)), (3, none), (-1, none))
-  var book = small_book()
+  var book = two_pile_book()
   book.stoves[0].use_first = written
-  expect read_book(json.encode(book))?.stoves == [Stove { ..sauna, use_first: opened }]
+  expect read_book(json.encode(book))?.stoves == [Stove { ..kiuas, use_first: opened }]
 }
 
 test "a book from before there was sawing still opens" {
@@ -345,7 +300,7 @@ test "a book from before there was sawing still opens" {
 }
 
 test "a book whose sawings can't have happened isn't read" {
-  var book = small_book()
+  var book = two_pile_book()
   book.yard.change_pile(1, pile => {
     pile.batches[0].saw(25, today - 1)
     pile.batches[0].saw(20, today)

@@ -4,17 +4,8 @@ import ./advice { recommend }
 import ./book { unsaved }
 import ./days { day_of, month_of }
 import ./pile { Pile }
-import ./visit { Visit }
+import ./samples { kiuas, march_1, plan_visit }
 import ./wood { Batch, Species, Wood }
-
-const sauna = Stove {
-  id: 1,
-  name: "Sauna",
-  room: :sauna,
-  longest_log: 50,
-  winter_guess: 0,
-  summer_guess: 0,
-}
 
 fn stock(id: Int, litres: Int, longest_log: Int = 33, dry_from: Int = 0) -> Stock {
   wood = Wood { species: :birch, length: longest_log, stacked_on: id }
@@ -22,8 +13,8 @@ fn stock(id: Int, litres: Int, longest_log: Int = 33, dry_from: Int = 0) -> Stoc
 }
 
 fn draws(needs: [(Int, Int)], stocks: [Stock]) -> List<(Int, Int?)> {
-  wanted = needs.map(((day, litres)) => Need { day, stay: day, stove: sauna, litres })
-  meet_needs(wanted, stocks, [sauna]).map(draw => (draw.litres, draw.stock))
+  wanted = needs.map(((day, litres)) => Need { day, stay: day, stove: kiuas, litres })
+  meet_needs(wanted, stocks, [kiuas]).map(draw => (draw.litres, draw.stock))
 }
 
 test "a need empties one pile, goes on to the next, and then is short" {
@@ -37,7 +28,7 @@ test "wood that dries later doesn't help an earlier visit, and long wood never d
 }
 
 test "a chosen pile is burned from the day that it's dry until it's gone" {
-  stove = Stove { ..sauna, use_first: 2 }
+  stove = Stove { ..kiuas, use_first: 2 }
   needs = List.filled_by(3, i => Need { day: 5 + i, stay: i, stove, litres: 30 })
   burned = meet_needs(needs, [stock(1, 100), stock(2, 50, dry_from: 6)], [stove])
   expect burned.map(draw => (draw.litres, draw.stock))
@@ -45,7 +36,7 @@ test "a chosen pile is burned from the day that it's dry until it's gone" {
 }
 
 test "a day's wood is still in its pile that morning" {
-  burned = Draw { day: 5, stay: 0, stove: sauna, litres: 30, stock: 0 }
+  burned = Draw { day: 5, stay: 0, stove: kiuas, litres: 30, stock: 0 }
   ahead = Forecast { stocks: [stock(1, 100)], stays: [], draws: [burned] }
   expect ahead.stocks_on(5)[0].litres == 100 and ahead.stocks_on(6)[0].litres == 70
 }
@@ -74,7 +65,7 @@ test "with one batch to a pile and none chosen, no other order would leave less 
   piles: List<(u8, u8, u8)>,
   wanted: List<(u8, u8)>,
 ) {
-  stoves = List.filled_by(3, i => Stove { ..sauna, id: i + 1, longest_log: 30 + i * 10 })
+  stoves = List.filled_by(3, i => Stove { ..kiuas, id: i + 1, longest_log: 30 + i * 10 })
   stocks = List.filled_by(min(piles.size, 6), i => {
     (litres, length, dry_from) = piles[i]
     stock(i + 1, litres, longest_log: 30 + length % 4 * 10, dry_from: dry_from % 8)
@@ -89,11 +80,11 @@ test "with one batch to a pile and none chosen, no other order would leave less 
   expect lacking.sum(draw => draw.litres) == least_lacking(needs, stocks)
 }
 
-const today = day_of(2027, 3, 1)
+const today = march_1
 
 // The batches are small, so that several can go in a day, and there are few ages, so that they tie.
 // Some are dry only from a day of the visit.
-fn mixed_book(seed: u64) -> Book {
+fn drawn_book(seed: u64) -> Book {
   var rng = random.new(seed), book = Book { ..Book.blank(), repeats_visits: false }
   piles = 1 + rng.below(3)
   for i in 0..piles + rng.below(7) {
@@ -119,7 +110,7 @@ fn mixed_book(seed: u64) -> Book {
 
   for room in [Room.sauna, :cottage, :cottage] {
     book.save_stove(Stove {
-      ..sauna,
+      ..kiuas,
       id: unsaved,
       room,
       longest_log: [25, 33, 50, 50][rng.below(4)],
@@ -128,7 +119,7 @@ fn mixed_book(seed: u64) -> Book {
     })
   }
 
-  _ = book.save_visit(Visit { id: unsaved, title: "Visit", arrives: today, days: 5 }, today)
+  plan_visit(edit book, today, 5)
   book
 }
 
@@ -151,7 +142,7 @@ test "the forecast and its flags give the pile that Burn next would from the woo
   seed: u64,
 ) {
   set_time_limit(120s)
-  book = mixed_book(seed)
+  book = drawn_book(seed)
   ahead = forecast(book, today, month_of(today))
   var yard = copy book.yard, lived = List<(Int, Int, Int?)>()
   for day in today..today + 5 {

@@ -1,35 +1,16 @@
 import ./book { unsaved }
 import ./advice { stocks_of }
-import ./visit { Visit }
+import ./samples { add_batch, add_pile, add_stove, plan_visit }
 
 const today = day_of(2027, 1, 8)
 
-fn add_stove(edit book: Book, room: Room, longest_log: Int, litres_a_day: Int) {
-  book.save_stove(Stove {
-    id: unsaved,
-    name: room.label,
-    room,
-    longest_log,
-    winter_guess: litres_a_day,
-    summer_guess: litres_a_day / 2,
-  })
-}
-
-fn add_pile(edit book: Book, length: Int, litres: Int, stacked_on: Int) {
-  _ = book.yard.stack("Pile", :shed, Wood { species: :birch, length, stacked_on }, litres)
-}
-
-fn plan(edit book: Book, arrives: Int, days: Int) {
-  _ = book.save_visit(Visit { id: unsaved, title: "Visit", arrives, days }, today)
-}
-
 // Each July the sauna burns 10 × 50 litres, and each December 5 × 100.
-fn sauna_book(litres: Int) -> Book {
+fn two_visit_book(litres: Int) -> Book {
   var book = Book.blank()
-  add_stove(edit book, :sauna, 50, 100)
-  add_pile(edit book, 50, litres, day_of(2025, 4, 1))
-  plan(edit book, day_of(2027, 7, 1), 10)
-  plan(edit book, day_of(2027, 12, 22), 5)
+  add_stove(edit book, :sauna, 50)
+  add_pile(edit book, litres, day_of(2025, 4, 1), length: 50)
+  plan_visit(edit book, day_of(2027, 7, 1), 10)
+  plan_visit(edit book, day_of(2027, 12, 22), 5)
   book
 }
 
@@ -38,17 +19,17 @@ expect next_stacking_day(day_of(2027, 5, 31)) == day_of(2027, 5, 31)
 expect next_stacking_day(day_of(2027, 6, 1)) == day_of(2028, 4, 1)
 
 test "the summer's saunas come out of the wood before winter's do" {
-  expect outlook_of(sauna_book(1000), today).next_winter(:sauna)
+  expect outlook_of(two_visit_book(1000), today).next_winter(:sauna)
     == Balance { needed: 500, short: 0, first_short_day: none }
-  expect outlook_of(sauna_book(999), today).next_winter(:sauna)
+  expect outlook_of(two_visit_book(999), today).next_winter(:sauna)
     == Balance { needed: 500, short: 1, first_short_day: day_of(2027, 12, 26) }
 }
 
 test "the verdict turns on the last litre, and needs a sauna and a winter visit" {
-  expect outlook_of(sauna_book(1000), today).verdict == :enough(500)
-  expect outlook_of(sauna_book(999), today).verdict == :short(1, day_of(2027, 12, 26))
+  expect outlook_of(two_visit_book(1000), today).verdict == :enough(500)
+  expect outlook_of(two_visit_book(999), today).verdict == :short(1, day_of(2027, 12, 26))
 
-  var book = sauna_book(1000)
+  var book = two_visit_book(1000)
   _ = book.visits.pop()
   expect outlook_of(book, today).verdict == :no_visits
   book.stoves[0].room = :cottage
@@ -58,17 +39,17 @@ test "the verdict turns on the last litre, and needs a sauna and a winter visit"
 // The first visit has 2 days in October and the next has 3 in April, and they need 100 litres each.
 test "a visit across either end of the winter counts for its days inside it" {
   var book = Book { ..Book.blank(), repeats_visits: false }
-  add_stove(edit book, :sauna, 50, 100)
-  plan(edit book, day_of(2027, 9, 26), 7)
-  plan(edit book, day_of(2028, 4, 28), 4)
-  plan(edit book, day_of(2036, 12, 22), 5)
+  add_stove(edit book, :sauna, 50)
+  plan_visit(edit book, day_of(2027, 9, 26), 7)
+  plan_visit(edit book, day_of(2028, 4, 28), 4)
+  plan_visit(edit book, day_of(2036, 12, 22), 5)
   expect outlook_of(book, today).verdict == :short(500, day_of(2027, 10, 1))
 }
 
 test "wood that's too long, or that a reading found wet, doesn't make the sauna's winter" {
-  var book = sauna_book(500)
-  add_pile(edit book, 51, 5000, day_of(2025, 4, 1))
-  add_pile(edit book, 50, 5000, day_of(2025, 4, 1))
+  var book = two_visit_book(500)
+  add_pile(edit book, 5000, day_of(2025, 4, 1), length: 51)
+  add_pile(edit book, 5000, day_of(2025, 4, 1), length: 50)
   expect outlook_of(book, today).verdict == :enough(500)
 
   autumn = day_of(2027, 9, 30)
@@ -77,15 +58,15 @@ test "wood that's too long, or that a reading found wet, doesn't make the sauna'
 }
 
 test "what's wanted before new wood is dry has to be bought, and the rest can be cut" {
-  cut = outlook_of(sauna_book(300), today).cuts[0]
+  cut = outlook_of(two_visit_book(300), today).cuts[0]
   expect (cut.dry_from, cut.to_buy, cut.to_cut) == (some(day_of(2027, 9, 19)), 200, 1500)
-  expect outlook_of(Book { ..sauna_book(300), winters_ahead: 1 }, today).cuts[0].to_cut == 500
-  expect outlook_of(Book { ..sauna_book(300), winters_ahead: 3 }, today).cuts[0].to_cut == 2500
+  expect outlook_of(Book { ..two_visit_book(300), winters_ahead: 1 }, today).cuts[0].to_cut == 500
+  expect outlook_of(Book { ..two_visit_book(300), winters_ahead: 3 }, today).cuts[0].to_cut == 2500
 }
 
 test "the months show the stock as each begins" {
-  var book = sauna_book(800)
-  add_pile(edit book, 33, 100, day_of(2026, 12, 1))
+  var book = two_visit_book(800)
+  add_pile(edit book, 100, day_of(2026, 12, 1))
   months = outlook_of(book, today).months()
   expect months.size == 28
   expect months[0]
@@ -108,14 +89,14 @@ test "after cutting as advised, no more is lacking than it said to buy" (
 ) {
   now = today + days_later
   var book = Book.blank()
-  add_stove(edit book, :sauna, 50, 80)
-  add_stove(edit book, :cottage, 30, 60)
+  add_stove(edit book, :sauna, 50, litres_a_day: 80)
+  add_stove(edit book, :cottage, 30, litres_a_day: 60)
   for (length, size, age) in piles[..min(piles.size, 3)] {
-    add_pile(edit book, 20 + length % 40, 1 + Int(size) * 8, now - Int(age) * 3)
+    add_pile(edit book, 1 + Int(size) * 8, now - Int(age) * 3, length: 20 + length % 40)
   }
 
   for (wait, days) in visits[..min(visits.size, 5)] {
-    plan(edit book, now + Int(wait) * 3, 1 + days % 14)
+    plan_visit(edit book, now + Int(wait) * 3, 1 + days % 14)
   }
 
   book.stoves[0].use_first = choices.0 % 4
@@ -125,7 +106,7 @@ test "after cutting as advised, no more is lacking than it said to buy" (
   advised = outlook_of(book, now)
   for cut in advised.cuts {
     if cut.to_cut > 0 {
-      add_pile(edit book, cut.stove.longest_log, cut.to_cut, advised.stack_on)
+      add_pile(edit book, cut.to_cut, advised.stack_on, length: cut.stove.longest_log)
     }
   }
 
@@ -138,16 +119,16 @@ test "after cutting as advised, no more is lacking than it said to buy" (
 // instead.
 test "cutting as advised may not be enough where another stove has chosen the pile that it spares" {
   var book = Book { ..Book.blank(), repeats_visits: false }
-  add_stove(edit book, :sauna, 50, 100)
-  add_stove(edit book, :cottage, 33, 100)
-  add_stove(edit book, :cottage, 25, 0)
-  add_pile(edit book, 50, 2000, day_of(2025, 4, 1))
-  add_pile(edit book, 25, 1400, day_of(2025, 4, 1))
-  plan(edit book, day_of(2027, 12, 10), 10)
+  add_stove(edit book, :sauna, 50)
+  add_stove(edit book, :cottage, 33)
+  add_stove(edit book, :cottage, 25, litres_a_day: 0)
+  add_pile(edit book, 2000, day_of(2025, 4, 1), length: 50)
+  add_pile(edit book, 1400, day_of(2025, 4, 1), length: 25)
+  plan_visit(edit book, day_of(2027, 12, 10), 10)
   book.stoves[0].use_first = 2
   expect outlook_of(book, today).cuts.map(cut => cut.to_cut) == [0, 300, 0]
 
-  add_pile(edit book, 33, 300, day_of(2027, 4, 1))
+  add_pile(edit book, 300, day_of(2027, 4, 1))
   expect outlook_of(book, today).cuts.map(cut => cut.to_cut) == [0, 200, 0]
 }
 
@@ -157,32 +138,31 @@ test "nor may buying as advised be, where it leaves a mixed pile's long logs on 
   now = day_of(2027, 3, 1)
   var book = Book { ..Book.blank(), repeats_visits: false }
   for (room, longest_log) in [(Room.cottage, 50), (:cottage, 33), (:sauna, 25)] {
-    add_stove(edit book, room, longest_log, 100)
+    add_stove(edit book, room, longest_log)
   }
 
   for (length, litres, age) in [(33, 400, 10), (50, 100, 900), (50, 300, 900)] {
-    add_pile(edit book, length, litres, now - age)
+    add_pile(edit book, litres, now - age, length: length)
   }
 
-  short = Wood { species: :birch, length: 25, stacked_on: now - 400 }
-  book.yard.change_pile(3, pile => pile.add(Batch(short, 200, :shed)))
-  plan(edit book, day_of(2027, 9, 9), 10)
+  add_batch(edit book, 200, now - 400, length: 25, pile_id: 3)
+  plan_visit(edit book, day_of(2027, 9, 9), 10)
   expect outlook_of(book, now).cuts.map(it => (it.to_buy, it.to_cut))
     == [(50, 0), (0, 50), (0, 400)]
 
-  add_pile(edit book, 50, 50, now - 1000)
-  add_pile(edit book, 33, 50, day_of(2027, 4, 1))
-  add_pile(edit book, 25, 400, day_of(2027, 4, 1))
+  add_pile(edit book, 50, now - 1000, length: 50)
+  add_pile(edit book, 50, day_of(2027, 4, 1))
+  add_pile(edit book, 400, day_of(2027, 4, 1), length: 25)
   expect outlook_of(book, now).cuts.map(it => (it.to_buy, it.to_cut)) == [(0, 0), (0, 0), (0, 50)]
 }
 
 // Both burn for three days, which leaves 100 litres for the fourth.
 test "when a day's wood won't stretch to both stoves, the sauna is served first" {
   var book = Book.blank()
-  add_stove(edit book, :cottage, 50, 100)
-  add_stove(edit book, :sauna, 50, 100)
-  add_pile(edit book, 50, 700, day_of(2025, 4, 1))
-  plan(edit book, day_of(2027, 12, 22), 5)
+  add_stove(edit book, :cottage, 50)
+  add_stove(edit book, :sauna, 50)
+  add_pile(edit book, 700, day_of(2025, 4, 1), length: 50)
+  plan_visit(edit book, day_of(2027, 12, 22), 5)
   outlook = outlook_of(book, today)
   expect outlook.next_winter(:sauna).short == 100 and outlook.next_winter(:cottage).short == 200
 }
@@ -190,9 +170,9 @@ test "when a day's wood won't stretch to both stoves, the sauna is served first"
 // August and September need 61 × 50 litres, which leaves 2,000 for October's 31 × 100.
 test "the October days of a long summer stay are winter days" {
   var book = Book.blank()
-  add_stove(edit book, :sauna, 50, 100)
-  add_pile(edit book, 50, 5050, day_of(2025, 4, 1))
-  plan(edit book, day_of(2027, 8, 1), 92)
+  add_stove(edit book, :sauna, 50)
+  add_pile(edit book, 5050, day_of(2025, 4, 1), length: 50)
+  plan_visit(edit book, day_of(2027, 8, 1), 92)
   expect outlook_of(book, today).verdict == :short(1100, day_of(2027, 10, 21))
 }
 
@@ -237,19 +217,19 @@ test "each room lacks on each date just what it would by living through the days
 ) {
   now = day_of(2027, 4, 20) + days_later / 2
   var book = Book { ..Book.blank(), repeats_visits: not last_year.is_empty() }
-  for room in [Room.cottage, :sauna] { add_stove(edit book, room, 50, 100) }
+  for room in [Room.cottage, :sauna] { add_stove(edit book, room, 50) }
 
   for (size, wait) in piles[..min(piles.size, 3)] {
-    add_pile(edit book, 33, 1 + Int(size) * 15, day_of(2026, 8, 1) + wait)
+    add_pile(edit book, 1 + Int(size) * 15, day_of(2026, 8, 1) + wait)
   }
 
   for (wait, days) in last_year[..min(last_year.size, 3)] {
-    plan(edit book, now - 365 + wait / 2, 1 + days % 20)
+    plan_visit(edit book, now - 365 + wait / 2, 1 + days % 20)
     book.visits[book.visits.size - 1].burned = Map()
   }
 
   for (wait, days) in visits[..min(visits.size, 4)] {
-    plan(edit book, now - 20 + wait / 2, 1 + days % 60)
+    plan_visit(edit book, now - 20 + wait / 2, 1 + days % 60)
   }
 
   outlook = outlook_of(book, now)

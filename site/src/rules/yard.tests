@@ -2,19 +2,10 @@ import ./advice { recommend }
 import ./days { day_of }
 import ./drying { curve_of, dry_date }
 import ./rates { Rates }
-import ./stove { Stove }
+import ./samples { kiuas }
 
 const old_birch = Wood { species: :birch, length: 33, stacked_on: 20_000 }
 const new_pine = Wood { species: :pine, length: 50, stacked_on: 20_400 }
-
-const sauna = Stove {
-  id: 1,
-  name: "Sauna",
-  room: :sauna,
-  longest_log: 50,
-  winter_guess: 0,
-  summer_guess: 0,
-}
 
 // Pile 1 has 1,000 litres of birch in the shed, and pile 2 has 600 of pine in the open.
 fn two_piles() -> Yard {
@@ -54,12 +45,12 @@ test "a half that was measured wet keeps its reading when it's put back, and isn
   var yard = two_piles()
   half = yard.restack(1, [400], :new_pile("Half", :shed), 20_500)
   yard.change_pile(half, pile => pile.batches[0].measure(20_501, 350))
-  expect recommend(yard, Rates {}, sauna, [sauna], 20_502) == 1
+  expect recommend(yard, Rates {}, kiuas, [kiuas], 20_502) == 1
 
   _ = yard.restack(half, [400], :onto(1), 20_502)
   expect contents(yard, 1) == [(old_birch, 600), (old_birch, 400)]
   expect yard.pile(1).batches.map(batch => batch.readings.values()) == [[], [350]]
-  expect recommend(yard, Rates {}, sauna, [sauna], 20_502) is none
+  expect recommend(yard, Rates {}, kiuas, [kiuas], 20_502) is none
 }
 
 // The shed's date is the one in drying.tests.
@@ -103,7 +94,7 @@ test "only a batch that's parted has to be without a later reading, and other re
 test "burning takes the oldest batch first" {
   var yard = two_piles()
   _ = yard.restack(1, [200], :onto(2), 20_500)
-  yard.change_pile(2, pile => pile.burn(250, sauna, Rates {}, 21_500))
+  yard.change_pile(2, pile => pile.burn(250, kiuas, Rates {}, 21_500))
   expect contents(yard, 2) == [(new_pine, 550)]
 }
 

@@ -2,12 +2,13 @@
 // screen gives it the right ones, by asking them all about the same pile.
 import test_tabs { BrowserTab, css, wait }
 
-import ../helpers {
-  add_pile, add_range, book_with_visit, open_book, plan_visit, shore_book, small_book,
-}
+import ../helpers { open_book }
 import ../rules/book { Book, read_book, unsaved }
 import ../rules/days { day_of }
-import ../rules/stove { Stove }
+import ../rules/samples {
+  add_batch, add_pile, add_range, add_stove, book_with_visit, last_month, long_ago, plan_visit,
+  shore_book, small_book, with_two_weeks,
+}
 import ../rules/wood { Batch, Wood }
 
 with test_tabs
@@ -102,21 +103,6 @@ test "whether new wood is in time for the sauna doesn't depend on the cottage's 
     .is_visible("Wood that's in the shed by 1 Apr 2027 will be dry in time.")
 }
 
-const long_ago = day_of(2024, 4, 1)
-const last_month = day_of(2027, 2, 1)
-
-// Each stove wants 700 litres in March, and 700 in December.
-fn with_two_weeks(take book: Book) -> Book {
-  plan_visit(edit book, day_of(2027, 3, 6), 7)
-  plan_visit(edit book, day_of(2027, 12, 20), 7)
-  book
-}
-
-fn with_range(take book: Book) -> Book {
-  book.save_stove(Stove { ..small_book().stoves[1], id: unsaved })
-  book
-}
-
 fn job_card(tab: BrowserTab) -> List<Text> { tab.texts(css("#next-job .figure, #next-job p")) }
 
 // The total to cut, and then each stove's wood to buy.
@@ -153,8 +139,7 @@ test "dry metre logs are sawn, in place of buying and cutting" {
 
 test "two fresh baskets are moved off a dry pile, which is less work than moving the dry wood" {
   var book = with_two_weeks(shore_book(4000, stacked_on: long_ago))
-  fresh = Wood { species: :birch, length: 33, stacked_on: last_month }
-  book.yard.change_pile(1, pile => pile.add(Batch(fresh, 100, :shed)))
+  add_batch(edit book, 100, last_month)
   tab = open_book(book, "/")
   expect cut_and_buy(tab) == ["Nothing", "Buy 0.70 m³ of dry wood."]
   expect job_card(tab) == [
@@ -180,18 +165,16 @@ test "uncovered wood is put under a roof in time for winter" {
 }
 
 test "the sauna's December wood isn't sawn for the range" {
-  tab = open_book(
-    with_range(with_two_weeks(shore_book(1400, stacked_on: long_ago, length: 50))),
-    "/",
-  )
+  var book = with_two_weeks(shore_book(1400, stacked_on: long_ago, length: 50))
+  add_range(edit book)
+  tab = open_book(book, "/")
   expect cut_and_buy(tab) == ["0.70 m³", "Buy 0.70 m³ of dry wood."] and job_card(tab).is_empty()
 }
 
 test "what the sauna can spare is sawn for the range" {
-  tab = open_book(
-    with_range(with_two_weeks(shore_book(2100, stacked_on: long_ago, length: 50))),
-    "/",
-  )
+  var book = with_two_weeks(shore_book(2100, stacked_on: long_ago, length: 50))
+  add_range(edit book)
+  tab = open_book(book, "/")
   expect job_card(tab)[0] == "Saw 0.70 m³ to 33 cm"
   expect job_card(tab)[2] == "That leaves nothing to buy and 0.70 m³ to cut."
 
@@ -236,9 +219,7 @@ test "the job is beside the spring cut, and fits a phone" {
 // Only Shore is big enough for two stoves' week in March, and 40 cm is the longest that two take.
 test "the job is found among 30 piles of three batches, for four stoves" {
   var book = with_two_weeks(shore_book(1400, stacked_on: long_ago, length: 100))
-  for longest_log in [25, 30, 40] {
-    book.save_stove(Stove { ..small_book().stoves[1], id: unsaved, longest_log })
-  }
+  for longest_log in [25, 30, 40] { add_stove(edit book, :cottage, longest_log) }
 
   for i in 2..=30 {
     wood = Wood { species: :aspen, length: 100, stacked_on: long_ago + i }
@@ -261,7 +242,7 @@ fn warns_of_choice(tab: BrowserTab) -> Bool { tab.texts(css("#spring-cut p")).ha
 fn shore_and_shed(arrives: Int) -> Book {
   var book = shore_book(1400)
   add_range(edit book)
-  add_pile(edit book, "Shed", 2000, long_ago, length: 50)
+  add_pile(edit book, 2000, long_ago, length: 50, name: "Shed")
   plan_visit(edit book, arrives, 10)
   book
 }
@@ -272,7 +253,7 @@ test "with a chosen pile, the card says that what I'm told to buy may be too lit
   first = open_book(book, "/")
   expect cut_and_buy(first) == ["Nothing", "Buy 0.30 m³ of dry wood."] and warns_of_choice(first)
 
-  add_pile(edit book, "Bought", 300, long_ago)
+  add_pile(edit book, 300, long_ago, name: "Bought")
   again = open_book(book, "/")
   expect cut_and_buy(again) == ["Nothing", "Buy 0.20 m³ of dry wood."] and warns_of_choice(again)
 }

@@ -1,7 +1,8 @@
 import test_tabs { BrowserTab, css, open_blank_tab, open_tab }
 
-import ../helpers { open_book, small_book }
+import ../helpers { open_book }
 import ../rules/days { day_of }
+import ../rules/samples { small_book }
 
 with test_tabs
 

@@ -1,11 +1,11 @@
 import test_tabs { BrowserTab, css, wait }
 
-import ../helpers {
-  add_batch, add_pile, add_range, book_with_visit, open_book, plan_visit, shore_book,
-}
+import ../helpers { open_book }
 import ../rules/book { Book }
 import ../rules/days { day_of }
-import ../rules/wood { Batch, Wood }
+import ../rules/samples {
+  add_batch, add_pile, add_range, book_with_visit, plan_visit, shore_book, with_two_weeks,
+}
 
 with test_tabs
 
@@ -59,10 +59,8 @@ fn mixed_shore_book(short_litres: Int) -> Book {
   var book = shore_book(700, stacked_on: day_of(2024, 4, 1), length: 50)
   add_range(edit book)
   add_batch(edit book, short_litres, day_of(2025, 4, 1))
-  add_pile(edit book, "Porch", 700, day_of(2025, 5, 1))
-  for arrives in [day_of(2027, 3, 6), day_of(2027, 12, 20)] { plan_visit(edit book, arrives, 7) }
-
-  book
+  add_pile(edit book, 700, day_of(2025, 5, 1), name: "Porch")
+  with_two_weeks(book)
 }
 
 test "a small stove goes to a pile on the very day that its long logs are gone" {
@@ -84,7 +82,7 @@ test "no cut or job is advised for wood that burning will uncover" {
 test "a pile is as old as the wood that's left in it" {
   var book = shore_book(200, stacked_on: day_of(2023, 4, 1))
   add_batch(edit book, 1000, day_of(2025, 4, 1))
-  add_pile(edit book, "Porch", 1000, day_of(2024, 4, 1))
+  add_pile(edit book, 1000, day_of(2024, 4, 1), name: "Porch")
   plan_visit(edit book, day_of(2027, 3, 6), 2)
   tab = open_book(book, "/")
   look_at(tab, day_of(2027, 3, 8))
@@ -93,8 +91,7 @@ test "a pile is as old as the wood that's left in it" {
 
 test "of two batches of one age, the picture loses the one that's listed first" {
   var book = shore_book(200)
-  pine = Wood { ..book.yard.pile(1).batches[0].wood, species: :pine }
-  book.yard.change_pile(1, pile => pile.add(Batch(pine, 200, :shed)))
+  add_batch(edit book, 200, day_of(2025, 4, 1), species: :pine)
   plan_visit(edit book, day_of(2027, 3, 6), 2)
   tab = open_book(book, "/")
   look_at(tab, day_of(2027, 3, 8))

@@ -1,7 +1,8 @@
 import test_tabs { css }
 
-import ../helpers { book_with_visit, open_book }
+import ../helpers { open_book }
 import ../rules/days { day_of }
+import ../rules/samples { book_with_visit }
 
 with test_tabs
 

@@ -1,15 +1,14 @@
 import test_tabs { BrowserTab, css, open_blank_tab, wait }
 
-import ../helpers {
-  add_past_visit, add_range, book_with_visit, open_book, plan_visit, shore_book, small_book,
-}
+import ../helpers { open_book }
 import ../rules/book { Book, unsaved }
 import ../rules/days { day_of }
-import ../rules/stove { Stove }
+import ../rules/samples {
+  add_past_visit, add_range, add_stove, book_with_visit, christmas, plan_visit, shore_book,
+  small_book,
+}
 
 with test_tabs
-
-const christmas = day_of(2027, 12, 20)
 
 // Moves the clock on from 1 March 2027.
 fn wait_until(day: Int) {
@@ -198,7 +197,7 @@ test "a visit that's past and not recorded can be warned of today" {
 
 test "what the cottage lacks before next winter doesn't change the headline" {
   var book = shore_book(1000)
-  book.save_stove(Stove { ..book.stoves[0], id: unsaved, room: :cottage, longest_log: 30 })
+  add_stove(edit book, :cottage, 30)
   for arrives in [day_of(2027, 3, 6), christmas] { plan_visit(edit book, arrives, 3) }
 
   tab = open_book(book, "/")
@@ -238,7 +237,7 @@ test "only the days before a pile is dry need bought wood" {
 // Both burn for two days, and the sauna gets the last 100 litres on the third.
 test "two stoves that share a pile both burn from it until it's gone" {
   var book = shore_book(500)
-  book.save_stove(Stove { ..book.stoves[0], id: unsaved, name: "Range", room: :cottage })
+  add_stove(edit book, :cottage, 50)
   plan_visit(edit book, christmas, 5)
   expect open_book(book, "/").texts(css("#next-winter .figure"))
     == ["0.20 m³ short", "0.30 m³ short"]

@@ -1,7 +1,8 @@
 import test_tabs { css, open_tab }
 
-import ../helpers { add_past_visit, open_book, shore_book, small_book }
+import ../helpers { open_book }
 import ../rules/days { day_of }
+import ../rules/samples { add_past_visit, shore_book, small_book }
 
 with test_tabs
 

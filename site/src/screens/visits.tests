@@ -1,7 +1,8 @@
 import test_tabs { BrowserTab, css }
 
-import ../helpers { open_book, small_book }
+import ../helpers { open_book }
 import ../rules/days { day_of }
+import ../rules/samples { small_book }
 import ../rules/wood { Wood }
 
 with test_tabs
