@@ -1,7 +1,7 @@
 // In a page test, today is 1 March 2027.
 import test_tabs { css, open_tab }
 
-import ./helpers { open_book }
+import ./helpers { open_book, pile_names }
 import ./rules/book { Book, Burn, unsaved }
 import ./rules/days { day_of }
 import ./rules/samples { small_book }
@@ -13,8 +13,7 @@ with test_tabs
 
 test "the first visit shows the example's piles" {
   tab = open_tab("/piles")
-  expect tab.texts(css(".pile-card h2"))
-    == ["Back wall", "Porch", "Door side", "Shore stack", "Storm pine"]
+  expect pile_names(tab) == ["Back wall", "Porch", "Door side", "Shore stack", "Storm pine"]
   expect tab.is_visible("7.50 m³ stacked, of which 4.20 m³ is in dry piles")
 }
 

@@ -1,7 +1,6 @@
 import test_tabs { BrowserTab, css, role }
 
-import ../helpers { open_book }
-import ../rules/book { read_book }
+import ../helpers { open_book, pile_names, refusal, stored_book }
 import ../rules/samples { small_book }
 
 with test_tabs
@@ -13,7 +12,7 @@ fn note_reading(tab: BrowserTab, percent: Str, date: Str) {
   tab.click("Save")
 }
 
-fn choose(tab: BrowserTab, item: Str) {
+fn use_menu(tab: BrowserTab, item: Str) {
   tab.click("More for this pile")
   tab.click(item)
 }
@@ -40,13 +39,13 @@ test "a second reading on one day replaces the first" {
 test "a reading from before the wood was stacked is refused" {
   tab = open_book(small_book(), "/piles/1")
   note_reading(tab, "26", "2026-03-31")
-  expect tab.texts(css("dialog .alert"))
+  expect refusal(tab)
     == ["This wood was stacked there on 1 Apr 2026, so the date can't be earlier."]
 }
 
 test "fresh wood holds its pile back until it's removed" {
   tab = open_book(small_book(), "/piles/1")
-  choose(tab, "Add fresh wood")
+  use_menu(tab, "Add fresh wood")
   tab.type("Amount, stacked m³", "0.5")
   tab.click("Add the wood")
   expect tab.is_visible("1.50 m³ · Birch, up to 50 cm, in the woodshed")
@@ -58,7 +57,7 @@ test "fresh wood holds its pile back until it's removed" {
 
 test "fresh wood dries under its own pile's shelter" {
   tab = open_book(small_book(), "/piles/2")
-  choose(tab, "Add fresh wood")
+  use_menu(tab, "Add fresh wood")
   tab.type("Amount, stacked m³", "0.5")
   tab.click("Add the wood")
   expect tab.texts(css(".history"))[1] == "Stacked 1 Mar 2027 under a cover."
@@ -71,7 +70,7 @@ test "a correction that leaves the amount as it's shown doesn't round it" {
   tab.click("Correct")
   tab.type("Log length, cm", "33")
   tab.click("Save")
-  saved = read_book(tab.stored(:local, "firewood-book") else "") else panic("it can't be read")
+  saved = stored_book(tab)
   expect saved.yard.pile(1).batches.map(it => (Int(it.wood.length), Int(it.litres))) == [(33, 975)]
 }
 
@@ -87,15 +86,15 @@ test "a correction keeps the batch's readings" {
 
 test "a pile can be renamed, removed and brought back" {
   tab = open_book(small_book(), "/piles/1")
-  choose(tab, "Rename")
+  use_menu(tab, "Rename")
   tab.type("Name", "Liiteri")
   tab.press("enter")
   expect tab.is_visible(role(:heading, "Liiteri"))
 
-  choose(tab, "Remove the pile")
-  expect tab.texts(css(".pile-card h2")) == ["Shore"]
+  use_menu(tab, "Remove the pile")
+  expect pile_names(tab) == ["Shore"]
   tab.click("Undo")
-  expect tab.texts(css(".pile-card h2")) == ["Liiteri", "Shore"]
+  expect pile_names(tab) == ["Liiteri", "Shore"]
 }
 
 // The chart runs for 394 days and up to 60%, and 1 May is 30 days in.

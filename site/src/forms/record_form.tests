@@ -1,7 +1,7 @@
 // Which wood a record takes, and what the other screens then say.
 import test_tabs { BrowserTab, css }
 
-import ../helpers { open_book }
+import ../helpers { open_book, outside, refusal }
 import ../rules/book { Book }
 import ../rules/days { day_of }
 import ../rules/samples { add_batch, add_range, christmas, plan_visit, shore_book }
@@ -21,9 +21,10 @@ fn fill_in(tab: BrowserTab, line: Str, baskets: Int, from: Str) {
   tab.type("From which pile for {line}", from)
 }
 
-fn refusal(tab: BrowserTab) -> List<Text> {
+// Presses Record, and returns the refusal if there's one.
+fn try_to_record(tab: BrowserTab) -> List<Text> {
   tab.click("Record")
-  tab.texts(css("dialog .alert"))
+  refusal(tab)
 }
 
 // The amount and length of each of Shore's batches.
@@ -57,9 +58,9 @@ test "a record of more than fits the stove is refused, and changes nothing" {
   tab = open_last_week(half_sawn_book())
   before = tab.stored(:local, "firewood-book")
   fill_in(tab, "Kiuas", 11, "Shore (20.0 baskets)")
-  expect refusal(tab) == ["There isn't that much wood in the pile that fits Kiuas."]
+  expect try_to_record(tab) == ["There isn't that much wood in the pile that fits Kiuas."]
   tab.type("Baskets in Kiuas", "21")
-  expect refusal(tab) == ["There isn't that much wood in the pile."]
+  expect try_to_record(tab) == ["There isn't that much wood in the pile."]
   expect tab.stored(:local, "firewood-book") == before
 }
 
@@ -86,7 +87,6 @@ test "the stove that takes shorter logs gets its wood first" {
   expect in_shore(tab) == ["0.20 m³", "50 cm"]
 }
 
-const outside = "Wood that isn't in the book"
 const say_which = "Say which pile Kiuas burned from."
 
 // No pile is suggested, since the visit ended over 30 days ago.
@@ -108,18 +108,18 @@ test "an old visit's baskets are refused until I say where they came from" {
   tab = open_last_christmas(shore_book(1000))
   before = tab.stored(:local, "firewood-book")
   tab.type("Baskets in Kiuas", "14")
-  expect refusal(tab) == [say_which] and sources(tab) == ["Choose a pile"]
+  expect try_to_record(tab) == [say_which] and sources(tab) == ["Choose a pile"]
   expect tab.stored(:local, "firewood-book") == before
 
   tab.type("From which pile for Kiuas", from)
-  expect refusal(tab).is_empty()
+  expect try_to_record(tab).is_empty()
   expect in_shore(tab)[0] == left and headline_and_advice(tab)[0] == headline
 }
 
 test "a stove that burned nothing needs no pile" {
   tab = open_last_christmas(shore_book(1000))
   tab.type("Baskets in Kiuas", "0")
-  expect refusal(tab).is_empty() and tab.count(css("tbody tr")) == 1
+  expect try_to_record(tab).is_empty() and tab.count(css("tbody tr")) == 1
 }
 
 test "an extra line needs a pile, unless it's left blank" {
@@ -127,10 +127,11 @@ test "an extra line needs a pile, unless it's left blank" {
   tab.type("Baskets in Kiuas", "4")
   tab.click("Also from another pile")
   tab.type("Baskets in Kiuas, also", "10")
-  expect refusal(tab) == [say_which] and sources(tab) == ["Shore (20.0 baskets)", "Choose a pile"]
+  expect try_to_record(tab) == [say_which]
+    and sources(tab) == ["Shore (20.0 baskets)", "Choose a pile"]
 
   tab.type("Baskets in Kiuas, also", "")
-  expect refusal(tab).is_empty() and in_shore(tab)[0] == "0.80 m³"
+  expect try_to_record(tab).is_empty() and in_shore(tab)[0] == "0.80 m³"
 }
 
 test "the refusal names the first stove that lacks a pile, even if that's on its extra line" {
@@ -139,11 +140,11 @@ test "the refusal names the first stove that lacks a pile, even if that's on its
   tab = open_last_christmas(book)
   tab.type("Baskets in Kiuas", "0")
   tab.type("Baskets in Range", "0.1")
-  expect refusal(tab) == ["Say which pile Range burned from."]
+  expect try_to_record(tab) == ["Say which pile Range burned from."]
 
   tab.click(css("fieldset:first-of-type .link"))
   tab.type("Baskets in Kiuas, also", "1")
-  expect refusal(tab) == [say_which]
+  expect try_to_record(tab) == [say_which]
 }
 
 test "a book with no piles has none to choose" {
@@ -153,6 +154,6 @@ test "a book with no piles has none to choose" {
   tab.click("Also from another pile")
   for line in ["Kiuas", "Kiuas, also"] { tab.type("Baskets in {line}", "7") }
 
-  expect tab.texts(css("dialog option")) == [outside, outside] and refusal(tab).is_empty()
+  expect tab.texts(css("dialog option")) == [outside, outside] and try_to_record(tab).is_empty()
   expect tab.texts(css("tbody td"))[3] == "14.0"
 }

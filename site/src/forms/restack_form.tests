@@ -1,6 +1,6 @@
 import test_tabs { BrowserTab, css }
 
-import ../helpers { open_book }
+import ../helpers { burn_next, open_book, pile_names, refusal }
 import ../rules/book { Book }
 import ../rules/days { day_of }
 import ../rules/samples { shore_book, small_book }
@@ -41,7 +41,7 @@ test "a split suggests the lowest number that's free, and takes any name" {
   tab.type("Name", "Shore 3")
   tab.click("Move the wood")
   tab.click("Woodpiles")
-  expect tab.texts(css(".pile-card h2")) == ["Shore", "Shore 3", "Shore 3"]
+  expect pile_names(tab) == ["Shore", "Shore 3", "Shore 3"]
 }
 
 test "a pile that's restacked onto another keeps its age, and the page follows it" {
@@ -73,10 +73,10 @@ test "too much wood, or none, is refused with a reason" {
   tab.click("Split")
   tab.type(css(portion), "0.61")
   tab.click("Move the wood")
-  expect tab.texts(css("dialog .alert")) == ["There isn't that much wood in the pile."]
+  expect refusal(tab) == ["There isn't that much wood in the pile."]
   tab.type(css(portion), "")
   tab.click("Move the wood")
-  expect tab.texts(css("dialog .alert")) == ["Say how much wood to move."]
+  expect refusal(tab) == ["Say how much wood to move."]
   tab.press("escape")
   expect tab.is_disabled("Undo") and tab.count(css("dialog[open]")) == 0
 }
@@ -120,18 +120,6 @@ fn saw_in_place(tab: BrowserTab, amount: Str, length: Str, date: Str) {
   tab.type("To", "This pile")
   tab.type("Sawn on", date)
   tab.click("Saw the wood")
-}
-
-// Reads why the open form was refused, and closes it.
-fn refusal(tab: BrowserTab) -> List<Text> {
-  reason = tab.texts(css("dialog .alert"))
-  tab.click("Cancel")
-  reason
-}
-
-fn burn_next(tab: BrowserTab) -> List<Text> {
-  tab.click("Overview")
-  tab.texts(css("#burn-next .figure"))
 }
 
 test "a sawing is shown before it's made, leaves the wood as wet as it was, and can be undone" {
@@ -179,14 +167,17 @@ test "wood that's sawn twice in its pile keeps both sawings, which later changes
   tab.type("Log length, cm", "50")
   tab.click("Save")
   expect refusal(tab) == ["This wood was sawn from 50 cm, so it must be shorter than that."]
+  tab.click("Cancel")
   tab.click("Correct")
   tab.type("Split and stacked on", "2026-06-02")
   tab.click("Save")
   expect refusal(tab) == ["This wood was sawn on 1 Jun 2026, so the date can't be later."]
+  tab.click("Cancel")
   tab.click("Restack")
   tab.type("Moved on", "2027-02-28")
   tab.click("Move the wood")
   expect refusal(tab) == ["This wood was sawn on 1 Mar 2027, so the date can't be earlier."]
+  tab.click("Cancel")
   expect tab.is_disabled("Undo")
 }
 
@@ -214,6 +205,7 @@ test "a sawing that can't have happened is refused with a reason, and changes no
   ] {
     saw_in_place(tab, amount, length, date)
     expect refusal(tab) == [reason]
+    tab.click("Cancel")
   }
 
   expect tab.stored(:local, "firewood-book") == before
@@ -274,7 +266,7 @@ test "a split that's dated before a reading is refused until the reading is remo
   tab = open_measured_pile()
   before = tab.stored(:local, "firewood-book")
   move_into_the_open(tab, "Split", "2026-04-15")
-  expect tab.texts(css("dialog .alert")) == [
+  expect refusal(tab) == [
     "That wood was measured later. Remove the reading, move the wood, and enter the reading again where it belongs.",
   ]
   expect tab.stored(:local, "firewood-book") == before

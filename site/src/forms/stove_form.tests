@@ -1,7 +1,7 @@
 // Choosing a pile to use up first, and what every screen then says.
 import test_tabs { BrowserTab, css, open_blank_tab, open_tab }
 
-import ../helpers { open_book }
+import ../helpers { burn_next, open_book, stored_book }
 import ../rules/book { read_book }
 import ../rules/samples { small_book }
 
@@ -57,11 +57,6 @@ fn choices(tab: BrowserTab) -> List<Text> {
   }
 
   shown
-}
-
-fn burn_next(tab: BrowserTab) -> List<Text> {
-  tab.click("Overview")
-  tab.texts(css("#burn-next .entry :is(.figure, p.muted)"))
 }
 
 // Each pile's flags, name and amount.
@@ -151,7 +146,7 @@ test "choosing changes nothing else in the book, and editing the stove keeps the
 
   var book = read_book(saved_book) else panic("it can't be read")
   book.stoves[1] = Stove { ..book.stoves[1], longest_log: 35, use_first: 3 }
-  expect read_book(tab.stored(:local, "firewood-book") else "") == book
+  expect stored_book(tab) == book
 }
 
 // Shed is too long for Range, and Shore is wet.

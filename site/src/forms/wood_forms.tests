@@ -1,6 +1,6 @@
 import test_tabs { BrowserTab, css, open_tab }
 
-import ../helpers { open_book }
+import ../helpers { open_book, pile_names }
 import ../rules/samples { small_book }
 
 with test_tabs
@@ -12,8 +12,6 @@ fn begin_a_pile() -> BrowserTab {
   tab.type("Amount, stacked m³", "1.25")
   tab
 }
-
-fn pile_names(tab: BrowserTab) -> List<Text> { tab.texts(css(".pile-card h2")) }
 
 test "a new pile is listed with its dry date, and is still there after a reload" {
   tab = begin_a_pile()

@@ -2,7 +2,7 @@
 // screen gives it the right ones, by asking them all about the same pile.
 import test_tabs { BrowserTab, css, wait }
 
-import ../helpers { open_book }
+import ../helpers { open_book, stored_book }
 import ../rules/book { Book, read_book, unsaved }
 import ../rules/days { day_of }
 import ../rules/samples {
@@ -204,7 +204,7 @@ test "the form takes just the job's litres, though the batch is a little more or
   (in_batch, afterward) = each((1403, "3 1400"), (1397, "1397"))
   tab = open_book(with_two_weeks(shore_book(in_batch, stacked_on: long_ago, length: 100)), "/")
   do_the_job(tab, "Saw the wood")
-  saved = read_book(tab.stored(:local, "firewood-book") else "") else panic("it can't be read")
+  saved = stored_book(tab)
   expect saved.yard.piles.values().map(pile => "{pile.litres()}").join(" ") == afterward
 }
 

@@ -1,6 +1,6 @@
 import test_tabs { BrowserTab, css, open_blank_tab, open_tab }
 
-import ../helpers { open_book }
+import ../helpers { open_book, pile_names }
 import ../rules/days { day_of }
 import ../rules/samples { small_book }
 
@@ -11,15 +11,11 @@ fn open_file(tab: BrowserTab, contents: Str) {
   tab.type("Open a backup", "book.json")
 }
 
-fn pile_names(tab: BrowserTab) -> List<Text> {
-  tab.click("Woodpiles")
-  tab.texts(css(".pile-card h2"))
-}
-
 test "the example gives way to an empty book, which stays after a reload" {
   tab = open_tab("/")
   tab.click("Start my own book")
   tab.reload()
+  tab.click("Woodpiles")
   expect pile_names(tab).is_empty() and not tab.is_visible("Start my own book")
 }
 
@@ -29,6 +25,7 @@ test "an example that has been changed is asked about, and can be kept" {
   tab.click("Start my own book")
   tab.click("Cancel")
   tab.click("Keep this one as mine")
+  tab.click("Woodpiles")
   expect pile_names(tab).size == 5 and not tab.is_visible("Start my own book")
 }
 
@@ -39,11 +36,13 @@ test "a backup brings back a book that was emptied" {
   expect backup.name == "firewood-book-2027-03-01.json"
   tab.click("Start an empty book")
   tab.click("Replace it")
+  tab.click("Woodpiles")
   expect pile_names(tab).is_empty()
 
   tab.click("Settings")
   open_file(tab, backup.text())
   tab.click("Replace it")
+  tab.click("Woodpiles")
   expect pile_names(tab) == ["Shed", "Shore"]
 }
 
@@ -64,6 +63,7 @@ test "a file that isn't a book changes nothing" {
   tab = open_book(small_book(), "/settings")
   open_file(tab, "\{}")
   expect tab.is_visible("That file isn't a firewood book, so nothing was changed.")
+  tab.click("Woodpiles")
   expect pile_names(tab) == ["Shed", "Shore"]
 }
 
@@ -83,7 +83,9 @@ test "a change doesn't overwrite one from a tab that this one hasn't heard from"
   tab.store(:local, "firewood-book", json.encode(theirs), is_heard: false)
   tab.click("Remove Range")
   expect tab.is_visible("The book has just been changed in another tab. Please try again.")
-  expect tab.is_visible("Remove Range") and pile_names(tab) == ["Shore"]
+  expect tab.is_visible("Remove Range")
+  tab.click("Woodpiles")
+  expect pile_names(tab) == ["Shore"]
 }
 
 test "Undo and Redo don't overwrite a change from a tab that this one hasn't heard from" {
@@ -97,5 +99,6 @@ test "Undo and Redo don't overwrite a change from a tab that this one hasn't hea
   tab.store(:local, "firewood-book", json.encode(theirs), is_heard: false)
   tab.click(button)
   tab.reload()
+  tab.click("Woodpiles")
   expect pile_names(tab) == ["Shore"]
 }

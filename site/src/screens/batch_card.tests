@@ -11,7 +11,7 @@ import ../rules/wood { Wood }
 with test_tabs
 
 // The shed has 1,000 litres of birch, 300 of alder and 200 of aspen, each measured on 1 February.
-fn mixed_book() -> Book {
+fn three_batch_book() -> Book {
   var book = small_book()
   book.yard.change_pile(1, pile => {
     birch = pile.batches[0].wood
@@ -34,7 +34,7 @@ fn readings(tab: BrowserTab) -> List<List<Text>> {
 fn amounts(tab: BrowserTab) -> List<Text> { tab.texts(css(".batch dl > :first-child dd")) }
 
 test "a reading is saved to the batch that was measured, and to no other" {
-  tab = open_book(mixed_book(), "/piles/1")
+  tab = open_book(three_batch_book(), "/piles/1")
   press_on_alder(tab, "Add a reading")
   tab.type("Moisture, %", "31.5")
   tab.click("Save")
@@ -50,13 +50,13 @@ test "a reading is saved to the batch that was measured, and to no other" {
 }
 
 test "a reading is removed from its own batch" {
-  tab = open_book(mixed_book(), "/piles/1")
+  tab = open_book(three_batch_book(), "/piles/1")
   tab.click(css(".batch.series-1 .readings button"))
   expect readings(tab) == [["16.0% on 1 Feb 2027"], [], ["18.0% on 1 Feb 2027"]]
 }
 
 test "a correction changes its own batch" {
-  tab = open_book(mixed_book(), "/piles/1")
+  tab = open_book(three_batch_book(), "/piles/1")
   press_on_alder(tab, "Correct")
   tab.type("Amount, stacked m³", "0.45")
   tab.click("Save")
@@ -65,18 +65,18 @@ test "a correction changes its own batch" {
 }
 
 test "removing a batch leaves the others" {
-  tab = open_book(mixed_book(), "/piles/1")
+  tab = open_book(three_batch_book(), "/piles/1")
   press_on_alder(tab, "Remove")
   expect amounts(tab) == ["1.00 m³", "0.20 m³"]
 }
 
 test "a form doesn't go on to another batch when a tab that wasn't heard from has removed one" {
-  tab = open_book(mixed_book(), "/piles/1")
+  tab = open_book(three_batch_book(), "/piles/1")
   tab.click(css(".batch.series-2 .readings button"))
   press_on_alder(tab, "Add a reading")
   tab.type("Moisture, %", "31.5")
 
-  var theirs = mixed_book()
+  var theirs = three_batch_book()
   theirs.yard.change_pile(1, pile => _ = pile.batches.remove(0))
   tab.store(:local, "firewood-book", json.encode(theirs), is_heard: false)
   tab.click("Save")
@@ -86,7 +86,7 @@ test "a form doesn't go on to another batch when a tab that wasn't heard from ha
 
 // The window is tall, so that the page doesn't scroll when it gets shorter.
 test "a double click on Remove doesn't remove the next batch too" {
-  tab = open_book(mixed_book(), "/piles/1")
+  tab = open_book(three_batch_book(), "/piles/1")
   tab.resize(1200, 2000)
   tab.double_click(css(".batch.series-0 button", text: "Remove"))
   expect amounts(tab) == ["0.30 m³", "0.20 m³"]

@@ -1,6 +1,6 @@
 import test_tabs { BrowserTab, css }
 
-import ../helpers { open_book }
+import ../helpers { open_book, outside, refusal }
 import ../rules/days { day_of }
 import ../rules/samples { small_book }
 import ../rules/wood { Wood }
@@ -14,8 +14,6 @@ fn add_visit(tab: BrowserTab, title: Str, first_day: Str, days: Int) {
   tab.type("Days", "{days}")
   tab.click("Save")
 }
-
-const outside = "Wood that isn't in the book"
 
 // No pile is ever suggested for the range, since the one that fits it is wet.
 fn record(tab: BrowserTab, in_sauna: Str, in_range: Str) {
@@ -71,7 +69,7 @@ test "a stove can empty one pile and go on to another, but not overdraw it" {
   tab = open_book(small_book(), "/visits")
   add_visit(tab, "Frost", "2027-02-15", 9)
   record(tab, "22", "0")
-  expect tab.texts(css("dialog .alert")) == ["There isn't that much wood in the pile."]
+  expect refusal(tab) == ["There isn't that much wood in the pile."]
 
   tab.click(css("fieldset:first-of-type .link"))
   tab.type("Baskets in Kiuas, also", "2")
@@ -91,8 +89,7 @@ test "a record that's put off can be made later, and then can't be moved into th
   tab.click("Edit")
   tab.type("Days", "4")
   tab.click("Save")
-  expect tab.texts(css("dialog .alert"))
-    == ["A visit whose wood is recorded can't end after today."]
+  expect refusal(tab) == ["A visit whose wood is recorded can't end after today."]
 }
 
 test "a recorded visit that's renamed stays recorded, so its wood can't be taken again" {
