@@ -69,7 +69,7 @@ fn drawn_book(edit rng: random.Rng) -> Book {
   book
 }
 
-// The ticket's words, a litre at a time. It returns the batches that are left in a pile.
+// A record's rule, followed a litre at a time. It returns the batches that are left in a pile.
 fn left_after(book: Book, id: Int, burns: [Burn], last_day: Int) -> List<Batch> {
   var batches = book.yard.pile(id).batches
   for stove in book.stoves.sorted_by(it => it.longest_log) {

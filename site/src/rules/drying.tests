@@ -84,7 +84,7 @@ test "at the usual rates, even the slowest wood is dry before its estimate stops
   expect dry_date(Batch(wood, 1000, :open), Rates {}) is not none
 }
 
-// The dates are the ticket's.
+// The dates were given by the book's owner, and not read off this code.
 test "sawn wood dries at its new length's rate from the sawing day on, and not before" {
   march_1 = day_of(2027, 3, 1)
   var batch = birch(length: 100)
@@ -110,7 +110,7 @@ test "wood that's sawn several times dries on each day at the length that it was
     == [2144, 2839, 3375]
 }
 
-test "a sawing restarts the five years" {
+test "a sawing restarts the estimate's five years" {
   var rates = Rates {}, batch = birch(shelter: :open, length: 100)
   rates.shelters[:open] = 5
   batch.saw(50, april_1 + 100)

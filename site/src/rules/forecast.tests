@@ -2,7 +2,7 @@ import random
 
 import ./advice { recommend }
 import ./book { unsaved }
-import ./days { day_of, month_of }
+import ./days { month_of }
 import ./pile { Pile }
 import ./samples { kiuas, march_1, plan_visit }
 import ./wood { Batch, Species, Wood }

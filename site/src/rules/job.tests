@@ -1,12 +1,11 @@
 import random
 
-import ./book { unsaved }
 import ./days { date_of, day_of }
 import ./samples {
   add_batch, add_pile, add_stove, kiuas_book, last_month, long_ago, march_1, plan_visit,
   with_two_weeks,
 }
-import ./stove { Room, Stove }
+import ./stove { Room }
 import ./wood { Shelter, Species, Wood }
 
 const today = march_1
@@ -40,14 +39,14 @@ test "a job that saves a litre helps, though the rounded totals are the same" {
 }
 
 // Moving the fresh wood would leave 700 litres lacking in all, and sawing the old leaves 1,300.
-test "less to buy comes before less to cut" {
+test "a job that leaves less to buy comes before one that leaves less to cut" {
   var book = with_two_weeks(kiuas_book())
   add_pile(edit book, 2000, last_month, shelter: :open)
   add_pile(edit book, 100, long_ago, length: 100)
   expect suggested(book)?.job == job(2, 100, sawn_to: 50)
 }
 
-test "ties go to the oldest wood, the longest logs afterward, and then the pile listed first" {
+test "tied jobs go to the oldest wood, the longest logs afterward, and then the pile listed first" {
   var book = with_two_weeks(kiuas_book())
   for (length, stacked_on) in [(33, 0), (33, 0), (40, 0), (40, 0), (50, 1)] {
     add_pile(edit book, 2000, long_ago + stacked_on, length: length)
@@ -66,7 +65,7 @@ test "ties go to the oldest wood, the longest logs afterward, and then the pile 
   expect suggested(book)?.job == job(3, 1400)
 }
 
-test "of two batches that would do as well, the first is taken" {
+test "of two batches that would do as well, the job takes the first" {
   var book = with_two_weeks(kiuas_book())
   add_pile(edit book, 2000, long_ago, length: 80)
   add_batch(edit book, 2000, long_ago, length: 100)
@@ -98,7 +97,7 @@ test "a job is found for what a choice leaves lacking" {
   expect suggested(book) == Suggestion { job: job(1, 400, sawn_to: 33), to_buy: 0, to_cut: 200 }
 }
 
-test "the sauna may not run short sooner, even if it lacks less in all" {
+test "a job may not make the sauna run short sooner, even if it then lacks less in all" {
   before = Lack { to_buy: 700, to_cut: 700, in_sauna: 200, sauna_short_from: today + 9 }
   after = Lack { ..before, to_buy: 0, in_sauna: 100 }
   expect is_better(after, before)
@@ -114,7 +113,7 @@ test "a job that the book would refuse isn't suggested" {
   expect suggested(book) is none
 }
 
-test "nor is one that parts a batch before its reading, though all of that batch may go" {
+test "no job parts a batch before its reading, though a job may take all of that batch" {
   (in_batch, litres) = each((6000, none), (1000, some(1000)))
   var book = with_two_weeks(kiuas_book())
   add_pile(edit book, in_batch, long_ago, length: 50)
@@ -147,7 +146,7 @@ fn buy_and_cut(outlook: Outlook, step: Int) -> (Int, Int) {
   )
 }
 
-// The ticket's words: every job is done in a copy of the book, which gets a whole new outlook.
+// The slow way: every job is done in a copy of the book, which gets a whole new outlook.
 fn by_trying_every_job(book: Book, now: Day) -> Suggestion? {
   before = outlook_of(book, now)
   var helpful = List<((Int, Int, Int, Int, Int), Suggestion)>()
@@ -245,7 +244,10 @@ test "the job is the one that's found by trying them all, and so is the next" (
   expect_two_best_jobs(drawn_book(seed, now), now)
 }
 
-test "that's also so when stoves have piles to use up first" (seed: u64, days_later: u8) {
+test "with chosen piles, the job is still the one that's found by trying them all" (
+  seed: u64,
+  days_later: u8,
+) {
   set_time_limit(120s)
   now = today + days_later
   var book = drawn_book(seed, now), rng = random.new(~seed)

@@ -1,4 +1,3 @@
-import ./book { unsaved }
 import ./advice { stocks_of }
 import ./samples { add_batch, add_pile, add_stove, plan_visit }
 
@@ -134,7 +133,7 @@ test "cutting as advised may not be enough where another stove has chosen the pi
 
 // The big stove burns the old wood that's bought for it first, so it uncovers the third pile's
 // short logs a day later, and the smallest stove goes without on that day.
-test "nor may buying as advised be, where it leaves a mixed pile's long logs on top for longer" {
+test "buying as advised may not be enough where it keeps a mixed pile's long logs on top longer" {
   now = day_of(2027, 3, 1)
   var book = Book { ..Book.blank(), repeats_visits: false }
   for (room, longest_log) in [(Room.cottage, 50), (:cottage, 33), (:sauna, 25)] {

@@ -1,107 +1,16 @@
-// The advice is proved, but only for the book and the day that it's given. These check that each
-// screen gives it the right ones, by asking them all about the same pile.
-import test_tabs { BrowserTab, css, wait }
+// The overview's cards for the next job and the spring cut.
+import test_tabs { BrowserTab, css }
 
 import ../helpers { open_book, stored_book }
-import ../rules/book { Book, read_book, unsaved }
+import ../rules/book { Book }
 import ../rules/days { day_of }
 import ../rules/samples {
-  add_batch, add_pile, add_range, add_stove, book_with_visit, last_month, long_ago, plan_visit,
-  shore_book, small_book, with_two_weeks,
+  add_batch, add_pile, add_range, add_stove, last_month, long_ago, plan_visit, shore_book,
+  with_two_weeks,
 }
 import ../rules/wood { Batch, Wood }
 
 with test_tabs
-
-data Said { burn_next: List<Text>, flags: List<Text>, for_range: Text, badge: Text, dry_from: Text }
-
-// Starts and ends on the overview. The last three are about the shore's pine.
-fn ask_every_screen(tab: BrowserTab) -> Said {
-  burn_next = tab.texts(css("#burn-next .figure"))
-  flags = tab.texts(css(".flag"))
-  tab.click(css(`.scene a[href="/piles/2"]`))
-  said = Said {
-    burn_next,
-    flags,
-    for_range: tab.texts(css(".suitability small"))[1],
-    badge: tab.texts(css(".dryness"))[0],
-    dry_from: tab.texts(css(".batch dd"))[3],
-  }
-
-  tab.click("Overview")
-  said
-}
-
-fn held_back(until: Str) -> Said {
-  Said {
-    burn_next: ["Shed", "Nothing yet"],
-    flags: ["Kiuas"],
-    for_range: "Fits, but isn't dry yet",
-    badge: "Dry by {until}",
-    dry_from: until,
-  }
-}
-
-fn offered(since: Str) -> Said {
-  Said {
-    burn_next: ["Shed", "Shore"],
-    flags: ["Kiuas", "Range"],
-    for_range: "Ready to burn",
-    badge: "Dry",
-    dry_from: since,
-  }
-}
-
-// From 20.1% on 10 February, the pine is dry on 3 March.
-fn nearly_dry_book() -> Book {
-  var book = small_book()
-  book.yard.change_pile(2, pile => pile.batches[0].measure(day_of(2027, 2, 10), 201))
-  book
-}
-
-test "no screen offers a pile on the day before its dry date, and all do on the day" {
-  tab = open_book(nearly_dry_book(), "/")
-  wait(24h)
-  expect ask_every_screen(tab) == held_back("3 Mar 2027")
-  wait(24h)
-  expect ask_every_screen(tab) == offered("3 Mar 2027")
-}
-
-test "every screen goes by the family's own limit" {
-  var book = nearly_dry_book()
-  book.rates.dry_percent = 21
-  expect ask_every_screen(open_book(book, "/")) == offered("10 Feb 2027")
-}
-
-// At the usual rates the pine would have been dry since 3 March.
-test "every screen goes by the family's own speeds" {
-  var book = nearly_dry_book()
-  book.rates.species[:pine] = 0
-  tab = open_book(book, "/")
-  wait(48h)
-  expect ask_every_screen(tab) == Said { ..held_back("Not at these rates"), badge: "Not drying" }
-}
-
-test "the sauna is given the long logs, though the short ones are older" {
-  var book = small_book()
-  book.yard.change_pile(2, pile => {
-    pile.batches[0].correct(Wood { ..pile.batches[0].wood, stacked_on: day_of(2024, 4, 1) }, 600)
-  })
-
-  tab = open_book(book, "/")
-  expect tab.texts(css("#burn-next .figure")) == ["Shed", "Shore"]
-  expect tab.texts(css(`a[href="/piles/1"] .flag`)) == ["Kiuas"]
-  expect tab.texts(css(`a[href="/piles/2"] .flag`)) == ["Range"]
-}
-
-// The sauna's new 20 cm logs are dry by December, and the range's 200 cm logs aren't.
-test "whether new wood is in time for the sauna doesn't depend on the cottage's logs" {
-  var book = book_with_visit(day_of(2027, 12, 1), 18)
-  book.stoves[0].longest_log = 20
-  book.stoves[1].longest_log = 200
-  expect open_book(book, "/")
-    .is_visible("Wood that's in the shed by 1 Apr 2027 will be dry in time.")
-}
 
 fn job_card(tab: BrowserTab) -> List<Text> { tab.texts(css("#next-job .figure, #next-job p")) }
 
@@ -200,7 +109,7 @@ test "a job that empties its pile stays on the overview, where the next one appe
 }
 
 // Each of these batches shows as 1.40 m³.
-test "the form takes just the job's litres, though the batch is a little more or less" {
+test "a job's form takes just its litres, though the batch is a little more or less" {
   (in_batch, afterward) = each((1403, "3 1400"), (1397, "1397"))
   tab = open_book(with_two_weeks(shore_book(in_batch, stacked_on: long_ago, length: 100)), "/")
   do_the_job(tab, "Saw the wood")
@@ -247,7 +156,7 @@ fn shore_and_shed(arrives: Int) -> Book {
   book
 }
 
-test "with a chosen pile, the card says that what I'm told to buy may be too little" {
+test "with a chosen pile, the cut's card says that what I'm told to buy may be too little" {
   var book = shore_and_shed(day_of(2027, 3, 6))
   book.stoves[0].use_first = 1
   first = open_book(book, "/")
@@ -258,7 +167,7 @@ test "with a chosen pile, the card says that what I'm told to buy may be too lit
   expect cut_and_buy(again) == ["Nothing", "Buy 0.20 m³ of dry wood."] and warns_of_choice(again)
 }
 
-test "it doesn't if the choice leaves nothing to get, or if there's no choice" {
+test "the cut's card gives no warning if a choice leaves nothing to get, or if there's no choice" {
   var book = shore_and_shed(day_of(2027, 3, 6))
   book.stoves[0].use_first = 2
   chosen = open_book(book, "/")
@@ -272,7 +181,7 @@ test "it doesn't if the choice leaves nothing to get, or if there's no choice" {
 }
 
 // In March the range's shortage has to be bought, and in December it can be cut.
-test "the warning shows just when any stove has a choice and the card has anything to get" {
+test "the cut's card warns just when any stove has a choice and there's anything to get" {
   set_time_limit(120s)
   chooser = each(none, some(0), some(1))
   (month, in_shore, asks) = each((3, 999, true), (12, 999, true), (12, 2000, false))

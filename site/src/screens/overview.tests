@@ -1,7 +1,7 @@
 import test_tabs { BrowserTab, css, open_blank_tab, wait }
 
 import ../helpers { open_book }
-import ../rules/book { Book, unsaved }
+import ../rules/book { Book }
 import ../rules/days { day_of }
 import ../rules/samples {
   add_past_visit, add_range, add_stove, book_with_visit, christmas, plan_visit, shore_book,
@@ -81,6 +81,15 @@ test "a short sauna is told whether new wood will be dry in time" {
   book.rates.species[:birch] = 50
   expect open_book(book, "/")
     .is_visible("Wood from the next cutting won't be dry by December 2027.")
+}
+
+// The sauna's new 20 cm logs are dry by December, and the range's 200 cm logs aren't.
+test "whether new wood is in time for the sauna doesn't depend on the cottage's logs" {
+  var book = book_with_visit(day_of(2027, 12, 1), 18)
+  book.stoves[0].longest_log = 20
+  book.stoves[1].longest_log = 200
+  expect open_book(book, "/")
+    .is_visible("Wood that's in the shed by 1 Apr 2027 will be dry in time.")
 }
 
 test "wood that's wanted before any can dry has to be bought" {
@@ -169,7 +178,7 @@ test "in October, the headline warns that this Christmas has no dry wood" {
   ]
 }
 
-test "the warning shows even when next winter has no verdict" {
+test "the headline warns of an early shortage even when next winter has no verdict" {
   var book = shore_book(3000, stacked_on: day_of(2027, 2, 1))
   plan_visit(edit book, day_of(2027, 3, 6), 7)
   expect open_book(book, "/").texts(css("hgroup > *"))
@@ -177,7 +186,7 @@ test "the warning shows even when next winter has no verdict" {
 }
 
 // March takes all 200 litres. April lacks 300 and 30 September 50, and 1 October is next winter's.
-test "the warning adds up all that's lacking until next winter, and gives that winter's apart" {
+test "the headline adds up all that's lacking until next winter, and gives that winter's apart" {
   var book = shore_book(200)
   plan_visit(edit book, day_of(2027, 9, 30), 2)
   plan_visit(edit book, day_of(2027, 4, 2), 3)
@@ -216,7 +225,7 @@ test "the headline names next winter from 1 October to 31 December" {
   expect open_book(with_two_christmases(shore_book(1000)), "/").texts(css("h1")) == [headline]
 }
 
-test "in autumn, the question and an enough name their winter too" {
+test "in autumn, the headline names its winter both as a question and when there's enough" {
   wait_until(day_of(2027, 10, 1))
   expect open_book(shore_book(1400), "/").texts(css("h1"))
     == ["Will the sauna have enough for winter 2028–29?"]
@@ -253,7 +262,7 @@ test "the usual days share a pile just as those days do once they're planned" {
     == ["The sauna is 0.30 m³ short for next winter", "0.30 m³ short", "0.40 m³ short"]
 }
 
-test "so do past days that aren't recorded, which all want their wood today" {
+test "past days that aren't recorded all want their wood today, and share a pile a day at a time" {
   var book = shore_book(700)
   add_range(edit book)
   plan_visit(edit book, day_of(2026, 12, 20), 7)

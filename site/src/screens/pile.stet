@@ -10,7 +10,7 @@ import ../layout { Layout }
 import ../pictures/drying_chart { DryingChart }
 import ../pictures/portrait { DryBadge, PilePortrait }
 import ../rules/advice { Stock }
-import ../rules/drying { Curve, curve_of, percent }
+import ../rules/drying { curve_of }
 import ../rules/pile { Pile }
 import ../rules/stove { Stove }
 import ../state

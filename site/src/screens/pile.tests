@@ -19,7 +19,7 @@ test "a pile's page gives its moisture, its dry date and the stoves that it suit
 }
 
 // The chart runs for 394 days and up to 60%. Today is its 334th day, when the wood is at 19.02%.
-test "the line runs from fresh wood to today's estimate" {
+test "the drying chart's line runs from fresh wood to today's estimate" {
   tab = open_book(small_book(), "/piles/1")
   points = (tab.attribute(css("polyline.past"), "points") else "").words().list()
   expect points.size == 335 and points[0] == "0,25" and points[334] == "84.77,68.3"
