@@ -1,7 +1,8 @@
 import test_tabs { BrowserTab, css, role }
 
 import ../helpers { open_book, pile_names, refusal, stored_book }
-import ../rules/samples { small_book }
+import ../rules/days { day_of }
+import ../rules/samples { shore_book, small_book }
 
 with test_tabs
 
@@ -82,6 +83,29 @@ test "a correction keeps the batch's readings" {
   tab.type("Amount, stacked m³", "0.8")
   tab.click("Save")
   expect tab.texts(css(".batch dd")) == ["0.80 m³", "33 cm", "17.0% measured", "20 Aug 2026"]
+}
+
+test "a reading's form warns of one on its day, and the stacking can't be put after it" {
+  var book = shore_book(1000, stacked_on: day_of(2026, 4, 1))
+  book.yard.change_pile(1, pile => pile.batches[0].measure(day_of(2027, 2, 1), 180))
+  tab = open_book(book, "/piles/1")
+  tab.click("Add a reading")
+  expect tab.count(css("dialog .warning")) == 0
+  tab.type("Measured on", "2027-02-01")
+  expect tab.texts(css("dialog .warning")) == ["This replaces that day's reading of 18.0%."]
+  tab.click("Cancel")
+
+  tab.click("Correct")
+  tab.type("Split and stacked on", "2027-02-02")
+  tab.click("Save")
+  expect refusal(tab)
+    == ["This wood was measured or moved on 1 Feb 2027, so the date can't be later."]
+
+  tab.type("Split and stacked on", "2027-02-01")
+  tab.click("Save")
+  expect tab.texts(css(".history, .readings span"))
+    == ["Stacked 1 Feb 2027 in the woodshed.", "18.0% on 1 Feb 2027"]
+  expect tab.texts(css(".batch dd"))[3] == "1 Feb 2027"
 }
 
 test "a pile can be renamed, removed and brought back" {

@@ -4,7 +4,7 @@ import test_tabs { BrowserTab, css }
 import ../helpers { open_book, outside, refusal }
 import ../rules/book { Book }
 import ../rules/days { day_of }
-import ../rules/samples { add_batch, add_range, christmas, plan_visit, shore_book }
+import ../rules/samples { add_batch, add_range, christmas, long_ago, plan_visit, shore_book }
 
 with test_tabs
 
@@ -19,6 +19,11 @@ fn open_last_week(take book: Book) -> BrowserTab {
 fn fill_in(tab: BrowserTab, line: Str, baskets: Int, from: Str) {
   tab.type("Baskets in {line}", "{baskets}")
   tab.type("From which pile for {line}", from)
+}
+
+fn fill_in_both(tab: BrowserTab, in_kiuas: Int, in_range: Int, from: Str) {
+  fill_in(tab, "Kiuas", in_kiuas, from)
+  fill_in(tab, "Range", in_range, from)
 }
 
 // Presses Record, and returns the refusal if there's one.
@@ -81,10 +86,40 @@ test "the stove that takes shorter logs gets its wood first" {
   add_range(edit book)
   add_batch(edit book, 500, day_of(2025, 4, 1), length: 50)
   tab = open_last_week(book)
-  for stove in ["Kiuas", "Range"] { fill_in(tab, stove, 8, "Shore (20.0 baskets)") }
-
+  fill_in_both(tab, 8, 8, "Shore (20.0 baskets)")
   tab.click("Record")
   expect in_shore(tab) == ["0.20 m³", "50 cm"]
+}
+
+test "a record can overdraw a mixed pile for the small stove or in all, and each has its refusal" {
+  var book = shore_book(500, stacked_on: long_ago, length: 50)
+  add_range(edit book)
+  add_batch(edit book, 300, day_of(2025, 4, 1))
+  tab = open_last_week(book)
+  tab.visit("/")
+  expect tab.texts(css("#spring-cut p"))
+    == ["Range runs short in March 2027, before new wood can dry. Buy 0.40 m³ of dry wood."]
+
+  tab.click("Visits")
+  tab.click("Record Holiday")
+  fill_in_both(tab, 2, 7, "Shore (16.0 baskets)")
+  expect try_to_record(tab) == ["There isn't that much wood in the pile that fits Range."]
+  fill_in_both(tab, 10, 7, "Shore (16.0 baskets)")
+  expect try_to_record(tab) == ["There isn't that much wood in the pile."]
+  fill_in_both(tab, 8, 6, "Shore (16.0 baskets)")
+  expect try_to_record(tab).is_empty() and in_shore(tab) == ["0.10 m³", "50 cm"]
+}
+
+test "a stove's lines may add up to 1,000 baskets, and no more" {
+  tab = open_last_week(shore_book(1000))
+  tab.click("Also from another pile")
+  fill_in(tab, "Kiuas", 600, outside)
+  tab.type("Baskets in Kiuas, also", "400.1")
+  tab.type("From which pile for Kiuas, also", outside)
+  expect try_to_record(tab) == ["That's more than 1,000 baskets for one stove."]
+
+  tab.type("Baskets in Kiuas, also", "400")
+  expect try_to_record(tab).is_empty() and tab.texts(css("tbody td"))[3] == "1000.0"
 }
 
 const say_which = "Say which pile Kiuas burned from."

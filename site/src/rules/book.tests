@@ -38,6 +38,14 @@ test "a visit can't burn more than a pile has, or be recorded before its last da
   expect book.record_visit(going_on, [burn(1)], today) fails Refusal.not_over
 }
 
+test "a record that both overdraws a pile and is over 1,000 baskets is refused for its first fault" {
+  var book = two_pile_book()
+  id = plan_visit(edit book, today - 9, 2)
+  (overdrawn, outside) = (burn(30_000, pile: 1), burn(30_000))
+  expect book.record_visit(id, [overdrawn, outside], today) fails Refusal.not_enough_wood
+  expect book.record_visit(id, [outside, overdrawn], today) fails Refusal.too_much_burned
+}
+
 // The visit's last day was 5 days ago. Each batch is dry long before that, from that very day, from
 // the next, or not yet. There are few ages, so that batches often tie.
 fn drawn_book(edit rng: random.Rng) -> Book {

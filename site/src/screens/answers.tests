@@ -108,6 +108,28 @@ test "a job that empties its pile stays on the overview, where the next one appe
   expect job_card(tab)[0] == "Saw 0.40 m³ to 50 cm"
 }
 
+test "a job's form can be changed, and the next job is what's then left to do" {
+  tab = open_book(with_two_weeks(shore_book(6000, stacked_on: long_ago, length: 100)), "/")
+  expect job_card(tab)[0] == "Saw 1.40 m³ to 50 cm"
+  tab.click("Record this job")
+  tab.type(css("dialog .input input"), "0.70")
+  tab.type("New length of the longest piece, cm", "33")
+  tab.click("Saw the wood")
+  expect tab.texts(css("h1")) == ["The sauna is 0.70 m³ short for next winter"]
+  expect job_card(tab)[0] == "Saw 0.70 m³ to 50 cm"
+  expect job_card(tab)[2] == "That leaves nothing to buy or cut."
+
+  tab.click("Woodpiles")
+  expect tab.texts(css(".pile-card :is(h2, strong, p)")) == [
+    "Shore",
+    "5.30 m³",
+    "Birch, 100 cm, in the woodshed",
+    "Shore 2",
+    "0.70 m³",
+    "Birch, 33 cm, in the woodshed",
+  ]
+}
+
 // Each of these batches shows as 1.40 m³.
 test "a job's form takes just its litres, though the batch is a little more or less" {
   (in_batch, afterward) = each((1403, "3 1400"), (1397, "1397"))

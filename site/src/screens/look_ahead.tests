@@ -4,7 +4,8 @@ import ../helpers { open_book }
 import ../rules/book { Book }
 import ../rules/days { day_of }
 import ../rules/samples {
-  add_batch, add_pile, add_range, book_with_visit, plan_visit, shore_book, with_two_weeks,
+  add_batch, add_pile, add_range, book_with_visit, kiuas_book, long_ago, plan_visit, shore_book,
+  with_two_weeks,
 }
 
 with test_tabs
@@ -96,4 +97,25 @@ test "of two batches of one age, the picture loses the one that's listed first" 
   tab = open_book(book, "/")
   look_at(tab, day_of(2027, 3, 8))
   expect tab.count(css(".log")) == 4 and tab.count(css(".log.pine")) == 4
+}
+
+fn logs_by_species(tab: BrowserTab) -> List<Int> {
+  ["birch", "alder", "pine"].map(species => Int(tab.count(css(".log.{species}"))))
+}
+
+test "the picture loses a pile's oldest batches first, wherever they're listed" {
+  var book = kiuas_book()
+  add_pile(edit book, 2000, day_of(2025, 4, 1), species: :pine, name: "Shore")
+  add_batch(edit book, 3000, long_ago, length: 50)
+  add_batch(edit book, 1000, long_ago, species: :alder)
+  plan_visit(edit book, day_of(2027, 3, 6), 35)
+  tab = open_book(book, "/")
+  expect tab.texts(css("#burn-next .entry p"))
+    == ["Pine, birch and alder, up to 50 cm, 6.00 m³ left"]
+  expect logs_by_species(tab) == [60, 20, 40]
+
+  look_at(tab, day_of(2027, 4, 5))
+  expect tab.texts(css(".standing")) == ["3.00 m³, dry"] and logs_by_species(tab) == [0, 20, 40]
+  look_at(tab, day_of(2027, 4, 10))
+  expect tab.texts(css(".standing")) == ["2.50 m³, dry"] and logs_by_species(tab) == [0, 10, 40]
 }

@@ -4,8 +4,8 @@ import ../helpers { open_book }
 import ../rules/book { Book }
 import ../rules/days { day_of }
 import ../rules/samples {
-  add_past_visit, add_range, add_stove, book_with_visit, christmas, plan_visit, shore_book,
-  small_book,
+  add_past_visit, add_range, add_stove, book_with_visit, christmas, kiuas_book, plan_visit,
+  shore_book, small_book,
 }
 
 with test_tabs
@@ -33,6 +33,16 @@ test "each stove is given a dry pile that fits, or the reason that there's none"
   var book = small_book()
   book.yard.remove(2)
   expect card(open_book(book, "/"), "burn-next")[3] == "Every pile has logs over 33 cm."
+}
+
+test "Burn next says when there's no wood, and when none that fits is drying" {
+  expect card(open_book(kiuas_book(), "/"), "burn-next")[..2]
+    == ["Nothing yet", "There's no wood in the book."]
+
+  var book = shore_book(1000, shelter: :open)
+  book.rates.shelters[:open] = 0
+  expect card(open_book(book, "/"), "burn-next")[..2]
+    == ["Nothing yet", "No pile that fits is drying."]
 }
 
 test "a pile is recommended once its day comes, without a reload" {

@@ -1,8 +1,11 @@
-import test_tabs { css, open_tab }
+import test_tabs { BrowserTab, css, open_tab }
 
 import ../helpers { open_book }
+import ../rules/book { Burn }
 import ../rules/days { day_of }
-import ../rules/samples { add_past_visit, shore_book, small_book }
+import ../rules/samples {
+  add_past_visit, add_range, christmas, march_1, plan_visit, shore_book, small_book,
+}
 
 with test_tabs
 
@@ -45,4 +48,31 @@ test "editing or removing a stove changes what the piles suit" {
   tab.click("Remove Range")
   tab.visit("/piles/1")
   expect tab.texts(css(".suitability small")) == ["Too long, as it takes 49 cm"]
+}
+
+// The sauna's and the cottage's baskets on the one recorded visit.
+fn recorded_baskets(tab: BrowserTab) -> List<Text> {
+  tab.click("Visits")
+  tab.texts(css("tbody td"))[3..5]
+}
+
+test "removing a stove drops what it burned and what it lacked, and Undo brings it back" {
+  var book = shore_book(1000)
+  add_range(edit book)
+  burns = [Burn { stove: 1, litres: 700, pile: none }, Burn { stove: 2, litres: 350, pile: none }]
+  last_week = plan_visit(edit book, day_of(2027, 2, 20), 7)
+  book.record_visit(last_week, burns, march_1)
+  plan_visit(edit book, christmas, 7)
+  tab = open_book(book, "/")
+  expect tab.texts(css("#next-winter .figure, #spring-cut .figure"))
+    == ["Enough", "0.05 m³ short", "0.10 m³"]
+
+  tab.click("Stoves")
+  tab.click("Remove Range")
+  expect recorded_baskets(tab) == ["14.0", "0.0"]
+  tab.click("Overview")
+  expect tab.texts(css("#spring-cut .figure")) == ["Nothing"]
+
+  tab.click("Undo")
+  expect recorded_baskets(tab) == ["14.0", "7.0"]
 }
