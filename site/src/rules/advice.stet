@@ -1,12 +1,23 @@
 // Which pile to burn next. A pile is judged by its longest log and its wettest batch, since nobody
 // sorts a pile in the dark.
 import ./drying { curve_of, dry_date }
-import ./pile { Pile, beneath, total_of }
+import ./pile { Pile, total_of }
 import ./rates { Rates }
 import ./stove { Stove }
 import ./visit { Visit }
 import ./wood { Batch, Wood }
 import ./yard { Yard }
+
+// The litres that are burned after the batch at a position: those that are younger, and those of
+// its own age that are listed after it.
+spec fn beneath(batches: [Batch], at: Int) -> Int {
+  require 0 <= at < batches.size
+  claim 0 <= result <= total_of(batches) - batches[at].litres
+
+  day = batches[at].wood.stacked_on
+  batches[..at].sum(it => if it.wood.stacked_on > day { Int(it.litres) } else { 0 })
+    + batches[at + 1..].sum(it => if it.wood.stacked_on >= day { Int(it.litres) } else { 0 })
+}
 
 // One of a pile's batches. It's gone once the pile is down to `beneath` litres.
 pub data Layer { beneath: Int, length: Int, stacked_on: Int }

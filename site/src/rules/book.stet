@@ -1,8 +1,9 @@
 // Everything that the family has written down. This is the value that's saved.
 import json { Json }
 
+import ./burning { fitting, longer_than, take_burned }
 import ./days { Day }
-import ./pile { fitting, litres_with, longer_than }
+import ./pile { litres_with }
 import ./rates { Rates }
 import ./refusal { Refusal }
 import ./stove { Burned, Stove }
@@ -246,7 +247,7 @@ pub fn Book.record_visit(edit self, id: Int, burns: [Burn], today: Day) {
       prove litres <= fitting(batches_in(yard, pile_id), stove.longest_log)
         or taken_up_to(burns, @stoves, pile_id, stove.longest_log)
           > fitting(batches_in(@yard, pile_id), stove.longest_log)
-      yard.change_pile(pile_id, pile => pile.burn(litres, stove, @rates, last_day))
+      yard.change_pile(pile_id, pile => take_burned(edit pile, litres, stove, @rates, last_day))
     }
   }
 

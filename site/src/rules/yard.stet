@@ -2,12 +2,11 @@
 import json { Json }
 
 import ./days { Day }
-import ./pile {
-  Pile, arriving, asked_of, can_all_be_sawn, asked_were_there, can_divide, check_readings, divide,
-  sawn_wood_has_no_later_reading, leaving, litres_aged, litres_of, litres_once_sawn, litres_with,
-  sawn_to, shares_no_later_reading, total_of,
-}
+import ./dividing { asked_of, can_divide, divide, leaving }
+import ./moving { arriving, asked_were_there, check_readings, shares_no_later_reading, stack_onto }
+import ./pile { Pile, litres_aged, litres_of, litres_with, total_of }
 import ./refusal { Refusal }
+import ./sawing { can_all_be_sawn, litres_once_sawn, sawn_to, sawn_wood_has_no_later_reading }
 import ./wood { Batch, Centimetres, History, Litres, Shelter, Species, Wood }
 
 pub type Yard { pub readonly piles: Map<Int, Pile> = Map(), next_id: Int = 1 }
@@ -205,7 +204,7 @@ pub fn Yard.restack(edit self, from: Int, amounts: [Int], to: Destination, day: 
   prove total_of(target.batches) == litres_in(self, target_id)
   prove identical(target.batches, batches_in(self, target_id))
   var grown = target
-  grown.receive(taken, day)
+  stack_onto(edit grown, taken, day)
   prove total_of(grown.batches) == litres_in(self, target_id) + amounts.sum()
   prove every history: History {
     litres_with(grown.batches, history)
@@ -281,7 +280,7 @@ pub fn Yard.saw(
   rest = Pile { ..source, batches: left }
   (target_id, target) = @pile_at(to)
   var grown = if target_id == from { rest } else { target }
-  grown.receive(sawn_to(taken, length, day), day)
+  stack_onto(edit grown, sawn_to(taken, length, day), day)
   proof sawn_wood_has_no_later_reading(source_batches, amounts, length, day)
   prove every species: Species, stacked_on: Int {
     litres_aged(grown.batches, species, stacked_on)

@@ -1,4 +1,5 @@
 import ./advice { recommend }
+import ./burning { take_burned }
 import ./days { day_of }
 import ./drying { curve_of, dry_date }
 import ./rates { Rates }
@@ -94,7 +95,7 @@ test "only a batch that's parted has to be without a later reading, and other re
 test "burning takes the oldest batch first" {
   var yard = two_piles()
   _ = yard.restack(1, [200], :onto(2), 20_500)
-  yard.change_pile(2, pile => pile.burn(250, kiuas, Rates {}, 21_500))
+  yard.change_pile(2, pile => take_burned(edit pile, 250, kiuas, Rates {}, 21_500))
   expect contents(yard, 2) == [(new_pine, 550)]
 }
 
