@@ -1,9 +1,9 @@
 // Everything that the family has written down. This is the value that's saved.
 import json { Json }
 
-import ./burning { fitting, longer_than, take_burned }
+import ./burning { take_burned }
 import ./days { Day }
-import ./pile { litres_with }
+import ./pile { fitting, litres_with, longer_than }
 import ./rates { Rates }
 import ./refusal { Refusal }
 import ./stove { Burned, Stove }

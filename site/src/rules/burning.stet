@@ -1,23 +1,11 @@
 // Which of a pile's wood a record takes for one stove.
-import ./dividing { can_divide, leaving, resized }
+import ./dividing { asked_of, can_divide, divide, leaving }
 import ./drying { dry_date }
-import ./pile { Pile, litres_with, total_of }
+import ./pile { Pile, fitting, litres_with, longer_than, total_of }
 import ./rates { Rates }
 import ./refusal { Refusal }
 import ./stove { Stove }
 import ./wood { Batch, History, Litres }
-
-// How much is longer than a stove of that size takes.
-pub spec fn longer_than(batches: [Batch], length: Int) -> Int {
-  batches.sum(batch => if batch.wood.length > length { Int(batch.litres) } else { 0 })
-}
-
-// How much a stove of that size takes.
-pub spec fn fitting(batches: [Batch], length: Int) -> Int {
-  claim result >= 0 and result + longer_than(batches, length) == total_of(batches)
-
-  batches.sum(batch => if batch.wood.length <= length { Int(batch.litres) } else { 0 })
-}
 
 // Batches of one age stay as they're listed.
 fn oldest_first(batches: [Batch]) -> List<Batch> {
@@ -118,6 +106,16 @@ fn portions(batches: [Batch], litres: Litres, stove: Stove, rates: Rates, day: I
   amounts
 }
 
+proof fn only_what_fits_is_taken(batches: [Batch], amounts: [Int], longest_log: Int) {
+  require amounts.size <= batches.size
+  require every i, amount in amounts { amount == 0 or batches[i].wood.length <= longest_log }
+  claim every batch in asked_of(batches, amounts) { batch.wood.length <= longest_log }
+
+  if amounts.size > 0 {
+    only_what_fits_is_taken(batches, amounts[..amounts.size - 1], longest_log)
+  }
+}
+
 // Takes the wood that a stove burned on a visit that ended on the day. Only batches that fit go:
 // first those that were dry by then and then the others, each from the oldest on.
 pub fn take_burned(edit pile: Pile, litres: Litres, stove: Stove, rates: Rates, day: Int) {
@@ -154,24 +152,8 @@ pub fn take_burned(edit pile: Pile, litres: Litres, stove: Stove, rates: Rates, 
 
   in_order = oldest_first(pile.batches)
   amounts = portions(in_order, litres, stove, rates, day)
-  var left = List<Batch>()
-  for i, batch in in_order {
-    invariant total_of(left) == total_of(in_order[..i]) - amounts[..i].sum()
-    invariant every history: History {
-      litres_with(left, history)
-          == litres_with(in_order[..i], history) - leaving(in_order, amounts[..i], history)
-        and litres_with(left, history) <= litres_with(in_order[..i], history)
-    }
-
-    invariant every length: Int {
-      0
-        <= longer_than(in_order[..i], length) - longer_than(left, length)
-        <= if length < stove.longest_log { amounts[..i].sum() } else { 0 }
-    }
-
-    if amounts[i] < batch.litres { left.push(resized(batch, batch.litres - amounts[i])) }
-  }
-
+  (_, left) = divide(in_order, amounts)
+  proof only_what_fits_is_taken(in_order, amounts, stove.longest_log)
   prove are_taken_in_turn(by_age, amounts, stove, rates, day) and every history: History {
     litres_with(left, history) == litres_with(by_age, history) - leaving(by_age, amounts, history)
   }

@@ -1,7 +1,7 @@
 // Taking some litres off each of a pile's batches. A move, a sawing and a record all begin so.
 import ./days { Day }
 import ./moving { arriving, asked_were_there, litres_once_moved, were_there }
-import ./pile { litres_aged, litres_of, litres_with, total_of }
+import ./pile { litres_aged, litres_of, litres_with, longer_than, total_of }
 import ./refusal { Refusal }
 import ./wood { Batch, History, Litres, Shelter, Species, Wood, after_move, history_of }
 
@@ -36,7 +36,14 @@ pub fn divide(batches: [Batch], amounts: [Int]) -> (List<Batch>, List<Batch>) {
     }
   }
 
+  claim if succeeds {
+    every length: Int {
+      longer_than(result.0, length) + longer_than(result.1, length) == longer_than(batches, length)
+    }
+  }
+
   claim if succeeds { total_of(result.0) == amounts.sum() }
+  claim if succeeds { total_of(result.1) == total_of(batches) - amounts.sum() }
   claim if succeeds {
     every history: History {
       litres_with(result.1, history)
@@ -85,6 +92,10 @@ pub fn divide(batches: [Batch], amounts: [Int]) -> (List<Batch>, List<Batch>) {
         == arriving(batches, amounts[..i], shelter, day, history)
     }
 
+    invariant every length: Int {
+      longer_than(taken, length) + longer_than(left, length) == longer_than(batches[..i], length)
+    }
+
     invariant total_of(taken) == amounts[..i].sum()
     invariant every day: Day {
       were_there(taken, day) == asked_were_there(batches[..i], amounts, day)
@@ -105,7 +116,7 @@ pub fn divide(batches: [Batch], amounts: [Int]) -> (List<Batch>, List<Batch>) {
   (taken, left)
 }
 
-pub fn resized(take batch: Batch, litres: Litres) -> Batch {
+fn resized(take batch: Batch, litres: Litres) -> Batch {
   claim result.litres == litres and identical(history_of(result), history_of(old batch))
   claim every shelter: Shelter, day: Day {
     identical(after_move(result, shelter, day), after_move(old batch, shelter, day))

@@ -36,6 +36,18 @@ pub spec fn litres_with(batches: [Batch], history: History) -> Int {
   batches.sum(batch => if history_of(batch) == history { Int(batch.litres) } else { 0 })
 }
 
+// How much is longer than a stove of that size takes.
+pub spec fn longer_than(batches: [Batch], length: Int) -> Int {
+  batches.sum(batch => if batch.wood.length > length { Int(batch.litres) } else { 0 })
+}
+
+// How much a stove of that size takes.
+pub spec fn fitting(batches: [Batch], length: Int) -> Int {
+  claim result >= 0 and result + longer_than(batches, length) == total_of(batches)
+
+  batches.sum(batch => if batch.wood.length <= length { Int(batch.litres) } else { 0 })
+}
+
 // Wood that comes back to the rest of its batch joins it again.
 pub fn Pile.add(edit self, take batch: Batch) {
   claim identical(self, Pile { ..old self, batches: @batches })
