@@ -170,8 +170,9 @@ spec fn could_have_burned(burns: [Burn], stoves: [Stove], yard: Yard) -> Bool {
     }
 }
 
-// Each stove's total. It fails for one that's over the limit, or a pile that's overdrawn.
-fn totals_of(burns: [Burn], yard: Yard) -> Map<Int, Burned> {
+// Returns each stove's total. It refuses a stove that's over the limit and a pile that's overdrawn,
+// in one pass, so that the first line at fault decides the refusal.
+fn check_and_add_up(burns: [Burn], yard: Yard) -> Map<Int, Burned> {
   claim if succeeds { is_record_of(burns, result) }
   claim succeeds
     == (every stove: Int { burned_in(burns, stove) <= 50_000 }
@@ -226,7 +227,7 @@ pub fn Book.record_visit(edit self, id: Int, burns: [Burn], today: Day) {
   if @visits[at].burned is not none { fail Refusal.already_recorded }
   if not @visits[at].is_over(today) { fail Refusal.not_over }
 
-  burned = totals_of(burns, @yard)
+  burned = check_and_add_up(burns, @yard)
   last_day = @visits[at].span().end - 1
 
   // Otherwise a big stove could take the only logs that a small one can have burned.
@@ -239,11 +240,17 @@ pub fn Book.record_visit(edit self, id: Int, burns: [Burn], today: Day) {
 
     stove = stove_of(burn, @stoves) else fail Refusal.gone
     if burn.pile is some(pile_id) and Litres.of(burn.litres) is some(litres) {
+      // These four steps show that a true record is never refused. No bigger stove has had its turn
+      // yet, so all that has left the pile was wood that fits this one.
       prove taken_over(smallest_first[..i], @stoves, pile_id, stove.longest_log) == 0
+
+      // That wood and this line's are part of what the record asks for stoves up to this size.
       prove taken_up_to(smallest_first[..i], @stoves, pile_id, stove.longest_log) + litres
         <= taken_up_to(smallest_first, @stoves, pile_id, stove.longest_log)
       prove taken_from(smallest_first[..i], pile_id) + litres
         <= taken_up_to(burns, @stoves, pile_id, stove.longest_log)
+
+      // So the take can fail only if the record asks for more than ever fitted those stoves.
       prove litres <= fitting(batches_in(yard, pile_id), stove.longest_log)
         or taken_up_to(burns, @stoves, pile_id, stove.longest_log)
           > fitting(batches_in(@yard, pile_id), stove.longest_log)
@@ -251,7 +258,11 @@ pub fn Book.record_visit(edit self, id: Int, burns: [Burn], today: Day) {
     }
   }
 
+  // What the loop kept for the sorted lines holds for the lines as they were given.
   prove spares_long_logs(burns, @stoves, @yard, yard) and has_fallen_by(burns, @yard, yard)
+
+  // This shows that a false record is never accepted. What's left of the wood that fits can't be
+  // less than nothing, so the stoves up to each size took no more of it than there was.
   prove every pile: Int, length: Int {
     fitting(batches_in(yard, pile), length) >= 0
       and taken_from(burns, pile) - taken_over(burns, @stoves, pile, length)

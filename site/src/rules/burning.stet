@@ -64,15 +64,23 @@ fn portions(batches: [Batch], litres: Litres, stove: Stove, rates: Rates, day: I
   dry = usable.sum(batch => if is_dry(batch, rates, day) { Int(batch.litres) } else { 0 })
   var from_dry = min(Int(litres), dry), from_wet = litres - from_dry, amounts = List<Int>()
   spec (all_dry, all_wet) = (from_dry, from_wet)
+
+  // The wood that fits is either dry or wet, so each kind has enough for its share.
   prove dry == fitting_if(true, batches, stove.longest_log, rates, day)
   prove fitting(batches, stove.longest_log)
     == dry + fitting_if(false, batches, stove.longest_log, rates, day)
   for i, batch in batches {
+    // What's still wanted of each kind is its share, less all that the earlier batches had of it.
+    // So both are down to nothing at the end.
     invariant from_dry
       == max(all_dry - fitting_if(true, batches[..i], stove.longest_log, rates, day), 0)
     invariant from_wet
       == max(all_wet - fitting_if(false, batches[..i], stove.longest_log, rates, day), 0)
+
+    // No batch gives more than it has, and each litre is either given or still wanted.
     invariant can_divide(batches[..i], amounts) and amounts.sum() + from_dry + from_wet == litres
+
+    // Long logs give nothing, and wet wood gives some only if all of the dry wood goes.
     invariant every j, seen in batches[..i] {
       if seen.wood.length > stove.longest_log {
         amounts[j] == 0
@@ -83,6 +91,8 @@ fn portions(batches: [Batch], litres: Litres, stove: Stove, rates: Rates, day: I
       }
     }
 
+    // Within each kind, a batch gives some only once the earlier ones have given all that they
+    // have.
     invariant every k in 0..i {
       every j in 0..k {
         amounts[k] == 0

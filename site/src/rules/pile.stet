@@ -1,4 +1,4 @@
-// A pile is one or more batches under one shelter.
+// A pile is one or more batches under one shelter. The claims measure its wood with the sums here.
 import json { Json }
 
 import ./wood { Batch, History, Shelter, Species, Wood, history_of, max_litres }
@@ -15,12 +15,15 @@ pub fn Pile.litres(self) -> Int {
 // Claims use this, whose sum can't overflow.
 pub spec fn total_of(batches: [Batch]) -> Int { batches.sum(batch => Int(batch.litres)) }
 
-// How much there is of one species, length and age.
+// The claims need three ways to count wood, since each kind of work keeps something different.
+
+// How much there is of one species, length and age. A restacking keeps this over the whole yard.
 pub spec fn litres_of(batches: [Batch], wood: Wood) -> Int {
   batches.sum(batch => if batch.wood == wood { Int(batch.litres) } else { 0 })
 }
 
-// How much there is of one species and age, at any length.
+// How much there is of one species and age, at any length. A sawing keeps only this, as it changes
+// the length.
 pub spec fn litres_aged(batches: [Batch], species: Species, stacked_on: Int) -> Int {
   batches.sum(batch => {
     if batch.wood.species == species and batch.wood.stacked_on == stacked_on {
@@ -31,7 +34,9 @@ pub spec fn litres_aged(batches: [Batch], species: Species, stacked_on: Int) -> 
   })
 }
 
-// How much there is with the same age, readings, moves and sawings.
+// How much there is with the same age, readings, moves and sawings. Neither kind of work keeps
+// this, as both may add to a history, but it's exact enough to say which wood left a pile and how
+// it arrived.
 pub spec fn litres_with(batches: [Batch], history: History) -> Int {
   batches.sum(batch => if history_of(batch) == history { Int(batch.litres) } else { 0 })
 }
