@@ -4,13 +4,13 @@ import storage
 import extra/undo
 import widgets/toasts
 
-import ./rules/advice { stocks_of }
 import ./rules/book { Book, read_book }
 import ./rules/days { Day }
 import ./rules/example { example_book }
 import ./rules/outlook { outlook_of }
 import ./rules/pile { Pile }
 import ./rules/refusal { Refusal }
+import ./rules/stock { stocks_of }
 import ./words
 
 const overtaken = "The book has just been changed in another tab. Please try again."

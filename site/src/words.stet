@@ -1,11 +1,11 @@
 // How amounts, days and refusals are put to the reader.
 import time
 
-import ./rules/advice { Stock }
 import ./rules/days { Span, date_of }
 import ./rules/drying { Moisture, percent }
 import ./rules/pile { Pile }
 import ./rules/refusal { Refusal }
+import ./rules/stock { Stock }
 import ./rules/stove { basket_litres }
 import ./rules/visit { Visit }
 import ./rules/wood { Batch, Reading }

@@ -2,11 +2,11 @@
 import time { Date }
 
 import ../pictures/portrait { DryBadge, PilePortrait }
-import ../rules/advice { stock_of }
 import ../rules/days { Day, date_of }
 import ../rules/job { Job }
 import ../rules/pile { Pile }
 import ../rules/refusal { Refusal }
+import ../rules/stock { stock_of }
 import ../rules/wood { Centimetres, Shelter }
 import ../rules/yard { Destination, Yard }
 import ../state

@@ -1,7 +1,7 @@
 // A line for each batch in a pile, from the day it was stacked until the pile is dry.
-import ../rules/advice { Stock }
 import ../rules/days { Span }
 import ../rules/drying { Curve, measured, percent }
+import ../rules/stock { Stock }
 import ../rules/wood { Batch }
 import ../words
 import ./plot { Plot, Scale }

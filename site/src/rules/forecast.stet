@@ -1,13 +1,14 @@
 // Plays the expected visits forward, burning on each day the piles that would be recommended.
 import time { YearMonth }
 
-import ./advice { Stock, goes_before, may_burn_rest, pick, stands_for, stocks_of }
+import ./advice { goes_before, pick }
 import ./book { Book }
 import ./days { Day, Span, days_of }
 import ./demand {
   Need, Stay, Turn, turn_of, are_in_turn, expected_stays, expected_use, has_planned_days,
   is_in_turn, litres_needed, needs_of,
 }
+import ./stock { Stock, may_burn_rest, stands_for, stocks_of }
 import ./stove { Room, Stove }
 import ./yard { litres_in }
 

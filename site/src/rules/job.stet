@@ -1,12 +1,12 @@
 // The job in the yard that would help most: sawing, parting dry wood from wet, or getting wood
 // under a roof in time.
-import ./advice { Stock, stock_of }
 import ./book { Book }
 import ./days { Day, Span, next_winter }
 import ./forecast { Draw, drawn_for }
 import ./outlook { Cut, Outlook, lacks_nothing, outlook_of, rounded_up, supplied }
 import ./pile { Pile }
 import ./rates { Rates }
+import ./stock { Stock, stock_of }
 import ./trial { Lack, Trial, lack_in }
 import ./wood { Batch, Centimetres }
 import ./yard { Destination }

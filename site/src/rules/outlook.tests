@@ -1,5 +1,5 @@
-import ./advice { stocks_of }
 import ./samples { add_batch, add_pile, add_stove, plan_visit }
+import ./stock { stocks_of }
 
 const today = day_of(2027, 1, 8)
 

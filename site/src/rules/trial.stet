@@ -1,10 +1,11 @@
 // What the stoves would lack with other piles. It burns them as the forecast does, but keeps only
 // the totals, which makes it quick enough to try hundreds of jobs.
-import ./advice { Stock }
+import ./advice { rank_of }
 import ./book { Book }
 import ./days { Day, Span, next_winter }
 import ./demand { needs_of }
 import ./outlook { Outlook, balance_for }
+import ./stock { Stock }
 import ./stove { Stove }
 
 // What's lacking, before rounding. The sauna's figures are from today to the end of next winter.
@@ -70,7 +71,7 @@ pub fn Trial.new(book: Book, outlook: Outlook) -> Trial {
 
 pub fn Trial.lack_with(self, stocks: [Stock]) -> Lack {
   usable = stocks.filter(stock => @stoves.any(stove => stock.fits(stove)))
-  var left = usable.sorted_by(stock => stock.rank(@stoves)).map(begin)
+  var left = usable.sorted_by(stock => rank_of(stock, @stoves)).map(begin)
   var lack = Lack { to_buy: 0, to_cut: 0, in_sauna: 0, sauna_short_from: none }
   for want in @wants {
     short = burn(edit left, want, @stoves)
@@ -112,8 +113,8 @@ fn burn(edit piles: List<Burning>, want: Want, stoves: [Stove]) -> Int {
     was = piles.remove(i).stock
     if was.litres == was.on_top() { continue }
     rest = was.down_to(was.litres - was.on_top())
-    rank = rest.rank(stoves)
-    piles.insert(piles.partition_point(it => it.stock.rank(stoves) < rank), begin(rest))
+    rank = rank_of(rest, stoves)
+    piles.insert(piles.partition_point(it => rank_of(it.stock, stoves) < rank), begin(rest))
   }
 
   wanted

@@ -3,11 +3,12 @@
 import icons { Icon }
 
 import ../forms/restack_form { Draft, RestackForm, draft_of_job }
-import ../rules/advice { Stock, recommend }
+import ../rules/advice { recommend }
 import ../rules/days { date_of, next_winter }
 import ../rules/job { Job, Suggestion, next_job }
 import ../rules/outlook { Balance, Cut, rounded_up }
 import ../rules/pile { Pile }
+import ../rules/stock { Stock }
 import ../rules/stove { Room, Stove }
 import ../state
 import ../words

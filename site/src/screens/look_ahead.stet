@@ -3,10 +3,11 @@ import icons { Icon }
 
 import ../pictures/lakeside { Lakeside }
 import ../pictures/woodpile { Woodpile, logs_of }
-import ../rules/advice { Stock, pick }
+import ../rules/advice { pick }
 import ../rules/days { date_of }
 import ../rules/drying { curve_of }
 import ../rules/pile { Pile }
+import ../rules/stock { Stock }
 import ../rules/stove { Stove }
 import ../state
 import ../words

@@ -9,9 +9,9 @@ import ../forms/wood_forms { AddWoodForm }
 import ../layout { Layout }
 import ../pictures/drying_chart { DryingChart }
 import ../pictures/portrait { DryBadge, PilePortrait }
-import ../rules/advice { Stock }
 import ../rules/drying { curve_of }
 import ../rules/pile { Pile }
+import ../rules/stock { Stock }
 import ../rules/stove { Stove }
 import ../state
 import ../words

@@ -3,8 +3,8 @@ import icons { Icon }
 import ../forms/wood_forms { NewPileForm }
 import ../layout { Layout }
 import ../pictures/portrait { DryBadge, PilePortrait }
-import ../rules/advice { Stock }
 import ../rules/pile { Pile }
+import ../rules/stock { Stock }
 import ../state
 import ../words
 
