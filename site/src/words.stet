@@ -2,7 +2,7 @@
 import time
 
 import ./rules/days { Span, date_of }
-import ./rules/drying { Moisture, percent }
+import ./rules/drying { Moisture, is_dry_by, percent }
 import ./rules/pile { Pile }
 import ./rules/refusal { Refusal }
 import ./rules/stock { Stock }
@@ -58,7 +58,7 @@ pub fn moisture(batch: Batch, day: Int, estimate: Moisture) -> Text {
 
 pub fn dryness(dry_from: Int?, today: Int) -> Text {
   dry = dry_from else return "Not drying"
-  if dry <= today { "Dry" } else { "Dry by {date(dry)}" }
+  if is_dry_by(dry, today) { "Dry" } else { "Dry by {date(dry)}" }
 }
 
 pub fn batch_name(batch: Batch) -> Text {

@@ -1,4 +1,4 @@
-import ../rules/drying { curve_of }
+import ../rules/drying { curve_of, is_dry_by }
 import ../rules/pile { Pile }
 import ../state
 import ../words
@@ -16,7 +16,7 @@ pub view PilePortrait(pile: Pile) {
 }
 
 pub view DryBadge(dry_from: Int?) {
-  <span class="badge dryness" class.is-dry={dry_from is some(dry) and dry <= state.today}>
+  <span class="badge dryness" class.is-dry={is_dry_by(dry_from, state.today)}>
     {words.dryness(dry_from, state.today)}
   </span>
 }

@@ -7,6 +7,11 @@ import ./stove { Stove }
 import ./visit { Visit }
 import ./yard { Yard }
 
+// The pile has wood, fits the stove and is dry.
+pub spec fn is_ready(stock: Stock, stove: Stove, day: Int) -> Bool {
+  stock.litres > 0 and stock.fits(stove) and stock.is_dry(day)
+}
+
 // A stove's burning order. Of the other stoves, only the lengths that they take count.
 pub spec fn goes_before(a: Stock, b: Stock, stove: Stove, stoves: [Stove]) -> Bool {
   if stove.use_first == b.id { return false }
@@ -30,23 +35,14 @@ fn rank_for(stock: Stock, stove: Stove, stoves: [Stove]) -> (Bool, (Int, Int, In
 // that wood which fewer stoves can take goes first, so that a big stove doesn't eat a small one's
 // short logs.
 pub fn pick(stocks: [Stock], stove: Stove, stoves: [Stove], day: Int) -> Int? {
-  claim if result is some(i) {
-    0 <= i < stocks.size
-      and stocks[i].litres > 0
-      and stocks[i].fits(stove)
-      and stocks[i].is_dry(day)
-  }
-
+  claim if result is some(i) { 0 <= i < stocks.size and is_ready(stocks[i], stove, day) }
   claim if result is none {
-    every stock in stocks {
-      not (stock.litres > 0 and stock.fits(stove) and stock.is_dry(day))
-    }
+    every stock in stocks { not is_ready(stock, stove, day) }
   }
 
   claim if result is some(i) {
     every stock in stocks {
-      not (stock.litres > 0 and stock.fits(stove) and stock.is_dry(day))
-        or not goes_before(stock, stocks[i], stove, stoves)
+      not is_ready(stock, stove, day) or not goes_before(stock, stocks[i], stove, stoves)
     }
   }
 
@@ -57,7 +53,7 @@ pub fn pick(stocks: [Stock], stove: Stove, stoves: [Stove], day: Int) -> Int? {
     }
 
     invariant every seen in stocks[..i] {
-      not (seen.litres > 0 and seen.fits(stove) and seen.is_dry(day))
+      not is_ready(seen, stove, day)
         or (best is some(at) and not goes_before(seen, stocks[at], stove, stoves))
     }
 

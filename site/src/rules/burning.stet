@@ -1,6 +1,6 @@
 // Which of a pile's wood a record takes for one stove.
 import ./dividing { asked_of, can_divide, divide, leaving }
-import ./drying { dry_date }
+import ./drying { dry_date, is_dry_by }
 import ./pile { Pile, fitting, litres_with, longer_than, total_of }
 import ./rates { Rates }
 import ./refusal { Refusal }
@@ -15,7 +15,8 @@ fn oldest_first(batches: [Batch]) -> List<Batch> {
   batches.sorted_by(batch => batch.wood.stacked_on)
 }
 
-fn is_dry(batch: Batch, rates: Rates, day: Int) -> Bool {
+// The claims say this for themselves, so that a slip in the code's is_dry_by can't change them too.
+spec fn is_dry(batch: Batch, rates: Rates, day: Int) -> Bool {
   dry_date(batch, rates) is some(dry) and dry <= day
 }
 
@@ -61,7 +62,7 @@ fn portions(batches: [Batch], litres: Litres, stove: Stove, rates: Rates, day: I
 
   usable = batches.filter(batch => batch.wood.length <= stove.longest_log)
   if litres > usable.sum(batch => Int(batch.litres)) { fail Refusal.too_little_fits(stove.name) }
-  dry = usable.sum(batch => if is_dry(batch, rates, day) { Int(batch.litres) } else { 0 })
+  dry = usable.sum(it => if is_dry_by(dry_date(it, rates), day) { Int(it.litres) } else { 0 })
   var from_dry = min(Int(litres), dry), from_wet = litres - from_dry, amounts = List<Int>()
   spec (all_dry, all_wet) = (from_dry, from_wet)
 
@@ -105,7 +106,7 @@ fn portions(batches: [Batch], litres: Litres, stove: Stove, rates: Rates, day: I
     prove fitting_if(true, batches[..i + 1], stove.longest_log, rates, day) <= dry
     var amount = 0
     if batch.wood.length <= stove.longest_log {
-      edit wanted = if is_dry(batch, rates, day) { from_dry } else { from_wet }
+      edit wanted = if is_dry_by(dry_date(batch, rates), day) { from_dry } else { from_wet }
       amount = min(wanted, batch.litres)
       wanted -= amount
     }

@@ -122,6 +122,9 @@ pub fn dry_date(batch: Batch, rates: Rates) -> Int? {
   curve_of(batch, rates).dry_date(rates.dry_percent * percent)
 }
 
+// Wood is dry on its dry date, and never if it has none.
+pub fn is_dry_by(dry_from: Int?, day: Int) -> Bool { dry_from is some(dry) and dry <= day }
+
 // The harm in a restacking: wood that's taken for drier, or wetter, than it had got to be.
 pub proof fn moved_wood_keeps_its_drying(
   batch: Batch,

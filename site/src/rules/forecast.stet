@@ -1,7 +1,7 @@
 // Plays the expected visits forward, burning on each day the piles that would be recommended.
 import time { YearMonth }
 
-import ./advice { goes_before, pick }
+import ./advice { goes_before, is_ready, pick }
 import ./book { Book }
 import ./days { Day, Span, days_of }
 import ./demand {
@@ -31,19 +31,15 @@ spec fn rest_of(stocks: [Stock], i: Int, draws: [Draw]) -> Stock {
   stocks[i].down_to(Size.of(stocks[i].litres - drawn_from(draws, i)) else 0)
 }
 
-spec fn can_feed(stock: Stock, draw: Draw) -> Bool {
-  stock.litres > 0 and stock.fits(draw.stove) and stock.is_dry(draw.day)
-}
-
 // The draw is from the pile that's first in the stove's order, going by what the earlier ones left,
 // and stays within its top batch. It's lacking only if no pile will do.
 spec fn is_next(draw: Draw, earlier: [Draw], stocks: [Stock], stoves: [Stove]) -> Bool {
   if draw.stock is some(i) {
     0 <= i < stocks.size
-      and can_feed(rest_of(stocks, i, earlier), draw)
+      and is_ready(rest_of(stocks, i, earlier), draw.stove, draw.day)
       and draw.litres <= rest_of(stocks, i, earlier).on_top()
       and every j in 0..stocks.size {
-        not can_feed(rest_of(stocks, j, earlier), draw)
+        not is_ready(rest_of(stocks, j, earlier), draw.stove, draw.day)
           or not goes_before(
             rest_of(stocks, j, earlier),
             rest_of(stocks, i, earlier),
@@ -52,7 +48,9 @@ spec fn is_next(draw: Draw, earlier: [Draw], stocks: [Stock], stoves: [Stove]) -
           )
       }
   } else {
-    every j in 0..stocks.size { not can_feed(rest_of(stocks, j, earlier), draw) }
+    every j in 0..stocks.size {
+      not is_ready(rest_of(stocks, j, earlier), draw.stove, draw.day)
+    }
   }
 }
 
@@ -191,7 +189,7 @@ proof fn rests_are_the_piles(forecast: Forecast, book: Book) {
   claim every at, draw in forecast.draws {
     every i, stock in forecast.stocks {
       burned = drawn_from(forecast.draws[..at], i)
-      can_feed(rest_of(forecast.stocks, i, forecast.draws[..at]), draw)
+      is_ready(rest_of(forecast.stocks, i, forecast.draws[..at]), draw.stove, draw.day)
         == (burned != litres_in(book.yard, stock.id) and may_feed(stock.id, burned, draw, book))
     }
   }

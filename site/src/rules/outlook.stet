@@ -6,11 +6,12 @@ import ./days {
 import ./demand {
   Stay, days_expected, days_planned, expected_use, has_planned_days, more_days_use_more, use_of,
 }
-import ./drying { dry_date }
+import ./drying { dry_date, is_dry_by }
 import ./forecast {
   Draw, Forecast, drawn_for, follows_advice, follows_choices, forecast, has_every_need, is_possible,
   overlooks_no_pile,
 }
+import ./stock { Totals, totals_on }
 import ./stove { Room, Stove }
 import ./visit { Visit }
 import ./wood { Batch, Wood }
@@ -85,7 +86,7 @@ fn cut_for(stove: Stove, book: Book, stack_on: Day, draws: [Draw]) -> Cut {
   dry_from = dry_date(Batch(wood, 1, :shed), book.rates)
   own = draws.filter(draw => draw.stove.id == stove.id)
   all = balance_of(own)
-  to_cut = balance_of(own.filter(draw => dry_from is some(dry) and dry <= draw.day)).short
+  to_cut = balance_of(own.filter(draw => is_dry_by(dry_from, draw.day))).short
   Cut { stove, dry_from, to_cut, to_buy: all.short - to_cut, first_short_day: all.first_short_day }
 }
 
@@ -280,15 +281,14 @@ pub fn Outlook.months(self) -> List<Month> {
     span = days_of(month)
     first_day = max(span.first, @today)
     balance = balance_of(@forecast.draws.filter(draw => span.has(draw.day)))
-    stocks = @forecast.stocks_on(first_day)
-    dry = stocks.filter(stock => stock.is_dry(first_day)).sum(stock => Int(stock.litres))
+    Totals { dry, drying } = totals_on(@forecast.stocks_on(first_day), first_day)
     Month {
       first_day,
       days: @days_in(span),
       needed: balance.needed,
       short: balance.short,
       dry,
-      drying: stocks.sum(stock => Int(stock.litres)) - dry,
+      drying,
     }
   })
 }

@@ -1,6 +1,6 @@
 // A pile summed up for the advice and the forecast. It's judged by its longest log and its wettest
 // batch, since nobody sorts a pile in the dark.
-import ./drying { dry_date }
+import ./drying { dry_date, is_dry_by }
 import ./pile { Pile, total_of }
 import ./rates { Rates }
 import ./stove { Stove }
@@ -107,9 +107,17 @@ pub fn Stock.on_top(self) -> Size {
   @litres - under
 }
 
-pub fn Stock.is_dry(self, day: Int) -> Bool { @dry_from is some(dry) and dry <= day }
+pub fn Stock.is_dry(self, day: Int) -> Bool { is_dry_by(@dry_from, day) }
 
 pub fn Stock.fits(self, stove: Stove) -> Bool { @longest_log <= stove.longest_log }
+
+// The litres in dry piles, and in the others.
+pub data Totals { dry: Int, drying: Int }
+
+pub fn totals_on(stocks: [Stock], day: Int) -> Totals {
+  dry = stocks.sum(stock => if stock.is_dry(day) { Int(stock.litres) } else { 0 })
+  Totals { dry, drying: stocks.sum(stock => Int(stock.litres)) - dry }
+}
 
 // The brief's rule, said of each batch and without the code's helpers.
 pub spec fn may_burn(pile: Pile, rates: Rates, stove: Stove, day: Int) -> Bool {

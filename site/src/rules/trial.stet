@@ -4,6 +4,7 @@ import ./advice { rank_of }
 import ./book { Book }
 import ./days { Day, Span, next_winter }
 import ./demand { needs_of }
+import ./drying { is_dry_by }
 import ./outlook { Outlook, balance_for }
 import ./stock { Stock }
 import ./stove { Stove }
@@ -59,9 +60,7 @@ pub fn Trial.new(book: Book, outlook: Outlook) -> Trial {
       longest_log: stove.longest_log,
       use_first: stove.use_first,
       litres: need.litres,
-      can_be_cut: outlook.cuts.any(
-        cut => cut.stove.id == stove.id and cut.dry_from is some(dry) and dry <= day
-      ),
+      can_be_cut: outlook.cuts.any(it => it.stove.id == stove.id and is_dry_by(it.dry_from, day)),
       is_for_sauna: stove.room == :sauna and watched.has(day),
     })
   }

@@ -7,7 +7,7 @@ import ../rules/advice { pick }
 import ../rules/days { date_of }
 import ../rules/drying { curve_of }
 import ../rules/pile { Pile }
-import ../rules/stock { Stock }
+import ../rules/stock { Stock, totals_on }
 import ../rules/stove { Stove }
 import ../state
 import ../words
@@ -19,8 +19,7 @@ pub view LookAhead() {
   live most_days = state.outlook.end - 1 - state.today
   live day = state.today + min(@days_ahead, @most_days)
   live stocks = state.outlook.forecast.stocks_on(@day).sorted_by(stock => stock.id)
-  live dry = @stocks.filter(stock => stock.is_dry(@day)).sum(stock => Int(stock.litres))
-  live drying = @stocks.sum(stock => Int(stock.litres)) - @dry
+  live totals = totals_on(@stocks, @day)
 
   action play() {
     skip if running
@@ -58,7 +57,9 @@ pub view LookAhead() {
         <strong>
           if @day == state.today { "Today" } else { {words.date(@day)} }
         </strong>
-        <small class="muted">"{words.volume(@dry)} dry, {words.volume(@drying)} drying"</small>
+        <small class="muted">
+          "{words.volume(@totals.dry)} dry, {words.volume(@totals.drying)} drying"
+        </small>
       </p>
       <label>
         <small class="muted">"Look ahead"</small>

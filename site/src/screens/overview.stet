@@ -1,5 +1,6 @@
 import ../layout { Layout }
 import ../rules/days { date_of, next_winter }
+import ../rules/drying { is_dry_by }
 import ../rules/outlook { Outlook, Verdict }
 import ../state
 import ../words
@@ -56,10 +57,8 @@ fn warning_detail(first_short: Int, verdict: Verdict, winter: Str) -> Text {
 }
 
 fn prospect_of_new_wood(outlook: Outlook, first_short: Int) -> Text {
-  is_in_time = outlook.cuts.all(cut => {
-    cut.stove.room != :sauna or (cut.dry_from is some(dry) and dry <= first_short)
-  })
-
+  is_in_time =
+    outlook.cuts.all(cut => cut.stove.room != :sauna or is_dry_by(cut.dry_from, first_short))
   if is_in_time {
     "Wood that's in the shed by {words.date(outlook.stack_on)} will be dry in time."
   } else {

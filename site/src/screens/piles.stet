@@ -4,20 +4,22 @@ import ../forms/wood_forms { NewPileForm }
 import ../layout { Layout }
 import ../pictures/portrait { DryBadge, PilePortrait }
 import ../rules/pile { Pile }
-import ../rules/stock { Stock }
+import ../rules/stock { Stock, totals_on }
 import ../state
 import ../words
 
 view Piles() at "/piles" in Layout {
   var is_adding = false
-  live total = state.stocks.sum(stock => Int(stock.litres))
-  live dry = state.stocks.filter(it => it.is_dry(state.today)).sum(it => Int(it.litres))
+  live totals = totals_on(state.stocks, state.today)
+  live stacked = @totals.dry + @totals.drying
 
   <title>"Woodpiles · Firewood Book"</title>
   <header>
     <hgroup>
       <h1>"Woodpiles"</h1>
-      <p>"{words.volume(@total)} stacked, of which {words.volume(@dry)} is in dry piles"</p>
+      <p>
+        "{words.volume(@stacked)} stacked, of which {words.volume(@totals.dry)} is in dry piles"
+      </p>
     </hgroup>
     <button class="primary" on.click={@is_adding = true}>
       <Icon name={icons.plus}/>"Add a pile"
