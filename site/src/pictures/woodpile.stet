@@ -1,7 +1,7 @@
 // A pile seen from its end. Each log is a basket of wood, with its species' bark, and turns from
 // green to gold as it dries.
 import ../rules/drying { Curve, percent }
-import ../rules/pile { Pile }
+import ../rules/pile { Pile, burning_order }
 import ../rules/stove { basket_litres }
 import ../rules/wood { Shelter, Species }
 
@@ -21,13 +21,12 @@ fn dampness_of(moisture: Int, dry_percent: Int) -> Dampness {
   if moisture <= (dry_percent + 18) * percent { :damp } else { :green }
 }
 
-// The logs from the bottom up, once all but `litres` has been burned. The oldest burn first, or
-// the first listed of equals, so they go on top.
+// The logs from the bottom up, once all but `litres` has been burned. Those that burn first go on
+// top.
 pub fn logs_of(pile: Pile, curves: [Curve], day: Int, litres: Int, dry_percent: Int) -> List<Log> {
   litres_a_log = max(basket_litres, pile.litres().ceil_div(most_logs))
-  newest_first = List.filled_by(curves.size, i => i).sorted_by(i => curves[i].first_day).reversed()
   var logs = List<Log>(), stacked = 0
-  for i in newest_first {
+  for i in burning_order(pile.batches).reversed() {
     batch = pile.batches[i]
     stacked = min(stacked + batch.litres, litres)
     log = Log { species: batch.wood.species, dampness: dampness_of(curves[i].on(day), dry_percent) }

@@ -1,18 +1,20 @@
 // Which of a pile's wood a record takes for one stove.
 import ./dividing { asked_of, can_divide, divide, leaving }
 import ./drying { dry_date, is_dry_by }
-import ./pile { Pile, fitting, litres_with, longer_than, total_of }
+import ./pile { Pile, burning_order, fitting, litres_with, longer_than, total_of }
 import ./rates { Rates }
 import ./refusal { Refusal }
 import ./stove { Stove }
 import ./wood { Batch, History, Litres }
 
-// Batches of one age stay as they're listed.
 fn oldest_first(batches: [Batch]) -> List<Batch> {
   claim is_permutation(result, batches)
   claim every i in 1..result.size { result[i - 1].wood.stacked_on <= result[i].wood.stacked_on }
 
-  batches.sorted_by(batch => batch.wood.stacked_on)
+  order = burning_order(batches)
+  proof permutation_map(order, range_list(0, batches.size), at => batches[at])
+  prove identical(range_list(0, batches.size).map(at => batches[at]), batches)
+  order.map(at => copy batches[at])
 }
 
 // The claims say this for themselves, so that a slip in the code's is_dry_by can't change them too.

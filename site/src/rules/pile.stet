@@ -53,6 +53,25 @@ pub spec fn fitting(batches: [Batch], length: Int) -> Int {
   batches.sum(batch => if batch.wood.length <= length { Int(batch.litres) } else { 0 })
 }
 
+// A pile's batches burn from the lowest of these up: the oldest first, or the first listed of
+// equals.
+pub fn burning_rank(batches: [Batch], at: Int) -> (Int, Int) {
+  require 0 <= at < batches.size
+
+  (Int(batches[at].wood.stacked_on), at)
+}
+
+// The batches' positions, in the order in which they burn.
+pub fn burning_order(batches: [Batch]) -> List<Int> {
+  claim is_permutation(result, range_list(0, batches.size))
+  claim every at in result { 0 <= at < batches.size }
+  claim every i in 1..result.size {
+    batches[result[i - 1]].wood.stacked_on <= batches[result[i]].wood.stacked_on
+  }
+
+  List.filled_by(batches.size, at => at).sorted_by(at => burning_rank(batches, at))
+}
+
 // Wood that comes back to the rest of its batch joins it again.
 pub fn Pile.add(edit self, take batch: Batch) {
   claim identical(self, Pile { ..old self, batches: @batches })

@@ -1,10 +1,10 @@
 // A pile summed up for the advice and the forecast. It's judged by its longest log and its wettest
 // batch, since nobody sorts a pile in the dark.
 import ./drying { dry_date, is_dry_by }
-import ./pile { Pile, total_of }
+import ./pile { Pile, burning_rank, total_of }
 import ./rates { Rates }
 import ./stove { Stove }
-import ./wood { Batch, Wood }
+import ./wood { Batch }
 import ./yard { Yard }
 
 // One of a pile's batches. It's gone once the pile is down to `beneath` litres.
@@ -69,13 +69,24 @@ spec fn has_layers_of(stock: Stock, batches: [Batch]) -> Bool {
 fn layer_at(batches: [Batch], at: Int) -> Layer {
   require 0 <= at < batches.size
   claim result.beneath == beneath(batches, at)
+  claim result.length == batches[at].wood.length
+    and result.stacked_on == batches[at].wood.stacked_on
 
-  Wood { length, stacked_on, .. } = batches[at].wood
-  younger =
-    batches[..at].sum(it => if it.wood.stacked_on > stacked_on { Int(it.litres) } else { 0 })
-  later =
-    batches[at + 1..].sum(it => if it.wood.stacked_on >= stacked_on { Int(it.litres) } else { 0 })
-  Layer { beneath: younger + later, length, stacked_on }
+  spec day = batches[at].wood.stacked_on
+  var later = 0
+  for i, batch in batches {
+    invariant later
+      == batches[..min(i, at)].sum(it => if it.wood.stacked_on > day { Int(it.litres) } else { 0 })
+        + batches[at + 1..max(i, at + 1)].sum(it => if it.wood.stacked_on >= day {
+          Int(it.litres)
+        } else {
+          0
+        })
+
+    if burning_rank(batches, i) > burning_rank(batches, at) { later += batch.litres }
+  }
+
+  Layer { beneath: later, length: batches[at].wood.length, stacked_on: batches[at].wood.stacked_on }
 }
 
 pub fn Stock.new(id: Int, batches: [Batch], dry_from: Int?) -> Stock {
