@@ -8,7 +8,7 @@ import ./demand {
   Need, Stay, Turn, turn_of, are_in_turn, expected_stays, expected_use, has_planned_days,
   is_in_turn, litres_needed, needs_of,
 }
-import ./stock { Stock, may_burn_rest, stands_for, stocks_of }
+import ./stock { Stock, are_dry, beneath, stands_for, stocks_of }
 import ./stove { Room, Stove }
 import ./yard { litres_in }
 
@@ -131,67 +131,19 @@ fn meet_needs(needs: [Need], stocks: [Stock], stoves: [Stove]) -> List<Draw> {
   draws
 }
 
-// The draws are a way to burn the book's own piles in its own stoves, day by day and sauna first.
-pub spec fn is_possible(forecast: Forecast, book: Book) -> Bool {
-  (stocks, draws) = (forecast.stocks, forecast.draws)
-  stocks.map(stock => stock.id) == book.yard.piles.keys()
-    and every i, stock in stocks { drawn_from(draws, i) <= litres_in(book.yard, stock.id) }
-    and is_in_order(draws)
-    and every at, draw in draws {
-      draw.litres > 0
-        and book.stoves.has(draw.stove)
-        and if draw.stock is some(i) {
-          stocks.get(i) is some(stock)
-            and may_feed(stock.id, drawn_from(draws[..at], i), draw, book)
-        } else {
-          true
-        }
+// The stocks are all of the book's piles, and are burned in Burn next's order as they shrink.
+spec fn follows_advice(forecast: Forecast, book: Book) -> Bool {
+  forecast.stocks.map(stock => stock.id) == book.yard.piles.keys()
+    and every stock in forecast.stocks {
+      book.yard.piles.get(stock.id) is some(pile) and stands_for(stock, pile, book.rates)
     }
+    and are_as_advised(forecast.draws, forecast.stocks, book.stoves)
 }
 
-// Whether the stove may burn what's left of a pile once so many litres are gone.
-spec fn may_feed(id: Int, burned: Int, draw: Draw, book: Book) -> Bool {
-  book.yard.piles.get(id) is some(pile)
-    and may_burn_rest(pile, litres_in(book.yard, id) - burned, book.rates, draw.stove, draw.day)
-}
-
-// Wood is lacking only once each of the book's piles that the stove may burn has been used up.
-pub spec fn overlooks_no_pile(forecast: Forecast, book: Book) -> Bool {
-  every at, draw in forecast.draws {
-    draw.stock is not none or every i, stock in forecast.stocks {
-      not may_feed(stock.id, drawn_from(forecast.draws[..at], i), draw, book)
-        or drawn_from(forecast.draws[..at], i) == litres_in(book.yard, stock.id)
-    }
-  }
-}
-
-// A stove burns its chosen pile whenever it may, until all of that pile has been burned.
-pub spec fn follows_choices(forecast: Forecast, book: Book) -> Bool {
-  every at, draw in forecast.draws {
-    every i, stock in forecast.stocks {
-      not (draw.stove.use_first == stock.id
-          and may_feed(stock.id, drawn_from(forecast.draws[..at], i), draw, book))
-        or (draw.stock is some(burned) and forecast.stocks.get(burned)?.id == stock.id)
-        or drawn_from(forecast.draws[..at], i) == litres_in(book.yard, stock.id)
-    }
-  }
-}
-
-// The stocks are the book's own piles, and are burned in Burn next's order as they shrink.
-pub spec fn follows_advice(forecast: Forecast, book: Book) -> Bool {
-  are_as_advised(forecast.draws, forecast.stocks, book.stoves) and every stock in forecast.stocks {
-    book.yard.piles.get(stock.id) is some(pile) and stands_for(stock, pile, book.rates)
-  }
-}
-
-proof fn rests_are_the_piles(forecast: Forecast, book: Book) {
-  require follows_advice(forecast, book) and every draw in forecast.draws { draw.day >= 0 }
-  claim every at, draw in forecast.draws {
-    every i, stock in forecast.stocks {
-      burned = drawn_from(forecast.draws[..at], i)
-      is_ready(rest_of(forecast.stocks, i, forecast.draws[..at]), draw.stove, draw.day)
-        == (burned != litres_in(book.yard, stock.id) and may_feed(stock.id, burned, draw, book))
-    }
+// Each draw is some wood for one of the book's stoves. They go day by day from today, sauna first.
+spec fn serves_in_turn(forecast: Forecast, book: Book, today: Day) -> Bool {
+  is_in_order(forecast.draws) and every draw in forecast.draws {
+    draw.litres > 0 and book.stoves.has(draw.stove) and draw.day >= today
   }
 }
 
@@ -202,20 +154,20 @@ pub spec fn has_every_need(forecast: Forecast, book: Book) -> Bool {
   }
 }
 
+// This is the forecast's rule: which wood is burned, when, and how much.
+pub spec fn is_forecast_for(forecast: Forecast, book: Book, today: Day) -> Bool {
+  follows_advice(forecast, book)
+    and serves_in_turn(forecast, book, today)
+    and has_every_need(forecast, book)
+}
+
 pub fn forecast(book: Book, today: Day, last_month: YearMonth) -> Forecast {
-  claim is_possible(result, book)
-  claim overlooks_no_pile(result, book)
-  claim follows_choices(result, book)
-  claim follows_advice(result, book)
-  claim has_every_need(result, book)
-  claim every draw in result.draws { draw.day >= today }
+  claim is_forecast_for(result, book, today)
   claim has_planned_days(book, result.stays, today, days_of(last_month).end)
 
   stocks = stocks_of(book.yard, book.rates)
   stays = expected_stays(book, today, last_month)
-  ahead = Forecast { stocks, stays, draws: meet_needs(needs_of(book, stays), stocks, book.stoves) }
-  proof rests_are_the_piles(ahead, book)
-  ahead
+  Forecast { stocks, stays, draws: meet_needs(needs_of(book, stays), stocks, book.stoves) }
 }
 
 // The piles as they're expected to stand on the morning of a day.
@@ -232,4 +184,74 @@ pub fn Forecast.stocks_on(self, day: Int) -> List<Stock> {
   }
 
   List.filled_by(left.size, i => @stocks[i].down_to(left[i]))
+}
+
+// The rest of this file is what follows from the rule. The rule speaks of stocks, and these speak
+// of the batches in the book's own piles.
+
+// Like may_burn, for the draw's stove and day, once so many of the pile's litres have been burned.
+spec fn may_burn_rest(id: Int, burned: Int, draw: Draw, book: Book) -> Bool {
+  book.yard.piles.get(id) is some(pile)
+    and are_dry(pile.batches, book.rates, draw.day)
+    and every i, batch in pile.batches {
+      beneath(pile.batches, i) >= litres_in(book.yard, id) - burned
+        or batch.wood.length <= draw.stove.longest_log
+    }
+}
+
+proof fn rests_are_the_piles(forecast: Forecast, book: Book, today: Day) {
+  require is_forecast_for(forecast, book, today)
+  claim every at, draw in forecast.draws {
+    every i, stock in forecast.stocks {
+      burned = drawn_from(forecast.draws[..at], i)
+      is_ready(rest_of(forecast.stocks, i, forecast.draws[..at]), draw.stove, draw.day)
+        == (burned != litres_in(book.yard, stock.id)
+          and may_burn_rest(stock.id, burned, draw, book))
+    }
+  }
+}
+
+// No pile gives more than it has, or gives wood that's too long or wet.
+pub proof fn burns_only_what_it_may(forecast: Forecast, book: Book, today: Day) {
+  require is_forecast_for(forecast, book, today)
+  claim every i, stock in forecast.stocks {
+    drawn_from(forecast.draws, i) <= litres_in(book.yard, stock.id)
+  }
+
+  claim every at, draw in forecast.draws {
+    if draw.stock is some(i) {
+      forecast.stocks.get(i) is some(stock)
+        and may_burn_rest(stock.id, drawn_from(forecast.draws[..at], i), draw, book)
+    }
+  }
+
+  rests_are_the_piles(forecast, book, today)
+}
+
+// Wood is lacking only once each of the book's piles that the stove may burn has been used up.
+pub proof fn overlooks_no_pile(forecast: Forecast, book: Book, today: Day) {
+  require is_forecast_for(forecast, book, today)
+  claim every at, draw in forecast.draws {
+    draw.stock is not none or every i, stock in forecast.stocks {
+      not may_burn_rest(stock.id, drawn_from(forecast.draws[..at], i), draw, book)
+        or drawn_from(forecast.draws[..at], i) == litres_in(book.yard, stock.id)
+    }
+  }
+
+  rests_are_the_piles(forecast, book, today)
+}
+
+// A stove burns its chosen pile whenever it may, until all of that pile has been burned.
+pub proof fn follows_choices(forecast: Forecast, book: Book, today: Day) {
+  require is_forecast_for(forecast, book, today)
+  claim every at, draw in forecast.draws {
+    every i, stock in forecast.stocks {
+      not (draw.stove.use_first == stock.id
+          and may_burn_rest(stock.id, drawn_from(forecast.draws[..at], i), draw, book))
+        or (draw.stock is some(burned) and forecast.stocks.get(burned)?.id == stock.id)
+        or drawn_from(forecast.draws[..at], i) == litres_in(book.yard, stock.id)
+    }
+  }
+
+  rests_are_the_piles(forecast, book, today)
 }

@@ -17,6 +17,18 @@ pub data Job { pile: Int, batch: Int, litres: Int, sawn_to: Centimetres? }
 // What would be left to buy and to cut, adding up each stove's rounded amount.
 pub data Suggestion { job: Job, to_buy: Int, to_cut: Int }
 
+fn Suggestion.new(job: Job, cuts: [Cut]) -> Suggestion {
+  claim result.job == job
+  claim result.to_buy == cuts.sum(cut => cut.to_buy.ceil_div(100) * 100)
+  claim result.to_cut == cuts.sum(cut => cut.to_cut.ceil_div(100) * 100)
+
+  Suggestion {
+    job,
+    to_buy: cuts.sum(cut => rounded_up(cut.to_buy)),
+    to_cut: cuts.sum(cut => rounded_up(cut.to_cut)),
+  }
+}
+
 // The litres to take from each batch of the job's pile.
 pub fn Job.amounts(self, pile: Pile) -> List<Int> {
   List.filled_by(pile.batches.size, i => if i == @batch { @litres } else { 0 })
@@ -156,9 +168,5 @@ pub fn next_job(book: Book, outlook: Outlook) -> Suggestion? {
     panic("the trial and the forecast disagree")
   }
 
-  Suggestion {
-    job,
-    to_buy: after.cuts.sum(cut => rounded_up(cut.to_buy)),
-    to_cut: after.cuts.sum(cut => rounded_up(cut.to_cut)),
-  }
+  Suggestion(job, after.cuts)
 }

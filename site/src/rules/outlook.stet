@@ -7,10 +7,7 @@ import ./demand {
   Stay, days_expected, days_planned, expected_use, has_planned_days, more_days_use_more, use_of,
 }
 import ./drying { dry_date, is_dry_by }
-import ./forecast {
-  Draw, Forecast, drawn_for, follows_advice, follows_choices, forecast, has_every_need, is_possible,
-  overlooks_no_pile,
-}
+import ./forecast { Draw, Forecast, drawn_for, forecast, has_every_need, is_forecast_for }
 import ./stock { Totals, totals_on }
 import ./stove { Room, Stove }
 import ./visit { Visit }
@@ -158,7 +155,7 @@ spec fn is_verdict_on(book: Book, ahead: Forecast, winter: Span, verdict: Verdic
 }
 
 fn verdict_on(book: Book, ahead: Forecast, winter: Span) -> Verdict {
-  proved require is_possible(ahead, book) and has_every_need(ahead, book)
+  proved require has_every_need(ahead, book) and every draw in ahead.draws { draw.litres > 0 }
   claim is_verdict_on(book, ahead, winter, result)
   claim if result is :enough(litres) { litres > 0 and lacks_nothing(ahead.draws, :sauna, winter) }
 
@@ -222,9 +219,7 @@ proof fn winter_has_only_winter_days(visits: [Visit], winter: Span) {
 pub fn outlook_of(book: Book, today: Day) -> Outlook {
   spec winter = next_winter(today)
   claim result.today == today and winter.end <= result.end
-  claim is_possible(result.forecast, book) and overlooks_no_pile(result.forecast, book)
-  claim has_every_need(result.forecast, book) and follows_choices(result.forecast, book)
-  claim follows_advice(result.forecast, book)
+  claim is_forecast_for(result.forecast, book, today)
   claim has_planned_days(book, result.forecast.stays, today, result.end)
   claim is_verdict_on(book, result.forecast, winter, result.verdict)
   claim is_headline_on(

@@ -47,7 +47,7 @@ fn judged(id: Int, layers: [Layer], litres: Size, dry_from: Int?) -> Stock {
 
 // The litres that are burned after the batch at a position: those that are younger, and those of
 // its own age that are listed after it.
-spec fn beneath(batches: [Batch], at: Int) -> Int {
+pub spec fn beneath(batches: [Batch], at: Int) -> Int {
   require 0 <= at < batches.size
   claim 0 <= result <= total_of(batches) - batches[at].litres
 
@@ -137,7 +137,7 @@ pub spec fn may_burn(pile: Pile, rates: Rates, stove: Stove, day: Int) -> Bool {
   }
 }
 
-spec fn are_dry(batches: [Batch], rates: Rates, day: Int) -> Bool {
+pub spec fn are_dry(batches: [Batch], rates: Rates, day: Int) -> Bool {
   every batch in batches { dry_date(batch, rates) is some(dry) and dry <= day }
 }
 
@@ -150,13 +150,6 @@ fn last_dry_date(pile: Pile, rates: Rates) -> Int? {
   for batch in pile.batches { last = max(last, try dry_date(batch, rates)) }
 
   last
-}
-
-// The same rule once the pile has been burned down to so many litres, oldest batch first.
-pub spec fn may_burn_rest(pile: Pile, litres: Int, rates: Rates, stove: Stove, day: Int) -> Bool {
-  are_dry(pile.batches, rates, day) and every i, batch in pile.batches {
-    beneath(pile.batches, i) >= litres or batch.wood.length <= stove.longest_log
-  }
 }
 
 // The stock has the pile's batches, and fits and is dry just when the pile may be burned.
