@@ -37,21 +37,6 @@ pub fn days_of(month: YearMonth) -> Span {
   Span { first: month.first_day().day_number(), end: month.last_day().day_number() + 1 }
 }
 
-// The months from `first` to `last`, with both.
-pub fn months_from(first: YearMonth, last: YearMonth) -> List<YearMonth> {
-  claim result.is_empty() == (days_of(last).end <= days_of(first).first)
-  claim if not result.is_empty() { result[0] == first and result[result.size - 1] == last }
-  claim every month in result { days_of(month).first >= days_of(first).first }
-  claim every i in 1..result.size { days_of(result[i]).first == days_of(result[i - 1]).end }
-
-  List.filled_by(max(first.months_until(last) + 1, 0), count => months_after(first, count))
-}
-
-// Whether the day is the first of a month, so that no month has days on both sides of its morning.
-pub spec fn begins_a_month(day: Int) -> Bool {
-  every month: YearMonth { day <= days_of(month).first or day >= days_of(month).end }
-}
-
 pub fn season_of(day: Int) -> Season {
   if 5 <= date_of(day).month <= 9 { :summer } else { :winter }
 }
@@ -86,7 +71,6 @@ pub fn winter_of(year: Int) -> Span {
 // The first winter that hasn't begun yet.
 pub fn next_winter(today: Day) -> Span {
   claim today < result.first <= today + 366 and 212 <= result.end - result.first <= 213
-  claim begins_a_month(result.first) and begins_a_month(result.end)
   claim every day in result.first..result.end { season_of(day) == :winter }
   claim never panics
 

@@ -2,9 +2,7 @@
 import time { YearMonth }
 
 import ./book { Book }
-import ./days {
-  Day, Season, Span, days_of, days_of_season, month_of, months_after, months_from, season_of,
-}
+import ./days { Day, Season, Span, days_of, days_of_season, month_of, months_after, season_of }
 import ./stove { Room, Stove }
 import ./visit { Visit, daily_use, typical_use }
 
@@ -132,7 +130,7 @@ pub fn expected_stays(book: Book, today: Day, last_month: YearMonth) -> List<Sta
   }
 
   if book.repeats_visits {
-    for month in months_from(month_of(today), last_month) {
+    for month in month_of(today).through(last_month) {
       invariant has_planned_days(book, stays, today, days_of(last_month).end)
 
       stays.append(usual_stays(book.visits, month, today))
@@ -192,20 +190,14 @@ pub spec fn expected_use(book: Book, stays: [Stay], room: Room, span: Span) -> I
 
 // The dates come in order, the stays of one date one at a time, and within each the sauna's stoves
 // come before the cottage's.
-pub spec fn is_in_turn(first: Turn, next: Turn) -> Bool {
+pub spec fn is_in_turn(first: Need, next: Need) -> Bool {
   if first.day != next.day { return first.day < next.day }
   if first.stay != next.stay { return first.stay < next.stay }
-  first.room == :sauna or next.room == :cottage
-}
-
-pub spec data Turn { day: Int, stay: Int, room: Room }
-
-pub spec fn turn_of(need: Need) -> Turn {
-  Turn { day: need.day, stay: need.stay, room: need.stove.room }
+  first.stove.room == :sauna or next.stove.room == :cottage
 }
 
 pub spec fn are_in_turn(needs: [Need]) -> Bool {
-  every i in 1..needs.size { is_in_turn(turn_of(needs[i - 1]), turn_of(needs[i])) }
+  every i in 1..needs.size { is_in_turn(needs[i - 1], needs[i]) }
 }
 
 // On a day when wood runs short, the sauna has first call on it.

@@ -5,25 +5,29 @@ import ./advice { goes_before, is_ready, pick }
 import ./book { Book }
 import ./days { Day, Span, days_of }
 import ./demand {
-  Need, Stay, Turn, turn_of, are_in_turn, expected_stays, expected_use, has_planned_days,
-  is_in_turn, litres_needed, needs_of,
+  Need, Stay, are_in_turn, expected_stays, expected_use, has_planned_days, is_in_turn,
+  litres_needed, needs_of,
 }
 import ./stock { Stock, are_dry, beneath, stands_for, stocks_of }
 import ./stove { Room, Stove }
 import ./yard { litres_in }
 
 // `stock` is a position in the list of stocks. It's none for wood that's wanted and isn't there.
-pub data Draw { day: Int, stay: Int, stove: Stove, litres: Int, stock: Int? }
+pub data Draw { day: Int, stay: Int, stove: Stove, litres: Size, stock: Int? }
 
 pub data Forecast { stocks: List<Stock>, stays: List<Stay>, draws: List<Draw> }
 
 spec fn drawn_from(draws: [Draw], stock: Int) -> Int {
-  draws.sum(draw => if draw.stock == stock { draw.litres } else { 0 })
+  draws.sum(draw => if draw.stock == stock { Int(draw.litres) } else { 0 })
 }
 
 // What a room's stoves burn or lack over some time.
 pub spec fn drawn_for(draws: [Draw], room: Room, span: Span) -> Int {
-  draws.sum(draw => if draw.stove.room == room and span.has(draw.day) { draw.litres } else { 0 })
+  draws.sum(draw => if draw.stove.room == room and span.has(draw.day) {
+    Int(draw.litres)
+  } else {
+    0
+  })
 }
 
 // A pile once the draws have been burned.
@@ -74,12 +78,9 @@ spec fn is_for_one_of(draw: Draw, needs: [Need]) -> Bool {
   draw.litres > 0 and needs.any(need => need.day == draw.day and need.stove == draw.stove)
 }
 
-spec fn turn_in(draw: Draw) -> Turn {
-  Turn { day: draw.day, stay: draw.stay, room: draw.stove.room }
-}
-
-spec fn is_in_order(draws: [Draw]) -> Bool {
-  every i in 1..draws.size { is_in_turn(turn_in(draws[i - 1]), turn_in(draws[i])) }
+// The part of a need that the draw is for.
+spec fn need_of(draw: Draw) -> Need {
+  Need { day: draw.day, stay: draw.stay, stove: draw.stove, litres: draw.litres }
 }
 
 fn meet_needs(needs: [Need], stocks: [Stock], stoves: [Stove]) -> List<Draw> {
@@ -88,19 +89,19 @@ fn meet_needs(needs: [Need], stocks: [Stock], stoves: [Stove]) -> List<Draw> {
 
   // It doesn't burn the same wood twice, or lose sight of a need.
   claim every i in 0..stocks.size { drawn_from(result, i) <= stocks[i].litres }
-  claim result.sum(draw => draw.litres) == needs.sum(need => Int(need.litres))
+  claim result.sum(draw => Int(draw.litres)) == needs.sum(need => Int(need.litres))
   claim every room: Room, span: Span {
     drawn_for(result, room, span) == litres_needed(needs, room, span)
   }
 
   claim every draw in result { is_for_one_of(draw, needs) }
-  claim if are_in_turn(needs) { is_in_order(result) }
+  claim if are_in_turn(needs) { are_in_turn(result.map(need_of)) }
 
   var left = stocks.list(), draws = List<Draw>()
   for at, need in needs {
     invariant if are_in_turn(needs) {
-      is_in_order(draws)
-        and every draw in draws { at > 0 and is_in_turn(turn_in(draw), turn_of(needs[at - 1])) }
+      are_in_turn(draws.map(need_of))
+        and every draw in draws { at > 0 and is_in_turn(need_of(draw), needs[at - 1]) }
     }
 
     var wanted: Int = need.litres
@@ -108,7 +109,8 @@ fn meet_needs(needs: [Need], stocks: [Stock], stoves: [Stove]) -> List<Draw> {
       // Each litre of a pile is either drawn or left, and each litre of a need is drawn or wanted.
       invariant wanted >= 0 and is_accounted_for(stocks, left, draws)
       invariant are_as_advised(draws, stocks, stoves)
-      invariant draws.sum(draw => draw.litres) + wanted == needs[..at + 1].sum(it => Int(it.litres))
+      invariant draws.sum(draw => Int(draw.litres)) + wanted
+        == needs[..at + 1].sum(it => Int(it.litres))
       invariant every room: Room, span: Span {
         drawn_for(draws, room, span)
             + (if need.stove.room == room and span.has(need.day) { wanted } else { 0 })
@@ -142,7 +144,7 @@ spec fn follows_advice(forecast: Forecast, book: Book) -> Bool {
 
 // Each draw is some wood for one of the book's stoves. They go day by day from today, sauna first.
 spec fn serves_in_turn(forecast: Forecast, book: Book, today: Day) -> Bool {
-  is_in_order(forecast.draws) and every draw in forecast.draws {
+  are_in_turn(forecast.draws.map(need_of)) and every draw in forecast.draws {
     draw.litres > 0 and book.stoves.has(draw.stove) and draw.day >= today
   }
 }

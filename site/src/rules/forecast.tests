@@ -77,7 +77,7 @@ test "with one batch to a pile and none chosen, no other order would leave less 
   })
 
   lacking = meet_needs(needs, stocks, stoves).filter(draw => draw.stock is none)
-  expect lacking.sum(draw => draw.litres) == least_lacking(needs, stocks)
+  expect lacking.sum(draw => Int(draw.litres)) == least_lacking(needs, stocks)
 }
 
 const today = march_1

@@ -136,7 +136,7 @@ fn sauna_shortage(outlook: Outlook) -> (Int, Int) {
     draw.stove.room == :sauna and draw.stock is none and draw.day < day_of(year, 5, 1)
   })
 
-  (missing.sum(draw => draw.litres), missing.map(draw => draw.day).min() else 99_999)
+  (missing.sum(draw => Int(draw.litres)), missing.map(draw => draw.day).min() else 99_999)
 }
 
 fn buy_and_cut(outlook: Outlook, step: Int) -> (Int, Int) {

@@ -53,8 +53,8 @@ fn next_stacking_day(today: Day) -> Day {
 fn balance_of(draws: [Draw]) -> Balance {
   missing = draws.filter(draw => draw.stock is none)
   Balance {
-    needed: draws.sum(draw => draw.litres),
-    short: missing.sum(draw => draw.litres),
+    needed: draws.sum(draw => Int(draw.litres)),
+    short: missing.sum(draw => Int(draw.litres)),
     first_short_day: missing.map(draw => draw.day).min(),
   }
 }
@@ -62,7 +62,7 @@ fn balance_of(draws: [Draw]) -> Balance {
 spec fn lacking(draws: [Draw], stove: Stove, from: Int?) -> Int {
   draws.sum(draw => {
     is_lacking = draw.stove.id == stove.id and draw.stock is none
-    if is_lacking and from is some(first) and first <= draw.day { draw.litres } else { 0 }
+    if is_lacking and from is some(first) and first <= draw.day { Int(draw.litres) } else { 0 }
   })
 }
 
@@ -98,7 +98,7 @@ pub fn rounded_up(litres: Int) -> Int {
 pub spec fn supplied(draws: [Draw], room: Room, span: Span) -> Int {
   draws.sum(draw => {
     if draw.stove.room == room and span.has(draw.day) and draw.stock is not none {
-      draw.litres
+      Int(draw.litres)
     } else {
       0
     }
