@@ -2,8 +2,9 @@
 import time { Date }
 
 import ../pictures/portrait { DryBadge, PilePortrait }
-import ../rules/days { Day, date_of }
+import ../rules/days { date_of }
 import ../rules/job { Job }
+import ../rules/order { Order, Work }
 import ../rules/pile { Pile }
 import ../rules/refusal { Refusal }
 import ../rules/stock { stock_of }
@@ -15,60 +16,44 @@ import ./form { DateField, FormDialog, NameField, ShelterField, day_in }
 
 type Portion = CubicMetres where 0 <= it <= 1000, "Give from 0 to 1000 m³, such as 0.5."
 
-pub table Work | verb: Str {
-  split        | "Split"
-  restack      | "Restack"
-  saw          | "Saw"
+// What the form was opened to do.
+pub table Mode | verb: Str | accept: Str     | done: Str {
+  split        | "Split"   | "Move the wood" | "Moved"
+  restack      | "Restack" | "Move the wood" | "Moved"
+  saw          | "Saw"     | "Saw the wood"  | "Sawed"
 }
 
 // What the form holds when it opens. There are litres for each batch.
-pub data Draft {
-  work: Work,
-  litres: List<Int>,
-  length: Int? = none,
-  name: Text,
-  shelter: Shelter,
-  is_exact: Bool = false,
-}
+pub data Draft { mode: Mode, litres: List<Int>, length: Int? = none, name: Text, shelter: Shelter }
 
-pub fn draft_for(work: Work, pile: Pile, yard: Yard) -> Draft {
-  if work == :restack {
+pub fn draft_for(mode: Mode, pile: Pile, yard: Yard) -> Draft {
+  if mode == :restack {
     all = pile.batches.map(batch => Int(batch.litres))
-    return Draft { work, litres: all, name: pile.name, shelter: :shed }
+    return Draft { mode, litres: all, name: pile.name, shelter: :shed }
   }
 
   halves = pile.batches.map(batch => batch.litres / 2)
-  Draft { work, litres: halves, name: yard.name_for_split(pile.name), shelter: pile.shelter }
+  Draft { mode, litres: halves, name: yard.name_for_split(pile.name), shelter: pile.shelter }
 }
 
 pub fn draft_of_job(job: Job, pile: Pile, yard: Yard) -> Draft {
-  Draft {
-    work: if job.sawn_to is none { :split } else { :saw },
-    litres: job.amounts(pile),
-    length: job.sawn_to.map(length => Int(length)),
-    name: yard.name_for_split(pile.name),
-    shelter: :shed,
-    is_exact: true,
+  split = Draft { ..draft_for(:split, pile, yard), litres: job.amounts(pile), shelter: :shed }
+  match job.work {
+    :move => split
+    :saw(length) => Draft { ..split, mode: :saw, length: Int(length) }
   }
 }
 
-// What the fields ask for. `length` is none for wood that's only moved.
-data Order { from: Int, amounts: List<Int>, length: Int?, to: Destination, day: Day }
-
-// Returns the id of the pile that the wood goes to.
-fn Order.carry_out(self, edit yard: Yard, today: Day) -> Int {
-  typed = @length else return yard.restack(@from, @amounts, @to, @day)
-  length = Centimetres.of(typed) else fail Refusal.no_such_length
-  yard.saw(@from, @amounts, length, @to, @day, today)
-}
-
-// A field that's left blank moves nothing. A job's 700 litres aren't taken for all of a batch of
-// 703, though both show as 0.70 m³, since the job's promise is for just that amount.
-fn litres_in(portions: [Portion?], pile: Pile, draft: Draft) -> List<Int> {
+// A field that's left blank moves nothing, and one that has just the draft's litres moves those.
+// So a job's 700 litres aren't taken for all of a batch of 703, though both show as 0.70 m³.
+fn amounts_typed(portions: [Portion?], pile: Pile, draft: Draft) -> List<Int> {
   List.filled_by(min(portions.size, pile.batches.size), i => {
     typed = (portions[i]?.units else 0) * 10
-    if draft.is_exact and draft.litres.get(i) == typed { return typed }
-    words.unrounded(typed, pile.batches[i].litres)
+    if draft.litres.get(i) == typed {
+      typed
+    } else {
+      words.unrounded(typed, pile.batches[i].litres)
+    }
   })
 }
 
@@ -82,22 +67,32 @@ pub view RestackForm(pile_id: Int, pile: Pile, draft: Draft, on.empty: Int, on.c
   var date: Date? = date_of(state.today)
   var problem: Text? = none
 
-  live is_sawing = draft.work == :saw
   live destination: Destination = if @onto is some(id) {
     :onto(id)
   } else {
     :new_pile(@name.trim(), @shelter)
   }
 
+  // It's none while a field that's needed is blank.
   fn filled_in() -> Order? {
-    if @is_sawing and @length is none { return none }
-    amounts = litres_in(@portions, pile, draft)
-    Order { from: pile_id, amounts, length: @length, to: @destination, day: try day_in(@date) }
+    day = try day_in(@date)
+    work: Work = match draft.mode {
+      :split | :restack => :move
+      :saw => :saw(Centimetres.of(try @length) else fail Refusal.no_such_length)
+    }
+
+    amounts = amounts_typed(@portions, pile, draft)
+    Order { work, from: pile_id, amounts, to: @destination, day }
   }
 
   fn save() {
-    order = filled_in() else return
-    done = "{if @is_sawing { "Sawed" } else { "Moved" }} {words.volume(order.amounts.sum())}."
+    typed = filled_in() catch why {
+      @problem = words.refusal(why)
+      return
+    }
+
+    order = typed else return
+    done = "{draft.mode.done} {words.volume(order.amounts.sum())}."
     var target = 0
     @problem = state.change(done, book => target = order.carry_out(edit book.yard, state.today))
 
@@ -107,8 +102,8 @@ pub view RestackForm(pile_id: Int, pile: Pile, draft: Draft, on.empty: Int, on.c
   }
 
   <FormDialog
-    title="{draft.work.verb} {pile.name}"
-    accept={if @is_sawing { "Saw the wood" } else { "Move the wood" }}
+    title="{draft.mode.verb} {pile.name}"
+    accept={draft.mode.accept}
     problem={@problem}
     on.submit={save()}
     on.close={on.close()}
@@ -123,7 +118,7 @@ pub view RestackForm(pile_id: Int, pile: Pile, draft: Draft, on.empty: Int, on.c
         </span>
       </label>
     }
-    if @is_sawing {
+    if draft.mode == :saw {
       <label>
         "New length of the longest piece, cm"
         <input required inputmode="numeric" value={edit @length}/>
@@ -134,13 +129,13 @@ pub view RestackForm(pile_id: Int, pile: Pile, draft: Draft, on.empty: Int, on.c
         "To"
         <select value={edit @onto}>
           <option value="">"A new pile"</option>
-          if @is_sawing { <option value="{pile_id}">"This pile"</option> }
+          if draft.mode == :saw { <option value="{pile_id}">"This pile"</option> }
           for id, other in state.book.yard.piles if id != pile_id {
             <option value="{id}">{other.name}</option>
           }
         </select>
       </label>
-      if @is_sawing {
+      if draft.mode == :saw {
         // A sawing's own refusal explains a date in the future.
         <DateField label="Sawn on" date={edit @date} latest={none}/>
       } else {
@@ -153,7 +148,7 @@ pub view RestackForm(pile_id: Int, pile: Pile, draft: Draft, on.empty: Int, on.c
         <ShelterField shelter={edit @shelter}/>
       </div>
     }
-    <Preview piles={piles_after(filled_in())}/>
+    <Preview piles={piles_after(filled_in() catch _ { none })}/>
   </FormDialog>
 }
 

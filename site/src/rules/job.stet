@@ -3,16 +3,17 @@
 import ./book { Book }
 import ./days { Day, Span, next_winter }
 import ./forecast { Draw, drawn_for }
+import ./order { Order, Work }
 import ./outlook { Cut, Outlook, lacks_nothing, outlook_of, rounded_up, supplied }
 import ./pile { Pile }
 import ./rates { Rates }
 import ./stock { Stock, stock_of }
 import ./trial { Lack, Trial, lack_in }
-import ./wood { Batch, Centimetres }
+import ./wood { Batch }
 import ./yard { Destination }
 
 // Wood to take today from the batch at a position in a pile, to a new pile in the woodshed.
-pub data Job { pile: Int, batch: Int, litres: Int, sawn_to: Centimetres? }
+pub data Job { pile: Int, batch: Int, litres: Int, work: Work }
 
 // What would be left to buy and to cut, adding up each stove's rounded amount.
 pub data Suggestion { job: Job, to_buy: Int, to_cut: Int }
@@ -37,13 +38,9 @@ pub fn Job.amounts(self, pile: Pile) -> List<Int> {
 fn book_after(job: Job, book: Book, today: Day) -> Book {
   pile = book.yard.pile(job.pile)
   to = Destination.new_pile(book.yard.name_for_split(pile.name), :shed)
+  order = Order { work: job.work, from: job.pile, amounts: job.amounts(pile), to, day: today }
   var after = book
-  _ = if job.sawn_to is some(length) {
-    after.yard.saw(job.pile, job.amounts(pile), length, to, today, today)
-  } else {
-    after.yard.restack(job.pile, job.amounts(pile), to, today)
-  }
-
+  order.carry_out(edit after.yard, today)
   after
 }
 
@@ -55,9 +52,9 @@ fn is_better(after: Lack, before: Lack) -> Bool {
 }
 
 // The pile that the whole batch would make in the woodshed. Its id comes after every other.
-fn new_stock(batch: Batch, sawn_to: Centimetres?, rates: Rates, today: Day) -> Stock {
+fn new_stock(batch: Batch, work: Work, rates: Rates, today: Day) -> Stock {
   var worked = copy batch
-  if sawn_to is some(length) { worked.saw(length, today) }
+  if work is :saw(length) { worked.saw(length, today) }
   worked.move_under(:shed, today)
   stock_of(Int.max_value(), Pile { name: "", shelter: :shed, batches: [worked] }, rates)
 }
@@ -81,11 +78,11 @@ fn jobs_on(
     amounts = [cut.to_buy, cut.to_buy + cut.to_cut].filter(litres => litres > 0)
     if amounts.is_empty() { continue }
     longest = cut.stove.longest_log
-    sawn_to: Centimetres? = if batch.wood.length > longest { longest } else { none }
-    moved = new_stock(batch, sawn_to, rates, outlook.today) catch _ { continue }
+    work: Work = if batch.wood.length > longest { :saw(longest) } else { :move }
+    moved = new_stock(batch, work, rates, outlook.today) catch _ { continue }
     for wanted in amounts {
       litres = min(rounded_up(wanted), batch.litres)
-      job = Job { pile: id, batch: position, litres, sawn_to }
+      job = Job { pile: id, batch: position, litres, work }
       if jobs.any(other => other.0 == job) or not batch.can_give(litres, outlook.today) { continue }
       var stocks = copy outlook.forecast.stocks
       for edit stock in stocks {
@@ -119,7 +116,10 @@ fn best_job(book: Book, outlook: Outlook) -> Job? {
         if not is_better(lack, before) { continue }
 
         // Piles are listed by their ids.
-        (stacked_on, length) = (Int(batch.wood.stacked_on), Int(job.sawn_to else batch.wood.length))
+        (stacked_on, length) = (
+          Int(batch.wood.stacked_on),
+          Int(if job.work is :saw(to) { to } else { batch.wood.length }),
+        )
         rank = (lack.to_buy, lack.to_cut, job.litres, stacked_on, -length, id, job.batch)
         if best is none or rank < best_rank { (best, best_rank) = (job, rank) }
       }

@@ -12,8 +12,8 @@ const today = march_1
 
 fn suggested(book: Book) -> Suggestion? { next_job(book, outlook_of(book, today)) }
 
-fn job(pile: Int, litres: Int, sawn_to: Centimetres? = none, batch: Int = 0) -> Job {
-  Job { pile, batch, litres, sawn_to }
+fn job(pile: Int, litres: Int, work: Work = :move, batch: Int = 0) -> Job {
+  Job { pile, batch, litres, work }
 }
 
 test "there's no job with no wood, or with enough" {
@@ -29,13 +29,13 @@ test "a job takes what's lacking rounded up, but no more than the batch has" {
   var book = with_two_weeks(kiuas_book())
   add_pile(edit book, 99, long_ago, length: 50)
   add_pile(edit book, in_batch, long_ago, length: 100)
-  expect suggested(book) == Suggestion { job: job(2, litres, sawn_to: 50), to_buy: 0, to_cut }
+  expect suggested(book) == Suggestion { job: job(2, litres, work: :saw(50)), to_buy: 0, to_cut }
 }
 
 test "a job that saves a litre helps, though the rounded totals are the same" {
   var book = with_two_weeks(kiuas_book())
   add_pile(edit book, 1, long_ago, length: 100)
-  expect suggested(book) == Suggestion { job: job(1, 1, sawn_to: 50), to_buy: 700, to_cut: 700 }
+  expect suggested(book) == Suggestion { job: job(1, 1, work: :saw(50)), to_buy: 700, to_cut: 700 }
 }
 
 // Moving the fresh wood would leave 700 litres lacking in all, and sawing the old leaves 1,300.
@@ -43,7 +43,7 @@ test "a job that leaves less to buy comes before one that leaves less to cut" {
   var book = with_two_weeks(kiuas_book())
   add_pile(edit book, 2000, last_month, shelter: :open)
   add_pile(edit book, 100, long_ago, length: 100)
-  expect suggested(book)?.job == job(2, 100, sawn_to: 50)
+  expect suggested(book)?.job == job(2, 100, work: :saw(50))
 }
 
 test "tied jobs go to the oldest wood, the longest logs afterward, and then the pile listed first" {
@@ -69,7 +69,7 @@ test "of two batches that would do as well, the job takes the first" {
   var book = with_two_weeks(kiuas_book())
   add_pile(edit book, 2000, long_ago, length: 80)
   add_batch(edit book, 2000, long_ago, length: 100)
-  expect suggested(book)?.job == job(1, 1400, sawn_to: 50)
+  expect suggested(book)?.job == job(1, 1400, work: :saw(50))
 }
 
 // Sawing for the range's March would take the wood that the sauna needs in December.
@@ -80,7 +80,7 @@ test "a job that would leave the sauna lacking more isn't suggested" {
   expect suggested(book) is none
 
   book.stoves[0].room = :cottage
-  expect suggested(book) == Suggestion { job: job(1, 700, sawn_to: 33), to_buy: 0, to_cut: 1400 }
+  expect suggested(book) == Suggestion { job: job(1, 700, work: :saw(33)), to_buy: 0, to_cut: 1400 }
 }
 
 // Shared with the sauna, the short logs last three of December's days, so the range lacks 400
@@ -94,7 +94,7 @@ test "a job is found for what a choice leaves lacking" {
   expect suggested(book) is none
 
   book.stoves[0].use_first = 2
-  expect suggested(book) == Suggestion { job: job(1, 400, sawn_to: 33), to_buy: 0, to_cut: 200 }
+  expect suggested(book) == Suggestion { job: job(1, 400, work: :saw(33)), to_buy: 0, to_cut: 200 }
 }
 
 test "a job may not make the sauna run short sooner, even if it then lacks less in all" {
@@ -175,7 +175,7 @@ fn by_trying_every_job(book: Book, now: Day) -> Suggestion? {
           }
 
           (to_buy, to_cut) = buy_and_cut(after, 100)
-          tried = job(id, litres, sawn_to: if is_sawn { length } else { none }, batch: at)
+          tried = job(id, litres, work: if is_sawn { :saw(length) } else { :move }, batch: at)
           rank = (exact.0, exact.1, litres, Int(batch.wood.stacked_on), -Int(length))
           helpful.push((rank, Suggestion { job: tried, to_buy, to_cut }))
         }

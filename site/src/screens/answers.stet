@@ -187,10 +187,9 @@ pub view NextJob() {
       <div class="entry">
         <small class="muted">"Today"</small>
         <span class="figure">
-          if job.sawn_to is some(length) {
-            "Saw {words.volume(job.litres)} to {length} cm"
-          } else {
-            "Move {words.volume(job.litres)}"
+          match job.work {
+            :move => "Move {words.volume(job.litres)}"
+            :saw(length) => "Saw {words.volume(job.litres)} to {length} cm"
           }
         </span>
         <p>

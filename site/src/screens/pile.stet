@@ -4,7 +4,7 @@ import router
 import widgets/menus
 
 import ../forms/pile_forms { RenameForm }
-import ../forms/restack_form { RestackForm, Work, draft_for }
+import ../forms/restack_form { Mode, RestackForm, draft_for }
 import ../forms/wood_forms { AddWoodForm }
 import ../layout { Layout }
 import ../pictures/drying_chart { DryingChart }
@@ -17,7 +17,7 @@ import ../state
 import ../words
 import ./batch_card { BatchCard }
 
-type Form = work(Work) | more_wood | name
+type Form = work(Mode) | more_wood | name
 
 view PileScreen(id: Int) at "/piles/{id}" in Layout {
   if state.book.yard.piles.get(id) is some(pile)
@@ -108,10 +108,10 @@ view PileActions(id: Int, pile: Pile) {
     </menus.Menu>
     if @form is some(form) {
       match form {
-        :work(work) => <RestackForm
+        :work(mode) => <RestackForm
           pile_id={id}
           pile={pile}
-          draft={draft_for(work, pile, state.book.yard)}
+          draft={draft_for(mode, pile, state.book.yard)}
           on.empty={router.replace("/piles/{value}")}
           on.close={@form = none}
         />
