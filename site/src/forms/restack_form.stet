@@ -7,7 +7,7 @@ import ../rules/job { Job }
 import ../rules/order { Order, Work }
 import ../rules/pile { Pile }
 import ../rules/refusal { Refusal }
-import ../rules/stock { stock_of }
+import ../rules/stock { last_dry_date }
 import ../rules/wood { Centimetres, Shelter }
 import ../rules/yard { Destination, Yard }
 import ../state
@@ -168,7 +168,7 @@ view Preview(piles: List<Pile>) {
         <PilePortrait pile={pile}/>
         <figcaption>
           <span>"{pile.name}: {words.volume(pile.litres())}"</span>
-          <DryBadge dry_from={stock_of(0, pile, state.book.rates).dry_from}/>
+          <DryBadge dry_from={last_dry_date(pile, state.book.rates)}/>
         </figcaption>
       </figure>
     }

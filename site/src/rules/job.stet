@@ -2,14 +2,14 @@
 // under a roof in time.
 import ./book { Book }
 import ./days { Day, Span, next_winter }
+import ./drying { dry_date }
 import ./forecast { Draw, drawn_for }
 import ./order { Order, Work }
 import ./outlook { Cut, Outlook, lacks_nothing, outlook_of, rounded_up, supplied }
 import ./pile { Pile }
-import ./rates { Rates }
 import ./stock { Stock, stock_of }
 import ./trial { Lack, Trial, lack_in }
-import ./wood { Batch }
+import ./wood { Batch, Wood }
 import ./yard { Destination }
 
 // Wood to take today from the batch at a position in a pile, to a new pile in the woodshed.
@@ -51,82 +51,107 @@ fn is_better(after: Lack, before: Lack) -> Bool {
     and (after.sauna_short_from else never_short) >= (before.sauna_short_from else never_short)
 }
 
-// The pile that the whole batch would make in the woodshed. Its id comes after every other.
-fn new_stock(batch: Batch, work: Work, rates: Rates, today: Day) -> Stock {
-  var worked = copy batch
-  if work is :saw(length) { worked.saw(length, today) }
-  worked.move_under(:shed, today)
-  stock_of(Int.max_value(), Pile { name: "", shelter: :shed, batches: [worked] }, rates)
-}
-
-// The jobs to consider for one batch, each with the stocks that it would leave. How much is taken
-// doesn't change how wood dries, so the drying is worked out once for both of a stove's amounts.
-fn jobs_on(
-  id: Int,
-  pile: Pile,
-  position: Int,
-  rates: Rates,
-  outlook: Outlook,
-) -> List<(Job, List<Stock>)> {
-  batch = pile.batches[position]
-  var rest = copy pile
-  _ = rest.batches.remove(position)
-  without_batch = stock_of(id, rest, rates)
-
-  var jobs = List<(Job, List<Stock>)>()
+// For each stove, what it has to buy and all that it lacks, sawn to fit it if need be.
+fn jobs_on(pile: Int, position: Int, batch: Batch, outlook: Outlook) -> List<Job> {
+  var jobs = List<Job>()
   for cut in outlook.cuts {
-    amounts = [cut.to_buy, cut.to_buy + cut.to_cut].filter(litres => litres > 0)
-    if amounts.is_empty() { continue }
     longest = cut.stove.longest_log
     work: Work = if batch.wood.length > longest { :saw(longest) } else { :move }
-    moved = new_stock(batch, work, rates, outlook.today) catch _ { continue }
-    for wanted in amounts {
-      litres = min(rounded_up(wanted), batch.litres)
-      job = Job { pile: id, batch: position, litres, work }
-      if jobs.any(other => other.0 == job) or not batch.can_give(litres, outlook.today) { continue }
-      var stocks = copy outlook.forecast.stocks
-      for edit stock in stocks {
-        if stock.id != id { continue }
-        if litres == batch.litres {
-          stock = copy without_batch
-        } else {
-          var left = copy pile.batches
-          left[position].litres -= litres
-          stock = Stock(id, left, stock.dry_from)
-        }
-      }
-
-      stocks.push(moved.down_to(litres))
-      jobs.push((job, stocks))
+    for wanted in [cut.to_buy, cut.to_buy + cut.to_cut] {
+      if wanted == 0 { continue }
+      job = Job { pile, batch: position, litres: min(rounded_up(wanted), batch.litres), work }
+      if batch.can_give(job.litres, outlook.today) and not jobs.has(job) { jobs.push(job) }
     }
   }
 
   jobs
 }
 
+// The pile that the whole batch would make in the woodshed.
+fn new_stock(batch: Batch, work: Work, book: Book, today: Day) -> Stock {
+  var worked = copy batch
+  if work is :saw(length) { worked.saw(length, today) }
+  worked.move_under(:shed, today)
+  Stock(book.yard.new_pile_id(), [worked], dry_date(worked, book.rates))
+}
+
+// What a batch's jobs have in common. Dry dates are slow to work out, and don't depend on how much
+// is taken, so each is found once. `new_piles` leaves out work that the book would refuse.
+data Parts { without_batch: Stock, new_piles: Map<Work, Stock> }
+
+fn parts_for(id: Int, pile: Pile, position: Int, jobs: [Job], book: Book, today: Day) -> Parts {
+  var rest = copy pile, new_piles = Map<Work, Stock>()
+  batch = rest.batches.remove(position)
+  for job in jobs {
+    if new_piles.has(job.work) { continue }
+    new_piles[job.work] = new_stock(batch, job.work, book, today) catch _ { continue }
+  }
+
+  Parts { without_batch: stock_of(id, rest, book.rates), new_piles }
+}
+
+// The stock of the job's own pile, once the job has taken its wood.
+fn stock_left_by(job: Job, pile: Pile, was: Stock, parts: Parts) -> Stock {
+  if job.litres == pile.batches[job.batch].litres { return parts.without_batch }
+  var left = copy pile.batches
+  left[job.batch].litres -= job.litres
+  Stock(was.id, left, was.dry_from)
+}
+
+// It's none for a job that the book would refuse.
+fn stocks_after(job: Job, pile: Pile, stocks: [Stock], parts: Parts) -> List<Stock>? {
+  new_pile = (try parts.new_piles.get(job.work)).down_to(job.litres)
+  var after =
+    stocks.map(it => if it.id == job.pile { stock_left_by(job, pile, it, parts) } else { copy it })
+  after.push(new_pile)
+  after
+}
+
+// The job with the lowest rank is the best. Each field settles the ties in those above it.
+data Rank {
+  to_buy: Int,
+  to_cut: Int,
+  litres_handled: Int,
+  stacked_on: Int,
+  // This is the length afterward, negated, so that the longest logs win.
+  shortness: Int,
+  // Piles are listed by their ids.
+  pile: Int,
+  batch: Int,
+}
+
+Rank is Ordered
+
+fn Rank.new(job: Job, wood: Wood, lack: Lack) -> Rank {
+  Rank {
+    to_buy: lack.to_buy,
+    to_cut: lack.to_cut,
+    litres_handled: job.litres,
+    stacked_on: wood.stacked_on,
+    shortness: -Int(if job.work is :saw(length) { length } else { wood.length }),
+    pile: job.pile,
+    batch: job.batch,
+  }
+}
+
 fn best_job(book: Book, outlook: Outlook) -> Job? {
   before = lack_in(outlook)
   if before.to_buy + before.to_cut == 0 { return none }
   trial = Trial(book, outlook)
-  var best: Job? = none, best_rank = (0, 0, 0, 0, 0, 0, 0)
+  var helpful = List<(Rank, Job)>()
   for id, pile in book.yard.piles {
     for position, batch in pile.batches {
-      for (job, stocks) in jobs_on(id, pile, position, book.rates, outlook) {
+      jobs = jobs_on(id, position, batch, outlook)
+      parts = parts_for(id, pile, position, jobs, book, outlook.today)
+      for job in jobs {
+        stocks = stocks_after(job, pile, outlook.forecast.stocks, parts) else continue
         lack = trial.lack_with(stocks)
-        if not is_better(lack, before) { continue }
-
-        // Piles are listed by their ids.
-        (stacked_on, length) = (
-          Int(batch.wood.stacked_on),
-          Int(if job.work is :saw(to) { to } else { batch.wood.length }),
-        )
-        rank = (lack.to_buy, lack.to_cut, job.litres, stacked_on, -length, id, job.batch)
-        if best is none or rank < best_rank { (best, best_rank) = (job, rank) }
+        if is_better(lack, before) { helpful.push((Rank(job, batch.wood, lack), job)) }
       }
     }
   }
 
-  best
+  helpful.min_by(it => it.0)?.1
 }
 
 spec fn is_as_promised(suggestion: Suggestion, book: Book, before: Outlook) -> Bool {

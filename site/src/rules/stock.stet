@@ -141,7 +141,8 @@ pub spec fn are_dry(batches: [Batch], rates: Rates, day: Int) -> Bool {
   every batch in batches { dry_date(batch, rates) is some(dry) and dry <= day }
 }
 
-fn last_dry_date(pile: Pile, rates: Rates) -> Int? {
+// The day from which the whole pile is dry. It's none if some batch isn't expected to dry.
+pub fn last_dry_date(pile: Pile, rates: Rates) -> Int? {
   claim every day: Int {
     day < 0 or (result is some(last) and last <= day) == are_dry(pile.batches, rates, day)
   }

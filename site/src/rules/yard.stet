@@ -79,6 +79,9 @@ spec fn is_as_chosen(was: Yard, to: Destination, id: Int, pile: Pile) -> Bool {
 
 pub fn Yard.pile(self, id: Int) -> Pile { @piles.get(id) else fail Refusal.gone }
 
+// The id that the next new pile will get.
+pub fn Yard.new_pile_id(self) -> Int { @next_id }
+
 fn Yard.has_name(self, name: Str) -> Bool {
   claim result == any _, pile in @piles { pile.name == name }
 
