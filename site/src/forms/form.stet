@@ -11,7 +11,7 @@ import ../words { Baskets }
 
 pub type BasketCount = Baskets where 0 <= it <= 1000, "Give from 0 to 1000 baskets, such as 2.5."
 
-pub fn litres_in(count: BasketCount) -> Burned { count.units * basket_litres / 10 }
+pub fn litres_of_baskets(count: BasketCount) -> Burned { count.units * basket_litres / 10 }
 
 // A stray click outside doesn't close it, since that would lose what has been typed.
 pub view FormDialog(

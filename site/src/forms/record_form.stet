@@ -7,7 +7,7 @@ import ../rules/stove { Stove, basket_litres }
 import ../rules/visit { Visit, typical_total }
 import ../state
 import ../words
-import ./form { BasketCount, FormDialog, litres_in }
+import ./form { BasketCount, FormDialog, litres_of_baskets }
 
 // The wood for an older visit had most likely gone before the piles were measured.
 const days_counted_as_recent = 30
@@ -27,7 +27,7 @@ fn first_lines(book: Book, visit: Visit, today: Day) -> List<Line> {
 fn burns_of(lines: [Line], stoves: [Stove]) -> List<Burn> {
   stoves.flat_map(stove => {
     own = lines.filter(line => line.stove == stove.id)
-    own.map(line => burn_from(line.source, stove, litres_in(line.baskets else 0)))
+    own.map(line => burn_from(line.source, stove, litres_of_baskets(line.baskets else 0)))
   })
 }
 

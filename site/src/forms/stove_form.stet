@@ -4,7 +4,7 @@ import ../rules/visit { days_to_learn }
 import ../rules/wood { Centimetres }
 import ../state
 import ../words
-import ./form { BasketCount, FormDialog, NameField, litres_in }
+import ./form { BasketCount, FormDialog, NameField, litres_of_baskets }
 
 pub const new_stove = Stove {
   id: unsaved,
@@ -30,8 +30,8 @@ pub view StoveForm(stove: Stove, on.close) {
       name: @name.trim(),
       room: @room,
       longest_log: @longest_log else return,
-      winter_guess: litres_in(@in_winter else return),
-      summer_guess: litres_in(@in_summer else return),
+      winter_guess: litres_of_baskets(@in_winter else return),
+      summer_guess: litres_of_baskets(@in_summer else return),
       use_first: @use_first,
     }
 

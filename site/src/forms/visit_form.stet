@@ -2,7 +2,7 @@ import time { Date }
 
 import ../rules/book { unsaved }
 import ../rules/days { date_of }
-import ../rules/visit { StayLength, Visit }
+import ../rules/visit { VisitLength, Visit }
 import ../state
 import ./form { DateField, FormDialog, NameField, day_in }
 
@@ -16,7 +16,7 @@ pub fn new_visit() -> Visit {
 pub view VisitForm(visit: Visit, on.saved: Visit, on.close) {
   var title = visit.title
   var arrives: Date? = date_of(visit.arrives)
-  var days: StayLength? = visit.days
+  var days: VisitLength? = visit.days
   var problem: Text? = none
 
   fn save() {

@@ -16,8 +16,8 @@ fn yard_of(piles: [(Int, Int)]) -> Yard {
   yard
 }
 
-fn advised(yard: Yard, chosen: Stove, day: Int = today) -> Int? {
-  recommend(yard, Rates {}, chosen, [kiuas, small_stove], day)
+fn advised(yard: Yard, stove: Stove, day: Int = today) -> Int? {
+  recommend(yard, Rates {}, stove, [kiuas, small_stove], day)
 }
 
 expect advised(Yard(), kiuas) is none

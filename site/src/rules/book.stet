@@ -9,7 +9,7 @@ import ./refusal { Refusal }
 import ./stove { Burned, Stove }
 import ./visit { Visit }
 import ./wood { History, Litres }
-import ./yard { Yard, batches_in, litres_in }
+import ./yard { Yard, batches_in, litres_in_pile }
 
 pub type WintersAhead = Int where 1 <= it <= 3
 
@@ -130,7 +130,7 @@ spec fn burned_in(burns: [Burn], stove: Int) -> Int {
 // Each pile has fallen by just what was burned from it, and one that gave nothing is untouched.
 spec fn has_fallen_by(burns: [Burn], was: Yard, now: Yard) -> Bool {
   every id: Int {
-    litres_in(now, id) == litres_in(was, id) - taken_from(burns, id)
+    litres_in_pile(now, id) == litres_in_pile(was, id) - taken_from(burns, id)
       and (taken_from(burns, id) > 0 or identical(now.piles.get(id), was.piles.get(id)))
   }
 }
@@ -164,7 +164,7 @@ spec fn is_record_of(burns: [Burn], burned: Map<Int, Burned>) -> Bool {
 spec fn could_have_burned(burns: [Burn], stoves: [Stove], yard: Yard) -> Bool {
   every burn in burns { stove_of(burn, stoves) is not none }
     and every stove: Int { burned_in(burns, stove) <= 50_000 }
-    and every pile: Int { taken_from(burns, pile) <= litres_in(yard, pile) }
+    and every pile: Int { taken_from(burns, pile) <= litres_in_pile(yard, pile) }
     and every pile: Int, length: Int {
       taken_up_to(burns, stoves, pile, length) <= fitting(batches_in(yard, pile), length)
     }
@@ -176,13 +176,13 @@ fn check_and_add_up(burns: [Burn], yard: Yard) -> Map<Int, Burned> {
   claim if succeeds { is_record_of(burns, result) }
   claim succeeds
     == (every stove: Int { burned_in(burns, stove) <= 50_000 }
-      and every pile: Int { taken_from(burns, pile) <= litres_in(yard, pile) })
+      and every pile: Int { taken_from(burns, pile) <= litres_in_pile(yard, pile) })
 
   var burned = Map<Int, Burned>()
   for i, burn in burns {
     invariant is_record_of(burns[..i], burned)
     invariant every pile: Int {
-      taken_from(burns[..i], pile) == 0 or taken_from(burns, pile) <= litres_in(yard, pile)
+      taken_from(burns[..i], pile) == 0 or taken_from(burns, pile) <= litres_in_pile(yard, pile)
     }
 
     total = Int(burned.get(burn.stove) else 0) + burn.litres

@@ -10,7 +10,7 @@ import ./demand {
 }
 import ./stock { Stock, are_dry, beneath, stands_for, stocks_of }
 import ./stove { Room, Stove }
-import ./yard { litres_in }
+import ./yard { litres_in_pile }
 
 // `stock` is a position in the list of stocks. It's none for wood that's wanted and isn't there.
 pub data Draw { day: Int, stay: Int, stove: Stove, litres: Size, stock: Int? }
@@ -196,7 +196,7 @@ spec fn may_burn_rest(id: Int, burned: Int, draw: Draw, book: Book) -> Bool {
   book.yard.piles.get(id) is some(pile)
     and are_dry(pile.batches, book.rates, draw.day)
     and every i, batch in pile.batches {
-      beneath(pile.batches, i) >= litres_in(book.yard, id) - burned
+      beneath(pile.batches, i) >= litres_in_pile(book.yard, id) - burned
         or batch.wood.length <= draw.stove.longest_log
     }
 }
@@ -207,7 +207,7 @@ proof fn rests_are_the_piles(forecast: Forecast, book: Book, today: Day) {
     every i, stock in forecast.stocks {
       burned = drawn_from(forecast.draws[..at], i)
       is_ready(rest_of(forecast.stocks, i, forecast.draws[..at]), draw.stove, draw.day)
-        == (burned != litres_in(book.yard, stock.id)
+        == (burned != litres_in_pile(book.yard, stock.id)
           and may_burn_rest(stock.id, burned, draw, book))
     }
   }
@@ -217,7 +217,7 @@ proof fn rests_are_the_piles(forecast: Forecast, book: Book, today: Day) {
 pub proof fn burns_only_what_it_may(forecast: Forecast, book: Book, today: Day) {
   require is_forecast_for(forecast, book, today)
   claim every i, stock in forecast.stocks {
-    drawn_from(forecast.draws, i) <= litres_in(book.yard, stock.id)
+    drawn_from(forecast.draws, i) <= litres_in_pile(book.yard, stock.id)
   }
 
   claim every at, draw in forecast.draws {
@@ -236,7 +236,7 @@ pub proof fn overlooks_no_pile(forecast: Forecast, book: Book, today: Day) {
   claim every at, draw in forecast.draws {
     draw.stock is not none or every i, stock in forecast.stocks {
       not may_burn_rest(stock.id, drawn_from(forecast.draws[..at], i), draw, book)
-        or drawn_from(forecast.draws[..at], i) == litres_in(book.yard, stock.id)
+        or drawn_from(forecast.draws[..at], i) == litres_in_pile(book.yard, stock.id)
     }
   }
 
@@ -251,7 +251,7 @@ pub proof fn follows_choices(forecast: Forecast, book: Book, today: Day) {
       not (draw.stove.use_first == stock.id
           and may_burn_rest(stock.id, drawn_from(forecast.draws[..at], i), draw, book))
         or (draw.stock is some(burned) and forecast.stocks.get(burned)?.id == stock.id)
-        or drawn_from(forecast.draws[..at], i) == litres_in(book.yard, stock.id)
+        or drawn_from(forecast.draws[..at], i) == litres_in_pile(book.yard, stock.id)
     }
   }
 

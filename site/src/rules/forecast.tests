@@ -45,10 +45,10 @@ test "a day's wood is still in its pile that morning" {
 // set lacks. The worst such set gives the least that any order of burning can lack.
 fn least_lacking(needs: [Need], stocks: [Stock]) -> Int {
   var worst = 0
-  for chosen in 0..(1 << stocks.size) {
+  for subset in 0..(1 << stocks.size) {
     var others = List<Stock>(), litres = 0
     for i, it in stocks {
-      if (chosen >> i) % 2 == 1 { litres += it.litres } else { others.push(it) }
+      if (subset >> i) % 2 == 1 { litres += it.litres } else { others.push(it) }
     }
 
     confined = needs.filter(need => {

@@ -167,7 +167,7 @@ test "when a day's wood won't stretch to both stoves, the sauna is served first"
 }
 
 // August and September need 61 × 50 litres, which leaves 2,000 for October's 31 × 100.
-test "the October days of a long summer stay are winter days" {
+test "the October days of a long summer visit are winter days" {
   var book = Book.blank()
   add_stove(edit book, :sauna, 50)
   add_pile(edit book, 5050, day_of(2025, 4, 1), length: 50)

@@ -4,14 +4,14 @@ import json { Json }
 import ./days { Day, Season, Span, season_of }
 import ./stove { Burned, Stove }
 
-pub type StayLength = Int where 1 <= it <= 366, "Give from 1 to 366 days."
+pub type VisitLength = Int where 1 <= it <= 366, "Give from 1 to 366 days."
 
 // `burned` has the litres for each stove's id. It's none until the visit has been recorded.
 pub data Visit {
   key id: Int,
   title: Text,
   arrives: Day,
-  days: StayLength,
+  days: VisitLength,
   burned: Map<Int, Burned>? = none,
 }
 

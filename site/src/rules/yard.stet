@@ -18,15 +18,15 @@ pub type Destination = new_pile(name: Text, shelter: Shelter) | onto(id: Int)
 
 pub fn Yard.new() -> Yard { Yard {} }
 
-pub spec fn stock_of(yard: Yard, wood: Wood) -> Int {
+pub spec fn yard_litres_of(yard: Yard, wood: Wood) -> Int {
   yard.piles.values().sum(pile => litres_of(pile.batches, wood))
 }
 
-spec fn stock_aged(yard: Yard, species: Species, stacked_on: Int) -> Int {
+spec fn yard_litres_aged(yard: Yard, species: Species, stacked_on: Int) -> Int {
   yard.piles.values().sum(pile => litres_aged(pile.batches, species, stacked_on))
 }
 
-pub spec fn litres_in(yard: Yard, id: Int) -> Int { total_of(batches_in(yard, id)) }
+pub spec fn litres_in_pile(yard: Yard, id: Int) -> Int { total_of(batches_in(yard, id)) }
 
 // A pile that isn't in the yard has none.
 pub spec fn batches_in(yard: Yard, id: Int) -> [Batch] {
@@ -66,11 +66,11 @@ spec fn can_saw(
     and if to is :onto(id) { yard.piles.has(id) } else { true }
 }
 
-spec fn is_as_chosen(was: Yard, to: Destination, id: Int, pile: Pile) -> Bool {
+spec fn is_the_destination(was: Yard, to: Destination, id: Int, pile: Pile) -> Bool {
   match to {
     :new_pile(name, shelter) =>
       not was.piles.has(id) and pile.name == name and pile.shelter == shelter
-    :onto(chosen) => id == chosen
+    :onto(named) => id == named
       and was.piles.get(id) is some(before)
       and pile.name == before.name
       and pile.shelter == before.shelter
@@ -108,14 +108,15 @@ fn Yard.store(edit self, id: Int, take pile: Pile) {
   claim is_same_but_for(id, old self, self)
 
   claim every species: Species, stacked_on: Int {
-    stock_aged(self, species, stacked_on) - litres_aged((old pile).batches, species, stacked_on)
-      == stock_aged(old self, species, stacked_on)
+    yard_litres_aged(self, species, stacked_on)
+        - litres_aged((old pile).batches, species, stacked_on)
+      == yard_litres_aged(old self, species, stacked_on)
         - litres_aged(batches_in(old self, id), species, stacked_on)
   }
 
   claim every wood: Wood {
-    stock_of(self, wood) - litres_of((old pile).batches, wood)
-      == stock_of(old self, wood) - litres_of(batches_in(old self, id), wood)
+    yard_litres_of(self, wood) - litres_of((old pile).batches, wood)
+      == yard_litres_of(old self, wood) - litres_of(batches_in(old self, id), wood)
   }
 
   @next_id = max(@next_id, id + 1)
@@ -159,11 +160,11 @@ fn Yard.pile_at(self, to: Destination) -> (Int, Pile) {
 // Splitting a pile is moving part of it to a new one.
 pub fn Yard.restack(edit self, from: Int, amounts: [Int], to: Destination, day: Day) -> Int {
   // There's as much as before of each species, length and age.
-  claim every wood: Wood { stock_of(self, wood) == stock_of(old self, wood) }
+  claim every wood: Wood { yard_litres_of(self, wood) == yard_litres_of(old self, wood) }
 
   // What was asked for is what arrives.
   claim if succeeds {
-    litres_in(self, result) == litres_in(old self, result) + amounts.sum()
+    litres_in_pile(self, result) == litres_in_pile(old self, result) + amounts.sum()
   }
 
   // Just the litres asked for leave each batch, and they arrive with its readings and past moves.
@@ -184,7 +185,7 @@ pub fn Yard.restack(edit self, from: Int, amounts: [Int], to: Destination, day: 
   }
 
   claim if succeeds {
-    @piles.get(result) is some(pile) and is_as_chosen(old self, to, result, pile)
+    @piles.get(result) is some(pile) and is_the_destination(old self, to, result, pile)
   }
 
   // The harm: wet wood passes for dry, by a reading that was taken of other wood.
@@ -204,11 +205,11 @@ pub fn Yard.restack(edit self, from: Int, amounts: [Int], to: Destination, day: 
 
   (target_id, target) = @pile_at(to)
   if target_id == from { fail Refusal.same_pile }
-  prove total_of(target.batches) == litres_in(self, target_id)
+  prove total_of(target.batches) == litres_in_pile(self, target_id)
   prove identical(target.batches, batches_in(self, target_id))
   var grown = target
   stack_onto(edit grown, taken, day)
-  prove total_of(grown.batches) == litres_in(self, target_id) + amounts.sum()
+  prove total_of(grown.batches) == litres_in_pile(self, target_id) + amounts.sum()
   prove every history: History {
     litres_with(grown.batches, history)
       == litres_with(batches_in(self, target_id), history)
@@ -241,7 +242,7 @@ pub fn Yard.saw(
 ) -> Int {
   // The harm: wood that's lost, made up, or taken for older than it is.
   claim every species: Species, stacked_on: Int {
-    stock_aged(self, species, stacked_on) == stock_aged(old self, species, stacked_on)
+    yard_litres_aged(self, species, stacked_on) == yard_litres_aged(old self, species, stacked_on)
   }
 
   // Just the litres asked for leave each batch, and they arrive sawn, with its readings and moves.
@@ -263,7 +264,7 @@ pub fn Yard.saw(
   }
 
   claim if succeeds {
-    @piles.get(result) is some(pile) and is_as_chosen(old self, to, result, pile)
+    @piles.get(result) is some(pile) and is_the_destination(old self, to, result, pile)
   }
 
   claim if succeeds { shares_no_later_reading(source_batches, amounts, day) }

@@ -38,11 +38,11 @@ pub view BurnNext() {
 }
 
 view StoveAdvice(stove: Stove) {
-  live chosen = recommend(state.book.yard, state.book.rates, stove, state.book.stoves, state.today)
+  live advised = recommend(state.book.yard, state.book.rates, stove, state.book.stoves, state.today)
 
   <div class="entry">
     <small class="muted">{stove.name}</small>
-    if state.stocks.first_where(it => it.id == @chosen) is some(stock)
+    if state.stocks.first_where(it => it.id == @advised) is some(stock)
         and state.book.yard.piles.get(stock.id) is some(pile) {
       <a class="figure" href="/piles/{stock.id}">{pile.name}</a>
       <p>"{words.contents(pile, stock)}, {words.volume(stock.litres)} left"</p>
