@@ -1,9 +1,10 @@
 // In a page test, today is 1 March 2027.
 import test_tabs { css, open_tab }
 
-import ./helpers { open_book, pile_names }
+import ./helpers { burn_next, open_book, pile_names, stored_book }
 import ./rules/book { Book, Burn, unsaved }
 import ./rules/days { day_of }
+import ./rules/outlook { outlook_of }
 import ./rules/samples { small_book }
 import ./rules/stove { Stove }
 import ./rules/visit { Visit }
@@ -15,6 +16,45 @@ test "the first visit shows the example's piles" {
   tab = open_tab("/piles")
   expect pile_names(tab) == ["Back wall", "Porch", "Door side", "Shore stack", "Storm pine"]
   expect tab.is_visible("7.50 m³ stacked, of which 4.20 m³ is in dry piles")
+}
+
+test "the README's example leads from an empty book to the sauna's verdict" {
+  tab = open_tab("/")
+  tab.click("Start my own book")
+  tab.click("Stoves")
+  tab.click("Add a stove")
+  tab.type("Name", "Kiuas")
+  tab.type("Longest log, cm", "50")
+  tab.type("Baskets a winter day", "2")
+  tab.type("Baskets a summer day", "1")
+  tab.click("Save")
+
+  tab.click("Woodpiles")
+  tab.click("Add a pile")
+  tab.type("Name", "Shore")
+  tab.type("Split and stacked on", "2025-04-01")
+  tab.type("Amount, stacked m³", "1")
+  tab.click("Add the pile")
+  expect tab.is_visible("Birch, 33 cm, in the woodshed")
+
+  tab.click("Visits")
+  tab.click("Add a visit")
+  tab.type("Occasion", "Christmas")
+  tab.type("First day", "2027-12-20")
+  tab.type("Days", "7")
+  tab.click("Save")
+
+  expect burn_next(tab) == ["Shore"]
+  expect tab.texts(css("hgroup > *")) == [
+    "The sauna has enough for next winter",
+    "All 0.70 m³ that it needs is stacked, and will be dry in time.",
+  ]
+  expect tab.texts(css("#spring-cut :is(h2, .figure)")) == ["Cut this spring", "0.40 m³"]
+
+  book = stored_book(tab)
+  for today in day_of(2027, 1, 1)..=day_of(2027, 9, 30) {
+    expect outlook_of(book, today).headline == :verdict(:enough(700))
+  }
 }
 
 test "every screen fits a phone" {
