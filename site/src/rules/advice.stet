@@ -52,6 +52,7 @@ pub fn pick(stocks: [Stock], stove: Stove, stoves: [Stove], day: Int) -> Int? {
       0 <= at < i and best_rank == rank_for(stocks[at], stove, stoves)
     }
 
+    // No ready pile that has been seen goes before the best so far.
     invariant every seen in stocks[..i] {
       not is_ready(seen, stove, day)
         or (best is some(at) and not goes_before(seen, stocks[at], stove, stoves))

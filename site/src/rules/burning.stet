@@ -165,8 +165,15 @@ pub fn take_burned(edit pile: Pile, litres: Litres, stove: Stove, rates: Rates, 
 
   in_order = oldest_first(pile.batches)
   amounts = portions(in_order, litres, stove, rates, day)
-  (_, left) = divide(in_order, amounts)
+  (burned, left) = divide(in_order, amounts)
   proof only_what_fits_is_taken(in_order, amounts, stove.longest_log)
+
+  // The long logs that leave the pile are those that were burned, and none is too long for the
+  // stove.
+  prove every length: Int {
+    0 <= longer_than(burned, length) <= if length < stove.longest_log { Int(litres) } else { 0 }
+  }
+
   prove are_taken_in_turn(by_age, amounts, stove, rates, day) and every history: History {
     litres_with(left, history) == litres_with(by_age, history) - leaving(by_age, amounts, history)
   }

@@ -23,11 +23,7 @@ spec fn drawn_from(draws: [Draw], stock: Int) -> Int {
 
 // What a room's stoves burn or lack over some time.
 pub spec fn drawn_for(draws: [Draw], room: Room, span: Span) -> Int {
-  draws.sum(draw => if draw.stove.room == room and span.has(draw.day) {
-    Int(draw.litres)
-  } else {
-    0
-  })
+  draws.sum(it => if it.stove.room == room and span.has(it.day) { Int(it.litres) } else { 0 })
 }
 
 // A pile once the draws have been burned.

@@ -1,7 +1,10 @@
 import random
 
 import ./days { date_of, day_of }
-import ./samples { add_batch, add_pile, add_stove, kiuas_book, last_month, long_ago, march_1, plan_visit, with_two_weeks }
+import ./samples {
+  add_batch, add_pile, add_stove, kiuas_book, last_month, long_ago, march_1, plan_visit,
+  with_two_weeks,
+}
 import ./stove { Room }
 import ./wood { Shelter, Species, Wood }
 

@@ -4,7 +4,10 @@ import test_tabs { BrowserTab, css }
 import ../helpers { open_book, stored_book }
 import ../rules/book { Book }
 import ../rules/days { day_of }
-import ../rules/samples { add_batch, add_pile, add_range, add_stove, last_month, long_ago, plan_visit, shore_book, with_two_weeks }
+import ../rules/samples {
+  add_batch, add_pile, add_range, add_stove, last_month, long_ago, plan_visit, shore_book,
+  with_two_weeks,
+}
 import ../rules/wood { Batch, Wood }
 
 with test_tabs

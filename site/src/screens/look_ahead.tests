@@ -3,7 +3,10 @@ import test_tabs { BrowserTab, css, wait }
 import ../helpers { open_book }
 import ../rules/book { Book }
 import ../rules/days { day_of }
-import ../rules/samples { add_batch, add_pile, add_range, book_with_visit, kiuas_book, long_ago, plan_visit, shore_book, with_two_weeks }
+import ../rules/samples {
+  add_batch, add_pile, add_range, book_with_visit, kiuas_book, long_ago, plan_visit, shore_book,
+  with_two_weeks,
+}
 
 with test_tabs
 

@@ -3,7 +3,10 @@ import test_tabs { BrowserTab, css, open_blank_tab, wait }
 import ../helpers { open_book }
 import ../rules/book { Book }
 import ../rules/days { day_of }
-import ../rules/samples { add_past_visit, add_range, add_stove, book_with_visit, christmas, kiuas_book, plan_visit, shore_book, small_book }
+import ../rules/samples {
+  add_past_visit, add_range, add_stove, book_with_visit, christmas, kiuas_book, plan_visit,
+  shore_book, small_book,
+}
 
 with test_tabs
 

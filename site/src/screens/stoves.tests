@@ -3,7 +3,9 @@ import test_tabs { BrowserTab, css, open_tab }
 import ../helpers { open_book }
 import ../rules/book { Burn }
 import ../rules/days { day_of }
-import ../rules/samples { add_past_visit, add_range, christmas, march_1, plan_visit, shore_book, small_book }
+import ../rules/samples {
+  add_past_visit, add_range, christmas, march_1, plan_visit, shore_book, small_book,
+}
 
 with test_tabs
 
